@@ -1,0 +1,197 @@
+// The bytes in which a device describes itself. Numbers are little-endian.
+//
+//     "BD"  version: u8  vendor: u16  product: u16  revision: u16  serial: u32  records…  crc32: u32
+//
+// A record is a tag, the size of its body in one byte, and the body. A description has one name and
+// one function, in either order. Tags from 0x80 up belong to vendors, and are skipped.
+//
+//     1  name     1 to 255 bytes of printable ASCII
+//     2  hub      ports: u8
+//     3  pump     microliters_per_tick: u16, max_microliters: u32
+//     4  valve    positions: u8
+//     5  stirrer  max_rpm: u16
+//
+// None of a function's numbers may be zero. The CRC covers all the bytes before it.
+
+pub module
+
+// These bytes come from whatever somebody plugged in.
+must not panic
+
+import crc
+
+const magic = "BD"
+const version: u8 = 1
+const header_size = 13
+const checksum_size = 4
+
+const name_tag: u8 = 1
+const hub_tag: u8 = 2
+const pump_tag: u8 = 3
+const valve_tag: u8 = 4
+const stirrer_tag: u8 = 5
+const first_vendor_tag: u8 = 0x80
+
+// Names end up in logs and on screens, so they can't hold control characters.
+pub type Name = Text where is_name(it.bytes)
+
+pub type Positive8 = u8 where it > 0
+pub type Positive16 = u16 where it > 0
+pub type Positive32 = u32 where it > 0
+
+pub data PumpLimits { microliters_per_tick: Positive16, max_microliters: Positive32 }
+
+// What a device does. A hub has its number of ports, a valve its number of open positions, and a
+// stirrer its top speed in rpm.
+pub type Function = hub(Positive8) | pump(PumpLimits) | valve(Positive8) | stirrer(Positive16)
+
+pub type Kind = hub | pump | valve | stirrer
+
+pub data Description {
+  vendor: u16,
+  product: u16,
+  revision: u16,
+  serial: u32,
+  name: Name,
+  function: Function,
+}
+
+// Why a description was refused. A case that holds a number has the offset of the record at fault.
+pub type Malformed =
+  | too_short
+  | wrong_magic
+  | wrong_checksum
+  | unknown_version
+  | cut_off_record(Size)
+  | unknown_record(Size)
+  | invalid_record(Size)
+  | repeated_record(Size)
+  | no_name
+  | no_function
+
+Malformed is Shown {
+  fn text(self) -> Text {
+    match self {
+      :too_short => "the description is too short"
+      :wrong_magic => "the bytes aren't a description"
+      :wrong_checksum => "the description's checksum is wrong"
+      :unknown_version => "the description has an unknown version"
+      :cut_off_record(at) => "the record at byte {at} is cut off"
+      :unknown_record(at) => "the record at byte {at} has an unknown tag"
+      :invalid_record(at) => "the record at byte {at} has an invalid size or value"
+      :repeated_record(at) => "the record at byte {at} is a second name or function"
+      :no_name => "the description has no name"
+      :no_function => "the description has no function"
+    }
+  }
+}
+
+pub fn Description.kind(self) -> Kind {
+  match @function {
+    :hub(_) => :hub
+    :pump(_) => :pump
+    :valve(_) => :valve
+    :stirrer(_) => :stirrer
+  }
+}
+
+pub fn Description.encode(self) -> List<u8> {
+  var out = copy magic.bytes
+  out.push(version)
+  out.put_le16(@vendor)
+  out.put_le16(@product)
+  out.put_le16(@revision)
+  out.put_le32(@serial)
+  put_record(edit out, name_tag, @name.bytes)
+
+  match @function {
+    :hub(ports) => put_record(edit out, hub_tag, [ports])
+    :pump(limits) => {
+      body = concat([limits.microliters_per_tick.le_bytes(), limits.max_microliters.le_bytes()])
+      put_record(edit out, pump_tag, body)
+    }
+    :valve(positions) => put_record(edit out, valve_tag, [positions])
+    :stirrer(max_rpm) => put_record(edit out, stirrer_tag, max_rpm.le_bytes())
+  }
+
+  out.put_le32(crc.crc32(0, out))
+  out
+}
+
+fn put_record(edit out: List<u8>, tag: u8, body: [u8]) {
+  require body.size <= 255
+
+  out.push(tag)
+  out.push(u8(body.size))
+  out.extend(body)
+}
+
+pub fn parse(bytes: [u8]) -> Description fails Malformed {
+  claim terminates
+
+  // Nothing is accepted unless its last four bytes are the CRC of the rest.
+  claim if succeeds {
+    bytes.size >= 4 and bytes.le32(bytes.size - 4) == crc.crc32(0, bytes[..bytes.size - 4])
+  }
+
+  if bytes.size < header_size + checksum_size { fail :too_short }
+  if not bytes.starts_with(magic) { fail :wrong_magic }
+  end = bytes.size - checksum_size
+  if bytes.load_le32(end) != crc.crc32(0, bytes[..end]) { fail :wrong_checksum }
+  if bytes[2] != version { fail :unknown_version }
+
+  (name, function) = parse_records(bytes[..end])
+  Description {
+    vendor: bytes.load_le16(3),
+    product: bytes.load_le16(5),
+    revision: bytes.load_le16(7),
+    serial: bytes.load_le32(9),
+    name,
+    function,
+  }
+}
+
+// Reads the records of a description whose checksum has been cut off.
+fn parse_records(bytes: [u8]) -> (Name, Function) fails Malformed {
+  var name: Name? = none, function: Function? = none, at: Size = header_size
+  while at < bytes.size {
+    decreases bytes.size - at
+
+    tag = bytes[at]
+    size = bytes.get(at + 1) else fail :cut_off_record(at)
+    body = bytes.slice(at + 2, at + 2 + size) else fail :cut_off_record(at)
+
+    if tag == name_tag {
+      if name is not none { fail :repeated_record(at) }
+      name = parse_name(body) else fail :invalid_record(at)
+    } else if hub_tag <= tag <= stirrer_tag {
+      if function is not none { fail :repeated_record(at) }
+      function = parse_function(tag, body) else fail :invalid_record(at)
+    } else if tag < first_vendor_tag {
+      // A standard record that we don't know might be a limit that we'd then break.
+      fail :unknown_record(at)
+    }
+
+    at += 2 + body.size
+  }
+
+  (name else fail :no_name, function else fail :no_function)
+}
+
+fn is_name(bytes: [u8]) -> Bool {
+  1 <= bytes.size <= 255 and bytes.all(byte => byte is ' '..='~')
+}
+
+fn parse_name(body: [u8]) -> Name? { Name.of(try body.utf8()) }
+
+fn parse_function(tag: u8, body: [u8]) -> Function? {
+  if tag == hub_tag and body.size == 1 { return :hub(try Positive8.of(body[0])) }
+  if tag == valve_tag and body.size == 1 { return :valve(try Positive8.of(body[0])) }
+  if tag == stirrer_tag and body.size == 2 { return :stirrer(try Positive16.of(body.load_le16(0))) }
+  if tag != pump_tag or body.size != 6 { return none }
+
+  :pump(PumpLimits {
+    microliters_per_tick: try Positive16.of(body.load_le16(0)),
+    max_microliters: try Positive32.of(body.load_le32(2)),
+  })
+}
