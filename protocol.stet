@@ -33,3 +33,30 @@ Fault is Shown {
 pub type StartReply = working(Positive32) | fault(Fault)
 
 pub type FinalReply = done | fault(Fault)
+
+// One port of one hub. Ports are numbered from 0.
+pub data Socket { hub: Address, port: u8 }
+
+// The hardware, as the stack sees it. Anything may be plugged in or pulled out between any two
+// calls. A call that returns none got no answer, as when nothing has that address any more.
+pub trait Wire {
+  // Cuts the power to every device for a moment, and returns the number of ports on the root hub.
+  reset(edit self) -> u8
+
+  // Lets one tick pass.
+  tick(edit self)
+
+  // Returns a socket, on a hub that has an address, where something was plugged in or pulled out
+  // since the socket was last returned or given to `assign`. Whatever the stack knew there is gone.
+  next_change(edit self) -> Socket?
+
+  // Gives an address to the device in a socket. Returns false if there's no device there.
+  assign(edit self, socket: Socket, address: Address) -> Bool
+
+  describe(edit self, address: Address) -> List<u8>?
+
+  // A device works on one command at a time. Its result has to be collected before the next starts,
+  // and no sooner than the device asked.
+  start(edit self, address: Address, command: Command) -> StartReply?
+  collect(edit self, address: Address) -> FinalReply?
+}
