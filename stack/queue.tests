@@ -1,0 +1,65 @@
+import ../protocol { FinalReply, Socket, StartReply }
+
+// A wire that gives the same replies every time, and notes each command's argument.
+type Scripted { start_reply: StartReply?, final_reply: FinalReply?, sent: List<u32> = [] }
+
+Scripted is Wire {
+  fn reset(edit self) -> u8 { 0 }
+  fn tick(edit self) {}
+  fn next_change(edit self) -> Socket? { none }
+  fn assign(edit self, _socket: Socket, _address: Address) -> Bool { false }
+  fn describe(edit self, _address: Address) -> List<u8>? { none }
+  fn collect(edit self, _address: Address) -> FinalReply? { @final_reply }
+
+  fn start(edit self, _address: Address, command: Command) -> StartReply? {
+    @sent.push(command.argument)
+    @start_reply
+  }
+}
+
+fn two_doses() -> Queue {
+  var queue = Queue()
+  for n in 0..2 {
+    queue.push(Transfer { id: TransferId(n), command: Command { opcode: :dose, argument: u32(n) } })
+  }
+
+  queue
+}
+
+fn ending(id: Int, outcome: Outcome) -> Ending { Ending { transfer: TransferId(id), outcome } }
+
+test "transfers go one at a time, in order" {
+  var queue = two_doses(), wire = Scripted { start_reply: :working(9), final_reply: :done }
+  for n in 0..2 {
+    expect queue.start(edit wire, 1) is none and queue.start(edit wire, 1) is none
+    expect queue.ticks_to_next_turn() == 9 and queue.collect(edit wire, 1) == ending(n, :completed)
+  }
+
+  expect wire.sent == [0, 1] and queue.ticks_to_next_turn() is none
+}
+
+test "a refused transfer fails, and the next has its turn a tick later" {
+  var queue = two_doses(), wire = Scripted { start_reply: :fault(:empty), final_reply: none }
+  expect queue.start(edit wire, 1) == ending(0, :failed(:empty)) and queue.ticks_to_next_turn() == 1
+}
+
+test "a transfer that meets silence is never sent again, and fails a tick later" {
+  is_started = each(false, true)
+  var queue = two_doses(), wire = Scripted { start_reply: none, final_reply: none }
+  if is_started { wire.start_reply = :working(9) }
+  expect queue.start(edit wire, 1) is none
+  if is_started { expect queue.collect(edit wire, 1) is none }
+
+  expect queue.start(edit wire, 1) is none and queue.ticks_to_next_turn() == 1
+  expect queue.collect(edit wire, 1) == ending(0, :failed(:no_answer)) and wire.sent == [0]
+}
+
+test "cancelling says which transfer may have reached the device" {
+  var queue = two_doses(), wire = Scripted { start_reply: none, final_reply: none }
+  if each(false, true) { wire.start_reply = :working(9) }
+  expect two_doses().cancel_all()
+    == [ending(0, :cancelled(:unsent)), ending(1, :cancelled(:unsent))]
+
+  _ = queue.start(edit wire, 1)
+  expect queue.cancel_all() == [ending(0, :cancelled(:in_flight)), ending(1, :cancelled(:unsent))]
+}
