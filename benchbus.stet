@@ -6,11 +6,16 @@
 pub module
 
 import ./description { Description, Malformed }
-import ./drivers { Driver }
+import ./drivers { Driver, Rejection, Request }
 import ./protocol { Socket, Wire, root_address }
 import ./stack/addresses { Addresses }
+import ./stack/queue { Ending, Queue, Transfer }
+import ./stack/schedule { Schedule }
 
 pub type DeviceId = addresses.DeviceId
+pub type TransferId = queue.TransferId
+pub type Outcome = queue.Outcome
+pub type Stage = queue.Stage
 
 // Why the bus won't use a device.
 pub type Refusal = malformed(Malformed) | no_answer
@@ -24,8 +29,23 @@ Refusal is Shown {
   }
 }
 
-// Each device is `attached` or `refused` after its hub, and `removed` before it.
-pub type Event = attached(DeviceId) | refused(DeviceId, Refusal) | removed(DeviceId)
+// Each device is `attached` or `refused` after its hub, and `removed` before it. Its transfers end
+// in the order they were submitted, and all before it's `removed`.
+pub type Event =
+  | attached(DeviceId)
+  | refused(DeviceId, Refusal)
+  | ended(DeviceId, TransferId, Outcome)
+  | removed(DeviceId)
+
+// Why a device can't be given transfers.
+pub table Unavailable | meaning: Str {
+  departed            | "the device has been removed"
+  no_driver           | "the device has no driver"
+}
+
+Unavailable is Shown {
+  fn text(self) -> Text { @meaning }
+}
 
 pub table FindError | meaning: Str {
   missing           | "no attached device matches"
@@ -43,6 +63,7 @@ type Device {
   description: Description? = none,
   driver: Size? = none,
   children: List<DeviceId?> = [],  // By port.
+  queue: Queue = Queue(),  // The device has one turn booked if this has any work, and else none.
 }
 
 pub type Bus<W: Wire + Owned> {
@@ -50,7 +71,10 @@ pub type Bus<W: Wire + Owned> {
   drivers: List<Driver>,
   devices: Addresses<Device> = Addresses.new(),
   events: Deque<Event> = Deque(),
-  pub readonly now: Int = 0,  // In ticks.
+  schedule: Schedule = Schedule(),
+  due: List<DeviceId> = [],  // This is only kept between steps to reuse its memory.
+  pub readonly accepted_count: Int = 0,
+  pub readonly pending_count: Int = 0,  // Transfers that were accepted and haven't ended.
 }
 
 // Takes over a bench, and discovers what's already plugged in.
@@ -62,12 +86,42 @@ pub fn Bus.new(take bench: W, take with_drivers: List<Driver> = drivers.standard
   bus
 }
 
-// Lets one tick pass, and deals with whatever has been plugged in or pulled out.
+// Has a device's driver queue a transfer. If this returns, one `ended` event will follow. If it
+// fails, nothing was queued.
+pub fn Bus.submit(edit self, id: DeviceId, request: Request) -> TransferId
+    fails Unavailable | Rejection {
+  edit device = @devices.get(id) else fail Unavailable.departed
+  driver = device.driver else fail Unavailable.no_driver
+  described = device.description else panic("a device with a driver has a description")
+  command = @drivers[driver].translate(described, request)
+
+  transfer = TransferId(@accepted_count)
+  if device.queue.ticks_to_next_turn() is none { @schedule.book(id, 1) }
+  device.queue.push(Transfer { id: transfer, command })
+  @accepted_count += 1
+  @pending_count += 1
+  transfer
+}
+
+// Lets one tick pass. The bus deals with whatever has been plugged in or pulled out, and then gives
+// a turn to each device that has a result to collect or a transfer to start.
 pub fn Bus.step(edit self) {
   @bench.tick()
-  @now += 1
   while @bench.next_change() is some(socket) { @handle_change(socket) }
+
+  @due.clear()
+  @schedule.advance(edit @due, id => @devices.get(id) is not none)
+  for at in 0..@due.size { @take_turn(@due[at]) }
 }
+
+// Steps once, and then until every transfer has ended.
+pub fn Bus.run_until_idle(edit self) {
+  @step()
+  while @pending_count > 0 { @step() }
+}
+
+// Returns how many ticks have passed.
+pub fn Bus.now(self) -> Int { @schedule.now }
 
 // Returns the oldest event that hasn't been read. Events are kept until they're read.
 pub fn Bus.next_event(edit self) -> Event? { @events.pop_front() }
@@ -101,6 +155,23 @@ fn Bus.device(self, id: DeviceId) -> edit Device {
 
 fn Bus.hub_of(self, socket: Socket) -> DeviceId {
   @devices.id_at(socket.hub) else panic("a socket's hub has an address that this bus gave it")
+}
+
+// Commands only reach the wire from here. They're kept in their device's own record, which leaves
+// `devices` in the same call that frees its address, so none is left over for the next holder.
+fn Bus.take_turn(edit self, id: DeviceId) {
+  edit work = (@devices.get(id) else panic("only a device that's present gets a turn")).queue
+  collected = work.collect(edit @bench, id.address)
+  refused = work.start(edit @bench, id.address)
+  if work.ticks_to_next_turn() is some(ticks) { @schedule.book(id, ticks) }
+
+  if collected is some(ending) { @report(id, ending) }
+  if refused is some(ending) { @report(id, ending) }
+}
+
+fn Bus.report(edit self, id: DeviceId, ending: Ending) {
+  @pending_count -= 1
+  @events.push_back(:ended(id, ending.transfer, ending.outcome))
 }
 
 // Even if the socket looks as it did, its device may have been swapped, so it's never kept.
@@ -167,7 +238,8 @@ fn Bus.remove_branch(edit self, top: DeviceId) {
   }
 
   for id in reverse branch {
-    _ = @devices.remove(id) else panic("a device is in the tree once")
+    device = @devices.remove(id) else panic("a device is in the tree once")
+    for ending in device.queue.cancel_all() { @report(id, ending) }
     @events.push_back(:removed(id))
   }
 }

@@ -1,0 +1,123 @@
+import benchbus { Bus, DeviceId, Event, Unavailable }
+import ../bench { Bench, PartId, root }
+import ../catalog { Blueprint }
+import ../drivers { Driver, Rejection }
+import ./helpers { by_serial, drain }
+
+// Plugs a part in and lets the bus find it, leaving no events to read.
+fn attach(edit bus: Bus<Bench>, blueprint: Blueprint, hub: PartId, port: u8) -> (PartId, DeviceId) {
+  part = bus.bench.plug_new(blueprint, hub, port)
+  bus.step()
+  _ = drain(edit bus)
+  (part, by_serial(bus, blueprint.description.serial))
+}
+
+test "devices dose, switch and stir side by side" {
+  var bus = Bus.new(Bench(3))
+  (pump_part, pump) = attach(edit bus, catalog.syringe_pump(1, 1000), root, 0)
+  (valve_part, valve) = attach(edit bus, catalog.valve(2, 6), root, 1)
+  (stirrer_part, stirrer) = attach(edit bus, catalog.stirrer(3), root, 2)
+
+  began = bus.now()
+  first = bus.submit(pump, :dose(50))
+  second = bus.submit(pump, :dose(50))
+  switch = bus.submit(valve, :switch(4))
+  stir = bus.submit(stirrer, :stir(300))
+  bus.run_until_idle()
+
+  expect drain(edit bus) == [
+    :ended(stirrer, stir, :completed),
+    :ended(pump, first, :completed),
+    :ended(valve, switch, :completed),
+    :ended(pump, second, :completed),
+  ]
+
+  expect bus.now() - began == 1 + 5 + 5
+  expect bus.bench.reading(pump_part).dispensed_microliters == 100
+  expect bus.bench.reading(valve_part).position == 4 and bus.bench.reading(stirrer_part).rpm == 300
+}
+
+test "pulling a hub cancels the work beneath it, and no other" {
+  var bus = Bus.new(Bench(2))
+  (hub_part, hub) = attach(edit bus, catalog.hub(1, 1), root, 0)
+  (pump_part, pump) = attach(edit bus, catalog.pump(2, 9000), hub_part, 0)
+  (_, bystander) = attach(edit bus, catalog.pump(3, 9000), root, 1)
+  running = bus.submit(pump, :dose(1000))
+  unharmed = bus.submit(bystander, :dose(1000))
+  for _ in 0..4 { bus.step() }
+
+  bus.bench.unplug(hub_part)
+  late = bus.submit(pump, :dose(1000))  // The bus hasn't noticed yet.
+  bus.run_until_idle()
+  expect drain(edit bus) == [
+    :ended(pump, running, :cancelled(:in_flight)),
+    :ended(pump, late, :cancelled(:unsent)),
+    :removed(pump),
+    :removed(hub),
+    :ended(bystander, unharmed, :completed),
+  ]
+
+  expect bus.bench.reading(pump_part).dispensed_microliters == 150
+}
+
+test "a newcomer gets none of a departed pump's commands, nor its turn" {
+  var bus = Bus.new(Bench(1))
+  (departed_part, departed) = attach(edit bus, catalog.pump(1, 9000), root, 0)
+  for _ in 0..2 { _ = bus.submit(departed, :dose(500)) }
+  bus.step()
+
+  bus.bench.unplug(departed_part)
+  (part, newcomer) = attach(edit bus, catalog.pump(2, 9000), root, 0)
+  expect newcomer.address == departed.address
+  expect bus.submit(departed, :dose(500)) fails Unavailable.departed
+
+  // This is still running when the departed pump's result would have been due.
+  own = bus.submit(newcomer, :dose(1234))
+  bus.run_until_idle()
+  expect drain(edit bus) == [Event.ended(newcomer, own, :completed)]
+  expect bus.bench.reading(part).dispensed_microliters == 1234
+}
+
+test "a transfer fails if its pump runs dry or jams, and the next is still tried" {
+  var bus = Bus.new(Bench(1))
+  (part, pump) = attach(edit bus, catalog.pump(1, 1000), root, 0)
+  too_much = bus.submit(pump, :dose(1001))
+  jammed = bus.submit(pump, :dose(500))
+  last = bus.submit(pump, :dose(10))
+  for _ in 0..3 { bus.step() }
+  bus.bench.set_jammed(part, true)
+  bus.bench.set_jammed(part, false)
+  bus.run_until_idle()
+
+  expect drain(edit bus) == [
+    :ended(pump, too_much, :failed(:empty)),
+    :ended(pump, jammed, :failed(:jammed)),
+    :ended(pump, last, :completed),
+  ]
+
+  expect bus.bench.reading(part).dispensed_microliters == 60
+}
+
+test "a request that isn't accepted leaves no trace" {
+  var bus = Bus.new(Bench(3))
+  (_, hub) = attach(edit bus, catalog.hub(1, 1), root, 0)
+  (_, valve) = attach(edit bus, catalog.valve(2, 6), root, 1)
+  _ = bus.bench.plug_new(catalog.corrupted(catalog.pump(3, 1000)), root, 2)
+  bus.step()
+  [:refused(refused, _)] = drain(edit bus) else panic("the corrupt pump is refused")
+
+  expect bus.submit(hub, :dose(1)) fails Unavailable.no_driver
+  expect bus.submit(refused, :dose(1)) fails Unavailable.no_driver
+  expect bus.submit(valve, :dose(1)) fails Rejection.wrong_kind
+  bus.run_until_idle()
+  expect bus.accepted_count == 0 and drain(edit bus).is_empty()
+}
+
+test "a syringe pump that's left to the generic driver fails its doses" {
+  generic = Driver { name: "pump", matches: [:kind(:pump)], translate: drivers.translate_standard }
+  var bus = Bus.new(Bench(1), [generic])
+  (_, pump) = attach(edit bus, catalog.syringe_pump(1, 1000), root, 0)
+  dose = bus.submit(pump, :dose(50))
+  bus.run_until_idle()
+  expect drain(edit bus) == [Event.ended(pump, dose, :failed(:unsupported))]
+}
