@@ -16,3 +16,17 @@
    as that branch.
 5. A device with a malformed description is refused, and the rest of the bench carries on.
 6. A device gets the driver that fits it best.
+
+## Other rules that a user would notice
+- A transfer that's submitted after its device is pulled, but before the next step, is accepted and
+  then cancelled as unsent.
+- A dose that had just finished when its pump was pulled is cancelled in flight, since the bus never
+  heard the result.
+- Only a removal cancels a transfer. A program can't withdraw one.
+- A refused device keeps its address and gets no commands, and is reported as removed when it's
+  pulled. Nothing beneath a refused hub is seen.
+- A hub that describes fewer ports than it has is used only on those. Hubs never get a driver.
+- The drivers are fixed when the bus is made. A device that none will have stays attached without one.
+- A part that loses power stops: a pump where it is, a valve closed and a stirrer at rest.
+- A pump fails a dose that its supply can't cover, without giving any of it.
+- Parts stay on the bench when they're unplugged, so a bench's memory grows with the parts ever added.
