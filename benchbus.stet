@@ -9,6 +9,7 @@ import ./description { Description, Malformed }
 import ./drivers { Driver, Rejection, Request }
 import ./protocol { Socket, Wire, root_address }
 import ./stack/addresses { Addresses }
+import ./stack/inbox { Inbox }
 import ./stack/queue { Ending, Queue, Transfer }
 import ./stack/schedule { Schedule }
 
@@ -70,7 +71,7 @@ pub type Bus<W: Wire + Owned> {
   pub bench: W,
   drivers: List<Driver>,
   devices: Addresses<Device> = Addresses.new(),
-  events: Deque<Event> = Deque(),
+  events: Inbox<Event> = Inbox.new(),
   schedule: Schedule = Schedule(),
   due: List<DeviceId> = [],  // This is only kept between steps to reuse its memory.
   pub readonly accepted_count: Int = 0,
@@ -106,6 +107,7 @@ pub fn Bus.submit(edit self, id: DeviceId, request: Request) -> TransferId
 // Lets one tick pass. The bus deals with whatever has been plugged in or pulled out, and then gives
 // a turn to each device that has a result to collect or a transfer to start.
 pub fn Bus.step(edit self) {
+  @events.tidy()
   @bench.tick()
   while @bench.next_change() is some(socket) { @handle_change(socket) }
 
@@ -124,7 +126,7 @@ pub fn Bus.run_until_idle(edit self) {
 pub fn Bus.now(self) -> Int { @schedule.now }
 
 // Returns the oldest event that hasn't been read. Events are kept until they're read.
-pub fn Bus.next_event(edit self) -> Event? { @events.pop_front() }
+pub fn Bus.next_event(edit self) -> Event? { @events.pop() }
 
 // Returns every device that's attached, including hubs and those with no driver, in order of
 // address.
@@ -171,7 +173,7 @@ fn Bus.take_turn(edit self, id: DeviceId) {
 
 fn Bus.report(edit self, id: DeviceId, ending: Ending) {
   @pending_count -= 1
-  @events.push_back(:ended(id, ending.transfer, ending.outcome))
+  @events.push(:ended(id, ending.transfer, ending.outcome))
 }
 
 // Even if the socket looks as it did, its device may have been swapped, so it's never kept.
@@ -205,7 +207,7 @@ fn Bus.admit(edit self, socket: Socket) -> DeviceId? {
   @device(hub).children[socket.port] = id
 
   described = @read_description(id) catch refusal {
-    @events.push_back(:refused(id, refusal))
+    @events.push(:refused(id, refusal))
     return id
   }
 
@@ -216,7 +218,7 @@ fn Bus.admit(edit self, socket: Socket) -> DeviceId? {
   }
 
   @device(id).description = described
-  @events.push_back(:attached(id))
+  @events.push(:attached(id))
   id
 }
 
@@ -240,6 +242,6 @@ fn Bus.remove_branch(edit self, top: DeviceId) {
   for id in reverse branch {
     device = @devices.remove(id) else panic("a device is in the tree once")
     for ending in device.queue.cancel_all() { @report(id, ending) }
-    @events.push_back(:removed(id))
+    @events.push(:removed(id))
   }
 }
