@@ -73,7 +73,6 @@ pub type Bus<W: Wire + Owned> {
   devices: Addresses<Device> = Addresses.new(),
   events: Inbox<Event> = Inbox.new(),
   schedule: Schedule = Schedule(),
-  due: List<DeviceId> = [],  // This is only kept between steps to reuse its memory.
   pub readonly accepted_count: Int = 0,
   pub readonly pending_count: Int = 0,  // Transfers that were accepted and haven't ended.
 }
@@ -97,7 +96,7 @@ pub fn Bus.submit(edit self, id: DeviceId, request: Request) -> TransferId
   command = @drivers[driver].translate(described, request)
 
   transfer = TransferId(@accepted_count)
-  if device.queue.ticks_to_next_turn() is none { @schedule.book(id, 1) }
+  if device.queue.ticks_to_next_turn() is none { @schedule.book(id.address, 1) }
   device.queue.push(Transfer { id: transfer, command })
   @accepted_count += 1
   @pending_count += 1
@@ -111,9 +110,26 @@ pub fn Bus.step(edit self) {
   @bench.tick()
   while @bench.next_change() is some(socket) { @handle_change(socket) }
 
-  @due.clear()
-  @schedule.advance(edit @due, id => @devices.get(id) is not none)
-  for at in 0..@due.size { @take_turn(@due[at]) }
+  // Commands only reach the wire from here. They're kept in their device's own record, which leaves
+  // `devices` in the same call that frees its address, so none is left over for the next holder.
+  var ended_count = 0
+  @schedule.advance(address => {
+    id = @devices.id_at(address) else panic("only a device that's present gets a turn")
+    edit work = (@devices.get(id) else panic("an id that was just found is present")).queue
+    if work.collect(edit @bench, address) is some(ending) {
+      @events.push(:ended(id, ending.transfer, ending.outcome))
+      ended_count += 1
+    }
+
+    if work.start(edit @bench, address) is some(ending) {
+      @events.push(:ended(id, ending.transfer, ending.outcome))
+      ended_count += 1
+    }
+
+    work.ticks_to_next_turn()
+  })
+
+  @pending_count -= ended_count
 }
 
 // Steps once, and then until every transfer has ended.
@@ -159,18 +175,6 @@ fn Bus.hub_of(self, socket: Socket) -> DeviceId {
   @devices.id_at(socket.hub) else panic("a socket's hub has an address that this bus gave it")
 }
 
-// Commands only reach the wire from here. They're kept in their device's own record, which leaves
-// `devices` in the same call that frees its address, so none is left over for the next holder.
-fn Bus.take_turn(edit self, id: DeviceId) {
-  edit work = (@devices.get(id) else panic("only a device that's present gets a turn")).queue
-  collected = work.collect(edit @bench, id.address)
-  refused = work.start(edit @bench, id.address)
-  if work.ticks_to_next_turn() is some(ticks) { @schedule.book(id, ticks) }
-
-  if collected is some(ending) { @report(id, ending) }
-  if refused is some(ending) { @report(id, ending) }
-}
-
 fn Bus.report(edit self, id: DeviceId, ending: Ending) {
   @pending_count -= 1
   @events.push(:ended(id, ending.transfer, ending.outcome))
@@ -203,6 +207,7 @@ fn Bus.discover(edit self, top: Socket) {
 fn Bus.admit(edit self, socket: Socket) -> DeviceId? {
   if not @bench.assign(socket, @devices.next_address()) { return none }
   id = @devices.add(Device { socket })
+  @schedule.make_room(id.address)
   hub = @hub_of(socket)
   @device(hub).children[socket.port] = id
 
@@ -241,6 +246,7 @@ fn Bus.remove_branch(edit self, top: DeviceId) {
 
   for id in reverse branch {
     device = @devices.remove(id) else panic("a device is in the tree once")
+    if device.queue.ticks_to_next_turn() is not none { @schedule.cancel(id.address) }
     for ending in device.queue.cancel_all() { @report(id, ending) }
     @events.push(:removed(id))
   }

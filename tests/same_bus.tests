@@ -8,7 +8,6 @@ import ../catalog
 import ../description { Description, Positive32 }
 import ../drivers { Driver, Rejection, Request }
 import ../protocol { Address, Command, FinalReply, Socket, StartReply, Wire }
-import ./helpers { drain }
 import ./plain/plain_bus
 import ./plain/plain_stack
 import ./samples { any_blueprint, any_number }
