@@ -7,8 +7,9 @@ pub module
 
 import ./description { Description, Malformed }
 import ./drivers { Driver, Rejection, Request }
-import ./protocol { Socket, Wire, root_address }
+import ./protocol { Address, Socket, Wire, root_address }
 import ./stack/addresses { Addresses }
+import ./stack/directory { Directory }
 import ./stack/inbox { Inbox }
 import ./stack/queue { Ending, Queue, Transfer }
 import ./stack/schedule { Schedule }
@@ -61,7 +62,6 @@ FindError is Shown {
 // keeps its address until it's pulled out, since it may still answer to it.
 type Device {
   socket: Socket?,
-  description: Description? = none,
   driver: Size? = none,
   children: List<DeviceId?> = [],  // By port.
   queue: Queue = Queue(),  // The device has one turn booked if this has any work, and else none.
@@ -71,6 +71,7 @@ pub type Bus<W: Wire + Owned> {
   pub bench: W,
   drivers: List<Driver>,
   devices: Addresses<Device> = Addresses.new(),
+  directory: Directory = Directory(),
   events: Inbox<Event> = Inbox.new(),
   schedule: Schedule = Schedule(),
   pub readonly accepted_count: Int = 0,
@@ -92,7 +93,7 @@ pub fn Bus.submit(edit self, id: DeviceId, request: Request) -> TransferId
     fails Unavailable | Rejection {
   edit device = @devices.get(id) else fail Unavailable.departed
   driver = device.driver else fail Unavailable.no_driver
-  described = device.description else panic("a device with a driver has a description")
+  described = @directory.get(id) else panic("a device with a driver has a description")
   command = @drivers[driver].translate(described, request)
 
   transfer = TransferId(@accepted_count)
@@ -147,20 +148,20 @@ pub fn Bus.next_event(edit self) -> Event? { @events.pop() }
 // Returns every device that's attached, including hubs and those with no driver, in order of
 // address.
 pub fn Bus.attached(self) -> List<DeviceId> {
-  @devices.ids().filter(id => @description(id) is not none)
+  @directory.addresses().map(address => @id_at(address))
 }
 
 // Returns the one attached device whose description passes a test.
 pub fn Bus.find(self, matches: fn(Description) -> Bool) -> DeviceId fails FindError {
-  found = @devices.ids().filter(id => @description(id) is some(device) and matches(device))
-  if found.size > 1 { fail :ambiguous }
-  found.first() else fail :missing
+  match @directory.search(matches) {
+    :nothing => fail :missing
+    :one(address) => @id_at(address)
+    :several => fail :ambiguous
+  }
 }
 
 // Returns none if the device was refused or has been removed.
-pub fn Bus.description(self, id: DeviceId) -> read Description? {
-  try @devices.get(id)?.description
-}
+pub fn Bus.description(self, id: DeviceId) -> read Description? { @directory.get(id) }
 
 pub fn Bus.driver_name(self, id: DeviceId) -> Str? { @drivers[try @devices.get(id)?.driver].name }
 
@@ -171,8 +172,8 @@ fn Bus.device(self, id: DeviceId) -> edit Device {
   @devices.get(id) else panic("the tree only links devices that are present")
 }
 
-fn Bus.hub_of(self, socket: Socket) -> DeviceId {
-  @devices.id_at(socket.hub) else panic("a socket's hub has an address that this bus gave it")
+fn Bus.id_at(self, address: Address) -> DeviceId {
+  @devices.id_at(address) else panic("the address is one that this bus gave out")
 }
 
 fn Bus.report(edit self, id: DeviceId, ending: Ending) {
@@ -182,7 +183,7 @@ fn Bus.report(edit self, id: DeviceId, ending: Ending) {
 
 // Even if the socket looks as it did, its device may have been swapped, so it's never kept.
 fn Bus.handle_change(edit self, socket: Socket) {
-  edit hub = @device(@hub_of(socket))
+  edit hub = @device(@id_at(socket.hub))
 
   // A refused hub has no ports that the bus uses, and another may have more than it describes.
   if socket.port >= hub.children.size { return }
@@ -208,7 +209,7 @@ fn Bus.admit(edit self, socket: Socket) -> DeviceId? {
   if not @bench.assign(socket, @devices.next_address()) { return none }
   id = @devices.add(Device { socket })
   @schedule.make_room(id.address)
-  hub = @hub_of(socket)
+  hub = @id_at(socket.hub)
   @device(hub).children[socket.port] = id
 
   described = @read_description(id) catch refusal {
@@ -222,7 +223,7 @@ fn Bus.admit(edit self, socket: Socket) -> DeviceId? {
     @device(id).driver = drivers.best(@drivers, described)
   }
 
-  @device(id).description = described
+  @directory.put(id, described)
   @events.push(:attached(id))
   id
 }
@@ -246,6 +247,7 @@ fn Bus.remove_branch(edit self, top: DeviceId) {
 
   for id in reverse branch {
     device = @devices.remove(id) else panic("a device is in the tree once")
+    @directory.clear(id.address)
     if device.queue.ticks_to_next_turn() is not none { @schedule.cancel(id.address) }
     for ending in device.queue.cancel_all() { @report(id, ending) }
     @events.push(:removed(id))

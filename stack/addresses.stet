@@ -4,7 +4,10 @@
 import ../protocol { Address }
 
 // One stay of one device on the bus. Use it only with the bus that it came from.
-pub type DeviceId { pub readonly address: Address, arrival: Int }
+pub type DeviceId { pub readonly address: Address, internal readonly arrival: Int }
+
+// No id has this for its arrival.
+internal const no_arrival = -1
 
 pub DeviceId is Equal
 
@@ -67,16 +70,6 @@ pub fn Addresses.get(self, id: DeviceId) -> edit T? {
 pub fn Addresses.id_at(self, address: Address) -> DeviceId? {
   slot = try @slots.get(address)
   if slot.device is none { none } else { DeviceId { address, arrival: slot.arrival } }
-}
-
-// Returns every device's id, in order of address.
-pub fn Addresses.ids(self) -> List<DeviceId> {
-  var ids = List<DeviceId>()
-  for address in 0..@slots.size {
-    if @id_at(Address(address)) is some(id) { ids.push(id) }
-  }
-
-  ids
 }
 
 // Whether an id's turn has come and gone. `add` and `remove` both claim that this stays true.

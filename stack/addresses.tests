@@ -13,5 +13,5 @@ test "a steady turnover needs no more addresses" {
   var table = Addresses<Int>.new()
   resident = table.add(-1)
   for n in 0..1000 { expect table.remove(table.add(n)) == n }
-  expect table.next_address() == 1 and table.ids() == [resident]
+  expect table.next_address() == 1 and table.id_at(0) == resident and table.id_at(1) is none
 }
