@@ -58,19 +58,21 @@ FindError is Shown {
   fn text(self) -> Text { @meaning }
 }
 
-// The root hub has no socket and no description. A refused device has no description either, but it
-// keeps its address until it's pulled out, since it may still answer to it.
+// What's needed for each transfer.
 type Device {
-  socket: Socket?,
-  driver: Size? = none,
-  children: List<DeviceId?> = [],  // By port.
   queue: Queue = Queue(),  // The device has one turn booked if this has any work, and else none.
+  driver: u32? = none,
 }
+
+// A device's place in the tree. The root hub has no socket. A refused device keeps its place and
+// its address until it's pulled out, since it may still answer to it.
+type Node { socket: Socket? = none, children: List<DeviceId?> = [] }
 
 pub type Bus<W: Wire + Owned> {
   pub bench: W,
   drivers: List<Driver>,
   devices: Addresses<Device> = Addresses.new(),
+  tree: List<Node> = [],  // By address.
   directory: Directory = Directory(),
   events: Inbox<Event> = Inbox.new(),
   schedule: Schedule = Schedule(),
@@ -82,7 +84,8 @@ pub type Bus<W: Wire + Owned> {
 pub fn Bus.new(take bench: W, take with_drivers: List<Driver> = drivers.standard()) -> Bus<W> {
   var bus = Bus { bench, drivers: with_drivers }
   port_count = bus.bench.reset()
-  _ = bus.devices.add(Device { socket: none, children: List.filled(port_count, none) })
+  _ = bus.devices.add(() => Device {})
+  bus.tree.push(Node { children: List.filled(port_count, none) })
   for port in 0..port_count { bus.discover(Socket { hub: root_address, port }) }
   bus
 }
@@ -97,7 +100,7 @@ pub fn Bus.submit(edit self, id: DeviceId, request: Request) -> TransferId
   command = @drivers[driver].translate(described, request)
 
   transfer = TransferId(@accepted_count)
-  if device.queue.ticks_to_next_turn() is none { @schedule.book(id.address, 1) }
+  if device.queue.is_empty() { @schedule.book(id.address, 1) }
   device.queue.push(Transfer { id: transfer, command })
   @accepted_count += 1
   @pending_count += 1
@@ -111,8 +114,8 @@ pub fn Bus.step(edit self) {
   @bench.tick()
   while @bench.next_change() is some(socket) { @handle_change(socket) }
 
-  // Commands only reach the wire from here. They're kept in their device's own record, which leaves
-  // `devices` in the same call that frees its address, so none is left over for the next holder.
+  // Commands only reach the wire from here. They're kept in their device's own queue, which is
+  // emptied before its address is freed, so none is left over for the next holder.
   var ended_count = 0
   @schedule.advance(address => {
     id = @devices.id_at(address) else panic("only a device that's present gets a turn")
@@ -166,7 +169,9 @@ pub fn Bus.description(self, id: DeviceId) -> read Description? { @directory.get
 pub fn Bus.driver_name(self, id: DeviceId) -> Str? { @drivers[try @devices.get(id)?.driver].name }
 
 // Returns where a device is plugged in, even if it was refused.
-pub fn Bus.socket(self, id: DeviceId) -> Socket? { @devices.get(id)?.socket }
+pub fn Bus.socket(self, id: DeviceId) -> Socket? {
+  if @devices.get(id) is none { none } else { @tree[id.address].socket }
+}
 
 fn Bus.device(self, id: DeviceId) -> edit Device {
   @devices.get(id) else panic("the tree only links devices that are present")
@@ -176,14 +181,9 @@ fn Bus.id_at(self, address: Address) -> DeviceId {
   @devices.id_at(address) else panic("the address is one that this bus gave out")
 }
 
-fn Bus.report(edit self, id: DeviceId, ending: Ending) {
-  @pending_count -= 1
-  @events.push(:ended(id, ending.transfer, ending.outcome))
-}
-
 // Even if the socket looks as it did, its device may have been swapped, so it's never kept.
 fn Bus.handle_change(edit self, socket: Socket) {
-  edit hub = @device(@id_at(socket.hub))
+  edit hub = @tree[@id_at(socket.hub).address]
 
   // A refused hub has no ports that the bus uses, and another may have more than it describes.
   if socket.port >= hub.children.size { return }
@@ -197,7 +197,7 @@ fn Bus.discover(edit self, top: Socket) {
   var unvisited: List<Socket> = [top]
   while unvisited.pop() is some(socket) {
     id = @admit(socket) else continue
-    for port in reverse 0..@device(id).children.size {
+    for port in reverse 0..@tree[id.address].children.size {
       unvisited.push(Socket { hub: id.address, port: u8(port) })
     }
   }
@@ -207,10 +207,11 @@ fn Bus.discover(edit self, top: Socket) {
 // socket is empty.
 fn Bus.admit(edit self, socket: Socket) -> DeviceId? {
   if not @bench.assign(socket, @devices.next_address()) { return none }
-  id = @devices.add(Device { socket })
+  id = @devices.add(() => Device {})
+  if id.address == @tree.size { @tree.push(Node {}) }
+  @tree[id.address].socket = socket
   @schedule.make_room(id.address)
-  hub = @id_at(socket.hub)
-  @device(hub).children[socket.port] = id
+  @tree[socket.hub].children[socket.port] = id
 
   described = @read_description(id) catch refusal {
     @events.push(:refused(id, refusal))
@@ -218,9 +219,9 @@ fn Bus.admit(edit self, socket: Socket) -> DeviceId? {
   }
 
   if described.function is :hub(port_count) {
-    @device(id).children = List.filled(port_count, none)
+    @tree[id.address].children.grow_to(port_count, none)
   } else {
-    @device(id).driver = drivers.best(@drivers, described)
+    @device(id).driver = drivers.best(@drivers, described).map(u32)
   }
 
   @directory.put(id, described)
@@ -238,7 +239,7 @@ fn Bus.read_description(edit self, id: DeviceId) -> Description fails Refusal {
 fn Bus.remove_branch(edit self, top: DeviceId) {
   var branch: List<DeviceId> = [top], at = 0
   while at < branch.size {
-    for child in @device(branch[at]).children {
+    for child in @tree[branch[at].address].children {
       if child is some(id) { branch.push(id) }
     }
 
@@ -246,10 +247,17 @@ fn Bus.remove_branch(edit self, top: DeviceId) {
   }
 
   for id in reverse branch {
-    device = @devices.remove(id) else panic("a device is in the tree once")
+    edit device = @device(id)
+    device.driver = none
+    if not device.queue.is_empty() { @schedule.cancel(id.address) }
+    while device.queue.cancel_first() is some(ending) {
+      @pending_count -= 1
+      @events.push(:ended(id, ending.transfer, ending.outcome))
+    }
+
+    @tree[id.address].children.clear()
     @directory.clear(id.address)
-    if device.queue.ticks_to_next_turn() is not none { @schedule.cancel(id.address) }
-    for ending in device.queue.cancel_all() { @report(id, ending) }
+    _ = @devices.remove(id)
     @events.push(:removed(id))
   }
 }

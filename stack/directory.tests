@@ -3,7 +3,7 @@ import ./addresses { Addresses }
 
 fn some_ids(count: Int) -> List<DeviceId> {
   var table = Addresses<Int>.new()
-  List.filled_by(count, n => table.add(n))
+  List.filled_by(count, n => table.add(() => n))
 }
 
 test "a search finds a device wherever it is, and only while it's listed" {

@@ -1,6 +1,7 @@
 // One device's transfers. They go to the device one at a time and in order, and none is sent twice.
 // A transfer leaves the queue only as an Ending.
 
+import hint
 import ../description { Positive32 }
 import ../protocol { Address, Command, Fault, Wire }
 
@@ -18,24 +19,40 @@ pub data Transfer { id: TransferId, command: Command }
 // an unanswered transfer waits a tick for the removal to cancel it, and only then fails.
 type Progress = unsent | working(Positive32) | unanswered
 
-pub type Queue { transfers: Deque<Transfer> = Deque(), first: Progress = :unsent }
-  claim @first is :unsent or @transfers.size > 0
+const smallest_ring = 4
+const largest_spare_ring = 64  // A larger one is freed when its transfers are cancelled.
 
-pub fn Queue.new() -> Queue { Queue {} }
+const filler = Transfer { id: TransferId(0), command: Command { opcode: :dose, argument: 0 } }
 
-pub fn Queue.push(edit self, transfer: Transfer) {
-  claim @pending() == (old self).pending() + [transfer]
+type Ring = List<Transfer> where it.size.is_power_of_two()
 
-  @transfers.push_back(transfer)
+// The counts only go up, and a transfer's place in the ring is its count modulo the ring's size.
+pub type Queue { ring: Ring, ended: Int = 0, pushed: Int = 0, first: Progress = :unsent }
+  tested claim 0 <= @ended <= @pushed <= @ended + @ring.size
+  tested claim @first is :unsent or @ended < @pushed
+
+pub fn Queue.new() -> Queue { Queue { ring: List.filled(smallest_ring, filler) } }
+
+pub inline fn Queue.is_empty(self) -> Bool {
+  tested claim result == @pending().is_empty()
+
+  @ended == @pushed
+}
+
+pub inline fn Queue.push(edit self, transfer: Transfer) {
+  tested claim @pending() == (old self).pending() + [transfer]
+
+  if @pushed - @ended == @ring.size { @grow() }
+  pushed = @pushed
+  @pushed += 1
+  @slot(pushed) = transfer
 }
 
 // Asks for the result of the transfer that's in flight, if there is one.
-pub fn Queue.collect<W: Wire>(edit self, edit wire: W, address: Address) -> Ending? {
-  claim only_ended((old self).pending(), @pending(), result)
+pub inline fn Queue.collect<W: Wire>(edit self, edit wire: W, address: Address) -> Ending? {
+  tested claim only_ended((old self).pending(), @pending(), result)
 
   match @first {
-    :unsent => none
-    :unanswered => @end_first(:failed(:no_answer))
     :working(_) => match wire.collect(address) {
       some(:done) => @end_first(:completed)
       some(:fault(fault)) => @end_first(:failed(fault))
@@ -44,18 +61,19 @@ pub fn Queue.collect<W: Wire>(edit self, edit wire: W, address: Address) -> Endi
         none
       }
     }
+    :unsent => none
+    :unanswered => @end_first(:failed(:no_answer))
   }
 }
 
 // Sends the next transfer, unless one is in flight. Returns its ending if the device refuses it.
-pub fn Queue.start<W: Wire>(edit self, edit wire: W, address: Address) -> Ending? {
-  claim only_ended((old self).pending(), @pending(), result)
+pub inline fn Queue.start<W: Wire>(edit self, edit wire: W, address: Address) -> Ending? {
+  tested claim only_ended((old self).pending(), @pending(), result)
 
-  if @first is not :unsent { return none }
-  command = try @transfers.first()?.command
-  match wire.start(address, command) {
-    some(:fault(fault)) => return @end_first(:failed(fault))
+  if @first is not :unsent or @is_empty() { return none }
+  match wire.start(address, @slot(@ended).command) {
     some(:working(ticks)) => @first = :working(ticks)
+    some(:fault(fault)) => return @end_first(:failed(fault))
     none => @first = :unanswered
   }
 
@@ -63,32 +81,49 @@ pub fn Queue.start<W: Wire>(edit self, edit wire: W, address: Address) -> Ending
 }
 
 // Returns how long the device should be left alone after `start`, or none if it has no more work.
-pub fn Queue.ticks_to_next_turn(self) -> Positive32? {
-  claim (result is none) == @pending().is_empty()
+pub inline fn Queue.ticks_to_next_turn(self) -> Positive32? {
+  tested claim (result is none) == @pending().is_empty()
 
-  if @first is :working(ticks) { ticks } else if @transfers.is_empty() { none } else { 1 }
+  if @first is :working(ticks) { ticks } else if @is_empty() { none } else { 1 }
 }
 
-// Ends every transfer, in order.
-pub fn Queue.cancel_all(take self) -> List<Ending> {
-  claim result.size == (old self).pending().size
-  claim every i, transfer in (old self).pending() {
-    result[i].transfer == transfer.id and result[i].outcome is :cancelled(_)
+// Cancels the first transfer. Returns none once there are none left.
+pub inline fn Queue.cancel_first(edit self) -> Ending? {
+  tested claim only_ended((old self).pending(), @pending(), result)
+  tested claim if result is some(ending) {
+    ending.outcome is :cancelled(_)
+  } else {
+    @pending().is_empty()
   }
 
-  var endings =
-    @transfers.map(transfer => Ending { transfer: transfer.id, outcome: :cancelled(:unsent) })
-  if @first is not :unsent { endings[0].outcome = :cancelled(:in_flight) }
-  endings
+  if not @is_empty() {
+    return @end_first(:cancelled(if @first is :unsent { :unsent } else { :in_flight }))
+  }
+
+  if @ring.size > largest_spare_ring { self = Queue() }
+  none
 }
 
-fn Queue.end_first(edit self, outcome: Outcome) -> Ending {
-  transfer = @transfers.pop_front() else panic("a transfer is in flight")
+inline fn Queue.end_first(edit self, outcome: Outcome) -> Ending {
+  proved require @ended < @pushed
+
+  transfer = @slot(@ended).id
+  @ended += 1
   @first = :unsent
-  Ending { transfer: transfer.id, outcome }
+  Ending { transfer, outcome }
 }
 
-pub spec fn Queue.pending(self) -> [Transfer] { @transfers.into_list() }
+fn Queue.slot(self, count: Int) -> edit Transfer { @ring[count & (@ring.size - 1)] }
+
+// With two copies of the ring end to end, each transfer is at its place for the new size too.
+fn Queue.grow(edit self) {
+  hint.no_inline()
+  @ring = @ring.repeat(2)
+}
+
+pub spec fn Queue.pending(self) -> [Transfer] {
+  List.filled_by(@pushed - @ended, n => @ring[(@ended + n) % @ring.size])
+}
 
 // Either nothing ended and the queue is as it was, or its first transfer ended and the rest remain.
 spec fn only_ended(before: [Transfer], after: [Transfer], ending: Ending?) -> Bool {

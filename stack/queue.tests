@@ -26,6 +26,13 @@ fn two_doses() -> Queue {
   queue
 }
 
+fn cancel_all(take queue: Queue) -> List<Ending> {
+  var rest = take queue, endings = List<Ending>()
+  while rest.cancel_first() is some(cancelled) { endings.push(cancelled) }
+  expect rest.is_empty() and rest.ring.size <= largest_spare_ring
+  endings
+}
+
 fn ending(id: Int, outcome: Outcome) -> Ending { Ending { transfer: TransferId(id), outcome } }
 
 test "transfers go one at a time, in order" {
@@ -57,9 +64,20 @@ test "a transfer that meets silence is never sent again, and fails a tick later"
 test "cancelling says which transfer may have reached the device" {
   var queue = two_doses(), wire = Scripted { start_reply: none, final_reply: none }
   if each(false, true) { wire.start_reply = :working(9) }
-  expect two_doses().cancel_all()
-    == [ending(0, :cancelled(:unsent)), ending(1, :cancelled(:unsent))]
+  expect cancel_all(two_doses()) == [ending(0, :cancelled(:unsent)), ending(1, :cancelled(:unsent))]
 
   _ = queue.start(edit wire, 1)
-  expect queue.cancel_all() == [ending(0, :cancelled(:in_flight)), ending(1, :cancelled(:unsent))]
+  expect cancel_all(queue) == [ending(0, :cancelled(:in_flight)), ending(1, :cancelled(:unsent))]
+}
+
+test "a queue keeps its order as it grows, wherever in the ring it had got to" {
+  done = each(0..9)
+  waiting = each(4, 5, 9, 100)
+  var queue = Queue()
+  for n in 0..done + waiting {
+    queue.push(Transfer { ..filler, id: TransferId(n) })
+    if n < done { _ = queue.cancel_first() }
+  }
+
+  expect cancel_all(queue) == List.filled_by(waiting, n => ending(done + n, :cancelled(:unsent)))
 }
