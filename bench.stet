@@ -23,7 +23,7 @@ type Port { occupant: PartId? = none, has_changed: Bool = false }
 
 type Part {
   description: List<u8>,
-  instrument: Instrument,
+  instrument: Instrument,  // This is out of date while the part has an address.
   ports: List<Port>,
   place: Place? = none,
   address: Address? = none,
@@ -31,7 +31,11 @@ type Part {
 
 pub unique type Bench {
   parts: List<Part>,
-  holders: List<PartId?>,           // By address. The stack hands out small ones.
+
+  // These are by address. The stack hands out small ones.
+  holders: List<PartId?> = [],
+  instruments: List<Instrument?> = [],
+
   changes: Deque<Place> = Deque(),  // A place here is stale unless its port says `has_changed`.
   now: Int = 0,
 }
@@ -50,9 +54,9 @@ PlugError is Shown {
 }
 
 pub fn Bench.new(root_ports: Positive8) -> Bench {
-  var bench = Bench { parts: [], holders: [root] }
+  var bench = Bench { parts: [] }
   _ = bench.add(catalog.hub(0, root_ports))
-  bench.part(root).address = root_address
+  bench.power_on(root, root_address)
   bench
 }
 
@@ -102,12 +106,17 @@ pub fn Bench.unplug(edit self, part: PartId) fails PlugError {
 // A jammed instrument stops what it's doing, and fails every command until the jam is cleared.
 pub fn Bench.set_jammed(edit self, part: PartId, is_jammed: Bool) {
   now = @now
-  @part(part).instrument.set_jammed(is_jammed, now)
+  @instrument(part).set_jammed(is_jammed, now)
 }
 
-pub fn Bench.reading(self, part: PartId) -> Reading { @part(part).instrument.reading(@now) }
+pub fn Bench.reading(self, part: PartId) -> Reading { @instrument(part).reading(@now) }
 
 fn Bench.part(self, id: PartId) -> edit Part { @parts[u32(id)] }
+
+fn Bench.instrument(self, id: PartId) -> edit Instrument {
+  address = @part(id).address else return @part(id).instrument
+  @instruments[address] else panic("a part that has an address has an instrument there")
+}
 
 fn Bench.holder(self, address: Address) -> PartId? { try @holders.get(address) }
 
@@ -138,12 +147,22 @@ fn Bench.branch(self, top: PartId) -> List<PartId> {
   found
 }
 
+fn Bench.power_on(edit self, id: PartId, address: Address) {
+  @holders.grow_to(Int(address) + 1, none)
+  @instruments.grow_to(Int(address) + 1, none)
+  @holders[address] = id
+  @instruments[address] = @part(id).instrument
+  @part(id).address = address
+}
+
 fn Bench.power_off(edit self, top: PartId) {
   now = @now
   for id in @branch(top) {
-    edit part = @part(id)
+    edit part = @parts[u32(id)]
+    address = part.address.take() else continue
+    part.instrument = @instruments[address].take() else panic("the part had an address")
     part.instrument.power_off(now)
-    if part.address.take() is some(address) { @holders[address] = none }
+    @holders[address] = none
   }
 }
 
@@ -177,23 +196,19 @@ pub Bench is Wire {
 
     if @holder(address) is not none { panic("two devices were given the same address") }
     if @part(id).address is not none { panic("a device was given a second address") }
-    @holders.grow_to(Int(address) + 1, none)
-    @holders[address] = id
-    @part(id).address = address
+    @power_on(id, address)
     true
   }
 
   fn describe(edit self, address: Address) -> List<u8>? { @part(try @holder(address)).description }
 
-  fn start(edit self, address: Address, command: Command) -> StartReply? {
-    id = try @holder(address)
-    now = @now
-    @part(id).instrument.start(command, now)
+  inline fn start(edit self, address: Address, command: Command) -> StartReply? {
+    edit device = try (try @instruments.get(address))
+    device.start(command, @now)
   }
 
-  fn collect(edit self, address: Address) -> FinalReply? {
-    id = try @holder(address)
-    now = @now
-    @part(id).instrument.collect(now)
+  inline fn collect(edit self, address: Address) -> FinalReply? {
+    edit device = try (try @instruments.get(address))
+    device.collect(@now)
   }
 }

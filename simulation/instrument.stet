@@ -1,8 +1,13 @@
 // How a simulated pump, valve or stirrer behaves. Nothing is done on each tick: a job's effect is
 // worked out from the time when somebody asks.
+//
+// Every instrument moves a level, which is the volume that it has dispensed, its position or its
+// speed. The kinds differ only in their numbers, so that starting a job has no branch on the kind,
+// which the processor couldn't predict.
 
-import ../description { Function, Positive16, Positive32, PumpLimits }
-import ../protocol { Command, Fault, FinalReply, StartReply }
+import hint
+import ../description { Function, Kind, Positive16, Positive32 }
+import ../protocol { Command, Fault, FinalReply, Opcode, StartReply }
 
 const valve_ticks_per_position = 2
 const stirrer_rpm_per_tick = 100
@@ -14,18 +19,39 @@ pub data Reading { dispensed_microliters: Int = 0, position: Int = 0, rpm: Int =
 // microliters.
 pub type Firmware = standard | stepping(Positive16)
 
-// A job works toward its target, which is a volume, a position or a speed.
-type Job = idle | running(Run) | stalled
+type Job = idle | running | stalled
 
-type Run { target: Int, started: Int, ticks: Positive32 }
+// The ticks that it takes to move a level by one, times 2^62, less a hair. Multiplying by this does
+// the work of a division that's rounded up.
+type Pace = u64
+
+fn pace_of(ticks: Int, units: Positive16) -> Pace {
+  require 1 <= ticks <= 2
+
+  ((u64(ticks) << 62) - 1) / units
+}
+
+// Even a job that has nowhere to go takes a tick.
+inline fn ticks_for(distance: u32, pace: Pace) -> Positive32 {
+  Positive32((u64(distance) << 2).mul_high(pace) + 1)
+}
 
 pub type Instrument {
-  function: Function,
-  firmware: Firmware,
-  supply_microliters: u32,
-  is_jammed: Bool = false,
+  // While a job is running, `level` is where it will end at the time `done_at`.
+  done_at: Int = 0,
+  level: u32 = 0,
+  level_before: u32 = 0,
   job: Job = :idle,
-  settled: Reading = Reading {},  // This leaves out the job that's running.
+  is_jammed: Bool = false,
+
+  kind: Kind,
+  opcode: Opcode? = none,  // The one that it knows.
+  units_per_argument: u16 = 1,
+  microliters_per_tick: u16 = 0,
+  kept_bits: u32 = 0,  // A dose is added to the level, and any other command replaces it.
+  max_amount: u32 = 0,
+  max_level: u32 = u32.max_value(),
+  pace: Pace = 0,
 }
 
 pub fn Instrument.new(
@@ -33,90 +59,102 @@ pub fn Instrument.new(
   firmware: Firmware,
   supply_microliters: u32,
 ) -> Instrument {
-  Instrument { function, firmware, supply_microliters }
-}
-
-// A pump delivers steadily. A valve or a stirrer shows its old setting until its job's time is up.
-pub fn Instrument.reading(self, now: Int) -> Reading {
-  :running(run) = @job else return @settled
-  elapsed = now - run.started
-
-  match @function {
-    :pump(limits) => {
-      delivered = if elapsed >= run.ticks {
-        run.target
-      } else {
-        elapsed * limits.microliters_per_tick
-      }
-
-      Reading { dispensed_microliters: @settled.dispensed_microliters + delivered }
+  match function {
+    :hub(_) => Instrument { kind: :hub }
+    :pump(limits) => Instrument {
+      kind: :pump,
+      opcode: if firmware is :standard { :dose } else { :push },
+      units_per_argument: if firmware is :stepping(step) { step } else { 1 },
+      microliters_per_tick: limits.microliters_per_tick,
+      kept_bits: u32.max_value(),
+      max_amount: limits.max_microliters,
+      max_level: supply_microliters,
+      pace: pace_of(1, limits.microliters_per_tick),
     }
-    :valve(_) if elapsed >= run.ticks => Reading { position: run.target }
-    :stirrer(_) if elapsed >= run.ticks => Reading { rpm: run.target }
-    :hub(_) | :valve(_) | :stirrer(_) => @settled
+    :valve(positions) => Instrument {
+      kind: :valve,
+      opcode: :turn,
+      max_amount: positions,
+      pace: pace_of(valve_ticks_per_position, 1),
+    }
+    :stirrer(max_rpm) => Instrument {
+      kind: :stirrer,
+      opcode: :spin,
+      max_amount: max_rpm,
+      pace: pace_of(1, stirrer_rpm_per_tick),
+    }
   }
 }
 
-pub fn Instrument.start(edit self, command: Command, now: Int) -> StartReply {
+pub fn Instrument.reading(self, now: Int) -> Reading {
+  level = @level_at(now)
+  match @kind {
+    :hub => Reading {}
+    :pump => Reading { dispensed_microliters: level }
+    :valve => Reading { position: level }
+    :stirrer => Reading { rpm: level }
+  }
+}
+
+// A pump delivers steadily. A valve or a stirrer shows its old setting until its job's time is up.
+fn Instrument.level_at(self, now: Int) -> u32 {
+  if @job is not :running or now >= @done_at { return @level }
+  if @kind is not :pump { return @level_before }
+
+  started = @done_at - ticks_for(@level - @level_before, @pace)
+  u32(@level_before + (now - started) * @microliters_per_tick)
+}
+
+pub inline fn Instrument.start(edit self, command: Command, now: Int) -> StartReply {
   if @job is not :idle {
     panic("a command was sent before the last one's result was collected")
   }
 
-  (target, ticks) = @plan(command) catch fault { return :fault(fault) }
-  run = Run { target, started: now, ticks: Positive32(max(ticks, 1)) }
-  @job = :running(run)
-  :working(run.ticks)
-}
-
-// Returns a command's target and the ticks that it takes to get there.
-fn Instrument.plan(self, command: Command) -> (Int, Int) fails Fault {
-  if @is_jammed { fail :jammed }
-
-  amount = Int(command.argument)
-  match (@function, @firmware, command.opcode) {
-    (:pump(limits), :standard, :dose) => @plan_dose(limits, amount)
-    (:pump(limits), :stepping(step), :push) => @plan_dose(limits, amount * step)
-    (:valve(positions), _, :turn) => {
-      if amount > positions { fail :out_of_range }
-      (amount, (amount - @settled.position).abs() * valve_ticks_per_position)
-    }
-    (:stirrer(max_rpm), _, :spin) => {
-      if amount > max_rpm { fail :out_of_range }
-      (amount, (amount - @settled.rpm).abs().ceil_div(stirrer_rpm_per_tick))
-    }
-    else => fail :unsupported
-  }
-}
-
-fn Instrument.plan_dose(self, limits: PumpLimits, microliters: Int) -> (Int, Int) fails Fault {
-  if microliters > limits.max_microliters { fail :out_of_range }
-  if microliters > @supply_microliters - @settled.dispensed_microliters { fail :empty }
-  (microliters, microliters.ceil_div(limits.microliters_per_tick))
-}
-
-pub fn Instrument.collect(edit self, now: Int) -> FinalReply {
-  reply: FinalReply = match @job {
-    :running(run) if now - run.started >= run.ticks => :done
-    :stalled => :fault(:jammed)
-    :running(_) | :idle => panic("a result was collected before it was due")
+  amount = Int(command.argument) * @units_per_argument
+  target = (@level & @kept_bits) + amount
+  if @is_jammed or @opcode != command.opcode or amount > @max_amount or target > @max_level {
+    hint.cold_path()
+    return :fault(@fault_for(command.opcode, amount))
   }
 
-  @settled = @reading(now)
+  ticks = ticks_for(u32((target - @level).abs()), @pace)
+  @level_before = @level
+  @level = u32(target)
+  @done_at = now + ticks
+  @job = :running
+  :working(ticks)
+}
+
+// Says why a command can't be carried out.
+inline fn Instrument.fault_for(self, opcode: Opcode, amount: Int) -> Fault {
+  if @is_jammed { return :jammed }
+  if @opcode != opcode { return :unsupported }
+  if amount > @max_amount { :out_of_range } else { :empty }
+}
+
+pub inline fn Instrument.collect(edit self, now: Int) -> FinalReply {
+  if @job is :running and now >= @done_at {
+    @job = :idle
+    return :done
+  }
+
+  hint.cold_path()
+  if @job is not :stalled { panic("a result was collected before it was due") }
   @job = :idle
-  reply
+  :fault(:jammed)
 }
 
 // A jam stops an unfinished job where it is. Clearing the jam doesn't resume it.
 pub fn Instrument.set_jammed(edit self, is_jammed: Bool, now: Int) {
   @is_jammed = is_jammed
-  if is_jammed and @job is :running(run) and now - run.started < run.ticks {
-    @settled = @reading(now)
+  if is_jammed and @job is :running and now < @done_at {
+    @level = @level_at(now)
     @job = :stalled
   }
 }
 
 // Without power a pump stops where it is, a valve springs closed and a stirrer stops.
 pub fn Instrument.power_off(edit self, now: Int) {
-  @settled = Reading { dispensed_microliters: @reading(now).dispensed_microliters }
+  @level = @level_at(now) & @kept_bits
   @job = :idle
 }

@@ -1,4 +1,4 @@
-const limits = PumpLimits { microliters_per_tick: 10, max_microliters: 100 }
+const limits = description.PumpLimits { microliters_per_tick: 10, max_microliters: 100 }
 
 fn dose(microliters: u32) -> Command { Command { opcode: :dose, argument: microliters } }
 
@@ -69,4 +69,12 @@ test "a stirrer takes time to change speed, and stops without power" {
   expect stirrer.collect(5) == :done and stirrer.reading(99).rpm == 450
   stirrer.power_off(99)
   expect stirrer.reading(99) == Reading {}
+}
+
+test "a pace gives the rounded-up quotient" (distance: u32, per_tick: Positive16) {
+  // The distances around a whole number of ticks are those that a rounding error would get wrong.
+  whole = Int(distance) / per_tick * per_tick
+  for near in [distance, whole - 1, whole, whole + 1, u32.max_value()].filter_map(u32.of) {
+    expect ticks_for(near, pace_of(1, per_tick)) == max(Int(near).ceil_div(per_tick), 1)
+  }
 }
