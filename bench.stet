@@ -8,6 +8,7 @@ pub module
 import ./catalog { Blueprint }
 import ./description { Positive8 }
 import ./protocol { Address, Command, FinalReply, Socket, StartReply, Wire, root_address }
+import ./simulation/designs { Designs, Make }
 import ./simulation/instrument { Instrument }
 
 pub type Reading = instrument.Reading
@@ -22,15 +23,22 @@ type Place { hub: PartId, port: u8 }
 type Port { occupant: PartId? = none, has_changed: Bool = false }
 
 type Part {
-  description: List<u8>,
-  instrument: Instrument,  // This is out of date while the part has an address.
-  ports: List<Port>,
+  make: Make,
+  port_count: u8,
+
+  // For a hub, where its ports start in the bench's list. For any other part, what it had dispensed
+  // when it last lost power.
+  state: u32,
+
+  is_jammed: Bool = false,
   place: Place? = none,
-  address: Address? = none,
+  address: Address? = none,  // Only a part that's connected to the root can have one.
 }
 
 pub unique type Bench {
-  parts: List<Part>,
+  designs: Designs = Designs(),
+  parts: List<Part> = [],
+  ports: List<Port> = [],
 
   // These are by address. The stack hands out small ones.
   holders: List<PartId?> = [],
@@ -38,6 +46,7 @@ pub unique type Bench {
 
   changes: Deque<Place> = Deque(),  // A place here is stale unless its port says `has_changed`.
   now: Int = 0,
+  scratch: List<PartId> = [],  // This is empty between calls, and only kept to reuse its memory.
 }
 
 pub table PlugError | meaning: Str {
@@ -54,7 +63,7 @@ PlugError is Shown {
 }
 
 pub fn Bench.new(root_ports: Positive8) -> Bench {
-  var bench = Bench { parts: [] }
+  var bench = Bench {}
   _ = bench.add(catalog.hub(0, root_ports))
   bench.power_on(root, root_address)
   bench
@@ -62,14 +71,10 @@ pub fn Bench.new(root_ports: Positive8) -> Bench {
 
 // Puts a new part on the bench, without plugging it in.
 pub fn Bench.add(edit self, blueprint: Blueprint) -> PartId {
-  function = blueprint.description.function
-  port_count = if function is :hub(ports) { Int(ports) } else { 0 }
-  @parts.push(Part {
-    description: blueprint.false_description else blueprint.description.encode(),
-    instrument: Instrument(function, blueprint.firmware, blueprint.supply_microliters),
-    ports: List.filled(port_count, Port {}),
-  })
-
+  port_count = if blueprint.description.function is :hub(ports) { u8(ports) } else { 0 }
+  state = if port_count > 0 { u32(@ports.size) } else { 0 }
+  for _ in 0..port_count { @ports.push(Port {}) }
+  @parts.push(Part { make: @designs.file(blueprint), port_count, state })
   PartId(u32(@parts.size - 1))
 }
 
@@ -79,11 +84,10 @@ pub fn Bench.plug(edit self, part: PartId, hub: PartId, port: u8) fails PlugErro
   if part == root { fail :built_in }
   if @part(part).place is not none { fail :already_plugged }
   @check_vacant(hub, port)
-  if @branch(part).has(hub) { fail :would_loop }
 
-  place = Place { hub, port }
-  @part(part).place = place
-  @set_occupant(place, part)
+  // The part is loose, so a hub that has an address can't be beneath it.
+  if @part(hub).address is none and @is_within(hub, part) { fail :would_loop }
+  @connect(part, Place { hub, port })
 }
 
 // Adds a new part and plugs it in.
@@ -91,7 +95,7 @@ pub fn Bench.plug_new(edit self, blueprint: Blueprint, hub: PartId, port: u8) ->
     fails PlugError {
   @check_vacant(hub, port)
   part = @add(blueprint)
-  @plug(part, hub, port)
+  @connect(part, Place { hub, port })
   part
 }
 
@@ -105,71 +109,105 @@ pub fn Bench.unplug(edit self, part: PartId) fails PlugError {
 
 // A jammed instrument stops what it's doing, and fails every command until the jam is cleared.
 pub fn Bench.set_jammed(edit self, part: PartId, is_jammed: Bool) {
+  @part(part).is_jammed = is_jammed
+  address = @part(part).address else return
   now = @now
-  @instrument(part).set_jammed(is_jammed, now)
+  @instrument_at(address).set_jammed(is_jammed, now)
 }
 
-pub fn Bench.reading(self, part: PartId) -> Reading { @instrument(part).reading(@now) }
+pub fn Bench.reading(self, part: PartId) -> Reading {
+  found = @part(part)
+  if found.address is some(address) { return @instrument_at(address).reading(@now) }
+  Reading { dispensed_microliters: if found.port_count == 0 { found.state } else { 0 } }
+}
 
 fn Bench.part(self, id: PartId) -> edit Part { @parts[u32(id)] }
 
-fn Bench.instrument(self, id: PartId) -> edit Instrument {
-  address = @part(id).address else return @part(id).instrument
+// Returns where a port is in the bench's list, or none if the part has no such port.
+inline fn Part.port_at(self, port: u8) -> Int? {
+  if port < @port_count { Int(@state) + port } else { none }
+}
+
+fn Bench.instrument_at(self, address: Address) -> edit Instrument {
   @instruments[address] else panic("a part that has an address has an instrument there")
 }
 
 fn Bench.holder(self, address: Address) -> PartId? { try @holders.get(address) }
 
 fn Bench.check_vacant(self, hub: PartId, port: u8) fails PlugError {
-  state = @part(hub).ports.get(port) else fail :no_such_port
-  if state.occupant is not none { fail :port_in_use }
+  at = @part(hub).port_at(port) else fail :no_such_port
+  if @ports[at].occupant is not none { fail :port_in_use }
+}
+
+fn Bench.connect(edit self, part: PartId, place: Place) {
+  @part(part).place = place
+  @set_occupant(place, part)
 }
 
 fn Bench.set_occupant(edit self, place: Place, occupant: PartId?) {
-  edit hub = @part(place.hub)
-  hub.ports[place.port].occupant = occupant
-  if hub.address is not none and not replace(edit hub.ports[place.port].has_changed, true) {
+  hub = @part(place.hub)
+  edit port = @ports[Int(hub.state) + place.port]
+  port.occupant = occupant
+  if hub.address is not none and not replace(edit port.has_changed, true) {
     @changes.push_back(place)
   }
 }
 
-// Returns a part and everything beneath it.
-fn Bench.branch(self, top: PartId) -> List<PartId> {
-  var found: List<PartId> = [top], at = 0
-  while at < found.size {
-    for port in @part(found[at]).ports {
-      if port.occupant is some(child) { found.push(child) }
-    }
+inline fn Bench.add_children(self, hub: Part, edit found: List<PartId>) {
+  for port in 0..hub.port_count {
+    if @ports[Int(hub.state) + port].occupant is some(child) { found.push(child) }
+  }
+}
 
-    at += 1
+// Whether a hub is `top`, or is beneath it.
+fn Bench.is_within(self, hub: PartId, top: PartId) -> Bool {
+  if @part(top).port_count == 0 { return false }
+
+  var unvisited: List<PartId> = [top]
+  while unvisited.pop() is some(id) {
+    if id == hub { return true }
+    @add_children(@part(id), edit unvisited)
   }
 
-  found
+  false
 }
 
 fn Bench.power_on(edit self, id: PartId, address: Address) {
-  @holders.grow_to(Int(address) + 1, none)
-  @instruments.grow_to(Int(address) + 1, none)
+  if address >= @holders.size {
+    @holders.grow_to(Int(address) + 1, none)
+    @instruments.grow_to(Int(address) + 1, none)
+  }
+
+  edit part = @parts[u32(id)]
+  if part.address is not none { panic("a device was given a second address") }
+  part.address = address
   @holders[address] = id
-  @instruments[address] = @part(id).instrument
-  @part(id).address = address
+  @instruments[address] = @designs.instrument(part.make, part.state, part.is_jammed)
 }
 
+// Nothing beneath a part that has no address has one, so the walk stops there.
 fn Bench.power_off(edit self, top: PartId) {
-  now = @now
-  for id in @branch(top) {
-    edit part = @parts[u32(id)]
-    address = part.address.take() else continue
-    part.instrument = @instruments[address].take() else panic("the part had an address")
-    part.instrument.power_off(now)
+  var unvisited = @scratch.take()
+  unvisited.push(top)
+  while unvisited.pop() is some(id) {
+    address = @part(id).address.take() else continue
+    now = @now
+    dispensed = @instrument_at(address).power_off(now)
+    @instruments[address] = none
     @holders[address] = none
+    if @part(id).port_count == 0 { @part(id).state = dispensed }
+    @add_children(@part(id), edit unvisited)
   }
+
+  @scratch = unvisited
 }
 
 pub Bench is Wire {
   fn reset(edit self) -> u8 {
-    for child in @part(root).ports.filter_map(port => port.occupant) { @power_off(child) }
-    u8(@part(root).ports.size)
+    var children = List<PartId>()
+    @add_children(@part(root), edit children)
+    for child in children { @power_off(child) }
+    @part(root).port_count
   }
 
   fn tick(edit self) { @now += 1 }
@@ -178,8 +216,8 @@ pub Bench is Wire {
     while @changes.pop_front() is some(place) {
       decreases @changes.size
 
-      edit hub = @part(place.hub)
-      has_changed = replace(edit hub.ports[place.port].has_changed, false)
+      hub = @part(place.hub)
+      has_changed = replace(edit @ports[Int(hub.state) + place.port].has_changed, false)
       if has_changed and hub.address is some(address) {
         return Socket { hub: address, port: place.port }
       }
@@ -190,17 +228,19 @@ pub Bench is Wire {
 
   fn assign(edit self, socket: Socket, address: Address) -> Bool {
     hub = @holder(socket.hub) else return false
-    edit port = @part(hub).ports.get(socket.port) else return false
+    at = @part(hub).port_at(socket.port) else return false
+    edit port = @ports[at]
     port.has_changed = false
     id = port.occupant else return false
 
     if @holder(address) is not none { panic("two devices were given the same address") }
-    if @part(id).address is not none { panic("a device was given a second address") }
     @power_on(id, address)
     true
   }
 
-  fn describe(edit self, address: Address) -> List<u8>? { @part(try @holder(address)).description }
+  fn describe(edit self, address: Address) -> List<u8>? {
+    @designs.describe(@part(try @holder(address)).make)
+  }
 
   inline fn start(edit self, address: Address, command: Command) -> StartReply? {
     edit device = try (try @instruments.get(address))

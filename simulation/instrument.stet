@@ -86,6 +86,21 @@ pub fn Instrument.new(
   }
 }
 
+// Returns an instrument like this new one, but with a supply and a history of its own.
+pub inline fn Instrument.at_rest(
+  self,
+  supply_microliters: u32,
+  dispensed_microliters: u32,
+  is_jammed: Bool,
+) -> Instrument {
+  Instrument {
+    ..self,
+    level: dispensed_microliters & @kept_bits,
+    max_level: supply_microliters | ~@kept_bits,
+    is_jammed,
+  }
+}
+
 pub fn Instrument.reading(self, now: Int) -> Reading {
   level = @level_at(now)
   match @kind {
@@ -153,8 +168,10 @@ pub fn Instrument.set_jammed(edit self, is_jammed: Bool, now: Int) {
   }
 }
 
-// Without power a pump stops where it is, a valve springs closed and a stirrer stops.
-pub fn Instrument.power_off(edit self, now: Int) {
+// Without power a pump stops where it is, a valve springs closed and a stirrer stops. Returns
+// how much it has dispensed.
+pub fn Instrument.power_off(edit self, now: Int) -> ignorable u32 {
   @level = @level_at(now) & @kept_bits
   @job = :idle
+  @level
 }
