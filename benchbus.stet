@@ -5,9 +5,10 @@
 
 pub module
 
+import hint
 import ./description { Description, Malformed }
-import ./drivers { Driver, Rejection, Request }
-import ./protocol { Address, Socket, Wire, root_address }
+import ./drivers { Driver, Rejection, Request, Shortcut }
+import ./protocol { Address, Command, Socket, Wire, root_address }
 import ./stack/addresses { Addresses }
 import ./stack/directory { Directory }
 import ./stack/inbox { Inbox }
@@ -61,12 +62,12 @@ FindError is Shown {
 // What's needed for each transfer.
 type Device {
   queue: Queue = Queue(),  // The device has one turn booked if this has any work, and else none.
-  driver: u32? = none,
+  shortcut: Shortcut = Shortcut.empty(),
 }
 
 // A device's place in the tree. The root hub has no socket. A refused device keeps its place and
 // its address until it's pulled out, since it may still answer to it.
-type Node { socket: Socket? = none, children: List<DeviceId?> = [] }
+type Node { socket: Socket? = none, driver: Size? = none, children: List<DeviceId?> = [] }
 
 pub type Bus<W: Wire + Owned> {
   pub bench: W,
@@ -92,13 +93,30 @@ pub fn Bus.new(take bench: W, take with_drivers: List<Driver> = drivers.standard
 
 // Has a device's driver queue a transfer. If this returns, one `ended` event will follow. If it
 // fails, nothing was queued.
-pub fn Bus.submit(edit self, id: DeviceId, request: Request) -> TransferId
+pub inline fn Bus.submit(edit self, id: DeviceId, request: Request) -> TransferId
     fails Unavailable | Rejection {
   edit device = @devices.get(id) else fail Unavailable.departed
-  driver = device.driver else fail Unavailable.no_driver
+  command = device.shortcut.translate(request) else return @submit_by_driver(id, request)
+  if device.queue.is_empty() or device.queue.is_full() {
+    hint.cold_path()
+    return @submit_by_driver(id, request)
+  }
+
+  transfer = TransferId(@accepted_count)
+  device.queue.push(Transfer { id: transfer, command })
+  @accepted_count += 1
+  @pending_count += 1
+  transfer
+}
+
+fn Bus.submit_by_driver(edit self, id: DeviceId, request: Request) -> TransferId
+    fails Unavailable | Rejection {
+  hint.no_inline()
+  driver = @tree[id.address].driver else fail Unavailable.no_driver
   described = @directory.get(id) else panic("a device with a driver has a description")
   command = @drivers[driver].translate(described, request)
 
+  edit device = @device(id)
   transfer = TransferId(@accepted_count)
   if device.queue.is_empty() { @schedule.book(id.address, 1) }
   device.queue.push(Transfer { id: transfer, command })
@@ -166,11 +184,13 @@ pub fn Bus.find(self, matches: fn(Description) -> Bool) -> DeviceId fails FindEr
 // Returns none if the device was refused or has been removed.
 pub fn Bus.description(self, id: DeviceId) -> read Description? { @directory.get(id) }
 
-pub fn Bus.driver_name(self, id: DeviceId) -> Str? { @drivers[try @devices.get(id)?.driver].name }
+pub fn Bus.driver_name(self, id: DeviceId) -> Str? { @drivers[try @node(id)?.driver].name }
 
 // Returns where a device is plugged in, even if it was refused.
-pub fn Bus.socket(self, id: DeviceId) -> Socket? {
-  if @devices.get(id) is none { none } else { @tree[id.address].socket }
+pub fn Bus.socket(self, id: DeviceId) -> Socket? { @node(id)?.socket }
+
+fn Bus.node(self, id: DeviceId) -> read Node? {
+  if @devices.get(id) is none { none } else { @tree[id.address] }
 }
 
 fn Bus.device(self, id: DeviceId) -> edit Device {
@@ -220,8 +240,10 @@ fn Bus.admit(edit self, socket: Socket) -> DeviceId? {
 
   if described.function is :hub(port_count) {
     @tree[id.address].children.grow_to(port_count, none)
-  } else {
-    @device(id).driver = drivers.best(@drivers, described).map(u32)
+  } else if drivers.best(@drivers, described) is some(driver) {
+    @tree[id.address].driver = driver
+    shortcut = @drivers[driver].shortcut(described)
+    @device(id).shortcut = shortcut
   }
 
   @directory.put(id, described)
@@ -248,13 +270,14 @@ fn Bus.remove_branch(edit self, top: DeviceId) {
 
   for id in reverse branch {
     edit device = @device(id)
-    device.driver = none
+    device.shortcut = Shortcut.empty()
     if not device.queue.is_empty() { @schedule.cancel(id.address) }
     while device.queue.cancel_first() is some(ending) {
       @pending_count -= 1
       @events.push(:ended(id, ending.transfer, ending.outcome))
     }
 
+    @tree[id.address].driver = none
     @tree[id.address].children.clear()
     @directory.clear(id.address)
     _ = @devices.remove(id)

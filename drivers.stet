@@ -5,7 +5,7 @@ pub module
 
 import ./catalog { plunger_vendor, syringe_product, syringe_step_microliters }
 import ./description { Description, Kind }
-import ./protocol { Command }
+import ./protocol { Command, Opcode }
 
 // A dose is in microliters, a switch is to a position (0 is closed), and a stir is in rpm (0
 // stops).
@@ -132,4 +132,63 @@ fn translate_syringe(device: Description, request: Request) -> Command fails Rej
   if microliters > limits.max_microliters { fail :out_of_range }
   if microliters % syringe_step_microliters != 0 { fail :inexact }
   Command { opcode: :push, argument: microliters / syringe_step_microliters }
+}
+
+// What one of the standard drivers does for one device, boiled down to a multiplication and a
+// comparison, so that the bus needn't call the driver for each request. It knows no request by
+// default.
+internal type Shortcut {
+  max_argument: u32 = 0,
+
+  // The inverse of the size of a step, modulo 2^32. It turns each whole number of steps into that
+  // number, which leaves only larger ones for any other amount.
+  inverse_step: u32 = 1,
+
+  kind: Kind = :hub,
+  opcode: Opcode = :dose,
+}
+
+const inverse_syringe_step: u32 = 0xcccc_cccd
+
+expect inverse_syringe_step *% syringe_step_microliters == 1
+
+internal fn Shortcut.empty() -> Shortcut { Shortcut {} }
+
+internal fn Driver.shortcut(self, device: Description) -> Shortcut {
+  is_standard = @translate == translate_standard
+  match device.function {
+    :pump(limits) if is_standard => Shortcut { kind: :pump, max_argument: limits.max_microliters }
+    :valve(positions) if is_standard => Shortcut {
+      kind: :valve,
+      opcode: :turn,
+      max_argument: positions,
+    }
+    :stirrer(max_rpm) if is_standard => Shortcut {
+      kind: :stirrer,
+      opcode: :spin,
+      max_argument: max_rpm,
+    }
+    :pump(limits) if @translate == translate_syringe => Shortcut {
+      kind: :pump,
+      opcode: :push,
+      max_argument: limits.max_microliters / syringe_step_microliters,
+      inverse_step: inverse_syringe_step,
+    }
+    else => Shortcut {}
+  }
+}
+
+// Returns the command that the driver would, or none if the driver has to be asked.
+internal inline fn Shortcut.translate(self, request: Request) -> Command? {
+  (kind, argument) = match request {
+    :dose(microliters) => (Kind.pump, microliters *% @inverse_step)
+    :switch(position) => (Kind.valve, u32(position))
+    :stir(rpm) => (Kind.stirrer, u32(rpm))
+  }
+
+  if kind == @kind and argument <= @max_argument {
+    Command { opcode: @opcode, argument }
+  } else {
+    none
+  }
 }

@@ -76,3 +76,37 @@ test "the syringe pump gets its own driver, which doses in whole steps" {
   expect driver.translate(syringe(), :dose(12)) fails :inexact
   expect driver.translate(syringe(), :stir(5)) fails :wrong_kind
 }
+
+fn check_shortcuts(device: Description, request: Request) {
+  for driver in standard() {
+    plain: Command? = driver.translate(device, request) catch _ { none }
+    expect driver.shortcut(device).translate(request) == plain
+  }
+}
+
+test "a standard driver's shortcut gives just the commands that it would" (
+  device: Description,
+  request: Request,
+) {
+  check_shortcuts(device, request)
+}
+
+test "a shortcut agrees with its driver around a pump's limit" {
+  max_microliters: u32 = each(1, 4, 5, 9999, 10_000, 0xffff_fffe, 0xffff_ffff)
+  limits = description.PumpLimits { microliters_per_tick: 1, max_microliters }
+  for near in [0, Int(max_microliters), 0xffff_ffff] {
+    for amount in near - 11..=near + 11 {
+      microliters = u32.of(amount) else continue
+      check_shortcuts(Description { ..syringe(), function: :pump(limits) }, :dose(microliters))
+    }
+  }
+}
+
+fn translate_nothing(_device: Description, _request: Request) -> Command fails Rejection {
+  fail :inexact
+}
+
+test "any other driver is asked every time" (request: Request) {
+  other = Driver { ..with_table([]), translate: translate_nothing }
+  expect other.shortcut(syringe()).translate(request) is none
+}

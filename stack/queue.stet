@@ -39,10 +39,12 @@ pub inline fn Queue.is_empty(self) -> Bool {
   @ended == @pushed
 }
 
+pub inline fn Queue.is_full(self) -> Bool { @pushed - @ended == @ring.size }
+
 pub inline fn Queue.push(edit self, transfer: Transfer) {
   tested claim @pending() == (old self).pending() + [transfer]
 
-  if @pushed - @ended == @ring.size { @grow() }
+  if @is_full() { @grow() }
   pushed = @pushed
   @pushed += 1
   @slot(pushed) = transfer
