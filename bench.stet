@@ -6,7 +6,7 @@
 pub module
 
 import ./catalog { Blueprint }
-import ./description { Positive8 }
+import ./description { Positive32, Positive8 }
 import ./protocol { Address, Command, FinalReply, Socket, StartReply, Wire, root_address }
 import ./simulation/designs { Designs, Make }
 import ./simulation/instrument { Instrument }
@@ -42,10 +42,10 @@ pub unique type Bench {
 
   // These are by address. The stack hands out small ones.
   holders: List<PartId?> = [],
-  instruments: List<Instrument?> = [],
+  instruments: List<Instrument> = [],  // Where there's no holder, one that's idle.
 
   changes: Deque<Place> = Deque(),  // A place here is stale unless its port says `has_changed`.
-  now: Int = 0,
+  now: Size = 0,
   scratch: List<PartId> = [],  // This is empty between calls, and only kept to reuse its memory.
 }
 
@@ -111,13 +111,12 @@ pub fn Bench.unplug(edit self, part: PartId) fails PlugError {
 pub fn Bench.set_jammed(edit self, part: PartId, is_jammed: Bool) {
   @part(part).is_jammed = is_jammed
   address = @part(part).address else return
-  now = @now
-  @instrument_at(address).set_jammed(is_jammed, now)
+  @instruments[address].set_jammed(is_jammed, @now)
 }
 
 pub fn Bench.reading(self, part: PartId) -> Reading {
   found = @part(part)
-  if found.address is some(address) { return @instrument_at(address).reading(@now) }
+  if found.address is some(address) { return @instruments[address].reading(@now) }
   Reading { dispensed_microliters: if found.port_count == 0 { found.state } else { 0 } }
 }
 
@@ -126,10 +125,6 @@ fn Bench.part(self, id: PartId) -> edit Part { @parts[u32(id)] }
 // Returns where a port is in the bench's list, or none if the part has no such port.
 inline fn Part.port_at(self, port: u8) -> Int? {
   if port < @port_count { Int(@state) + port } else { none }
-}
-
-fn Bench.instrument_at(self, address: Address) -> edit Instrument {
-  @instruments[address] else panic("a part that has an address has an instrument there")
 }
 
 fn Bench.holder(self, address: Address) -> PartId? { try @holders.get(address) }
@@ -175,7 +170,7 @@ fn Bench.is_within(self, hub: PartId, top: PartId) -> Bool {
 fn Bench.power_on(edit self, id: PartId, address: Address) {
   if address >= @holders.size {
     @holders.grow_to(Int(address) + 1, none)
-    @instruments.grow_to(Int(address) + 1, none)
+    @instruments.grow_to(Int(address) + 1, Instrument(:hub(1), :standard, 0))
   }
 
   edit part = @parts[u32(id)]
@@ -191,9 +186,7 @@ fn Bench.power_off(edit self, top: PartId) {
   unvisited.push(top)
   while unvisited.pop() is some(id) {
     address = @part(id).address.take() else continue
-    now = @now
-    dispensed = @instrument_at(address).power_off(now)
-    @instruments[address] = none
+    dispensed = @instruments[address].power_off(@now)
     @holders[address] = none
     if @part(id).port_count == 0 { @part(id).state = dispensed }
     @add_children(@part(id), edit unvisited)
@@ -243,12 +236,17 @@ pub Bench is Wire {
   }
 
   inline fn start(edit self, address: Address, command: Command) -> StartReply? {
-    edit device = try (try @instruments.get(address))
-    device.start(command, @now)
+    _ = try @holder(address)
+    @instruments[address].start(command, @now)
   }
 
   inline fn collect(edit self, address: Address) -> FinalReply? {
-    edit device = try (try @instruments.get(address))
-    device.collect(@now)
+    _ = try @holder(address)
+    @instruments[address].collect(@now)
+  }
+
+  inline fn start_next(edit self, address: Address, command: Command) -> Positive32? {
+    edit device = try @instruments.get(address)
+    device.start_next(command, @now)
   }
 }

@@ -6,7 +6,7 @@
 pub module
 
 import hint
-import ./description { Description, Malformed }
+import ./description { Description, Malformed, Positive32 }
 import ./drivers { Driver, Rejection, Request, Shortcut }
 import ./protocol { Address, Command, Socket, Wire, root_address }
 import ./stack/addresses { Addresses }
@@ -95,18 +95,17 @@ pub fn Bus.new(take bench: W, take with_drivers: List<Driver> = drivers.standard
 // fails, nothing was queued.
 pub inline fn Bus.submit(edit self, id: DeviceId, request: Request) -> TransferId
     fails Unavailable | Rejection {
-  edit device = @devices.get(id) else fail Unavailable.departed
-  command = device.shortcut.translate(request) else return @submit_by_driver(id, request)
-  if device.queue.is_empty() or device.queue.is_full() {
-    hint.cold_path()
-    return @submit_by_driver(id, request)
+  device = @devices.get(id) else fail Unavailable.departed
+
+  // This is inlined in the program, so it leaves all that's rare to the call below.
+  if device.shortcut.translate(request) is some(command)
+      and not device.queue.is_empty()
+      and not device.queue.is_full() {
+    return @enqueue(id, command)
   }
 
-  transfer = TransferId(@accepted_count)
-  device.queue.push(Transfer { id: transfer, command })
-  @accepted_count += 1
-  @pending_count += 1
-  transfer
+  hint.cold_path()
+  @submit_by_driver(id, request)
 }
 
 fn Bus.submit_by_driver(edit self, id: DeviceId, request: Request) -> TransferId
@@ -115,11 +114,13 @@ fn Bus.submit_by_driver(edit self, id: DeviceId, request: Request) -> TransferId
   driver = @tree[id.address].driver else fail Unavailable.no_driver
   described = @directory.get(id) else panic("a device with a driver has a description")
   command = @drivers[driver].translate(described, request)
+  if @device(id).queue.is_empty() { @schedule.book(id.address, 1) }
+  @enqueue(id, command)
+}
 
-  edit device = @device(id)
+inline fn Bus.enqueue(edit self, id: DeviceId, command: Command) -> TransferId {
   transfer = TransferId(@accepted_count)
-  if device.queue.is_empty() { @schedule.book(id.address, 1) }
-  device.queue.push(Transfer { id: transfer, command })
+  @device(id).queue.push(Transfer { id: transfer, command })
   @accepted_count += 1
   @pending_count += 1
   transfer
@@ -134,24 +135,42 @@ pub fn Bus.step(edit self) {
 
   // Commands only reach the wire from here. They're kept in their device's own queue, which is
   // emptied before its address is freed, so none is left over for the next holder.
-  var ended_count = 0
+  earlier_events = @events.size()
   @schedule.advance(address => {
-    id = @devices.id_at(address) else panic("only a device that's present gets a turn")
-    edit work = (@devices.get(id) else panic("an id that was just found is present")).queue
-    if work.collect(edit @bench, address) is some(ending) {
-      @events.push(:ended(id, ending.transfer, ending.outcome))
-      ended_count += 1
+    usual = @devices.record_at(address).queue.start_next(edit @bench, address)
+    if usual is some((transfer, ticks)) {
+      @events.push(:ended(holder(@devices, address), transfer, :completed))
+      return ticks
     }
 
-    if work.start(edit @bench, address) is some(ending) {
-      @events.push(:ended(id, ending.transfer, ending.outcome))
-      ended_count += 1
-    }
-
-    work.ticks_to_next_turn()
+    hint.cold_path()
+    id = holder(@devices, address)
+    take_turn(edit @devices.record_at(address).queue, edit @bench, id, edit @events)
   })
 
-  @pending_count -= ended_count
+  @pending_count -= @events.size() - earlier_events
+}
+
+// Collects a device's result and starts its next transfer, whatever state they're in. Returns how
+// long the device should then be left alone, or none if it has no more work.
+fn take_turn<W: Wire>(
+  edit work: Queue,
+  edit wire: W,
+  id: DeviceId,
+  edit events: Inbox<Event>,
+) -> Positive32? {
+  hint.no_inline()
+  if work.collect(edit wire, id.address) is some(ending) {
+    events.push(:ended(id, ending.transfer, ending.outcome))
+  }
+
+  match work.start(edit wire, id.address) {
+    :working(ticks) => return ticks
+    :refused(ending) => events.push(:ended(id, ending.transfer, ending.outcome))
+    :nothing => {}
+  }
+
+  if work.is_empty() { none } else { 1 }
 }
 
 // Steps once, and then until every transfer has ended.
@@ -169,14 +188,14 @@ pub fn Bus.next_event(edit self) -> Event? { @events.pop() }
 // Returns every device that's attached, including hubs and those with no driver, in order of
 // address.
 pub fn Bus.attached(self) -> List<DeviceId> {
-  @directory.addresses().map(address => @id_at(address))
+  @directory.addresses().map(address => holder(@devices, address))
 }
 
 // Returns the one attached device whose description passes a test.
 pub fn Bus.find(self, matches: fn(Description) -> Bool) -> DeviceId fails FindError {
   match @directory.search(matches) {
     :nothing => fail :missing
-    :one(address) => @id_at(address)
+    :one(address) => holder(@devices, address)
     :several => fail :ambiguous
   }
 }
@@ -197,13 +216,13 @@ fn Bus.device(self, id: DeviceId) -> edit Device {
   @devices.get(id) else panic("the tree only links devices that are present")
 }
 
-fn Bus.id_at(self, address: Address) -> DeviceId {
-  @devices.id_at(address) else panic("the address is one that this bus gave out")
+inline fn holder(devices: Addresses<Device>, address: Address) -> DeviceId {
+  devices.id_at(address) else panic("the address is one that this bus gave out")
 }
 
 // Even if the socket looks as it did, its device may have been swapped, so it's never kept.
 fn Bus.handle_change(edit self, socket: Socket) {
-  edit hub = @tree[@id_at(socket.hub).address]
+  edit hub = @tree[holder(@devices, socket.hub).address]
 
   // A refused hub has no ports that the bus uses, and another may have more than it describes.
   if socket.port >= hub.children.size { return }

@@ -137,17 +137,10 @@ fn translate_syringe(device: Description, request: Request) -> Command fails Rej
 // What one of the standard drivers does for one device, boiled down to a multiplication and a
 // comparison, so that the bus needn't call the driver for each request. It knows no request by
 // default.
-internal type Shortcut {
-  max_argument: u32 = 0,
+internal type Shortcut { max_argument: u32 = 0, kind: Kind = :hub, opcode: Opcode = :dose }
 
-  // The inverse of the size of a step, modulo 2^32. It turns each whole number of steps into that
-  // number, which leaves only larger ones for any other amount.
-  inverse_step: u32 = 1,
-
-  kind: Kind = :hub,
-  opcode: Opcode = :dose,
-}
-
+// The inverse of the size of a step, modulo 2^32. It turns each whole number of steps into that
+// number, which leaves only larger ones for any other amount.
 const inverse_syringe_step: u32 = 0xcccc_cccd
 
 expect inverse_syringe_step *% syringe_step_microliters == 1
@@ -172,7 +165,6 @@ internal fn Driver.shortcut(self, device: Description) -> Shortcut {
       kind: :pump,
       opcode: :push,
       max_argument: limits.max_microliters / syringe_step_microliters,
-      inverse_step: inverse_syringe_step,
     }
     else => Shortcut {}
   }
@@ -181,7 +173,10 @@ internal fn Driver.shortcut(self, device: Description) -> Shortcut {
 // Returns the command that the driver would, or none if the driver has to be asked.
 internal inline fn Shortcut.translate(self, request: Request) -> Command? {
   (kind, argument) = match request {
-    :dose(microliters) => (Kind.pump, microliters *% @inverse_step)
+    :dose(microliters) => {
+      inverse_step = if @opcode is :push { inverse_syringe_step } else { 1 }
+      (Kind.pump, microliters *% inverse_step)
+    }
     :switch(position) => (Kind.valve, u32(position))
     :stir(rpm) => (Kind.stirrer, u32(rpm))
   }

@@ -59,4 +59,9 @@ pub trait Wire {
   // and no sooner than the device asked.
   start(edit self, address: Address, command: Command) -> StartReply?
   collect(edit self, address: Address) -> FinalReply?
+
+  // A quicker way to `collect` and then `start`, for when the device would answer `done` and then
+  // `working`. Returns the ticks. If it returns none it has done nothing, and the stack makes the
+  // two calls, so a Wire needn't have its own.
+  start_next(edit self, _address: Address, _command: Command) -> Positive32? { none }
 }

@@ -5,7 +5,6 @@
 // speed. The kinds differ only in their numbers, so that starting a job has no branch on the kind,
 // which the processor couldn't predict.
 
-import hint
 import ../description { Function, Kind, Positive16, Positive32 }
 import ../protocol { Command, Fault, FinalReply, Opcode, StartReply }
 
@@ -21,6 +20,9 @@ pub type Firmware = standard | stepping(Positive16)
 
 type Job = idle | running | stalled
 
+const no_time = Int.max_value()
+const no_opcode: u8 = 0xff
+
 // The ticks that it takes to move a level by one, times 2^62, less a hair. Multiplying by this does
 // the work of a division that's rounded up.
 type Pace = u64
@@ -32,17 +34,20 @@ fn pace_of(ticks: Int, units: Positive16) -> Pace {
 }
 
 // Even a job that has nowhere to go takes a tick.
-inline fn ticks_for(distance: u32, pace: Pace) -> Positive32 {
+inline fn ticks_for(distance: Int, pace: Pace) -> Positive32 {
+  require 0 <= distance <= u32.max_value()
+
   Positive32((u64(distance) << 2).mul_high(pace) + 1)
 }
 
 pub type Instrument {
   // While a job is running, `level` is where it will end at the time `done_at`.
-  done_at: Int = 0,
+  done_at: Int = no_time,
   level: u32 = 0,
   level_before: u32 = 0,
   job: Job = :idle,
   is_jammed: Bool = false,
+  obeyed_opcode: u8 = no_opcode,  // The number of `opcode`, unless it's jammed.
 
   kind: Kind,
   opcode: Opcode? = none,  // The one that it knows.
@@ -59,7 +64,7 @@ pub fn Instrument.new(
   firmware: Firmware,
   supply_microliters: u32,
 ) -> Instrument {
-  match function {
+  var made = match function {
     :hub(_) => Instrument { kind: :hub }
     :pump(limits) => Instrument {
       kind: :pump,
@@ -84,6 +89,9 @@ pub fn Instrument.new(
       pace: pace_of(1, stirrer_rpm_per_tick),
     }
   }
+
+  made.set_jammed(false, 0)
+  made
 }
 
 // Returns an instrument like this new one, but with a supply and a history of its own.
@@ -98,6 +106,7 @@ pub inline fn Instrument.at_rest(
     level: dispensed_microliters & @kept_bits,
     max_level: supply_microliters | ~@kept_bits,
     is_jammed,
+    obeyed_opcode: if is_jammed { no_opcode } else { @obeyed_opcode },
   }
 }
 
@@ -125,46 +134,64 @@ pub inline fn Instrument.start(edit self, command: Command, now: Int) -> StartRe
     panic("a command was sent before the last one's result was collected")
   }
 
-  amount = Int(command.argument) * @units_per_argument
-  target = (@level & @kept_bits) + amount
-  if @is_jammed or @opcode != command.opcode or amount > @max_amount or target > @max_level {
-    hint.cold_path()
-    return :fault(@fault_for(command.opcode, amount))
-  }
-
-  ticks = ticks_for(u32((target - @level).abs()), @pace)
-  @level_before = @level
-  @level = u32(target)
-  @done_at = now + ticks
+  ticks = @begin(command, now) else return :fault(@fault_for(command))
   @job = :running
   :working(ticks)
 }
 
-// Says why a command can't be carried out.
-inline fn Instrument.fault_for(self, opcode: Opcode, amount: Int) -> Fault {
+// Goes straight from a job that's done to the next. If it can't, it changes nothing.
+pub inline fn Instrument.start_next(edit self, command: Command, now: Int) -> Positive32? {
+  if now >= @done_at { @begin(command, now) } else { none }
+}
+
+inline fn Instrument.begin(edit self, command: Command, now: Int) -> Positive32? {
+  if @obeyed_opcode != Int(command.opcode) { return none }
+  amount = @amount_of(command)
+  target = (@level & @kept_bits) + amount
+  if amount > @max_amount or target > @max_level { return none }
+
+  @level_before = @level
+  @level = u32(target)
+  ticks = ticks_for((target - @level_before).abs(), @pace)
+  @done_at = now + ticks
+  ticks
+}
+
+inline fn Instrument.amount_of(self, command: Command) -> Int {
+  Int(command.argument) * @units_per_argument
+}
+
+// Says why a command couldn't begin.
+fn Instrument.fault_for(self, command: Command) -> Fault {
   if @is_jammed { return :jammed }
-  if @opcode != opcode { return :unsupported }
-  if amount > @max_amount { :out_of_range } else { :empty }
+  if @opcode != command.opcode { return :unsupported }
+  if @amount_of(command) > @max_amount { :out_of_range } else { :empty }
 }
 
 pub inline fn Instrument.collect(edit self, now: Int) -> FinalReply {
-  if @job is :running and now >= @done_at {
-    @job = :idle
-    return :done
-  }
+  is_done = now >= @done_at
+  if not is_done and @job is not :stalled { panic("a result was collected before it was due") }
+  @stop(:idle)
+  if is_done { :done } else { :fault(:jammed) }
+}
 
-  hint.cold_path()
-  if @job is not :stalled { panic("a result was collected before it was due") }
-  @job = :idle
-  :fault(:jammed)
+inline fn Instrument.stop(edit self, job: Job) {
+  @job = job
+  @done_at = no_time
 }
 
 // A jam stops an unfinished job where it is. Clearing the jam doesn't resume it.
 pub fn Instrument.set_jammed(edit self, is_jammed: Bool, now: Int) {
   @is_jammed = is_jammed
+  @obeyed_opcode = if not is_jammed and @opcode is some(opcode) {
+    u8(Int(opcode))
+  } else {
+    no_opcode
+  }
+
   if is_jammed and @job is :running and now < @done_at {
     @level = @level_at(now)
-    @job = :stalled
+    @stop(:stalled)
   }
 }
 
@@ -172,6 +199,6 @@ pub fn Instrument.set_jammed(edit self, is_jammed: Bool, now: Int) {
 // how much it has dispensed.
 pub fn Instrument.power_off(edit self, now: Int) -> ignorable u32 {
   @level = @level_at(now) & @kept_bits
-  @job = :idle
+  @stop(:idle)
   @level
 }

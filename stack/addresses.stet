@@ -81,6 +81,9 @@ pub fn Addresses.get(self, id: DeviceId) -> edit T? {
   if slot.arrival == id.arrival { slot.record } else { none }
 }
 
+// Returns the record at an address that has been given out, whether or not it's still in use.
+pub fn Addresses.record_at(self, address: Address) -> edit T { @slots[address].record }
+
 // Returns the id of the device that has an address now.
 pub inline fn Addresses.id_at(self, address: Address) -> DeviceId? {
   arrival = try @slots.get(address)?.arrival

@@ -5,6 +5,8 @@ pub type Inbox<T: Plain> { items: List<T> = [], read_count: Size = 0 }
 
 pub fn Inbox.new() -> Inbox<T> { Inbox {} }
 
+pub inline fn Inbox.size(self) -> Int { @items.size - @read_count }
+
 pub inline fn Inbox.push(edit self, item: T) { @items.push(item) }
 
 pub inline fn Inbox.pop(edit self) -> T? {

@@ -17,7 +17,10 @@ pub data Transfer { id: TransferId, command: Command }
 
 // How far the first transfer has got. Silence usually means that the device was just pulled out, so
 // an unanswered transfer waits a tick for the removal to cancel it, and only then fails.
-type Progress = unsent | working(Positive32) | unanswered
+type Progress = unsent | working | unanswered
+
+// A device that's working has said how long it should be left alone.
+pub type Started = working(Positive32) | refused(Ending) | nothing
 
 const smallest_ring = 4
 const largest_spare_ring = 64  // A larger one is freed when its transfers are cancelled.
@@ -27,8 +30,8 @@ const filler = Transfer { id: TransferId(0), command: Command { opcode: :dose, a
 type Ring = List<Transfer> where it.size.is_power_of_two()
 
 // The counts only go up, and a transfer's place in the ring is its count modulo the ring's size.
-pub type Queue { ring: Ring, ended: Int = 0, pushed: Int = 0, first: Progress = :unsent }
-  tested claim 0 <= @ended <= @pushed <= @ended + @ring.size
+pub type Queue { ring: Ring, ended: Size = 0, pushed: Size = 0, first: Progress = :unsent }
+  tested claim @ended <= @pushed <= @ended + @ring.size
   tested claim @first is :unsent or @ended < @pushed
 
 pub fn Queue.new() -> Queue { Queue { ring: List.filled(smallest_ring, filler) } }
@@ -50,12 +53,33 @@ pub inline fn Queue.push(edit self, transfer: Transfer) {
   @slot(pushed) = transfer
 }
 
+// The usual turn, in which the first transfer has completed and the device takes the second.
+// Returns the first one's id, and the ticks that the second needs. If it returns none, nothing has
+// happened.
+pub inline fn Queue.start_next<W: Wire>(
+  edit self,
+  edit wire: W,
+  address: Address,
+) -> (TransferId, Positive32)? {
+  tested claim if result is some((transfer, _)) {
+    only_ended((old self).pending(), @pending(), Ending { transfer, outcome: :completed })
+  } else {
+    @pending() == (old self).pending()
+  }
+
+  if @first is not :working or @ended + 1 >= @pushed { return none }
+  transfer = @slot(@ended).id
+  ticks = try wire.start_next(address, @slot(@ended + 1).command)
+  @ended += 1
+  (transfer, ticks)
+}
+
 // Asks for the result of the transfer that's in flight, if there is one.
 pub inline fn Queue.collect<W: Wire>(edit self, edit wire: W, address: Address) -> Ending? {
   tested claim only_ended((old self).pending(), @pending(), result)
 
   match @first {
-    :working(_) => match wire.collect(address) {
+    :working => match wire.collect(address) {
       some(:done) => @end_first(:completed)
       some(:fault(fault)) => @end_first(:failed(fault))
       none => {
@@ -68,25 +92,26 @@ pub inline fn Queue.collect<W: Wire>(edit self, edit wire: W, address: Address) 
   }
 }
 
-// Sends the next transfer, unless one is in flight. Returns its ending if the device refuses it.
-pub inline fn Queue.start<W: Wire>(edit self, edit wire: W, address: Address) -> Ending? {
-  tested claim only_ended((old self).pending(), @pending(), result)
+// Sends the next transfer, unless one is in flight.
+pub inline fn Queue.start<W: Wire>(edit self, edit wire: W, address: Address) -> Started {
+  tested claim only_ended(
+    (old self).pending(),
+    @pending(),
+    if result is :refused(ending) { ending } else { none },
+  )
 
-  if @first is not :unsent or @is_empty() { return none }
+  if @first is not :unsent or @is_empty() { return :nothing }
   match wire.start(address, @slot(@ended).command) {
-    some(:working(ticks)) => @first = :working(ticks)
-    some(:fault(fault)) => return @end_first(:failed(fault))
-    none => @first = :unanswered
+    some(:working(ticks)) => {
+      @first = :working
+      :working(ticks)
+    }
+    some(:fault(fault)) => :refused(@end_first(:failed(fault)))
+    none => {
+      @first = :unanswered
+      :nothing
+    }
   }
-
-  none
-}
-
-// Returns how long the device should be left alone after `start`, or none if it has no more work.
-pub inline fn Queue.ticks_to_next_turn(self) -> Positive32? {
-  tested claim (result is none) == @pending().is_empty()
-
-  if @first is :working(ticks) { ticks } else if @is_empty() { none } else { 1 }
 }
 
 // Cancels the first transfer. Returns none once there are none left.

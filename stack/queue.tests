@@ -38,26 +38,27 @@ fn ending(id: Int, outcome: Outcome) -> Ending { Ending { transfer: TransferId(i
 test "transfers go one at a time, in order" {
   var queue = two_doses(), wire = Scripted { start_reply: :working(9), final_reply: :done }
   for n in 0..2 {
-    expect queue.start(edit wire, 1) is none and queue.start(edit wire, 1) is none
-    expect queue.ticks_to_next_turn() == 9 and queue.collect(edit wire, 1) == ending(n, :completed)
+    expect queue.start(edit wire, 1) == :working(9) and queue.start(edit wire, 1) == :nothing
+    expect queue.collect(edit wire, 1) == ending(n, :completed)
   }
 
-  expect wire.sent == [0, 1] and queue.ticks_to_next_turn() is none
+  expect wire.sent == [0, 1] and queue.is_empty()
 }
 
-test "a refused transfer fails, and the next has its turn a tick later" {
+test "a refused transfer fails, and the next is left waiting" {
   var queue = two_doses(), wire = Scripted { start_reply: :fault(:empty), final_reply: none }
-  expect queue.start(edit wire, 1) == ending(0, :failed(:empty)) and queue.ticks_to_next_turn() == 1
+  expect queue.start(edit wire, 1) == :refused(ending(0, :failed(:empty)))
+  expect wire.sent == [0] and not queue.is_empty()
 }
 
-test "a transfer that meets silence is never sent again, and fails a tick later" {
+test "a transfer that meets silence is never sent again, and fails on its next turn" {
   is_started = each(false, true)
   var queue = two_doses(), wire = Scripted { start_reply: none, final_reply: none }
   if is_started { wire.start_reply = :working(9) }
-  expect queue.start(edit wire, 1) is none
+  expect queue.start(edit wire, 1) == if is_started { :working(9) } else { :nothing }
   if is_started { expect queue.collect(edit wire, 1) is none }
 
-  expect queue.start(edit wire, 1) is none and queue.ticks_to_next_turn() == 1
+  expect queue.start(edit wire, 1) == :nothing and not queue.is_empty()
   expect queue.collect(edit wire, 1) == ending(0, :failed(:no_answer)) and wire.sent == [0]
 }
 

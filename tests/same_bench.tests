@@ -16,6 +16,7 @@ type Pair {
   now: Int = 0,
   due: Map<Address, Int> = Map(),  // When the result of each running command may be collected.
   completed: Int = 0,
+  handed_on: Int = 0,
 }
 
 fn refusal(action: fn() fails PlugError) -> PlugError? {
@@ -69,7 +70,26 @@ fn Pair.assign(edit self, address: Address) {
   _ = @due.swap_remove(address)
 }
 
+fn Pair.any_command(edit self, opcode: Opcode) -> Command {
+  Command { opcode, argument: u32(any_number(edit @rng, 0xffff_ffff)) }
+}
+
+// The plain bench has only the two calls that this stands for. It may be asked at any time.
+fn Pair.start_next(edit self, address: Address) -> Bool {
+  for opcode in Opcode.all {
+    command = @any_command(opcode)
+    ticks = @tuned.start_next(address, command) else continue
+    expect @plain.collect(address) == :done and @plain.start(address, command) == :working(ticks)
+    @due[address] = @now + ticks
+    @handed_on += 1
+    return true
+  }
+
+  false
+}
+
 fn Pair.command(edit self, address: Address) {
+  if @rng.chance(0.7) and @start_next(address) { return }
   if @due.get(address) is some(due) {
     if due > @now { return }
     reply = @tuned.collect(address)
@@ -79,7 +99,7 @@ fn Pair.command(edit self, address: Address) {
   }
 
   for opcode in @rng.sample(Opcode.all, 3) {
-    command = Command { opcode, argument: u32(any_number(edit @rng, 0xffff_ffff)) }
+    command = @any_command(opcode)
     reply = @tuned.start(address, command)
     expect reply == @plain.start(address, command)
     if reply is some(:working(ticks)) {
@@ -129,7 +149,8 @@ fn compare(seed: Int, actions: Int, parts_per_action: Int) -> Pair {
 test "the bench answers as the plain one does" (seed: u32) { _ = compare(seed, 600, 0) }
 
 test "the bench answers as the plain one does through a long session" {
-  expect compare(each(0..6), 20_000, 0).completed >= 100
+  pair = compare(each(0..6), 40_000, 0)
+  expect pair.completed >= 100 and pair.handed_on >= 100
 }
 
 test "the bench answers as the plain one does while parts pile up" {

@@ -32,10 +32,11 @@ type Flaky {
   chance: F64,
   parts: List<PartId> = [root],
   calls: List<Call> = [],
+  is_steady: Bool,  // Whether nothing goes wrong during a turn, which lets it offer `start_next`.
 }
 
 fn Flaky.new(seed: Int, chance: F64) -> Flaky {
-  var flaky = Flaky { bench: Bench(6), rng: random.new(seed), chance }
+  var flaky = Flaky { bench: Bench(6), rng: random.new(seed), chance, is_steady: seed % 2 == 1 }
   for _ in 0..part_count {
     flaky.parts.push(flaky.bench.add(any_blueprint(edit flaky.rng)))
   }
@@ -94,6 +95,11 @@ Flaky is Wire {
   }
 
   fn start(edit self, address: Address, command: Command) -> StartReply? {
+    if @is_steady {
+      @calls.push(:start(address, command))
+      return @bench.start(address, command)
+    }
+
     @note(:start(address, command))
     if @is_unlucky() { return none }
     reply = try @bench.start(address, command)
@@ -104,9 +110,21 @@ Flaky is Wire {
   }
 
   fn collect(edit self, address: Address) -> FinalReply? {
+    if @is_steady {
+      @calls.push(:collect(address))
+      return @bench.collect(address)
+    }
+
     @note(:collect(address))
     reply = @bench.collect(address)
     if @is_unlucky() { none } else { reply }
+  }
+
+  fn start_next(edit self, address: Address, command: Command) -> Positive32? {
+    if not @is_steady { return none }
+    ticks = try @bench.start_next(address, command)
+    @calls.extend([:collect(address), :start(address, command)])
+    ticks
   }
 }
 
