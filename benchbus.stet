@@ -67,7 +67,7 @@ type Device {
 
 // A device's place in the tree. The root hub has no socket. A refused device keeps its place and
 // its address until it's pulled out, since it may still answer to it.
-type Node { socket: Socket? = none, driver: Size? = none, children: List<DeviceId?> = [] }
+type Node { socket: Socket? = none, driver: Size? = none, children: List<Address?> = [] }
 
 pub type Bus<W: Wire + Owned> {
   pub bench: W,
@@ -77,6 +77,11 @@ pub type Bus<W: Wire + Owned> {
   directory: Directory = Directory(),
   events: Inbox<Event> = Inbox.new(),
   schedule: Schedule = Schedule(),
+
+  // These are empty between calls, and are only kept to reuse their memory.
+  unvisited: List<Socket> = [],
+  branch: List<Address> = [],
+
   pub readonly accepted_count: Int = 0,
   pub readonly pending_count: Int = 0,  // Transfers that were accepted and haven't ended.
 }
@@ -233,11 +238,11 @@ fn Bus.handle_change(edit self, socket: Socket) {
 
 // Walks the tree from a socket down, depth first, and admits each device that it finds.
 fn Bus.discover(edit self, top: Socket) {
-  var unvisited: List<Socket> = [top]
-  while unvisited.pop() is some(socket) {
+  @unvisited.push(top)
+  while @unvisited.pop() is some(socket) {
     id = @admit(socket) else continue
     for port in reverse 0..@tree[id.address].children.size {
-      unvisited.push(Socket { hub: id.address, port: u8(port) })
+      @unvisited.push(Socket { hub: id.address, port: u8(port) })
     }
   }
 }
@@ -247,10 +252,13 @@ fn Bus.discover(edit self, top: Socket) {
 fn Bus.admit(edit self, socket: Socket) -> DeviceId? {
   if not @bench.assign(socket, @devices.next_address()) { return none }
   id = @devices.add(() => Device {})
-  if id.address == @tree.size { @tree.push(Node {}) }
+  if id.address == @tree.size {
+    @tree.push(Node {})
+    @schedule.make_room(id.address)
+  }
+
   @tree[id.address].socket = socket
-  @schedule.make_room(id.address)
-  @tree[socket.hub].children[socket.port] = id
+  @tree[socket.hub].children[socket.port] = id.address
 
   described = @read_description(id) catch refusal {
     @events.push(:refused(id, refusal))
@@ -277,29 +285,33 @@ fn Bus.read_description(edit self, id: DeviceId) -> Description fails Refusal {
 
 // Removes a device and everything beneath it, deepest first. It looks at nothing outside the
 // branch.
-fn Bus.remove_branch(edit self, top: DeviceId) {
-  var branch: List<DeviceId> = [top], at = 0
-  while at < branch.size {
-    for child in @tree[branch[at].address].children {
-      if child is some(id) { branch.push(id) }
+fn Bus.remove_branch(edit self, top: Address) {
+  @branch.push(top)
+  var at = 0
+  while at < @branch.size {
+    for child in @tree[@branch[at]].children {
+      if child is some(address) { @branch.push(address) }
     }
 
     at += 1
   }
 
-  for id in reverse branch {
-    edit device = @device(id)
-    device.shortcut = Shortcut.empty()
-    if not device.queue.is_empty() { @schedule.cancel(id.address) }
-    while device.queue.cancel_first() is some(ending) {
-      @pending_count -= 1
-      @events.push(:ended(id, ending.transfer, ending.outcome))
-    }
+  while @branch.pop() is some(address) { @remove(holder(@devices, address)) }
+}
 
-    @tree[id.address].driver = none
-    @tree[id.address].children.clear()
-    @directory.clear(id.address)
-    _ = @devices.remove(id)
-    @events.push(:removed(id))
+// Leaves a device's records as new, for the next holder of its address.
+fn Bus.remove(edit self, id: DeviceId) {
+  edit device = @device(id)
+  device.shortcut = Shortcut.empty()
+  if not device.queue.is_empty() { @schedule.cancel(id.address) }
+  while device.queue.cancel_first() is some(ending) {
+    @pending_count -= 1
+    @events.push(:ended(id, ending.transfer, ending.outcome))
   }
+
+  @tree[id.address].driver = none
+  @tree[id.address].children.clear()
+  @directory.clear(id.address)
+  _ = @devices.remove(id)
+  @events.push(:removed(id))
 }

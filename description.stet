@@ -95,35 +95,43 @@ pub fn Description.kind(self) -> Kind {
   }
 }
 
-pub fn Description.encode(self) -> List<u8> {
-  var out = copy magic.bytes
-  out.push(version)
-  out.put_le16(@vendor)
-  out.put_le16(@product)
-  out.put_le16(@revision)
-  out.put_le32(@serial)
-  put_record(edit out, name_tag, @name.bytes)
+pub fn Description.encode(self) -> List<u8> { @encode_with_serial(@serial) }
 
-  match @function {
-    :hub(ports) => put_record(edit out, hub_tag, [ports])
-    :pump(limits) => {
-      body = concat([limits.microliters_per_tick.le_bytes(), limits.max_microliters.le_bytes()])
-      put_record(edit out, pump_tag, body)
-    }
-    :valve(positions) => put_record(edit out, valve_tag, [positions])
-    :stirrer(max_rpm) => put_record(edit out, stirrer_tag, max_rpm.le_bytes())
+internal fn Description.encode_with_serial(self, serial: u32) -> List<u8> {
+  (tag, body_size) = match @function {
+    :hub(_) => (hub_tag, 1)
+    :pump(_) => (pump_tag, 6)
+    :valve(_) => (valve_tag, 1)
+    :stirrer(_) => (stirrer_tag, 2)
   }
 
-  out.put_le32(crc.crc32(0, out))
+  function_at = header_size + 2 + @name.size
+  end = function_at + 2 + body_size
+  var out = List.filled(end + checksum_size, u8(0))
+  out[..2].copy_from(magic.bytes)
+  out[2] = version
+  out.store_le16(3, @vendor)
+  out.store_le16(5, @product)
+  out.store_le16(7, @revision)
+  out.store_le32(9, serial)
+
+  out[header_size] = name_tag
+  out[header_size + 1] = u8(@name.size)
+  out[header_size + 2..function_at].copy_from(@name.bytes)
+
+  out[function_at] = tag
+  out[function_at + 1] = u8(body_size)
+  match @function {
+    :hub(count) | :valve(count) => out[function_at + 2] = count
+    :pump(limits) => {
+      out.store_le16(function_at + 2, limits.microliters_per_tick)
+      out.store_le32(function_at + 4, limits.max_microliters)
+    }
+    :stirrer(max_rpm) => out.store_le16(function_at + 2, max_rpm)
+  }
+
+  out.store_le32(end, crc.crc32(0, out[..end]))
   out
-}
-
-fn put_record(edit out: List<u8>, tag: u8, body: [u8]) {
-  require body.size <= 255
-
-  out.push(tag)
-  out.push(u8(body.size))
-  out.extend(body)
 }
 
 pub fn parse(bytes: [u8]) -> Description fails Malformed {

@@ -84,3 +84,34 @@ test "a description with a flipped bit or a missing end is refused" (description
     expect parse(bytes[..at]) fails _
   }
 }
+
+// The encoder as it was before it was tuned.
+fn plain_encode(description: Description) -> List<u8> {
+  var out = copy magic.bytes
+  out.push(version)
+  out.put_le16(description.vendor)
+  out.put_le16(description.product)
+  out.put_le16(description.revision)
+  out.put_le32(description.serial)
+  put_record(edit out, name_tag, description.name.bytes)
+
+  match description.function {
+    :hub(ports) => put_record(edit out, hub_tag, [ports])
+    :pump(limits) => {
+      body = concat([limits.microliters_per_tick.le_bytes(), limits.max_microliters.le_bytes()])
+      put_record(edit out, pump_tag, body)
+    }
+    :valve(positions) => put_record(edit out, valve_tag, [positions])
+    :stirrer(max_rpm) => put_record(edit out, stirrer_tag, max_rpm.le_bytes())
+  }
+
+  sealed(out)
+}
+
+fn put_record(edit out: List<u8>, tag: u8, body: [u8]) {
+  out.extend(concat([[tag, u8(body.size)], body]))
+}
+
+test "the encoder writes what the plain one does" (description: Description) {
+  expect description.encode() == plain_encode(description)
+}

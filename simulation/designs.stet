@@ -42,7 +42,7 @@ pub fn Designs.file(edit self, blueprint: Blueprint) -> Make {
 // Returns the bytes in which a part describes itself.
 pub fn Designs.describe(self, make: Make) -> List<u8> {
   design = @prototypes.key_at(make.design)
-  truth = Description { ..design.description, serial: make.serial }.encode()
+  truth = design.description.encode_with_serial(make.serial)
   if design.damage is some(damage) { xor(damage, truth) } else { truth }
 }
 
