@@ -1,5 +1,6 @@
 // The descriptions of the attached devices, by address, laid out so that they're quick to search.
 
+import cpu/simd512
 import ../description { Description }
 import ../protocol { Address, root_address }
 import ./addresses { DeviceId, no_arrival }
@@ -26,7 +27,7 @@ pub type Directory {
   entries: List<Entry> = [],
   listed: List<Address> = [],  // Each entry's own address, or `unlisted`.
   serials: List<u32> = [],     // A copy of each entry's serial number.
-} where listed.size == entries.size, serials.size == entries.size
+} where listed.size == entries.size, serials.size == entries.size, entries.size <= u32.max_value()
 
 pub type Found = nothing | one(Address) | several
 
@@ -67,13 +68,17 @@ pub fn Directory.addresses(self) -> List<Address> { @listed.filter(address => ad
 // only the fields that the test reads, so a search by serial number becomes vector code that never
 // touches `entries`.
 pub simd fn Directory.search(self, matches: fn(Description) -> Bool) -> Found {
-  var lowest = Address.max_value(), highest = unlisted
+  simd512.enable()
+  var count: u32 = 0, found = unlisted
   for at, address in @listed {
+    invariant count <= at
+
     serial = @serials[at]
     is_match = address != unlisted and matches(Description { ..@entries[at].description, serial })
-    lowest = min(lowest, if is_match { address } else { Address.max_value() })
-    highest = max(highest, if is_match { address } else { unlisted })
+    hit = if is_match { address } else { unlisted }
+    count += min(hit, 1)
+    found |= hit
   }
 
-  if highest == unlisted { :nothing } else if lowest == highest { :one(highest) } else { :several }
+  if count == 0 { :nothing } else if count == 1 { :one(found) } else { :several }
 }
