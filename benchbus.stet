@@ -188,7 +188,11 @@ pub fn Bus.run_until_idle(edit self) {
 pub fn Bus.now(self) -> Int { @schedule.now }
 
 // Returns the oldest event that hasn't been read. Events are kept until they're read.
-pub fn Bus.next_event(edit self) -> Event? { @events.pop() }
+pub inline fn Bus.next_event(edit self) -> Event? {
+  // A program usually looks up the device that an event is about.
+  if @events.peek_second() is some(:ended(id, _, _)) { @directory.prefetch(id.address) }
+  @events.pop()
+}
 
 // Returns every device that's attached, including hubs and those with no driver, in order of
 // address.

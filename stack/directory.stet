@@ -59,6 +59,8 @@ pub inline fn Directory.get(self, id: DeviceId) -> read Description? {
   if entry.arrival == id.arrival { entry.description } else { none }
 }
 
+pub inline fn Directory.prefetch(self, address: Address) { @entries.prefetch(address) }
+
 // Returns the addresses that have a description, in order.
 pub fn Directory.addresses(self) -> List<Address> { @listed.filter(address => address != unlisted) }
 

@@ -15,6 +15,8 @@ pub inline fn Inbox.pop(edit self) -> T? {
   @items[@read_count - 1]
 }
 
+pub inline fn Inbox.peek_second(self) -> T? { @items.get(@read_count + 1) }
+
 // Frees the room of the items that have been read, once they're at least half of them.
 pub inline fn Inbox.tidy(edit self) {
   if @read_count == @items.size {

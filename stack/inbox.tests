@@ -8,9 +8,11 @@ test "items come out once and in order, whenever the inbox is tidied" (steps: Li
         inbox.push(item)
         model.push_back(item)
       }
-      :pop => expect inbox.pop() == model.pop_front()
+      :pop => expect inbox.peek_second() == model.get(1) and inbox.pop() == model.pop_front()
       :tidy => inbox.tidy()
     }
+
+    expect inbox.size() == model.size
   }
 
   for item in model { expect inbox.pop() == item }
