@@ -10,6 +10,7 @@ import ./description { Positive32, Positive8 }
 import ./protocol { Address, Command, FinalReply, Socket, StartReply, Wire, root_address }
 import ./simulation/designs { Designs, Make }
 import ./simulation/instrument { Instrument }
+import ./simulation/shelf { Packable, Shelf }
 
 pub type Reading = instrument.Reading
 
@@ -35,10 +36,60 @@ type Part {
   address: Address? = none,  // Only a part that's connected to the root can have one.
 }
 
+// The root is never an occupant, so its number can stand for none.
+Port is Packable<2> {
+  inline fn fields(self) -> [u32; 2] { [u32(@occupant else root), u32(Int(@has_changed))] }
+
+  inline fn from_fields(fields: [u32; 2]) -> Port {
+    [occupant, has_changed] = fields
+    Port {
+      occupant: if occupant == 0 { none } else { PartId(occupant) },
+      has_changed: has_changed == 1,
+    }
+  }
+}
+
+// A port and an address are kept as one more than they are, so that 0 can stand for none.
+Part is Packable<9> {
+  inline fn fields(self) -> [u32; 9] {
+    (hub, port) = if @place is some(place) {
+      (place.hub, u32(place.port) + 1)
+    } else {
+      (root, u32(0))
+    }
+
+    address = if @address is some(held) { held + 1 } else { 0 }
+    Make { design, serial, supply_bits } = @make
+    [
+      design,
+      serial,
+      supply_bits,
+      @port_count,
+      @state,
+      u32(Int(@is_jammed)),
+      u32(hub),
+      port,
+      address,
+    ]
+  }
+
+  inline fn from_fields(fields: [u32; 9]) -> Part {
+    [design, serial, supply_bits, port_count, state, is_jammed, hub, port, address] = fields
+    Part {
+      make: Make { design, serial, supply_bits },
+      port_count: u8(port_count),
+      state,
+      is_jammed: is_jammed == 1,
+      place: if port == 0 { none } else { Place { hub: PartId(hub), port: u8(port - 1) } },
+      address: if address == 0 { none } else { address - 1 },
+    }
+  }
+}
+
 pub unique type Bench {
   designs: Designs = Designs(),
-  parts: List<Part> = [],
-  ports: List<Port> = [],
+  parts: Shelf<Part, 9> = Shelf.new(),
+  ports: Shelf<Port, 2> = Shelf.new(),
 
   // These are by address. The stack hands out small ones.
   holders: List<PartId?> = [],
@@ -102,14 +153,14 @@ pub fn Bench.plug_new(edit self, blueprint: Blueprint, hub: PartId, port: u8) ->
 // Pulls a part out. Everything beneath it loses power, but stays plugged together.
 pub fn Bench.unplug(edit self, part: PartId) fails PlugError {
   if part == root { fail :built_in }
-  place = @part(part).place.take() else fail :not_plugged
+  place = @open_part(part).place.take() else fail :not_plugged
   @set_occupant(place, none)
   @power_off(part)
 }
 
 // A jammed instrument stops what it's doing, and fails every command until the jam is cleared.
 pub fn Bench.set_jammed(edit self, part: PartId, is_jammed: Bool) {
-  @part(part).is_jammed = is_jammed
+  @open_part(part).is_jammed = is_jammed
   address = @part(part).address else return
   @instruments[address].set_jammed(is_jammed, @now)
 }
@@ -120,7 +171,9 @@ pub fn Bench.reading(self, part: PartId) -> Reading {
   Reading { dispensed_microliters: if found.port_count == 0 { found.state } else { 0 } }
 }
 
-fn Bench.part(self, id: PartId) -> edit Part { @parts[u32(id)] }
+inline fn Bench.part(self, id: PartId) -> Part { @parts.get(u32(id)) }
+
+fn Bench.open_part(edit self, id: PartId) -> edit Part { @parts.open(u32(id)) }
 
 // Returns where a port is in the bench's list, or none if the part has no such port.
 inline fn Part.port_at(self, port: u8) -> Int? {
@@ -131,17 +184,17 @@ fn Bench.holder(self, address: Address) -> PartId? { try @holders.get(address) }
 
 fn Bench.check_vacant(self, hub: PartId, port: u8) fails PlugError {
   at = @part(hub).port_at(port) else fail :no_such_port
-  if @ports[at].occupant is not none { fail :port_in_use }
+  if @ports.get(at).occupant is not none { fail :port_in_use }
 }
 
 fn Bench.connect(edit self, part: PartId, place: Place) {
-  @part(part).place = place
+  @open_part(part).place = place
   @set_occupant(place, part)
 }
 
 fn Bench.set_occupant(edit self, place: Place, occupant: PartId?) {
   hub = @part(place.hub)
-  edit port = @ports[Int(hub.state) + place.port]
+  edit port = @ports.open(Int(hub.state) + place.port)
   port.occupant = occupant
   if hub.address is not none and not replace(edit port.has_changed, true) {
     @changes.push_back(place)
@@ -150,7 +203,7 @@ fn Bench.set_occupant(edit self, place: Place, occupant: PartId?) {
 
 inline fn Bench.add_children(self, hub: Part, edit found: List<PartId>) {
   for port in 0..hub.port_count {
-    if @ports[Int(hub.state) + port].occupant is some(child) { found.push(child) }
+    if @ports.get(Int(hub.state) + port).occupant is some(child) { found.push(child) }
   }
 }
 
@@ -173,7 +226,7 @@ fn Bench.power_on(edit self, id: PartId, address: Address) {
     @instruments.grow_to(Int(address) + 1, Instrument(:hub(1), :standard, 0))
   }
 
-  edit part = @parts[u32(id)]
+  edit part = @parts.open(u32(id))
   if part.address is not none { panic("a device was given a second address") }
   part.address = address
   @holders[address] = id
@@ -185,11 +238,15 @@ fn Bench.power_off(edit self, top: PartId) {
   var unvisited = @scratch.take()
   unvisited.push(top)
   while unvisited.pop() is some(id) {
-    address = @part(id).address.take() else continue
-    dispensed = @instruments[address].power_off(@now)
+    edit part = @parts.open(u32(id))
+    address = part.address.take() else continue
     @holders[address] = none
-    if @part(id).port_count == 0 { @part(id).state = dispensed }
-    @add_children(@part(id), edit unvisited)
+    dispensed = @instruments[address].power_off(@now)
+    if part.port_count == 0 {
+      part.state = dispensed
+    } else {
+      @add_children(@part(id), edit unvisited)
+    }
   }
 
   @scratch = unvisited
@@ -210,7 +267,7 @@ pub Bench is Wire {
       decreases @changes.size
 
       hub = @part(place.hub)
-      has_changed = replace(edit @ports[Int(hub.state) + place.port].has_changed, false)
+      has_changed = replace(edit @ports.open(Int(hub.state) + place.port).has_changed, false)
       if has_changed and hub.address is some(address) {
         return Socket { hub: address, port: place.port }
       }
@@ -222,7 +279,7 @@ pub Bench is Wire {
   fn assign(edit self, socket: Socket, address: Address) -> Bool {
     hub = @holder(socket.hub) else return false
     at = @part(hub).port_at(socket.port) else return false
-    edit port = @ports[at]
+    edit port = @ports.open(at)
     port.has_changed = false
     id = port.occupant else return false
 
