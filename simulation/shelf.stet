@@ -7,8 +7,8 @@
 import arrays
 import hint
 
-const page_size = 256
-const open_pages = 16  // This many are left open.
+const page_size = 512
+const open_pages = 8  // This many are left open.
 
 // A field packs best if its values are 0 or else close together.
 pub trait Packable<n> {
@@ -86,9 +86,7 @@ fn pack<T: Plain + Packable<n>, n>(items: [T]) -> Packed<n> {
   }
 
   columns = arrays.map(values, column_for)
-
-  // The 8 bytes at the end let any value be read as part of a whole word.
-  var bits = List.filled(columns.sum(byte_size) + 8, u8(0)), start = 0
+  var bits = List.filled(columns.sum(byte_size), u8(0)), start = 0
   for k, column in columns {
     if column.width > 0 { write_column(values[k], column, edit bits[start..]) }
     start += byte_size(column)
@@ -129,7 +127,7 @@ fn unpack<T: Plain + Packable<n>, n>(packed: Packed<n>, row: Int) -> T {
   var fields = [u32(0); n], start = 0
   for k, column in packed.columns {
     at = row * column.width
-    word = packed.bits.load_le64(start + at / 8) >> (at % 8)
+    word = packed.bits[start + at / 8..].load_le64_padded() >> (at % 8)
     code = u32(word & ((u64(1) << column.width) - 1))
     fields[k] = if code == 0 { 0 } else { code + column.base }
     start += byte_size(column)
