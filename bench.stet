@@ -230,7 +230,7 @@ fn Bench.power_on(edit self, id: PartId, address: Address) {
   if part.address is not none { panic("a device was given a second address") }
   part.address = address
   @holders[address] = id
-  @instruments[address] = @designs.instrument(part.make, part.state, part.is_jammed)
+  @designs.set_up(edit @instruments[address], part.make, part.state, part.is_jammed)
 }
 
 // Nothing beneath a part that has no address has one, so the walk stops there.

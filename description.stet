@@ -24,6 +24,11 @@ const magic = "BD"
 const version: u8 = 1
 const header_size = 13
 const checksum_size = 4
+const serial_at = 9
+
+// The size of the longest description that `encode` writes, which is a pump's.
+const max_encoded_size = header_size + (2 + 255) + (2 + 6) + checksum_size
+const zeros = [u8(0); max_encoded_size]
 
 const name_tag: u8 = 1
 const hub_tag: u8 = 2
@@ -95,9 +100,7 @@ pub fn Description.kind(self) -> Kind {
   }
 }
 
-pub fn Description.encode(self) -> List<u8> { @encode_with_serial(@serial) }
-
-internal fn Description.encode_with_serial(self, serial: u32) -> List<u8> {
+pub fn Description.encode(self) -> List<u8> {
   (tag, body_size) = match @function {
     :hub(_) => (hub_tag, 1)
     :pump(_) => (pump_tag, 6)
@@ -107,13 +110,13 @@ internal fn Description.encode_with_serial(self, serial: u32) -> List<u8> {
 
   function_at = header_size + 2 + @name.size
   end = function_at + 2 + body_size
-  var out = List.filled(end + checksum_size, u8(0))
+  var out = copy zeros[..end + checksum_size]
   out[..2].copy_from(magic.bytes)
   out[2] = version
   out.store_le16(3, @vendor)
   out.store_le16(5, @product)
   out.store_le16(7, @revision)
-  out.store_le32(9, serial)
+  out.store_le32(serial_at, @serial)
 
   out[header_size] = name_tag
   out[header_size + 1] = u8(@name.size)
@@ -132,6 +135,39 @@ internal fn Description.encode_with_serial(self, serial: u32) -> List<u8> {
 
   out.store_le32(end, crc.crc32(0, out[..end]))
   out
+}
+
+// A CRC is linear, so flipping bits of the serial number flips bits of the checksum that depend
+// only on the description's size. This has them for each size, each hex digit and each value of it.
+const checksum_flips = List.filled_by(max_encoded_size + 1, checksum_flips_for)
+
+fn checksum_flips_for(size: Int) -> [[u32; 16]; 8] {
+  var flips = [[u32(0); 16]; 8]
+  if size < header_size + checksum_size { return flips }
+
+  var bytes = List.filled(size - checksum_size, u8(0))
+  unflipped = crc.crc32(0, bytes)
+  for digit in 0..8 {
+    for value in 0..16 {
+      bytes.store_le32(serial_at, u32(value) << (4 * digit))
+      flips[digit][value] = crc.crc32(0, bytes) ^ unflipped
+    }
+  }
+
+  flips
+}
+
+// Flips bits of an encoded description's serial number, and those of its checksum to match. On any
+// bytes at all, doing it twice changes nothing.
+internal fn flip_serial(edit bytes: [u8], bits: u32) {
+  if bytes.size < header_size + checksum_size { return }
+  flips = checksum_flips.get(bytes.size) else return
+
+  end = bytes.size - checksum_size
+  var checksum = bytes.load_le32(end)
+  for digit in 0..8 { checksum ^= flips[digit][(bits >> (4 * digit)) & 15] }
+  bytes.store_le32(serial_at, bytes.load_le32(serial_at) ^ bits)
+  bytes.store_le32(end, checksum)
 }
 
 pub fn parse(bytes: [u8]) -> Description fails Malformed {
@@ -153,7 +189,7 @@ pub fn parse(bytes: [u8]) -> Description fails Malformed {
     vendor: bytes.load_le16(3),
     product: bytes.load_le16(5),
     revision: bytes.load_le16(7),
-    serial: bytes.load_le32(9),
+    serial: bytes.load_le32(serial_at),
     name,
     function,
   }

@@ -115,3 +115,19 @@ fn put_record(edit out: List<u8>, tag: u8, body: [u8]) {
 test "the encoder writes what the plain one does" (description: Description) {
   expect description.encode() == plain_encode(description)
 }
+
+test "flipping a serial number's bits gives that description's bytes" (
+  description: Description,
+  bits: u32,
+) {
+  renamed = Description { ..description, name: each(description.name, "n".repeat(255)) }
+  var bytes = renamed.encode()
+  flip_serial(edit bytes, bits)
+  expect bytes == plain_encode(Description { ..renamed, serial: description.serial ^ bits })
+}
+
+test "flipping the same bits twice leaves any bytes as they were" (bytes: List<u8>, bits: u32) {
+  var flipped = copy bytes
+  for _ in 0..2 { flip_serial(edit flipped, bits) }
+  expect flipped == bytes
+}

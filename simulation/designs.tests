@@ -1,4 +1,5 @@
 import ../catalog
+import ../description { Description }
 
 test "a part describes itself as its blueprint says" (first: Blueprint, second: Blueprint) {
   var designs = Designs()
@@ -15,7 +16,9 @@ test "parts that differ only in serial number and supply share a design, even if
   for n in 0..100 {
     pump = catalog.pump(u32(n), u32(1000 * n))
     make = designs.file(if n % 2 == 0 { pump } else { catalog.corrupted(pump) })
-    expect designs.instrument(make, 0, false).max_level == 1000 * n
+    var instrument = Instrument(:hub(1), :standard, 0)
+    designs.set_up(edit instrument, make, 0, false)
+    expect instrument.max_level == 1000 * n
   }
 
   expect designs.prototypes.size == 2

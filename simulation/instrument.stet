@@ -94,20 +94,16 @@ pub fn Instrument.new(
   made
 }
 
-// Returns an instrument like this new one, but with a supply and a history of its own.
-pub inline fn Instrument.at_rest(
-  self,
+// Gives a new instrument a supply and a history. Only a pump has a use for the volumes.
+pub fn Instrument.restore(
+  edit self,
   supply_microliters: u32,
   dispensed_microliters: u32,
   is_jammed: Bool,
-) -> Instrument {
-  Instrument {
-    ..self,
-    level: dispensed_microliters & @kept_bits,
-    max_level: supply_microliters | ~@kept_bits,
-    is_jammed,
-    obeyed_opcode: if is_jammed { no_opcode } else { @obeyed_opcode },
-  }
+) {
+  @level = dispensed_microliters & @kept_bits
+  @max_level = supply_microliters | ~@kept_bits
+  if is_jammed { @set_jammed(true, 0) }
 }
 
 pub fn Instrument.reading(self, now: Int) -> Reading {
