@@ -5,7 +5,7 @@ import ../protocol { Address }
 
 // One stay of one device on the bus. Use it only with the bus that it came from.
 pub type DeviceId { pub readonly address: Address, internal readonly arrival: Int }
-  tested claim @arrival >= 0
+  claim @arrival >= 0
 
 // No id has this for its arrival.
 internal const no_arrival = -1
@@ -20,14 +20,14 @@ DeviceId is Shown {
 type Slot<T: Owned> { arrival: Int, record: T }
 
 pub type Addresses<T: Owned> { slots: List<Slot<T>>, free: List<Address>, arrivals: Int }
-  tested claim @arrivals >= 0
-  tested claim every slot in @slots { no_arrival <= slot.arrival < @arrivals }
+  claim @arrivals >= 0
+  claim every slot in @slots { no_arrival <= slot.arrival < @arrivals }
 
   // An address that's free has no device, and isn't listed twice.
-  tested claim every address in @free {
+  claim every address in @free {
     address < @slots.size and @slots[address].arrival == no_arrival
   }
-  tested claim every i in 0..@free.size {
+  claim every i in 0..@free.size {
     every j in 0..i { @free[i] != @free[j] }
   }
 
@@ -38,11 +38,11 @@ pub fn Addresses.next_address(self) -> Address { @free.last() else Address(@slot
 
 // The newcomer takes over the record that was left at its address, or gets a new one.
 pub fn Addresses.add(edit self, new_record: fn() -> T) -> DeviceId {
-  tested claim result.address == (old self).next_address()
+  claim result.address == (old self).next_address()
     and (old self).id_at(result.address) is none
-  tested claim @get(result) is not none
-  tested claim every id: DeviceId { id == result or identical(@get(id), (old self).get(id)) }
-  tested claim every id: DeviceId {
+  claim @get(result) is not none
+  claim every id: DeviceId { id == result or identical(@get(id), (old self).get(id)) }
+  claim every id: DeviceId {
     if (old self).has_departed(id) { @has_departed(id) }
   }
 
@@ -59,13 +59,13 @@ pub fn Addresses.add(edit self, new_record: fn() -> T) -> DeviceId {
 
 // Returns false if the device had already gone.
 pub fn Addresses.remove(edit self, id: DeviceId) -> Bool {
-  tested claim result == ((old self).get(id) is not none)
-  tested claim if result { @has_departed(id) }
-  tested claim every other: DeviceId {
+  claim result == ((old self).get(id) is not none)
+  claim if result { @has_departed(id) }
+  claim every other: DeviceId {
     other == id or identical(@get(other), (old self).get(other))
   }
 
-  tested claim every other: DeviceId {
+  claim every other: DeviceId {
     if (old self).has_departed(other) { @has_departed(other) }
   }
 

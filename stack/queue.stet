@@ -31,13 +31,13 @@ type Ring = List<Transfer> where it.size.is_power_of_two()
 
 // The counts only go up, and a transfer's place in the ring is its count modulo the ring's size.
 pub type Queue { ring: Ring, ended: Size = 0, pushed: Size = 0, first: Progress = :unsent }
-  tested claim @ended <= @pushed <= @ended + @ring.size
-  tested claim @first is :unsent or @ended < @pushed
+  claim @ended <= @pushed <= @ended + @ring.size
+  claim @first is :unsent or @ended < @pushed
 
 pub fn Queue.new() -> Queue { Queue { ring: List.filled(smallest_ring, filler) } }
 
 pub inline fn Queue.is_empty(self) -> Bool {
-  tested claim result == @pending().is_empty()
+  claim result == @pending().is_empty()
 
   @ended == @pushed
 }
@@ -61,7 +61,7 @@ pub inline fn Queue.start_next<W: Wire>(
   edit wire: W,
   address: Address,
 ) -> (TransferId, Positive32)? {
-  tested claim if result is some((transfer, _)) {
+  claim if result is some((transfer, _)) {
     only_ended((old self).pending(), @pending(), Ending { transfer, outcome: :completed })
   } else {
     @pending() == (old self).pending()
@@ -76,7 +76,7 @@ pub inline fn Queue.start_next<W: Wire>(
 
 // Asks for the result of the transfer that's in flight, if there is one.
 pub inline fn Queue.collect<W: Wire>(edit self, edit wire: W, address: Address) -> Ending? {
-  tested claim only_ended((old self).pending(), @pending(), result)
+  claim only_ended((old self).pending(), @pending(), result)
 
   match @first {
     :working => match wire.collect(address) {
@@ -94,7 +94,7 @@ pub inline fn Queue.collect<W: Wire>(edit self, edit wire: W, address: Address) 
 
 // Sends the next transfer, unless one is in flight.
 pub inline fn Queue.start<W: Wire>(edit self, edit wire: W, address: Address) -> Started {
-  tested claim only_ended(
+  claim only_ended(
     (old self).pending(),
     @pending(),
     if result is :refused(ending) { ending } else { none },
@@ -116,8 +116,8 @@ pub inline fn Queue.start<W: Wire>(edit self, edit wire: W, address: Address) ->
 
 // Cancels the first transfer. Returns none once there are none left.
 pub inline fn Queue.cancel_first(edit self) -> Ending? {
-  tested claim only_ended((old self).pending(), @pending(), result)
-  tested claim if result is some(ending) {
+  claim only_ended((old self).pending(), @pending(), result)
+  claim if result is some(ending) {
     ending.outcome is :cancelled(_)
   } else {
     @pending().is_empty()
