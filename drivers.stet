@@ -138,6 +138,9 @@ fn translate_syringe(device: Description, request: Request) -> Command fails Rej
 // comparison, so that the bus needn't call the driver for each request. It knows no request by
 // default.
 internal type Shortcut { max_argument: u32 = 0, kind: Kind = :hub, opcode: Opcode = :dose }
+  claim if @opcode is :push {
+    @kind is :pump and @max_argument <= u32.max_value() / syringe_step_microliters
+  }
 
 // The inverse of the size of a step, modulo 2^32. It turns each whole number of steps into that
 // number, which leaves only larger ones for any other amount.
@@ -172,6 +175,11 @@ internal fn Driver.shortcut(self, device: Description) -> Shortcut {
 
 // Returns the command that the driver would, or none if the driver has to be asked.
 internal inline fn Shortcut.translate(self, request: Request) -> Command? {
+  // A dose is never rounded here either.
+  claim if result is some(command) and command.opcode is :push {
+    request is :dose(asked) and command.argument * syringe_step_microliters == asked
+  }
+
   (kind, argument) = match request {
     :dose(microliters) => {
       inverse_step = if @opcode is :push { inverse_syringe_step } else { 1 }

@@ -38,8 +38,7 @@ pub fn Addresses.next_address(self) -> Address { @free.last() else Address(@slot
 
 // The newcomer takes over the record that was left at its address, or gets a new one.
 pub fn Addresses.add(edit self, new_record: fn() -> T) -> DeviceId {
-  claim result.address == (old self).next_address()
-    and (old self).id_at(result.address) is none
+  claim result.address == (old self).next_address() and (old self).id_at(result.address) is none
   claim @get(result) is not none
   claim every id: DeviceId { id == result or identical(@get(id), (old self).get(id)) }
   claim every id: DeviceId {
@@ -61,9 +60,7 @@ pub fn Addresses.add(edit self, new_record: fn() -> T) -> DeviceId {
 pub fn Addresses.remove(edit self, id: DeviceId) -> Bool {
   claim result == ((old self).get(id) is not none)
   claim if result { @has_departed(id) }
-  claim every other: DeviceId {
-    other == id or identical(@get(other), (old self).get(other))
-  }
+  claim every other: DeviceId { other == id or identical(@get(other), (old self).get(other)) }
 
   claim every other: DeviceId {
     if (old self).has_departed(other) { @has_departed(other) }

@@ -117,11 +117,7 @@ pub inline fn Queue.start<W: Wire>(edit self, edit wire: W, address: Address) ->
 // Cancels the first transfer. Returns none once there are none left.
 pub inline fn Queue.cancel_first(edit self) -> Ending? {
   claim only_ended((old self).pending(), @pending(), result)
-  claim if result is some(ending) {
-    ending.outcome is :cancelled(_)
-  } else {
-    @pending().is_empty()
-  }
+  claim if result is some(ending) { ending.outcome is :cancelled(_) } else { @pending().is_empty() }
 
   if not @is_empty() {
     return @end_first(:cancelled(if @first is :unsent { :unsent } else { :in_flight }))
