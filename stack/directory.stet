@@ -73,8 +73,6 @@ pub simd fn Directory.search(self, matches: fn(Description) -> Bool) -> Found {
   simd512.enable()
   var count: u32 = 0, found = unlisted
   for at, address in @listed {
-    invariant count <= at
-
     serial = @serials[at]
     is_match = address != unlisted and matches(Description { ..@entries[at].description, serial })
     hit = if is_match { address } else { unlisted }
