@@ -73,11 +73,16 @@ that's listed first. `drivers.standard()` shows how to write one.
 **Parts and formats.** catalog.stet has the parts, and a `Blueprint` describes one of your own.
 description.stet gives the description's bytes, and protocol.stet the bus protocol. A bus runs on
 any `protocol.Wire`, so you can wrap the bench to trace it. Leave the Wire's own calls to the bus.
+A Wire needn't have its own `start_next`, which only saves time.
 
 ## Speed
 
-test/load.stet runs 5 million transfers on 384 devices, with 10,000 removals and pluggings of 32
-devices each, in about 0.4 s on one core. Replugging a branch of 16 takes under 2 microseconds,
+test/long_run.stet runs 100 million transfers on 400 instruments and 30 hubs, with 100,000 replugs
+that make 825,000 new parts, in about 3.4 s and 7.5 MB on one 2.4 GHz core. A transfer allocates
+nothing once its queue has room, `find` tests serial numbers with vector instructions, and a part
+that's been left unplugged shrinks to about 8 bytes if others share its design.
+
+test/load.stet checks the cost of removal. Replugging a branch of 16 takes about 2 microseconds,
 whether 320 other devices are attached or 160,000.
 
 ## What's proved
@@ -86,19 +91,23 @@ whether 320 other devices are attached or 160,000.
 - In the address table, a removed device's id never finds a device again, whoever gets its address.
   Adding or removing a device leaves the others as they were.
 - In a device's queue, starting or collecting either ends the first transfer and takes it out, or
-  leaves them all. Cancelling gives one cancellation for each transfer that's left.
+  leaves them all. Cancelling takes out the first as cancelled, and stops only when none is left.
 - The chosen driver has the highest score, and is the first with that score. There's none only if
   every driver scores zero.
-- The syringe driver never rounds a dose.
+- The syringe driver never rounds a dose, and nor does the shortcut that the bus takes in its place.
 
 ## What's only tested
 
 - That the bus puts those parts together rightly, so that every transfer ends exactly once and reaches
   only its own device. It's compared tick by tick with a plain model, and run while parts are moved
   between any two calls on the wire.
+- That a new transfer joins the end of its queue, and leaves the others as they were.
+- That the tuned bus and bench behave as the plain ones in tests/plain/ do. Every answer, event and
+  call on the wire is compared, in order.
 - The tree walk, removal and its cost, timing, and how the instruments behave.
 - That good descriptions are accepted and read correctly, and that other kinds of bad one are refused.
-- How a match table is scored, and which requests the drivers accept.
+- How a match table is scored, which requests the drivers accept, and that a standard driver's
+  shortcut gives the same commands as the driver.
 
 The simulated bench also checks at run time that no two devices get one address, and that no device
 gets a command while it's busy.
