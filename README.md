@@ -78,12 +78,17 @@ A Wire needn't have its own `start_next`, which only saves time.
 ## Speed
 
 test/long_run.stet runs 100 million transfers on 400 instruments and 30 hubs, with 100,000 replugs
-that make 825,000 new parts, in about 3.4 s and 7.5 MB on one 2.4 GHz core. A transfer allocates
+that make 825,000 new parts, in about 3.3 s and 7.5 MB on one 2.4 GHz core. A transfer allocates
 nothing once its queue has room, `find` tests serial numbers with vector instructions, and a part
 that's been left unplugged shrinks to about 8 bytes if others share its design.
 
 test/load.stet checks the cost of removal. Replugging a branch of 16 takes about 2 microseconds,
 whether 320 other devices are attached or 160,000.
+
+package.counts tells the compiler which paths are rare, and saves about 4%. After changing the busy
+code, take it again:
+
+    stet build test/long_run.stet -o tmp/counted --profile --for-package -- tmp/counted 10000000
 
 ## What's proved
 

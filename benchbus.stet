@@ -5,7 +5,6 @@
 
 pub module
 
-import hint
 import ./description { Description, Malformed, Positive32 }
 import ./drivers { Driver, Rejection, Request, Shortcut }
 import ./protocol { Address, Command, Socket, Wire, root_address }
@@ -109,13 +108,11 @@ pub inline fn Bus.submit(edit self, id: DeviceId, request: Request) -> TransferI
     return @enqueue(id, command)
   }
 
-  hint.cold_path()
   @submit_by_driver(id, request)
 }
 
 fn Bus.submit_by_driver(edit self, id: DeviceId, request: Request) -> TransferId
     fails Unavailable | Rejection {
-  hint.no_inline()
   driver = @tree[id.address].driver else fail Unavailable.no_driver
   described = @directory.get(id) else panic("a device with a driver has a description")
   command = @drivers[driver].translate(described, request)
@@ -148,7 +145,6 @@ pub fn Bus.step(edit self) {
       return ticks
     }
 
-    hint.cold_path()
     id = holder(@devices, address)
     take_turn(edit @devices.record_at(address).queue, edit @bench, id, edit @events)
   })
@@ -164,7 +160,6 @@ fn take_turn<W: Wire>(
   id: DeviceId,
   edit events: Inbox<Event>,
 ) -> Positive32? {
-  hint.no_inline()
   if work.collect(edit wire, id.address) is some(ending) {
     events.push(:ended(id, ending.transfer, ending.outcome))
   }

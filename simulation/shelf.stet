@@ -4,9 +4,6 @@
 // A packed item can be read where it is. Changing one opens its page again. Pages are only packed
 // as new ones are added, so all that work comes to a constant for each item that's pushed.
 
-import arrays
-import hint
-
 const page_size = 512
 const open_pages = 8  // This many are left open.
 
@@ -56,7 +53,6 @@ fn Shelf.open_page(edit self, page: Size) -> edit List<T> {
 }
 
 fn Shelf.reopen(edit self, page: Size) {
-  hint.no_inline()
   :packed(packed) = @pages[page] else return
   @pages[page] = :open(List.filled_by(page_size, row => unpack<T, n>(packed, row)))
   @opened.push_back(page)
@@ -64,7 +60,6 @@ fn Shelf.reopen(edit self, page: Size) {
 
 // Packs two pages for each new one, so that it catches up with those that were opened again.
 fn Shelf.add_page(edit self) {
-  hint.no_inline()
   if @pages.size > 0 { @opened.push_back(@pages.size - 1) }
   @pages.push(:open([]))
   for _ in 0..min(@opened.size - open_pages, 2) {
@@ -85,7 +80,9 @@ fn pack<T: Plain + Packable<n>, n>(items: [T]) -> Packed<n> {
     for k in 0..n { values[k][row] = fields[k] }
   }
 
-  columns = arrays.map(values, column_for)
+  var columns = [Column { base: 0, width: 0 }; n]
+  for k in 0..n { columns[k] = column_for(values[k]) }
+
   var bits = List.filled(columns.sum(byte_size), u8(0)), start = 0
   for k, column in columns {
     if column.width > 0 { write_column(values[k], column, edit bits[start..]) }
@@ -123,7 +120,6 @@ fn write_column(values: [u32; page_size], column: Column, edit out: [u8]) {
 }
 
 fn unpack<T: Plain + Packable<n>, n>(packed: Packed<n>, row: Int) -> T {
-  hint.no_inline()
   var fields = [u32(0); n], start = 0
   for k, column in packed.columns {
     at = row * column.width

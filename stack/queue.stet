@@ -1,7 +1,6 @@
 // One device's transfers. They go to the device one at a time and in order, and none is sent twice.
 // A transfer leaves the queue only as an Ending.
 
-import hint
 import ../description { Positive32 }
 import ../protocol { Address, Command, Fault, Wire }
 
@@ -139,10 +138,7 @@ inline fn Queue.end_first(edit self, outcome: Outcome) -> Ending {
 fn Queue.slot(self, count: Int) -> edit Transfer { @ring[count & (@ring.size - 1)] }
 
 // With two copies of the ring end to end, each transfer is at its place for the new size too.
-fn Queue.grow(edit self) {
-  hint.no_inline()
-  @ring = @ring.repeat(2)
-}
+fn Queue.grow(edit self) { @ring = @ring.repeat(2) }
 
 pub spec fn Queue.pending(self) -> [Transfer] {
   List.filled_by(@pushed - @ended, n => @ring[(@ended + n) % @ring.size])

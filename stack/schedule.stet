@@ -3,7 +3,6 @@
 // cancelling one takes a few stores. Turns that are further off wait on a second wheel, where each
 // is looked at once a lap.
 
-import hint
 import ../description { Positive32 }
 import ../protocol { Address }
 
@@ -82,7 +81,6 @@ inline fn book_in(
 ) {
   var head = (now % lap_ticks + ticks) % lap_ticks
   if ticks >= lap_ticks {
-    hint.cold_path()
     note_due(edit far_due, address, now + ticks)
     head += first_far_head
   }
@@ -91,7 +89,6 @@ inline fn book_in(
 }
 
 fn note_due(edit far_due: List<Int>, address: Address, due: Int) {
-  hint.no_inline()
   far_due.grow_to(Int(address) + 1, 0)
   far_due[address] = due
 }
