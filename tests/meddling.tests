@@ -5,6 +5,7 @@ import benchbus { Bus, DeviceId, Outcome }
 import random
 import ../bench { Bench, PartId, root }
 import ../catalog
+import ../description { Positive32 }
 import ../protocol { Address, Command, FinalReply, Socket, StartReply, Wire }
 import ./helpers { drain }
 
@@ -21,9 +22,15 @@ type Meddler {
   arrivals: Int = 0,
   arrival_at: Map<Address, Int> = Map(),
   receivers: Map<u32, Int> = Map(),  // Which arrival got the dose of each volume.
+  finished: Set<u32> = Set(),        // The volumes whose pumps said that they were done.
+  latest_at: Map<Address, u32> = Map(),
+
+  offers_start_next: Bool,
+  quick_turns: Int = 0,   // How often `start_next` has worked on this tick.
+  quick_losses: Int = 0,  // How often a pump was pulled out after such a turn, just before its own.
 }
 
-fn Meddler.new(seed: Int, chance: F64) -> Meddler {
+fn Meddler.new(seed: Int, chance: F64, offers_start_next: Bool) -> Meddler {
   var bench = Bench(3), parts: List<PartId> = [root]
   for _ in 0..hub_count { parts.push(bench.add(catalog.hub(u32(parts.size), 3))) }
   for _ in 0..pump_count {
@@ -31,7 +38,8 @@ fn Meddler.new(seed: Int, chance: F64) -> Meddler {
   }
 
   parts.push(bench.add(catalog.corrupted(catalog.pump(u32(parts.size), 0))))
-  Meddler { bench, rng: random.new(seed), chance, hubs_above: List.filled(parts.size, none), parts }
+  hubs_above = List<Int?>.filled(parts.size, none)
+  Meddler { bench, rng: random.new(seed), chance, hubs_above, parts, offers_start_next }
 }
 
 // Maybe pulls a part out, and then tries some parts in some ports. Many of those won't fit.
@@ -56,9 +64,23 @@ fn Meddler.is_connected(self, serial: Int) -> Bool {
   serial == 0 or (@hubs_above[serial] is some(hub) and @is_connected(hub))
 }
 
+fn Meddler.note_received(edit self, address: Address, command: Command) {
+  if @receivers.has(command.argument) { panic("a dose was sent twice") }
+  @receivers[command.argument] = @arrival_at.get(address) else panic("it was assigned")
+  @latest_at[address] = command.argument
+}
+
+fn Meddler.note_done(edit self, address: Address) {
+  @finished.add(@latest_at.get(address) else panic("it was given a dose"))
+}
+
 Meddler is Wire {
   fn reset(edit self) -> u8 { @bench.reset() }
-  fn tick(edit self) { @bench.tick() }
+
+  fn tick(edit self) {
+    @quick_turns = 0
+    @bench.tick()
+  }
 
   fn next_change(edit self) -> Socket? {
     @meddle()
@@ -81,14 +103,28 @@ Meddler is Wire {
   fn start(edit self, address: Address, command: Command) -> StartReply? {
     @meddle()
     reply = try @bench.start(address, command)
-    if @receivers.has(command.argument) { panic("a dose was sent twice") }
-    @receivers[command.argument] = @arrival_at.get(address) else panic("it was assigned")
+    @note_received(address, command)
     reply
   }
 
   fn collect(edit self, address: Address) -> FinalReply? {
     @meddle()
-    @bench.collect(address)
+    reply = try @bench.collect(address)
+    if reply is :done { @note_done(address) }
+    reply
+  }
+
+  fn start_next(edit self, address: Address, command: Command) -> Positive32? {
+    if not @offers_start_next { return none }
+    was_there = @bench.describe(address) is not none
+    @meddle()
+    if @quick_turns > 0 and was_there and @bench.describe(address) is none { @quick_losses += 1 }
+
+    ticks = try @bench.start_next(address, command)
+    @note_done(address)
+    @note_received(address, command)
+    @quick_turns += 1
+    ticks
   }
 }
 
@@ -132,6 +168,7 @@ fn Journal.try_dose(edit self, edit bus: Bus<Meddler>) {
 fn Journal.check_doses(self, meddler: Meddler) {
   for dose in @doses {
     receiver = meddler.receivers.get(dose.microliters).map(arrival => @arrivals[arrival])
+    expect meddler.finished.has(dose.microliters) == (dose.outcome == :completed)
     match dose.outcome else panic("a transfer never ended") {
       :completed => expect receiver == dose.device
       :cancelled(:in_flight) => expect receiver == dose.device or receiver is none
@@ -149,12 +186,12 @@ fn Journal.check_doses(self, meddler: Meddler) {
   }
 }
 
-fn meddled_session(seed: Int, chance: F64, ticks: Int) -> Journal {
-  var bus = Bus.new(Meddler(seed, chance)), journal = Journal {}
+fn meddled_session(take meddler: Meddler, ticks: Int, doses_per_tick: Int) -> (Journal, Meddler) {
+  var bus = Bus.new(meddler), journal = Journal {}
   for _ in 0..ticks {
     bus.step()
     journal.read_events(edit bus)
-    journal.try_dose(edit bus)
+    for _ in 0..doses_per_tick { journal.try_dose(edit bus) }
   }
 
   // Once the bench is left alone, the bus has to end up seeing it as it is.
@@ -167,19 +204,34 @@ fn meddled_session(seed: Int, chance: F64, ticks: Int) -> Journal {
     expect seen == Int(bus.bench.is_connected(serial))
   }
 
-  journal
+  (journal, take bus.bench)
 }
 
 test "each transfer ends once and reaches only its own device, whenever parts move" (seed: u32) {
-  _ = meddled_session(seed, each(0.05, 0.3), 150)
+  _ = meddled_session(Meddler(seed, each(0.05, 0.3), offers_start_next: false), 150, 1)
+}
+
+// Several doses a tick keep the queues deep, so that most turns go through `start_next`.
+test "the same holds when parts move between turns that use start_next" (seed: u32) {
+  _ = meddled_session(Meddler(seed, each(0.05, 0.3), offers_start_next: true), 60, 6)
 }
 
 test "a long session meets every kind of interruption" {
-  journal = meddled_session(each(0..4), 0.1, 3000)
+  (journal, _) = meddled_session(Meddler(each(0..4), 0.1, offers_start_next: false), 3000, 1)
   outcomes: List<Outcome> = [:completed, :cancelled(:in_flight), :cancelled(:unsent)]
   for outcome in outcomes {
     expect journal.doses.count(dose => dose.outcome == outcome) >= 10
   }
 
   expect journal.arrivals.size >= 100
+}
+
+test "pumps are pulled out in the middle of ticks on which others use start_next" {
+  var losses = 0
+  for seed in 0..200 {
+    (_, meddler) = meddled_session(Meddler(seed, 0.2, offers_start_next: true), 40, 6)
+    losses += meddler.quick_losses
+  }
+
+  expect losses >= 10
 }

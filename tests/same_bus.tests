@@ -32,7 +32,11 @@ type Flaky {
   chance: F64,
   parts: List<PartId> = [root],
   calls: List<Call> = [],
-  is_steady: Bool,  // Whether nothing goes wrong during a turn, which lets it offer `start_next`.
+
+  // Whether things only go wrong between turns, and not during one. That lets it offer
+  // `start_next`, and still move the same parts at the same points for both buses.
+  is_steady: Bool,
+  is_collect_noted: Bool = false,  // By a `start_next` that then did nothing.
 }
 
 fn Flaky.new(seed: Int, chance: F64) -> Flaky {
@@ -96,7 +100,8 @@ Flaky is Wire {
 
   fn start(edit self, address: Address, command: Command) -> StartReply? {
     if @is_steady {
-      @calls.push(:start(address, command))
+      call = Call.start(address, command)
+      if @calls.last() == :collect(address) { @calls.push(call) } else { @note(call) }
       return @bench.start(address, command)
     }
 
@@ -111,7 +116,7 @@ Flaky is Wire {
 
   fn collect(edit self, address: Address) -> FinalReply? {
     if @is_steady {
-      @calls.push(:collect(address))
+      if not replace(edit @is_collect_noted, false) { @note(:collect(address)) }
       return @bench.collect(address)
     }
 
@@ -122,8 +127,9 @@ Flaky is Wire {
 
   fn start_next(edit self, address: Address, command: Command) -> Positive32? {
     if not @is_steady { return none }
-    ticks = try @bench.start_next(address, command)
-    @calls.extend([:collect(address), :start(address, command)])
+    @note(:collect(address))
+    ticks = @bench.start_next(address, command)
+    if ticks is none { @is_collect_noted = true } else { @calls.push(:start(address, command)) }
     ticks
   }
 }
