@@ -44,10 +44,14 @@ pub inline fn Queue.is_empty(self) -> Bool {
 pub inline fn Queue.is_full(self) -> Bool { @pushed - @ended == @ring.size }
 
 pub inline fn Queue.push(edit self, transfer: Transfer) {
-  tested claim @pending() == (old self).pending() + [transfer]
+  claim @pending() == (old self).pending() + [transfer]
 
   if @is_full() { @grow() }
   pushed = @pushed
+  prove every count in @ended..pushed { count % @ring.size != pushed % @ring.size } by {
+    places_differ(count, pushed, @ring.size)
+  }
+
   @pushed += 1
   @slot(pushed) = transfer
 }
@@ -138,7 +142,18 @@ inline fn Queue.end_first(edit self, outcome: Outcome) -> Ending {
 fn Queue.slot(self, count: Int) -> edit Transfer { @ring[count & (@ring.size - 1)] }
 
 // With two copies of the ring end to end, each transfer is at its place for the new size too.
-fn Queue.grow(edit self) { @ring = @ring.repeat(2) }
+fn Queue.grow(edit self) {
+  claim @pending() == (old self).pending() and not @is_full()
+
+  spec before = @ring
+  @ring = @ring.repeat(2)
+  prove @ring == before + before
+  prove every count in @ended..@pushed {
+    @ring[count % @ring.size] == before[count % before.size]
+  } by {
+    place_in_double(count, before.size)
+  }
+}
 
 pub spec fn Queue.pending(self) -> [Transfer] {
   List.filled_by(@pushed - @ended, n => @ring[(@ended + n) % @ring.size])
@@ -151,4 +166,14 @@ spec fn only_ended(before: [Transfer], after: [Transfer], ending: Ending?) -> Bo
   } else {
     after == before
   }
+}
+
+proof fn place_in_double(count: Int, size: Int) {
+  require count >= 0, size > 0
+  claim count % (2 * size) == count % size or count % (2 * size) == count % size + size
+}
+
+proof fn places_differ(a: Int, b: Int, size: Int) {
+  require 0 <= a < b < a + size
+  claim a % size != b % size
 }
