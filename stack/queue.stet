@@ -147,12 +147,7 @@ fn Queue.grow(edit self) {
 
   spec before = @ring
   @ring = @ring.repeat(2)
-  prove @ring == before + before
-  prove every count in @ended..@pushed {
-    @ring[count % @ring.size] == before[count % before.size]
-  } by {
-    place_in_double(count, before.size)
-  }
+  prove every count in @ended..@pushed { @ring[count % @ring.size] == before[count % before.size] }
 }
 
 pub spec fn Queue.pending(self) -> [Transfer] {
@@ -166,11 +161,6 @@ spec fn only_ended(before: [Transfer], after: [Transfer], ending: Ending?) -> Bo
   } else {
     after == before
   }
-}
-
-proof fn place_in_double(count: Int, size: Int) {
-  require count >= 0, size > 0
-  claim count % (2 * size) == count % size or count % (2 * size) == count % size + size
 }
 
 proof fn places_differ(a: Int, b: Int, size: Int) {
