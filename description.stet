@@ -92,6 +92,9 @@ Malformed is Shown {
 }
 
 pub fn Description.kind(self) -> Kind {
+  claim (result is :hub) == (@function is :hub(_)), (result is :pump) == (@function is :pump(_))
+  claim (result is :valve) == (@function is :valve(_))
+
   match @function {
     :hub(_) => :hub
     :pump(_) => :pump

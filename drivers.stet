@@ -3,6 +3,8 @@
 
 pub module
 
+part proofs/drivers
+
 import ./catalog { plunger_vendor, syringe_product, syringe_step_microliters }
 import ./description { Description, Kind }
 import ./protocol { Command, Opcode }
@@ -83,12 +85,20 @@ pub fn best(drivers: [Driver], device: Description) -> Size? {
 // Returns the rank of the driver's most specific row that matches, or 0 if it won't have the
 // device.
 fn Driver.fit(self, device: Description) -> Size {
+  claim (result > 0) == (@matches.any(row => row.rank(device) > 0) and @probe(device))
+  claim if result > 0 {
+    @matches.any(row => row.rank(device) == result)
+      and @matches.all(row => row.rank(device) <= result)
+  }
+
   var fit: Size = 0
   for row in @matches { fit = max(fit, row.rank(device)) }
   if fit > 0 and @probe(device) { fit } else { 0 }
 }
 
 fn Match.rank(self, device: Description) -> Size {
+  claim (result > 0) == @covers(device)
+
   model = Model { vendor: device.vendor, product: device.product }
   match self {
     :kind(kind) if kind == device.kind() => 1
