@@ -113,6 +113,15 @@ pub fn accept_any(_device: Description) -> Bool { true }
 
 // Translates for any device that speaks the standard commands.
 pub fn translate_standard(device: Description, request: Request) -> Command fails Rejection {
+  claim succeeds == can_do(device, request)
+  claim if succeeds {
+    match request {
+      :dose(microliters) => result.opcode is :dose and result.argument == microliters
+      :switch(position) => result.opcode is :turn and result.argument == position
+      :stir(rpm) => result.opcode is :spin and result.argument == rpm
+    }
+  }
+
   match (device.function, request) {
     (:pump(limits), :dose(microliters)) => {
       if microliters > limits.max_microliters { fail :out_of_range }
@@ -131,6 +140,11 @@ pub fn translate_standard(device: Description, request: Request) -> Command fail
 }
 
 fn translate_syringe(device: Description, request: Request) -> Command fails Rejection {
+  claim succeeds
+    == (can_do(device, request)
+      and request is :dose(asked)
+      and asked % syringe_step_microliters == 0)
+
   // A dose is never rounded.
   claim if succeeds {
     request is :dose(asked)
@@ -158,9 +172,20 @@ const inverse_syringe_step: u32 = 0xcccc_cccd
 
 expect inverse_syringe_step *% syringe_step_microliters == 1
 
-internal fn Shortcut.empty() -> Shortcut { Shortcut {} }
+internal fn Shortcut.empty() -> Shortcut {
+  claim every request: Request { result.translate(request) is none }
+
+  Shortcut {}
+}
 
 internal fn Driver.shortcut(self, device: Description) -> Shortcut {
+  claim result.stands_in_for(self, device)
+
+  // It never lets through what's beyond the device's limits.
+  claim every request: Request {
+    if result.translate(request) is not none { can_do(device, request) }
+  }
+
   is_standard = @translate == translate_standard
   match device.function {
     :pump(limits) if is_standard => Shortcut { kind: :pump, max_argument: limits.max_microliters }

@@ -1,4 +1,4 @@
-// What it means for a driver to fit best, said without the scores that the code uses.
+// What it means for a driver to fit best, and for a request to be passed on rightly.
 
 part of drivers
 
@@ -50,6 +50,24 @@ internal proof fn best_has_the_most_specific_row(drivers: [Driver], device: Desc
           }
         }
       }
+    }
+  }
+}
+
+// Whether a request is of the device's kind, and within the limits that it describes.
+pub spec fn can_do(device: Description, request: Request) -> Bool {
+  match request {
+    :dose(microliters) => device.function is :pump(limits) and microliters <= limits.max_microliters
+    :switch(position) => device.function is :valve(positions) and position <= positions
+    :stir(rpm) => device.function is :stirrer(max_rpm) and rpm <= max_rpm
+  }
+}
+
+// Whether each command that a shortcut gives is the one that the driver would.
+internal spec fn Shortcut.stands_in_for(self, driver: Driver, device: Description) -> Bool {
+  every request: Request {
+    if @translate(request) is some(command) {
+      driver.translate(device, request) returns same and same == command
     }
   }
 }
