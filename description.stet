@@ -15,6 +15,8 @@
 
 pub module
 
+part proofs/description
+
 // These bytes come from whatever somebody plugged in.
 must not panic
 
@@ -181,6 +183,12 @@ pub fn parse(bytes: [u8]) -> Description fails Malformed {
     bytes.size >= 4 and bytes.le32(bytes.size - 4) == crc.crc32(0, bytes[..bytes.size - 4])
   }
 
+  // What's malformed is refused, and what's well formed is accepted and read rightly.
+  claim if succeeds { describes(bytes, result) }
+  claim every device: Description {
+    if describes(bytes, device) { succeeds and result == device }
+  }
+
   if bytes.size < header_size + checksum_size { fail :too_short }
   if not bytes.starts_with(magic) { fail :wrong_magic }
   end = bytes.size - checksum_size
@@ -200,9 +208,28 @@ pub fn parse(bytes: [u8]) -> Description fails Malformed {
 
 // Reads the records of a description whose checksum has been cut off.
 fn parse_records(bytes: [u8]) -> (Name, Function) fails Malformed {
+  proved require bytes.size >= header_size
+  spec whole = standard_records(bytes, header_size)
+  claim if succeeds {
+    whole is some(records) and are_records_of(records, result.0.bytes, result.1)
+  }
+
+  claim every device: Description {
+    if whole is some(records) and are_records_of(records, device.name.bytes, device.function) {
+      succeeds and result.0 == device.name and result.1 == device.function
+    }
+  }
+
   var name: Name? = none, function: Function? = none, at: Size = header_size
+  spec var seen: [Record] = []
   while at < bytes.size {
     decreases bytes.size - at
+    invariant at <= bytes.size and are_held(seen, name, function)
+    invariant if standard_records(bytes, at) is some(rest) {
+      whole == some(seen + rest)
+    } else {
+      whole is none
+    }
 
     tag = bytes[at]
     size = bytes.get(at + 1) else fail :cut_off_record(at)
@@ -219,6 +246,7 @@ fn parse_records(bytes: [u8]) -> (Name, Function) fails Malformed {
       fail :unknown_record(at)
     }
 
+    spec seen = if tag < first_vendor_tag { seen + [Record { tag, body }] } else { seen }
     at += 2 + body.size
   }
 
@@ -229,9 +257,18 @@ fn is_name(bytes: [u8]) -> Bool {
   1 <= bytes.size <= 255 and bytes.all(byte => byte is ' '..='~')
 }
 
-fn parse_name(body: [u8]) -> Name? { Name.of(try body.utf8()) }
+fn parse_name(body: [u8]) -> Name? {
+  claim (result is not none) == Record { tag: name_tag, body }.is_name(body)
+  claim if result is some(name) { name.bytes == body }
+
+  Name.of(try body.utf8())
+}
 
 fn parse_function(tag: u8, body: [u8]) -> Function? {
+  claim every function: Function {
+    (result == function) == Record { tag, body }.is_function(function)
+  }
+
   if tag == hub_tag and body.size == 1 { return :hub(try Positive8.of(body[0])) }
   if tag == valve_tag and body.size == 1 { return :valve(try Positive8.of(body[0])) }
   if tag == stirrer_tag and body.size == 2 { return :stirrer(try Positive16.of(body.load_le16(0))) }
