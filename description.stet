@@ -106,6 +106,8 @@ pub fn Description.kind(self) -> Kind {
 }
 
 pub fn Description.encode(self) -> List<u8> {
+  claim describes(result, self)
+
   (tag, body_size) = match @function {
     :hub(_) => (hub_tag, 1)
     :pump(_) => (pump_tag, 6)
@@ -139,6 +141,11 @@ pub fn Description.encode(self) -> List<u8> {
   }
 
   out.store_le32(end, crc.crc32(0, out[..end]))
+  spec name_record = Record { tag: name_tag, body: out[header_size + 2..function_at] }
+  spec function_record = Record { tag, body: out[function_at + 2..end] }
+  prove name_record.is_name(@name.bytes) and function_record.is_function(@function)
+  prove standard_records(out[..end], function_at) == some([function_record])
+  prove standard_records(out[..end], header_size) == some([name_record, function_record])
   out
 }
 

@@ -86,3 +86,6 @@ spec fn are_held(seen: [Record], name: Name?, function: Function?) -> Bool {
     (some(held_name), some(held_function)) => are_records_of(seen, held_name.bytes, held_function)
   }
 }
+
+// So the format isn't empty: every description has bytes that are accepted as that description.
+pub proof fn reads_back(device: Description) { claim parse(device.encode()) == device }
