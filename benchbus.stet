@@ -138,16 +138,19 @@ pub fn Bus.step(edit self) {
   // Commands only reach the wire from here. They're kept in their device's own queue, which is
   // emptied before its address is freed, so none is left over for the next holder.
   earlier_events = @events.size()
-  @schedule.advance(address => {
+  @schedule.advance()
+  while @schedule.next_turn() is some(address) {
     usual = @devices.record_at(address).queue.start_next(edit @bench, address)
+    id = holder(@devices, address)
     if usual is some((transfer, ticks)) {
-      @events.push(:ended(holder(@devices, address), transfer, :completed))
-      return ticks
+      @events.push(:ended(id, transfer, :completed))
+      @schedule.book(address, ticks)
+      continue
     }
 
-    id = holder(@devices, address)
-    take_turn(edit @devices.record_at(address).queue, edit @bench, id, edit @events)
-  })
+    wait = take_turn(edit @devices.record_at(address).queue, edit @bench, id, edit @events)
+    if wait is some(ticks) { @schedule.book(address, ticks) }
+  }
 
   @pending_count -= @events.size() - earlier_events
 }

@@ -19,6 +19,7 @@ type Links = List<Link> where first_turn <= it.size <= 1 << 32
 pub type Schedule {
   links: Links,
   far_due: List<Int> = [],  // By address, for the turns on the far wheel.
+  upcoming: u32 = 0,        // This tick's next turn, or a head if it has no more.
   pub readonly now: Int where it >= 0 = 0,
 }
 
@@ -31,7 +32,13 @@ pub fn Schedule.make_room(edit self, address: Address) {
 
 // An address may have only one turn booked at a time.
 pub inline fn Schedule.book(edit self, address: Address, ticks_from_now: Positive32) {
-  book_in(edit @links, edit @far_due, @now, address, ticks_from_now)
+  var head = (@now % lap_ticks + ticks_from_now) % lap_ticks
+  if ticks_from_now >= lap_ticks {
+    note_due(edit @far_due, address, @now + ticks_from_now)
+    head += first_far_head
+  }
+
+  append(edit @links, head, first_turn + Int(address))
 }
 
 // The address has to have a turn booked.
@@ -39,22 +46,22 @@ pub fn Schedule.cancel(edit self, address: Address) {
   unlink(edit @links, first_turn + Int(address))
 }
 
-// Moves on one tick, and gives the turns that are due, in the order they were booked. Each returns
-// how long it is until that address's next turn, if it wants one.
-pub inline fn Schedule.advance(edit self, take_turn: fn(Address) -> Positive32?) {
+// Moves on one tick. All of the last tick's turns have to have been taken.
+pub inline fn Schedule.advance(edit self) {
   @now += 1
-  now = @now
-  @bring_near(now + lap_ticks - 1)
+  @bring_near(@now + lap_ticks - 1)
 
-  edit links = @links[..]
-  head = now % lap_ticks
-  var at = Int(links[head].next)
-  links[head] = empty_ring(head)
-  while at >= first_turn {
-    address = Address(at - first_turn)
-    at = links[at].next
-    if take_turn(address) is some(ticks) { book_in(edit links, edit @far_due, now, address, ticks) }
-  }
+  head = @now % lap_ticks
+  @upcoming = @links[head].next
+  @links[head] = empty_ring(head)
+}
+
+// Takes the next of this tick's turns, in the order they were booked.
+pub inline fn Schedule.next_turn(edit self) -> Address? {
+  turn = @upcoming
+  if turn < first_turn { return none }
+  @upcoming = @links[turn].next
+  turn - first_turn
 }
 
 // Moves a tick's turns to the near wheel. That's done before any other turn can be booked there for
@@ -70,22 +77,6 @@ inline fn Schedule.bring_near(edit self, due: Int) {
 
     at = next
   }
-}
-
-inline fn book_in(
-  edit links: [Link],
-  edit far_due: List<Int>,
-  now: Int,
-  address: Address,
-  ticks: Positive32,
-) {
-  var head = (now % lap_ticks + ticks) % lap_ticks
-  if ticks >= lap_ticks {
-    note_due(edit far_due, address, now + ticks)
-    head += first_far_head
-  }
-
-  append(edit links, head, first_turn + Int(address))
 }
 
 fn note_due(edit far_due: List<Int>, address: Address, due: Int) {

@@ -6,11 +6,8 @@ fn with_addresses(count: Address) -> Schedule {
 
 fn Schedule.next_turns(edit self) -> List<Address> {
   var due = List<Address>()
-  @advance(address => {
-    due.push(address)
-    none
-  })
-
+  @advance()
+  while @next_turn() is some(address) { due.push(address) }
   due
 }
 
