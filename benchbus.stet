@@ -5,6 +5,8 @@
 
 pub module
 
+part proofs/benchbus
+
 import ./description { Description, Malformed, Positive32 }
 import ./drivers { Driver, Rejection, Request, Shortcut }
 import ./protocol { Address, Command, Socket, Wire, root_address }
@@ -59,10 +61,7 @@ FindError is Shown {
 }
 
 // What's needed for each transfer.
-type Device {
-  queue: Queue = Queue(),  // The device has one turn booked if this has any work, and else none.
-  shortcut: Shortcut = Shortcut.empty(),
-}
+type Device { queue: Queue = Queue(), shortcut: Shortcut = Shortcut.empty() }
 
 // A device's place in the tree. The root hub has no socket. A refused device keeps its place and
 // its address until it's pulled out, since it may still answer to it.
@@ -84,6 +83,14 @@ pub type Bus<W: Wire + Owned> {
   pub readonly accepted_count: Int = 0,
   pub readonly pending_count: Int = 0,  // Transfers that were accepted and haven't ended.
 }
+  // A device has a turn to come just when it has work, and no turn is ever left behind.
+  claim every address: Address {
+    has_work(@devices, address) == (@schedule.due(address) is not none)
+  }
+  claim every address: Address { @schedule.due(address) != @schedule.now }
+
+  // A departed device leaves nothing for the next holder of its address.
+  claim are_vacancies_blank(@devices)
 
 // Takes over a bench, and discovers what's already plugged in.
 pub fn Bus.new(take bench: W, take with_drivers: List<Driver> = drivers.standard()) -> Bus<W> {
@@ -99,6 +106,10 @@ pub fn Bus.new(take bench: W, take with_drivers: List<Driver> = drivers.standard
 // fails, nothing was queued.
 pub inline fn Bus.submit(edit self, id: DeviceId, request: Request) -> TransferId
     fails Unavailable | Rejection {
+  claim if succeeds {
+    has_work(@devices, id.address) and @schedule.due(id.address) is not none
+  }
+
   device = @devices.get(id) else fail Unavailable.departed
 
   // This is inlined in the program, so it leaves all that's rare to the call below.
@@ -116,13 +127,16 @@ fn Bus.submit_by_driver(edit self, id: DeviceId, request: Request) -> TransferId
   driver = @tree[id.address].driver else fail Unavailable.no_driver
   described = @directory.get(id) else panic("a device with a driver has a description")
   command = @drivers[driver].translate(described, request)
-  if @device(id).queue.is_empty() { @schedule.book(id.address, 1) }
   @enqueue(id, command)
 }
 
 inline fn Bus.enqueue(edit self, id: DeviceId, command: Command) -> TransferId {
+  claim has_work(@devices, id.address)
+
   transfer = TransferId(@accepted_count)
-  @device(id).queue.push(Transfer { id: transfer, command })
+  edit work = @device(id).queue
+  if work.is_empty() { @schedule.book(id.address, 1) }
+  work.push(Transfer { id: transfer, command })
   @accepted_count += 1
   @pending_count += 1
   transfer
@@ -140,6 +154,12 @@ pub fn Bus.step(edit self) {
   earlier_events = @events.size()
   @schedule.advance()
   while @schedule.next_turn() is some(address) {
+    invariant every other: Address {
+      has_work(@devices, other) == (@schedule.due(other) is not none)
+    }
+
+    invariant are_vacancies_blank(@devices)
+
     usual = @devices.record_at(address).queue.start_next(edit @bench, address)
     id = holder(@devices, address)
     if usual is some((transfer, ticks)) {
@@ -163,6 +183,8 @@ fn take_turn<W: Wire>(
   id: DeviceId,
   edit events: Inbox<Event>,
 ) -> Positive32? {
+  claim (result is none) == work.is_empty()
+
   if work.collect(edit wire, id.address) is some(ending) {
     events.push(:ended(id, ending.transfer, ending.outcome))
   }

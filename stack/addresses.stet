@@ -45,6 +45,16 @@ pub fn Addresses.add(edit self, new_record: fn() -> T) -> DeviceId {
     if (old self).has_departed(id) { @has_departed(id) }
   }
 
+  claim @id_at(result.address) == result and @same_holders_except(old self, result.address)
+  claim identical(
+    @records(),
+    if result.address < (old self).records().size {
+      (old self).records()
+    } else {
+      (old self).records() + [new_record()]
+    },
+  )
+
   id = DeviceId { address: @next_address(), arrival: @arrivals }
   if @free.pop() is none {
     @slots.push(Slot { arrival: id.arrival, record: new_record() })
@@ -65,6 +75,9 @@ pub fn Addresses.remove(edit self, id: DeviceId) -> Bool {
   claim every other: DeviceId {
     if (old self).has_departed(other) { @has_departed(other) }
   }
+
+  claim if result { @id_at(id.address) is none }
+  claim @same_holders_except(old self, id.address) and identical(@records(), (old self).records())
 
   edit slot = @slots.get(id.address) else return false
   if slot.arrival != id.arrival { return false }
@@ -90,4 +103,13 @@ pub inline fn Addresses.id_at(self, address: Address) -> DeviceId? {
 // Whether an id's turn has come and gone. `add` and `remove` both claim that this stays true.
 pub spec fn Addresses.has_departed(self, id: DeviceId) -> Bool {
   id.arrival < @arrivals and @get(id) is none
+}
+
+// The record at each address that has been given out, whether or not it's still in use.
+pub spec fn Addresses.records(self) -> [T] { @slots.map(slot => slot.record) }
+
+pub spec fn Addresses.same_holders_except(self, other: Addresses<T>, changed: Address) -> Bool {
+  every address: Address {
+    address == changed or @id_at(address) == other.id_at(address)
+  }
 }
