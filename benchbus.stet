@@ -209,6 +209,10 @@ pub fn Bus.now(self) -> Int { @schedule.now }
 
 // Returns the oldest event that hasn't been read. Events are kept until they're read.
 pub inline fn Bus.next_event(edit self) -> Event? {
+  // No event is skipped, and none is returned twice.
+  claim @history() == (old self).history() and result == @history().get((old self).read_count())
+  claim @read_count() == (old self).read_count() + Int(result is not none)
+
   // A program usually looks up the device that an event is about.
   if @events.peek_second() is some(:ended(id, _, _)) { @directory.prefetch(id.address) }
   @events.pop()
@@ -325,10 +329,25 @@ fn Bus.remove_branch(edit self, top: Address) {
 
 // Leaves a device's records as new, for the next holder of its address.
 fn Bus.remove(edit self, id: DeviceId) {
+  // Every transfer in its queue is cancelled, in order, and then it's reported as removed.
+  spec queued = pending_at(old @devices, id.address)
+  spec start = (old self).history().size
+  claim @history().size == start + queued.size + 1 and (old self).history().is_prefix_of(@history())
+  claim every n, transfer in queued { is_cancellation(@history()[start + n], id, transfer.id) }
+  claim @history()[start + queued.size] == :removed(id) and @devices.has_departed(id)
+
   edit device = @device(id)
   device.shortcut = Shortcut.empty()
   if not device.queue.is_empty() { @schedule.cancel(id.address) }
   while device.queue.cancel_first() is some(ending) {
+    spec done = @events.history().size - start
+
+    invariant (old self).history().is_prefix_of(@events.history()) and done <= queued.size
+    invariant device.queue.pending() == queued[done..]
+    invariant every n in 0..done {
+      is_cancellation(@events.history()[start + n], id, queued[n].id)
+    }
+
     @pending_count -= 1
     @events.push(:ended(id, ending.transfer, ending.outcome))
   }

@@ -2,6 +2,20 @@
 
 part of benchbus
 
+// Every event so far, in order, whether or not it has been read.
+pub spec fn Bus.history(self) -> [Event] { @events.history() }
+
+// How many of those `next_event` has returned.
+pub spec fn Bus.read_count(self) -> Int { @events.delivered() }
+
+spec fn is_cancellation(event: Event, device: DeviceId, transfer: TransferId) -> Bool {
+  event is :ended(whose, which, :cancelled(_)) and whose == device and which == transfer
+}
+
+spec fn pending_at(devices: Addresses<Device>, address: Address) -> [Transfer] {
+  if devices.records().get(address) is some(device) { device.queue.pending() } else { [] }
+}
+
 spec fn has_work(devices: Addresses<Device>, address: Address) -> Bool {
   devices.records().get(address) is some(device) and not device.queue.is_empty()
 }
