@@ -13,6 +13,7 @@ import ./protocol { Address, Command, Socket, Wire, root_address }
 import ./stack/addresses { Addresses }
 import ./stack/directory { Directory }
 import ./stack/inbox { Inbox }
+import ./stack/ledger { Ledger }
 import ./stack/queue { Ending, Queue, Transfer }
 import ./stack/schedule { Schedule }
 
@@ -70,11 +71,12 @@ type Node { socket: Socket? = none, driver: Size? = none, children: List<Address
 pub type Bus<W: Wire + Owned> {
   pub bench: W,
   drivers: List<Driver>,
-  devices: Addresses<Device> = Addresses.new(),
+  devices: Addresses<Device>,
   tree: List<Node> = [],  // By address.
   directory: Directory = Directory(),
   events: Inbox<Event> = Inbox.new(),
   schedule: Schedule = Schedule(),
+  ledger: Ledger = Ledger(),
 
   // These are empty between calls, and are only kept to reuse their memory.
   unvisited: List<Socket> = [],
@@ -92,11 +94,15 @@ pub type Bus<W: Wire + Owned> {
   // A departed device leaves nothing for the next holder of its address.
   claim are_vacancies_blank(@devices)
 
+  // The ledger's claims are about this bus's own transfers and devices.
+  claim is_accounted_for(@devices, @ledger) and @accepted_count == @ledger.entries().size
+
 // Takes over a bench, and discovers what's already plugged in.
 pub fn Bus.new(take bench: W, take with_drivers: List<Driver> = drivers.standard()) -> Bus<W> {
-  var bus = Bus { bench, drivers: with_drivers }
+  var devices = Addresses<Device>.new()
+  _ = devices.add(() => Device {})  // The root hub.
+  var bus = Bus { bench, drivers: with_drivers, devices }
   port_count = bus.bench.reset()
-  _ = bus.devices.add(() => Device {})
   bus.tree.push(Node { children: List.filled(port_count, none) })
   for port in 0..port_count { bus.discover(Socket { hub: root_address, port }) }
   bus
@@ -133,13 +139,14 @@ fn Bus.submit_by_driver(edit self, id: DeviceId, request: Request) -> TransferId
 inline fn Bus.enqueue(edit self, id: DeviceId, command: Command) -> TransferId {
   claim has_work(@devices, id.address)
 
-  transfer = TransferId(@accepted_count)
+  transfer = Transfer { id: TransferId(@accepted_count), command }
   edit work = @device(id).queue
   if work.is_empty() { @schedule.book(id.address, 1) }
-  work.push(Transfer { id: transfer, command })
+  work.push(transfer)
+  @ledger.accept(id, transfer)
   @accepted_count += 1
   @pending_count += 1
-  transfer
+  transfer.id
 }
 
 // Lets one tick pass. The bus deals with whatever has been plugged in or pulled out, and then gives
@@ -159,8 +166,9 @@ pub fn Bus.step(edit self) {
     }
 
     invariant are_vacancies_blank(@devices)
+    invariant is_accounted_for(@devices, @ledger) and @accepted_count == @ledger.entries().size
 
-    usual = @devices.record_at(address).queue.start_next(edit @bench, address)
+    usual = @devices.record_at(address).queue.start_next(edit @bench, edit @ledger, address)
     id = holder(@devices, address)
     if usual is some((transfer, ticks)) {
       @events.push(:ended(id, transfer, :completed))
@@ -168,7 +176,8 @@ pub fn Bus.step(edit self) {
       continue
     }
 
-    wait = take_turn(edit @devices.record_at(address).queue, edit @bench, id, edit @events)
+    wait =
+      take_turn(edit @devices.record_at(address).queue, edit @bench, edit @ledger, id, edit @events)
     if wait is some(ticks) { @schedule.book(address, ticks) }
   }
 
@@ -180,16 +189,19 @@ pub fn Bus.step(edit self) {
 fn take_turn<W: Wire>(
   edit work: Queue,
   edit wire: W,
+  edit ledger: Ledger,
   id: DeviceId,
   edit events: Inbox<Event>,
 ) -> Positive32? {
+  proved require work.matches(ledger.line(id.address))
   claim (result is none) == work.is_empty()
+  claim work.matches(ledger.line(id.address)) and ledger.is_after_work_at(old ledger, id.address)
 
-  if work.collect(edit wire, id.address) is some(ending) {
+  if work.collect(edit wire, edit ledger, id.address) is some(ending) {
     events.push(:ended(id, ending.transfer, ending.outcome))
   }
 
-  match work.start(edit wire, id.address) {
+  match work.start(edit wire, edit ledger, id.address) {
     :working(ticks) => return ticks
     :refused(ending) => events.push(:ended(id, ending.transfer, ending.outcome))
     :nothing => {}
@@ -278,7 +290,7 @@ fn Bus.discover(edit self, top: Socket) {
 // Addresses the device in a socket, reads its description and binds its driver. Returns none if the
 // socket is empty.
 fn Bus.admit(edit self, socket: Socket) -> DeviceId? {
-  if not @bench.assign(socket, @devices.next_address()) { return none }
+  if not @ledger.assign(edit @bench, socket, @devices.next_address()) { return none }
   id = @devices.add(() => Device {})
   if id.address == @tree.size {
     @tree.push(Node {})
@@ -339,11 +351,13 @@ fn Bus.remove(edit self, id: DeviceId) {
   edit device = @device(id)
   device.shortcut = Shortcut.empty()
   if not device.queue.is_empty() { @schedule.cancel(id.address) }
-  while device.queue.cancel_first() is some(ending) {
+  while device.queue.cancel_first(edit @ledger, id.address) is some(ending) {
     spec done = @events.history().size - start
 
     invariant (old self).history().is_prefix_of(@events.history()) and done <= queued.size
     invariant device.queue.pending() == queued[done..]
+    invariant device.queue.matches(@ledger.line(id.address))
+      and @ledger.is_after_work_at(old @ledger, id.address)
     invariant every n in 0..done {
       is_cancellation(@events.history()[start + n], id, queued[n].id)
     }

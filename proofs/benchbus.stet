@@ -29,3 +29,19 @@ spec fn are_vacancies_blank(devices: Addresses<Device>) -> Bool {
     }
   }
 }
+
+// Whether each address has the holder that the wire last gave it to, and the queue that the ledger
+// has for it.
+spec fn is_accounted_for(devices: Addresses<Device>, ledger: Ledger) -> Bool {
+  devices.arrivals == ledger.arrivals()
+    and (every address: Address {
+      if devices.id_at(address) is some(id) { ledger.is_holder(id) }
+    })
+    and every address: Address {
+      if devices.records().get(address) is some(device) {
+        device.queue.matches(ledger.line(address))
+      } else {
+        ledger.line(address).waiting.is_empty()
+      }
+    }
+}

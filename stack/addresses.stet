@@ -19,7 +19,11 @@ DeviceId is Shown {
 // A vacant slot keeps its record, so that the next device there can reuse its memory.
 type Slot<T: Owned> { arrival: Int, record: T }
 
-pub type Addresses<T: Owned> { slots: List<Slot<T>>, free: List<Address>, arrivals: Int }
+pub type Addresses<T: Owned> {
+  slots: List<Slot<T>>,
+  free: List<Address>,
+  pub readonly arrivals: Int,
+}
   claim @arrivals >= 0
   claim every slot in @slots { no_arrival <= slot.arrival < @arrivals }
 
@@ -45,6 +49,7 @@ pub fn Addresses.add(edit self, new_record: fn() -> T) -> DeviceId {
     if (old self).has_departed(id) { @has_departed(id) }
   }
 
+  claim result.arrival == old @arrivals and @arrivals == old @arrivals + 1
   claim @id_at(result.address) == result and @same_holders_except(old self, result.address)
   claim identical(
     @records(),
@@ -76,7 +81,7 @@ pub fn Addresses.remove(edit self, id: DeviceId) -> Bool {
     if (old self).has_departed(other) { @has_departed(other) }
   }
 
-  claim if result { @id_at(id.address) is none }
+  claim @arrivals == old @arrivals and if result { @id_at(id.address) is none }
   claim @same_holders_except(old self, id.address) and identical(@records(), (old self).records())
 
   edit slot = @slots.get(id.address) else return false

@@ -3,6 +3,7 @@
 
 import ../description { Positive32 }
 import ../protocol { Address, Command, Fault, Wire }
+import ./ledger { Ledger, Line, is_true }
 
 pub type TransferId = distinct Int
 
@@ -62,8 +63,16 @@ pub inline fn Queue.push(edit self, transfer: Transfer) {
 pub inline fn Queue.start_next<W: Wire>(
   edit self,
   edit wire: W,
+  edit ledger: Ledger,
   address: Address,
 ) -> (TransferId, Positive32)? {
+  proved require @matches(ledger.line(address))
+  claim @matches(ledger.line(address))
+  claim ledger.follows(
+    old ledger,
+    address,
+    if result is some((transfer, _)) { Ending { transfer, outcome: :completed } } else { none },
+  )
   claim if result is some((transfer, _)) {
     only_ended((old self).pending(), @pending(), Ending { transfer, outcome: :completed })
   } else {
@@ -72,44 +81,57 @@ pub inline fn Queue.start_next<W: Wire>(
 
   if @first is not :working or @ended + 1 >= @pushed { return none }
   transfer = @slot(@ended).id
-  ticks = try wire.start_next(address, @slot(@ended + 1).command)
+  ticks = try ledger.start_next(edit wire, address, transfer, @slot(@ended + 1).command)
   @ended += 1
   (transfer, ticks)
 }
 
 // Asks for the result of the transfer that's in flight, if there is one.
-pub inline fn Queue.collect<W: Wire>(edit self, edit wire: W, address: Address) -> Ending? {
+pub inline fn Queue.collect<W: Wire>(
+  edit self,
+  edit wire: W,
+  edit ledger: Ledger,
+  address: Address,
+) -> Ending? {
+  proved require @matches(ledger.line(address))
+  claim @matches(ledger.line(address)) and ledger.follows(old ledger, address, result)
   claim only_ended((old self).pending(), @pending(), result)
 
   match @first {
-    :working => match wire.collect(address) {
-      some(:done) => @end_first(:completed)
-      some(:fault(fault)) => @end_first(:failed(fault))
+    :working => match ledger.collect(edit wire, address) {
+      some(:done) => @end_first(edit ledger, address, :completed)
+      some(:fault(fault)) => @end_first(edit ledger, address, :failed(fault))
       none => {
         @first = :unanswered
         none
       }
     }
     :unsent => none
-    :unanswered => @end_first(:failed(:no_answer))
+    :unanswered => @end_first(edit ledger, address, :failed(:no_answer))
   }
 }
 
 // Sends the next transfer, unless one is in flight.
-pub inline fn Queue.start<W: Wire>(edit self, edit wire: W, address: Address) -> Started {
-  claim only_ended(
-    (old self).pending(),
-    @pending(),
-    if result is :refused(ending) { ending } else { none },
-  )
+pub inline fn Queue.start<W: Wire>(
+  edit self,
+  edit wire: W,
+  edit ledger: Ledger,
+  address: Address,
+) -> Started {
+  proved require @matches(ledger.line(address))
+  claim @matches(ledger.line(address)) and ledger.follows(old ledger, address, result.ending())
+  claim only_ended((old self).pending(), @pending(), result.ending())
+
+  // It doesn't leave the first transfer unsent.
+  claim result is :refused(_) or @is_empty() or ledger.line(address).is_sent
 
   if @first is not :unsent or @is_empty() { return :nothing }
-  match wire.start(address, @slot(@ended).command) {
+  match ledger.start(edit wire, address, @slot(@ended).command) {
     some(:working(ticks)) => {
       @first = :working
       :working(ticks)
     }
-    some(:fault(fault)) => :refused(@end_first(:failed(fault)))
+    some(:fault(fault)) => :refused(@end_first(edit ledger, address, :failed(fault)))
     none => {
       @first = :unanswered
       :nothing
@@ -118,25 +140,41 @@ pub inline fn Queue.start<W: Wire>(edit self, edit wire: W, address: Address) ->
 }
 
 // Cancels the first transfer. Returns none once there are none left.
-pub inline fn Queue.cancel_first(edit self) -> Ending? {
+pub inline fn Queue.cancel_first(edit self, edit ledger: Ledger, address: Address) -> Ending? {
+  proved require @matches(ledger.line(address))
+  claim @matches(ledger.line(address)) and ledger.follows(old ledger, address, result)
   claim only_ended((old self).pending(), @pending(), result)
   claim if result is some(ending) { ending.outcome is :cancelled(_) } else { @pending().is_empty() }
 
   if not @is_empty() {
-    return @end_first(:cancelled(if @first is :unsent { :unsent } else { :in_flight }))
+    return @end_first(
+      edit ledger,
+      address,
+      :cancelled(if @first is :unsent { :unsent } else { :in_flight }),
+    )
   }
 
   if @ring.size > largest_spare_ring { self = Queue() }
   none
 }
 
-inline fn Queue.end_first(edit self, outcome: Outcome) -> Ending {
-  proved require @ended < @pushed
+inline fn Queue.end_first(
+  edit self,
+  edit ledger: Ledger,
+  address: Address,
+  outcome: Outcome,
+) -> Ending {
+  spec line = (old ledger).line(address)
+  proved require @ended < @pushed and line.waiting == @pending()
+  proved require is_true(outcome, line.is_sent, line.answer)
+  claim result.outcome == outcome and only_ended((old self).pending(), @pending(), result)
+  claim @matches(ledger.line(address)) and ledger.follows(old ledger, address, result)
 
-  transfer = @slot(@ended).id
+  ending = Ending { transfer: @slot(@ended).id, outcome }
+  ledger.end(address, ending)
   @ended += 1
   @first = :unsent
-  Ending { transfer, outcome }
+  ending
 }
 
 fn Queue.slot(self, count: Int) -> edit Transfer { @ring[count & (@ring.size - 1)] }
@@ -152,6 +190,15 @@ fn Queue.grow(edit self) {
 
 pub spec fn Queue.pending(self) -> [Transfer] {
   List.filled_by(@pushed - @ended, n => @ring[(@ended + n) % @ring.size])
+}
+
+// Whether the queue holds just what a line of the ledger does, and knows what has been sent.
+pub spec fn Queue.matches(self, line: Line) -> Bool {
+  line.waiting == @pending() and line.is_sent == (@first is not :unsent) and line.answer is none
+}
+
+pub spec fn Started.ending(self) -> Ending? {
+  if self is :refused(ending) { ending } else { none }
 }
 
 // Either nothing ended and the queue is as it was, or its first transfer ended and the rest remain.

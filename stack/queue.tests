@@ -27,8 +27,8 @@ fn two_doses() -> Queue {
 }
 
 fn cancel_all(take queue: Queue) -> List<Ending> {
-  var rest = take queue, endings = List<Ending>()
-  while rest.cancel_first() is some(cancelled) { endings.push(cancelled) }
+  var rest = take queue, ledger = Ledger(), endings = List<Ending>()
+  while rest.cancel_first(edit ledger, 1) is some(cancelled) { endings.push(cancelled) }
   expect rest.is_empty() and rest.ring.size <= largest_spare_ring
   endings
 }
@@ -36,48 +36,54 @@ fn cancel_all(take queue: Queue) -> List<Ending> {
 fn ending(id: Int, outcome: Outcome) -> Ending { Ending { transfer: TransferId(id), outcome } }
 
 test "transfers go one at a time, in order" {
-  var queue = two_doses(), wire = Scripted { start_reply: :working(9), final_reply: :done }
+  var queue = two_doses(), ledger = Ledger()
+  var wire = Scripted { start_reply: :working(9), final_reply: :done }
   for n in 0..2 {
-    expect queue.start(edit wire, 1) == :working(9) and queue.start(edit wire, 1) == :nothing
-    expect queue.collect(edit wire, 1) == ending(n, :completed)
+    expect queue.start(edit wire, edit ledger, 1) == :working(9)
+      and queue.start(edit wire, edit ledger, 1) == :nothing
+    expect queue.collect(edit wire, edit ledger, 1) == ending(n, :completed)
   }
 
   expect wire.sent == [0, 1] and queue.is_empty()
 }
 
 test "a refused transfer fails, and the next is left waiting" {
-  var queue = two_doses(), wire = Scripted { start_reply: :fault(:empty), final_reply: none }
-  expect queue.start(edit wire, 1) == :refused(ending(0, :failed(:empty)))
+  var queue = two_doses(), ledger = Ledger()
+  var wire = Scripted { start_reply: :fault(:empty), final_reply: none }
+  expect queue.start(edit wire, edit ledger, 1) == :refused(ending(0, :failed(:empty)))
   expect wire.sent == [0] and not queue.is_empty()
 }
 
 test "a transfer that meets silence is never sent again, and fails on its next turn" {
   is_started = each(false, true)
-  var queue = two_doses(), wire = Scripted { start_reply: none, final_reply: none }
+  var queue = two_doses(), ledger = Ledger()
+  var wire = Scripted { start_reply: none, final_reply: none }
   if is_started { wire.start_reply = :working(9) }
-  expect queue.start(edit wire, 1) == if is_started { :working(9) } else { :nothing }
-  if is_started { expect queue.collect(edit wire, 1) is none }
+  expect queue.start(edit wire, edit ledger, 1) == if is_started { :working(9) } else { :nothing }
+  if is_started { expect queue.collect(edit wire, edit ledger, 1) is none }
 
-  expect queue.start(edit wire, 1) == :nothing and not queue.is_empty()
-  expect queue.collect(edit wire, 1) == ending(0, :failed(:no_answer)) and wire.sent == [0]
+  expect queue.start(edit wire, edit ledger, 1) == :nothing and not queue.is_empty()
+  expect queue.collect(edit wire, edit ledger, 1) == ending(0, :failed(:no_answer))
+    and wire.sent == [0]
 }
 
 test "cancelling says which transfer may have reached the device" {
-  var queue = two_doses(), wire = Scripted { start_reply: none, final_reply: none }
+  var queue = two_doses(), ledger = Ledger()
+  var wire = Scripted { start_reply: none, final_reply: none }
   if each(false, true) { wire.start_reply = :working(9) }
   expect cancel_all(two_doses()) == [ending(0, :cancelled(:unsent)), ending(1, :cancelled(:unsent))]
 
-  _ = queue.start(edit wire, 1)
+  _ = queue.start(edit wire, edit ledger, 1)
   expect cancel_all(queue) == [ending(0, :cancelled(:in_flight)), ending(1, :cancelled(:unsent))]
 }
 
 test "a queue keeps its order as it grows, wherever in the ring it had got to" {
   done = each(0..9)
   waiting = each(4, 5, 9, 100)
-  var queue = Queue()
+  var queue = Queue(), ledger = Ledger()
   for n in 0..done + waiting {
     queue.push(Transfer { ..filler, id: TransferId(n) })
-    if n < done { _ = queue.cancel_first() }
+    if n < done { _ = queue.cancel_first(edit ledger, 1) }
   }
 
   expect cancel_all(queue) == List.filled_by(waiting, n => ending(done + n, :cancelled(:unsent)))

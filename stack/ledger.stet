@@ -1,0 +1,315 @@
+// An account of every transfer, kept only for proofs, so that it costs nothing as the program runs.
+//
+// Whatever gives out an address, sends a command or asks for a result goes through here, and is
+// entered as the wire saw it. A caller has to prove that what it's about to do is in order, and the
+// claims on Ledger then say what can never have happened.
+
+import ../description { Positive32 }
+import ../protocol { Address, Command, FinalReply, Socket, StartReply, Wire }
+import ./addresses { DeviceId }
+import ./queue { Ending, Outcome, Transfer, TransferId }
+
+// One transfer that was accepted.
+pub spec data Entry {
+  device: DeviceId,
+  command: Command,
+  receivers: [Int] = [],       // Each time that it was sent, the arrival that had the address then.
+  answer: FinalReply? = none,  // How the device said that it had gone.
+  outcome: Outcome? = none,    // How the stack says that it ended.
+}
+
+// One address: the arrival that was last given it, and the transfers there that haven't ended.
+pub spec data Line {
+  arrival: Int = 0,
+  waiting: [Transfer] = [],
+  is_sent: Bool = false,  // These two are about the first transfer.
+  answer: FinalReply? = none,
+}
+
+// Arrivals are counted from the wire's side. The root hub is the first.
+pub spec data Pages {
+  entries: [Entry] = [],
+  lines: SpecMap<Address, Line> = SpecMap(),
+  arrivals: Int = 1,
+}
+
+pub type Ledger { pages: ProofOnly<Pages> = proof_only(Pages {}) }
+  // A command goes out once at most, and only to the device that it was meant for.
+  claim every entry in @pages.entries {
+    entry.receivers.is_empty() or entry.receivers == [entry.device.arrival]
+  }
+
+  // An outcome never misleads.
+  claim every entry in @pages.entries {
+    if entry.outcome is some(outcome) {
+      is_true(outcome, not entry.receivers.is_empty(), entry.answer)
+    }
+  }
+
+  // The lines hold each transfer that hasn't ended, once, and no other.
+  claim every n, entry in @pages.entries {
+    if entry.outcome is none {
+      @pages.line(entry.device.address).waiting.any(transfer => Int(transfer.id) == n)
+    }
+  }
+  claim every address: Address { @pages.is_in_order(address) }
+
+// Whether an outcome is the truth about a transfer.
+pub spec fn is_true(outcome: Outcome, is_sent: Bool, answer: FinalReply?) -> Bool {
+  match outcome {
+    :completed => is_sent and answer is some(:done)
+    :failed(fault) => is_sent
+      and if answer is some(reply) { reply == :fault(fault) } else { fault is :no_answer }
+    :cancelled(:in_flight) => is_sent and answer is none
+    :cancelled(:unsent) => not is_sent
+  }
+}
+
+// These are in order of id.
+pub spec fn Ledger.entries(self) -> [Entry] { @pages.entries }
+
+pub spec fn Ledger.line(self, address: Address) -> Line { @pages.line(address) }
+pub spec fn Ledger.arrivals(self) -> Int { @pages.arrivals }
+pub spec fn Ledger.open_count(self) -> Int { @pages.entries.count(entry => entry.outcome is none) }
+
+pub spec fn Ledger.is_holder(self, device: DeviceId) -> Bool {
+  @line(device.address).arrival == device.arrival
+}
+
+pub fn Ledger.new() -> Ledger {
+  claim result.entries().is_empty() and result.arrivals() == 1
+  claim every address: Address { result.line(address) == Line {} }
+
+  Ledger {}
+}
+
+pub inline fn Ledger.accept(edit self, device: DeviceId, transfer: Transfer) {
+  spec before = (old self).line(device.address)
+  proved require @is_holder(device) and Int(transfer.id) == @entries().size
+  claim @entries() == (old self).entries() + [Entry { device, command: transfer.command }]
+  claim @line(device.address) == Line { ..before, waiting: before.waiting + [transfer] }
+  claim @same_lines_except(old self, device.address) and @arrivals() == (old self).arrivals()
+
+  @pages = proof_only(
+    Pages {
+      ..@pages,
+      entries: @pages.entries + [Entry { device, command: transfer.command }],
+      lines: @pages.lines.with_entry(device.address, Line {
+        ..before,
+        waiting: before.waiting + [transfer],
+      }),
+    }
+  )
+}
+
+// An address is only given out once all that was meant for its last holder has ended.
+pub inline fn Ledger.assign<W: Wire>(
+  edit self,
+  edit wire: W,
+  socket: Socket,
+  address: Address,
+) -> Bool {
+  proved require @line(address).waiting.is_empty()
+  claim @entries() == (old self).entries() and @same_lines_except(old self, address)
+  claim @line(address)
+    == if result { Line { arrival: (old self).arrivals() } } else { (old self).line(address) }
+  claim @arrivals() == (old self).arrivals() + Int(result)
+
+  if not wire.assign(socket, address) { return false }
+  @pages = proof_only(
+    Pages {
+      ..@pages,
+      lines: @pages.lines.with_entry(address, Line { arrival: @pages.arrivals }),
+      arrivals: @pages.arrivals + 1,
+    }
+  )
+  true
+}
+
+// Only the first command in a line may be sent, and only if it hasn't been.
+pub inline fn Ledger.start<W: Wire>(
+  edit self,
+  edit wire: W,
+  address: Address,
+  command: Command,
+) -> StartReply? {
+  spec before = (old self).line(address)
+  proved require before.waiting.size > 0
+    and before.waiting[0].command == command
+    and not before.is_sent
+  claim @follows(old self, address, none)
+  claim @line(address) == Line {
+    ..before,
+    is_sent: true,
+    answer: if result is some(:fault(fault)) { some(FinalReply.fault(fault)) } else { none },
+  }
+
+  reply = wire.start(address, command)
+  @note_sent(address)
+  if reply is some(:fault(fault)) { @note_answer(address, :fault(fault)) }
+  reply
+}
+
+pub inline fn Ledger.collect<W: Wire>(edit self, edit wire: W, address: Address) -> FinalReply? {
+  spec before = (old self).line(address)
+  proved require before.is_sent and before.answer is none
+  claim @follows(old self, address, none) and @line(address) == Line { ..before, answer: result }
+
+  reply = wire.collect(address)
+  if reply is some(answer) { @note_answer(address, answer) }
+  reply
+}
+
+// If this works, the first transfer has completed, and the second has been sent.
+pub inline fn Ledger.start_next<W: Wire>(
+  edit self,
+  edit wire: W,
+  address: Address,
+  finished: TransferId,
+  command: Command,
+) -> Positive32? {
+  spec before = (old self).line(address)
+  proved require before.is_sent and before.answer is none and before.waiting.size > 1
+  proved require before.waiting[0].id == finished and before.waiting[1].command == command
+  claim if result is none {
+    identical(self, old self)
+  } else {
+    @follows(old self, address, Ending { transfer: finished, outcome: :completed })
+      and @line(address) == Line { ..before, waiting: before.waiting[1..] }
+  }
+
+  ticks = try wire.start_next(address, command)
+  @note_answer(address, :done)
+  @end(address, Ending { transfer: finished, outcome: :completed })
+  @note_sent(address)
+  ticks
+}
+
+// Only the first transfer in a line may end.
+pub inline fn Ledger.end(edit self, address: Address, ending: Ending) {
+  spec before = (old self).line(address)
+  proved require before.waiting.size > 0 and before.waiting[0].id == ending.transfer
+  proved require is_true(ending.outcome, before.is_sent, before.answer)
+  claim @follows(old self, address, ending)
+  claim @line(address) == Line { arrival: before.arrival, waiting: before.waiting[1..] }
+
+  prove @pages.is_in_order(address)
+  @pages = proof_only(
+    @pages.with_first(
+      address,
+      Entry { ..@pages.first(address), outcome: ending.outcome },
+      Line { arrival: before.arrival, waiting: before.waiting[1..] },
+    )
+  )
+}
+
+inline fn Ledger.note_sent(edit self, address: Address) {
+  spec before = (old self).line(address)
+  proved require before.waiting.size > 0 and not before.is_sent
+  claim @follows(old self, address, none)
+    and @line(address) == Line { ..before, is_sent: true, answer: none }
+
+  prove @pages.is_in_order(address)
+  spec entry = @pages.first(address)
+  @pages = proof_only(
+    @pages.with_first(
+      address,
+      Entry { ..entry, receivers: entry.receivers + [before.arrival] },
+      Line { ..before, is_sent: true },
+    )
+  )
+}
+
+// An answer is about the command that was last sent to that address.
+inline fn Ledger.note_answer(edit self, address: Address, answer: FinalReply) {
+  spec before = (old self).line(address)
+  proved require before.is_sent
+  claim @follows(old self, address, none) and @line(address) == Line { ..before, answer }
+
+  prove @pages.is_in_order(address)
+  @pages = proof_only(
+    @pages.with_first(address, Entry { ..@pages.first(address), answer }, Line { ..before, answer })
+  )
+}
+
+pub spec fn Ledger.same_lines_except(self, earlier: Ledger, changed: Address) -> Bool {
+  every address: Address {
+    address == changed or @line(address) == earlier.line(address)
+  }
+}
+
+// Whether all that has happened since is that transfers at one address were sent, answered or
+// ended.
+pub spec fn Ledger.is_after_work_at(self, earlier: Ledger, address: Address) -> Bool {
+  @same_lines_except(earlier, address)
+    and @line(address).arrival == earlier.line(address).arrival
+    and @arrivals() == earlier.arrivals()
+    and @has_same_transfers(earlier)
+}
+
+pub spec fn Ledger.has_same_transfers(self, earlier: Ledger) -> Bool {
+  @entries().size == earlier.entries().size and every n, entry in @entries() {
+    entry.device == earlier.entries()[n].device and entry.command == earlier.entries()[n].command
+  }
+}
+
+// The same, where just this transfer of the address's holder ended, or none did.
+pub spec fn Ledger.follows(self, earlier: Ledger, address: Address, ending: Ending?) -> Bool {
+  @is_after_work_at(earlier, address)
+    and @open_count() == earlier.open_count() - Int(ending is not none)
+    and (every n, entry in @entries() {
+      entry.outcome
+        == if ending is some(ended) and Int(ended.transfer) == n {
+          ended.outcome
+        } else {
+          earlier.entries()[n].outcome
+        }
+    })
+    and if ending is some(ended) {
+      earlier.entries().get(Int(ended.transfer)) is some(entry)
+        and entry.outcome is none
+        and entry.device.address == address
+        and earlier.is_holder(entry.device)
+    } else {
+      true
+    }
+}
+
+spec fn Pages.line(self, address: Address) -> Line { @lines.get(address) else Line {} }
+
+spec fn Pages.first(self, address: Address) -> Entry {
+  require @line(address).waiting.size > 0, 0 <= Int(@line(address).waiting[0].id) < @entries.size
+
+  @entries[Int(@line(address).waiting[0].id)]
+}
+
+// Replaces an address's line, and the entry of the transfer that was first in it.
+spec fn Pages.with_first(self, address: Address, entry: Entry, line: Line) -> Pages {
+  require @line(address).waiting.size > 0, 0 <= Int(@line(address).waiting[0].id) < @entries.size
+
+  first = Int(@line(address).waiting[0].id)
+  Pages {
+    ..self,
+    entries: @entries.with_item_at(first, entry),
+    lines: @lines.with_entry(address, line),
+  }
+}
+
+// Whether an address's line agrees with its transfers' entries, and has them in order of id.
+spec fn Pages.is_in_order(self, address: Address) -> Bool {
+  line = @line(address)
+  (line.waiting.size > 0 or not line.is_sent)
+    and (line.is_sent or line.answer is none)
+    and (every i in 0..line.waiting.size {
+      every j in 0..i { Int(line.waiting[j].id) < Int(line.waiting[i].id) }
+    })
+    and every i, transfer in line.waiting {
+      @entries.get(Int(transfer.id)) is some(entry)
+        and entry.device.address == address
+        and entry.device.arrival == line.arrival
+        and entry.command == transfer.command
+        and entry.receivers.is_empty() == (i > 0 or not line.is_sent)
+        and entry.answer == (if i == 0 { line.answer } else { none })
+        and entry.outcome is none
+    }
+}
