@@ -97,6 +97,9 @@ pub type Bus<W: Wire + Owned> {
   // The ledger's claims are about this bus's own transfers and devices.
   claim is_accounted_for(@devices, @ledger) and @accepted_count == @ledger.entries().size
 
+  // A transfer is either still pending, or has just one `ended` event, with its true outcome.
+  claim is_reported(@events.history(), @ledger) and @pending_count == @ledger.open_count()
+
 // Takes over a bench, and discovers what's already plugged in.
 pub fn Bus.new(take bench: W, take with_drivers: List<Driver> = drivers.standard()) -> Bus<W> {
   var devices = Addresses<Device>.new()
@@ -144,6 +147,7 @@ inline fn Bus.enqueue(edit self, id: DeviceId, command: Command) -> TransferId {
   if work.is_empty() { @schedule.book(id.address, 1) }
   work.push(transfer)
   @ledger.accept(id, transfer)
+  proof accepting_reports_nothing(@events.history(), old @ledger, @ledger)
   @accepted_count += 1
   @pending_count += 1
   transfer.id
@@ -167,25 +171,47 @@ pub fn Bus.step(edit self) {
 
     invariant are_vacancies_blank(@devices)
     invariant is_accounted_for(@devices, @ledger) and @accepted_count == @ledger.entries().size
+    invariant is_reported(@events.history(), @ledger)
+    invariant @ledger.open_count() == @pending_count - (@events.size() - earlier_events)
 
-    usual = @devices.record_at(address).queue.start_next(edit @bench, edit @ledger, address)
-    id = holder(@devices, address)
-    if usual is some((transfer, ticks)) {
-      @events.push(:ended(id, transfer, :completed))
-      @schedule.book(address, ticks)
-      continue
-    }
-
-    wait =
-      take_turn(edit @devices.record_at(address).queue, edit @bench, edit @ledger, id, edit @events)
+    wait = give_turn(edit @devices, edit @bench, edit @ledger, address, edit @events)
     if wait is some(ticks) { @schedule.book(address, ticks) }
   }
 
   @pending_count -= @events.size() - earlier_events
 }
 
-// Collects a device's result and starts its next transfer, whatever state they're in. Returns how
-// long the device should then be left alone, or none if it has no more work.
+// Returns how long the device should then be left alone, or none if it has no more work.
+inline fn give_turn<W: Wire>(
+  edit devices: Addresses<Device>,
+  edit wire: W,
+  edit ledger: Ledger,
+  address: Address,
+  edit events: Inbox<Event>,
+) -> Positive32? {
+  proved require is_accounted_for(devices, ledger) and is_reported(events.history(), ledger)
+  claim (result is not none) == has_work(devices, address)
+  claim only_queue_changed(old devices, devices, address) and is_accounted_for(devices, ledger)
+  claim is_reported(events.history(), ledger)
+    and only_endings_added(old events, old ledger, events, ledger)
+
+  id = holder(devices, address)
+  edit work = devices.record_at(address).queue
+  if work.start_next(edit wire, edit ledger, address) is some((transfer, ticks)) {
+    proof one_to_report(events.history(), old ledger, ledger, id, Ending {
+      transfer,
+      outcome: :completed,
+    })
+
+    events.push(:ended(id, transfer, :completed))
+    return ticks
+  }
+
+  proof nothing_to_report(events.history(), old ledger, ledger, address)
+  take_turn(edit work, edit wire, edit ledger, id, edit events)
+}
+
+// Collects a device's result and starts its next transfer, whatever state they're in.
 fn take_turn<W: Wire>(
   edit work: Queue,
   edit wire: W,
@@ -193,25 +219,38 @@ fn take_turn<W: Wire>(
   id: DeviceId,
   edit events: Inbox<Event>,
 ) -> Positive32? {
-  proved require work.matches(ledger.line(id.address))
+  proved require work.matches(ledger.line(id.address)) and ledger.is_holder(id)
+  proved require is_reported(events.history(), ledger)
   claim (result is none) == work.is_empty()
   claim work.matches(ledger.line(id.address)) and ledger.is_after_work_at(old ledger, id.address)
+  claim is_reported(events.history(), ledger)
+    and only_endings_added(old events, old ledger, events, ledger)
 
   if work.collect(edit wire, edit ledger, id.address) is some(ending) {
+    proof one_to_report(events.history(), old ledger, ledger, id, ending)
     events.push(:ended(id, ending.transfer, ending.outcome))
+  } else {
+    proof nothing_to_report(events.history(), old ledger, ledger, id.address)
   }
 
-  match work.start(edit wire, edit ledger, id.address) {
-    :working(ticks) => return ticks
-    :refused(ending) => events.push(:ended(id, ending.transfer, ending.outcome))
-    :nothing => {}
+  spec collected = ledger
+  started = work.start(edit wire, edit ledger, id.address)
+  if started is :refused(ending) {
+    proof one_to_report(events.history(), collected, ledger, id, ending)
+    events.push(:ended(id, ending.transfer, ending.outcome))
+  } else {
+    proof nothing_to_report(events.history(), collected, ledger, id.address)
   }
 
-  if work.is_empty() { none } else { 1 }
+  if started is :working(ticks) { ticks } else if work.is_empty() { none } else { 1 }
 }
 
 // Steps once, and then until every transfer has ended.
 pub fn Bus.run_until_idle(edit self) {
+  claim every transfer in 0..@accepted_count { ending_count(@history(), transfer) == 1 } by {
+    each_has_ended(@history(), @ledger)
+  }
+
   @step()
   while @pending_count > 0 { @step() }
 }
@@ -351,17 +390,21 @@ fn Bus.remove(edit self, id: DeviceId) {
   edit device = @device(id)
   device.shortcut = Shortcut.empty()
   if not device.queue.is_empty() { @schedule.cancel(id.address) }
-  while device.queue.cancel_first(edit @ledger, id.address) is some(ending) {
+  loop {
     spec done = @events.history().size - start
 
     invariant (old self).history().is_prefix_of(@events.history()) and done <= queued.size
     invariant device.queue.pending() == queued[done..]
     invariant device.queue.matches(@ledger.line(id.address))
       and @ledger.is_after_work_at(old @ledger, id.address)
+    invariant is_reported(@events.history(), @ledger) and @pending_count == @ledger.open_count()
     invariant every n in 0..done {
       is_cancellation(@events.history()[start + n], id, queued[n].id)
     }
 
+    spec before = @ledger
+    ending = device.queue.cancel_first(edit @ledger, id.address) else break
+    proof one_to_report(@events.history(), before, @ledger, id, ending)
     @pending_count -= 1
     @events.push(:ended(id, ending.transfer, ending.outcome))
   }

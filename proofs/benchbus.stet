@@ -45,3 +45,80 @@ spec fn is_accounted_for(devices: Addresses<Device>, ledger: Ledger) -> Bool {
       }
     }
 }
+
+// How many `ended` events the transfer with this number has.
+pub spec fn ending_count(history: [Event], transfer: Int) -> Int {
+  history.count(event => event is :ended(_, which, _) and Int(which) == transfer)
+}
+
+// Whether the `ended` events are just the ledger's outcomes, once each.
+spec fn is_reported(history: [Event], ledger: Ledger) -> Bool {
+  (every n, entry in ledger.entries() {
+    ending_count(history, n) == Int(entry.outcome is not none)
+  })
+    and every event in history {
+      if event is :ended(device, transfer, outcome) {
+        ledger.entries().get(Int(transfer)) is some(entry)
+          and entry.device == device
+          and entry.outcome == outcome
+      }
+    }
+}
+
+// Whether there's one more event for each transfer that has ended since, and no other change.
+spec fn only_endings_added(
+  events_before: Inbox<Event>,
+  before: Ledger,
+  events: Inbox<Event>,
+  ledger: Ledger,
+) -> Bool {
+  events_before.history().is_prefix_of(events.history())
+    and events.delivered() == events_before.delivered()
+    and events.history().size - events_before.history().size
+      == before.open_count() - ledger.open_count()
+    and ledger.has_same_transfers(before)
+}
+
+spec fn only_queue_changed(
+  before: Addresses<Device>,
+  after: Addresses<Device>,
+  changed: Address,
+) -> Bool {
+  after.records().size == before.records().size
+    and after.id_at(changed) is not none
+    and (every address: Address { after.id_at(address) == before.id_at(address) })
+    and every address, device in after.records() {
+      was = before.records()[address]
+      device.shortcut == was.shortcut and (address == changed or identical(device.queue, was.queue))
+    }
+}
+
+proof fn accepting_reports_nothing(history: [Event], before: Ledger, after: Ledger) {
+  require is_reported(history, before), after.entries().size == before.entries().size + 1
+  require before.entries().is_prefix_of(after.entries()),
+    after.entries()[before.entries().size].outcome is none
+  claim is_reported(history, after)
+}
+
+proof fn nothing_to_report(history: [Event], before: Ledger, after: Ledger, address: Address) {
+  require is_reported(history, before), after.follows(before, address, none)
+  claim is_reported(history, after)
+}
+
+proof fn one_to_report(
+  history: [Event],
+  before: Ledger,
+  after: Ledger,
+  id: DeviceId,
+  ending: Ending,
+) {
+  require is_reported(history, before),
+    after.follows(before, id.address, ending),
+    before.is_holder(id)
+  claim is_reported(history + [Event.ended(id, ending.transfer, ending.outcome)], after)
+}
+
+proof fn each_has_ended(history: [Event], ledger: Ledger) {
+  require is_reported(history, ledger), ledger.open_count() <= 0
+  claim every transfer in 0..ledger.entries().size { ending_count(history, transfer) == 1 }
+}
