@@ -13,7 +13,7 @@ import ./protocol { Address, Command, Socket, Wire, root_address }
 import ./stack/addresses { Addresses }
 import ./stack/directory { Directory }
 import ./stack/inbox { Inbox }
-import ./stack/ledger { Ledger }
+import ./stack/ledger { Entry, Ledger }
 import ./stack/queue { Ending, Queue, Transfer }
 import ./stack/schedule { Schedule }
 
@@ -100,6 +100,9 @@ pub type Bus<W: Wire + Owned> {
   // A transfer is either still pending, or has just one `ended` event, with its true outcome.
   claim is_reported(@events.history(), @ledger) and @pending_count == @ledger.open_count()
 
+  // Each device has the driver that fits it best, and that driver's shortcut and no other's.
+  claim are_bound(@drivers, @devices, @tree, @directory)
+
 // Takes over a bench, and discovers what's already plugged in.
 pub fn Bus.new(take bench: W, take with_drivers: List<Driver> = drivers.standard()) -> Bus<W> {
   var devices = Addresses<Device>.new()
@@ -115,8 +118,11 @@ pub fn Bus.new(take bench: W, take with_drivers: List<Driver> = drivers.standard
 // fails, nothing was queued.
 pub inline fn Bus.submit(edit self, id: DeviceId, request: Request) -> TransferId
     fails Unavailable | Rejection {
-  claim if succeeds {
-    has_work(@devices, id.address) and @schedule.due(id.address) is not none
+  // It accepts just what the device's driver does, and queues that driver's command.
+  claim if (old self).command_for(id, request) is some(command) {
+    succeeds and @has_accepted(old self, id, command, result)
+  } else {
+    fails and identical(self, old self)
   }
 
   device = @devices.get(id) else fail Unavailable.departed
@@ -133,6 +139,13 @@ pub inline fn Bus.submit(edit self, id: DeviceId, request: Request) -> TransferI
 
 fn Bus.submit_by_driver(edit self, id: DeviceId, request: Request) -> TransferId
     fails Unavailable | Rejection {
+  proved require @devices.get(id) is not none
+  claim if (old self).command_for(id, request) is some(command) {
+    succeeds and @has_accepted(old self, id, command, result)
+  } else {
+    fails and identical(self, old self)
+  }
+
   driver = @tree[id.address].driver else fail Unavailable.no_driver
   described = @directory.get(id) else panic("a device with a driver has a description")
   command = @drivers[driver].translate(described, request)
@@ -140,7 +153,7 @@ fn Bus.submit_by_driver(edit self, id: DeviceId, request: Request) -> TransferId
 }
 
 inline fn Bus.enqueue(edit self, id: DeviceId, command: Command) -> TransferId {
-  claim has_work(@devices, id.address)
+  claim @has_accepted(old self, id, command, result)
 
   transfer = Transfer { id: TransferId(@accepted_count), command }
   edit work = @device(id).queue
@@ -171,6 +184,7 @@ pub fn Bus.step(edit self) {
 
     invariant are_vacancies_blank(@devices)
     invariant is_accounted_for(@devices, @ledger) and @accepted_count == @ledger.entries().size
+    invariant are_bound(@drivers, @devices, @tree, @directory)
     invariant is_reported(@events.history(), @ledger)
     invariant @ledger.open_count() == @pending_count - (@events.size() - earlier_events)
 
@@ -329,6 +343,14 @@ fn Bus.discover(edit self, top: Socket) {
 // Addresses the device in a socket, reads its description and binds its driver. Returns none if the
 // socket is empty.
 fn Bus.admit(edit self, socket: Socket) -> DeviceId? {
+  // A newcomer has an id that nobody has had, and no work.
+  claim if result is some(id) {
+    (old @devices).get(id) is none
+      and not (old @devices).has_departed(id)
+      and @devices.get(id) is some(device)
+      and device.queue.is_empty()
+  }
+
   if not @ledger.assign(edit @bench, socket, @devices.next_address()) { return none }
   id = @devices.add(() => Device {})
   if id.address == @tree.size {
@@ -348,8 +370,7 @@ fn Bus.admit(edit self, socket: Socket) -> DeviceId? {
     @tree[id.address].children.grow_to(port_count, none)
   } else if drivers.best(@drivers, described) is some(driver) {
     @tree[id.address].driver = driver
-    shortcut = @drivers[driver].shortcut(described)
-    @device(id).shortcut = shortcut
+    @devices.record_at(id.address).shortcut = @drivers[driver].shortcut(described)
   }
 
   @directory.put(id, described)

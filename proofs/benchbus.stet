@@ -8,6 +8,55 @@ pub spec fn Bus.history(self) -> [Event] { @events.history() }
 // How many of those `next_event` has returned.
 pub spec fn Bus.read_count(self) -> Int { @events.delivered() }
 
+// The command that a device's best driver makes of a request. It's none if the device has gone, was
+// refused or has no driver, or if the driver rejects the request.
+pub spec fn Bus.command_for(self, id: DeviceId, request: Request) -> Command? {
+  if @devices.get(id) is none { return none }
+  described = try @directory.get(id)
+  driver = try driver_for(@drivers, described)
+  @drivers[driver].translate(described, request) catch _ { none }
+}
+
+// Whether the bus has taken on just one more transfer, which has a new id and hasn't been sent.
+pub spec fn Bus.has_accepted(
+  self,
+  earlier: Bus<W>,
+  device: DeviceId,
+  command: Command,
+  transfer: TransferId,
+) -> Bool {
+  Int(transfer) == earlier.accepted_count
+    and @ledger.entries() == earlier.ledger.entries() + [Entry { device, command }]
+    and @history() == earlier.history()
+}
+
+spec fn driver_for(all: [Driver], described: Description) -> Size? {
+  if described.function is :hub(_) { none } else { drivers.best(all, described) }
+}
+
+spec fn are_bound(
+  all: [Driver],
+  devices: Addresses<Device>,
+  tree: [Node],
+  directory: Directory,
+) -> Bool {
+  (every id: DeviceId { devices.get(id) is not none or directory.get(id) is none })
+    and (every address: Address {
+      driver = tree.get(address)?.driver
+      shortcut = devices.records().get(address)?.shortcut else Shortcut.empty()
+      if devices.id_at(address) is some(id) and directory.get(id) is some(described) {
+        driver == driver_for(all, described)
+          and if driver is some(chosen) {
+            chosen < all.size and shortcut == all[chosen].shortcut(described)
+          } else {
+            shortcut == Shortcut.empty()
+          }
+      } else {
+        driver is none and shortcut == Shortcut.empty()
+      }
+    })
+}
+
 spec fn is_cancellation(event: Event, device: DeviceId, transfer: TransferId) -> Bool {
   event is :ended(whose, which, :cancelled(_)) and whose == device and which == transfer
 }
