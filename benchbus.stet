@@ -103,6 +103,14 @@ pub type Bus<W: Wire + Owned> {
   // Each device has the driver that fits it best, and that driver's shortcut and no other's.
   claim are_bound(@drivers, @devices, @tree, @directory)
 
+  // What has happened is never rewritten, and a device that has been removed never comes back.
+  claim every pub method {
+    (old @events).history().is_prefix_of(@events.history())
+      and @ledger.extends(old @ledger)
+      and none_came_back(old @devices, @devices)
+  }
+  claim every pub method except [next_event] { @events.delivered() == (old @events).delivered() }
+
 // Takes over a bench, and discovers what's already plugged in.
 pub fn Bus.new(take bench: W, take with_drivers: List<Driver> = drivers.standard()) -> Bus<W> {
   var devices = Addresses<Device>.new()
@@ -169,9 +177,28 @@ inline fn Bus.enqueue(edit self, id: DeviceId, command: Command) -> TransferId {
 // Lets one tick pass. The bus deals with whatever has been plugged in or pulled out, and then gives
 // a turn to each device that has a result to collect or a transfer to start.
 pub fn Bus.step(edit self) {
+  claim @schedule.now == old @schedule.now + 1
+
+  // A device that stays gets on with its work if its turn has come, and is otherwise left alone.
+  claim every id: DeviceId {
+    if (old @devices).get(id) is some(before) and @devices.get(id) is some(after) {
+      if (old @schedule).due(id.address) == @schedule.now {
+        after.queue.turns_left() < before.queue.turns_left()
+      } else {
+        identical(after, before) and @schedule.due(id.address) == (old @schedule).due(id.address)
+      }
+    }
+  }
+
   @events.tidy()
   @bench.tick()
-  while @bench.next_change() is some(socket) { @handle_change(socket) }
+  while @bench.next_change() is some(socket) {
+    invariant @only_replugged(old self)
+
+    @handle_change(socket)
+  }
+
+  spec settled = self
 
   // Commands only reach the wire from here. They're kept in their device's own queue, which is
   // emptied before its address is freed, so none is left over for the next holder.
@@ -184,9 +211,11 @@ pub fn Bus.step(edit self) {
 
     invariant are_vacancies_blank(@devices)
     invariant is_accounted_for(@devices, @ledger) and @accepted_count == @ledger.entries().size
+    invariant @schedule.now == settled.schedule.now + 1
+    invariant has_progressed(settled.devices, settled.schedule, @devices, @schedule)
+    invariant only_endings_added(settled.events, settled.ledger, @events, @ledger)
     invariant are_bound(@drivers, @devices, @tree, @directory)
     invariant is_reported(@events.history(), @ledger)
-    invariant @ledger.open_count() == @pending_count - (@events.size() - earlier_events)
 
     wait = give_turn(edit @devices, edit @bench, edit @ledger, address, edit @events)
     if wait is some(ticks) { @schedule.book(address, ticks) }
@@ -205,6 +234,10 @@ inline fn give_turn<W: Wire>(
 ) -> Positive32? {
   proved require is_accounted_for(devices, ledger) and is_reported(events.history(), ledger)
   claim (result is not none) == has_work(devices, address)
+  claim if has_work(old devices, address) {
+    turns_left(devices, address) < turns_left(old devices, address)
+  }
+
   claim only_queue_changed(old devices, devices, address) and is_accounted_for(devices, ledger)
   claim is_reported(events.history(), ledger)
     and only_endings_added(old events, old ledger, events, ledger)
@@ -236,6 +269,7 @@ fn take_turn<W: Wire>(
   proved require work.matches(ledger.line(id.address)) and ledger.is_holder(id)
   proved require is_reported(events.history(), ledger)
   claim (result is none) == work.is_empty()
+  claim (old work).is_empty() or work.turns_left() < (old work).turns_left()
   claim work.matches(ledger.line(id.address)) and ledger.is_after_work_at(old ledger, id.address)
   claim is_reported(events.history(), ledger)
     and only_endings_added(old events, old ledger, events, ledger)
@@ -266,7 +300,11 @@ pub fn Bus.run_until_idle(edit self) {
   }
 
   @step()
-  while @pending_count > 0 { @step() }
+  while @pending_count > 0 {
+    invariant @comes_after(old self)
+
+    @step()
+  }
 }
 
 // Returns how many ticks have passed.
@@ -320,6 +358,8 @@ inline fn holder(devices: Addresses<Device>, address: Address) -> DeviceId {
 
 // Even if the socket looks as it did, its device may have been swapped, so it's never kept.
 fn Bus.handle_change(edit self, socket: Socket) {
+  claim @only_replugged(old self)
+
   edit hub = @tree[holder(@devices, socket.hub).address]
 
   // A refused hub has no ports that the bus uses, and another may have more than it describes.
@@ -331,8 +371,12 @@ fn Bus.handle_change(edit self, socket: Socket) {
 
 // Walks the tree from a socket down, depth first, and admits each device that it finds.
 fn Bus.discover(edit self, top: Socket) {
+  claim @only_replugged(old self)
+
   @unvisited.push(top)
   while @unvisited.pop() is some(socket) {
+    invariant @only_replugged(old self)
+
     id = @admit(socket) else continue
     for port in reverse 0..@tree[id.address].children.size {
       @unvisited.push(Socket { hub: id.address, port: u8(port) })
@@ -343,6 +387,8 @@ fn Bus.discover(edit self, top: Socket) {
 // Addresses the device in a socket, reads its description and binds its driver. Returns none if the
 // socket is empty.
 fn Bus.admit(edit self, socket: Socket) -> DeviceId? {
+  claim @only_replugged(old self)
+
   // A newcomer has an id that nobody has had, and no work.
   claim if result is some(id) {
     (old @devices).get(id) is none
@@ -386,6 +432,8 @@ fn Bus.read_description(edit self, id: DeviceId) -> Description fails Refusal {
 // Removes a device and everything beneath it, deepest first. It looks at nothing outside the
 // branch.
 fn Bus.remove_branch(edit self, top: Address) {
+  claim @only_replugged(old self)
+
   @branch.push(top)
   var at = 0
   while at < @branch.size {
@@ -396,7 +444,11 @@ fn Bus.remove_branch(edit self, top: Address) {
     at += 1
   }
 
-  while @branch.pop() is some(address) { @remove(holder(@devices, address)) }
+  while @branch.pop() is some(address) {
+    invariant @only_replugged(old self)
+
+    @remove(holder(@devices, address))
+  }
 }
 
 // Leaves a device's records as new, for the next holder of its address.
@@ -407,6 +459,12 @@ fn Bus.remove(edit self, id: DeviceId) {
   claim @history().size == start + queued.size + 1 and (old self).history().is_prefix_of(@history())
   claim every n, transfer in queued { is_cancellation(@history()[start + n], id, transfer.id) }
   claim @history()[start + queued.size] == :removed(id) and @devices.has_departed(id)
+
+  // Every other device stays as it was.
+  claim @only_replugged(old self)
+  claim every other: DeviceId {
+    other == id or identical(@devices.get(other), (old @devices).get(other))
+  }
 
   edit device = @device(id)
   device.shortcut = Shortcut.empty()

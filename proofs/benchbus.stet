@@ -142,6 +142,52 @@ spec fn only_queue_changed(
     }
 }
 
+spec fn none_came_back(before: Addresses<Device>, after: Addresses<Device>) -> Bool {
+  every id: DeviceId {
+    if before.has_departed(id) { after.has_departed(id) }
+  }
+}
+
+spec fn Bus.comes_after(self, earlier: Bus<W>) -> Bool {
+  earlier.history().is_prefix_of(@history())
+    and @read_count() == earlier.read_count()
+    and @ledger.extends(earlier.ledger)
+    and none_came_back(earlier.devices, @devices)
+}
+
+// Whether devices have only come and gone, and those that stayed have the same work and turns.
+spec fn Bus.only_replugged(self, earlier: Bus<W>) -> Bool {
+  @comes_after(earlier) and @schedule.now == earlier.schedule.now and every id: DeviceId {
+    if earlier.devices.get(id) is not none and not @devices.has_departed(id) {
+      identical(@devices.get(id), earlier.devices.get(id))
+        and @schedule.due(id.address) == earlier.schedule.due(id.address)
+    }
+  }
+}
+
+spec fn turns_left(devices: Addresses<Device>, address: Address) -> Int {
+  if devices.records().get(address) is some(device) { device.queue.turns_left() } else { 0 }
+}
+
+// Whether each device has either had this tick's turn and got further, or is as it was.
+spec fn has_progressed(
+  before: Addresses<Device>,
+  booked: Schedule,
+  after: Addresses<Device>,
+  schedule: Schedule,
+) -> Bool {
+  after.arrivals == before.arrivals and every address: Address {
+    had_turn = booked.due(address) == schedule.now and schedule.due(address) != schedule.now
+    after.id_at(address) == before.id_at(address)
+      and if had_turn {
+        turns_left(after, address) < turns_left(before, address)
+      } else {
+        identical(after.records().get(address), before.records().get(address))
+          and schedule.due(address) == booked.due(address)
+      }
+  }
+}
+
 proof fn accepting_reports_nothing(history: [Event], before: Ledger, after: Ledger) {
   require is_reported(history, before), after.entries().size == before.entries().size + 1
   require before.entries().is_prefix_of(after.entries()),

@@ -248,8 +248,16 @@ pub spec fn Ledger.is_after_work_at(self, earlier: Ledger, address: Address) -> 
 }
 
 pub spec fn Ledger.has_same_transfers(self, earlier: Ledger) -> Bool {
-  @entries().size == earlier.entries().size and every n, entry in @entries() {
-    entry.device == earlier.entries()[n].device and entry.command == earlier.entries()[n].command
+  @entries().size == earlier.entries().size and @extends(earlier)
+}
+
+// Whether each earlier transfer is still here, and no sending of it has been forgotten.
+pub spec fn Ledger.extends(self, earlier: Ledger) -> Bool {
+  @entries().size >= earlier.entries().size and every n, was in earlier.entries() {
+    entry = @entries()[n]
+    entry.device == was.device
+      and entry.command == was.command
+      and entry.receivers.size >= was.receivers.size
   }
 }
 

@@ -79,6 +79,12 @@ pub inline fn Queue.start_next<W: Wire>(
     @pending() == (old self).pending()
   }
 
+  claim if result is none {
+    identical(self, old self)
+  } else {
+    @turns_left() < (old self).turns_left()
+  }
+
   if @first is not :working or @ended + 1 >= @pushed { return none }
   transfer = @slot(@ended).id
   ticks = try ledger.start_next(edit wire, address, transfer, @slot(@ended + 1).command)
@@ -96,6 +102,11 @@ pub inline fn Queue.collect<W: Wire>(
   proved require @matches(ledger.line(address))
   claim @matches(ledger.line(address)) and ledger.follows(old ledger, address, result)
   claim only_ended((old self).pending(), @pending(), result)
+  claim if (old ledger).line(address).is_sent {
+    @turns_left() < (old self).turns_left()
+  } else {
+    identical(self, old self)
+  }
 
   match @first {
     :working => match ledger.collect(edit wire, address) {
@@ -124,6 +135,7 @@ pub inline fn Queue.start<W: Wire>(
 
   // It doesn't leave the first transfer unsent.
   claim result is :refused(_) or @is_empty() or ledger.line(address).is_sent
+  claim identical(self, old self) or @turns_left() < (old self).turns_left()
 
   if @first is not :unsent or @is_empty() { return :nothing }
   match ledger.start(edit wire, address, @slot(@ended).command) {
@@ -167,7 +179,9 @@ inline fn Queue.end_first(
   spec line = (old ledger).line(address)
   proved require @ended < @pushed and line.waiting == @pending()
   proved require is_true(outcome, line.is_sent, line.answer)
-  claim result.outcome == outcome and only_ended((old self).pending(), @pending(), result)
+  claim @first is :unsent
+    and result.outcome == outcome
+    and only_ended((old self).pending(), @pending(), result)
   claim @matches(ledger.line(address)) and ledger.follows(old ledger, address, result)
 
   ending = Ending { transfer: @slot(@ended).id, outcome }
@@ -195,6 +209,18 @@ pub spec fn Queue.pending(self) -> [Transfer] {
 // Whether the queue holds just what a line of the ledger does, and knows what has been sent.
 pub spec fn Queue.matches(self, line: Line) -> Bool {
   line.waiting == @pending() and line.is_sent == (@first is not :unsent) and line.answer is none
+}
+
+// The most turns that the queue can need. A transfer has one to start, one to collect its result,
+// and one more if that doesn't come.
+pub spec fn Queue.turns_left(self) -> Int {
+  claim result >= 0 and (result == 0) == @is_empty()
+
+  3 * @pending().size - match @first {
+    :unsent => 0
+    :working => 1
+    :unanswered => 2
+  }
 }
 
 pub spec fn Started.ending(self) -> Ending? {
