@@ -76,6 +76,32 @@ pub spec fn Ledger.is_holder(self, device: DeviceId) -> Bool {
   @line(device.address).arrival == device.arrival
 }
 
+// An address is only given out once all that was meant for its last holder has ended.
+pub spec fn Ledger.can_assign(self, address: Address) -> Bool { @line(address).waiting.is_empty() }
+
+// Only the first command in a line may be sent, and only if it hasn't been.
+pub spec fn Ledger.can_start(self, address: Address, command: Command) -> Bool {
+  line = @line(address)
+  line.waiting.size > 0 and line.waiting[0].command == command and not line.is_sent
+}
+
+pub spec fn Ledger.can_collect(self, address: Address) -> Bool {
+  @line(address).is_sent and @line(address).answer is none
+}
+
+pub spec fn Ledger.can_start_next(
+  self,
+  address: Address,
+  finished: TransferId,
+  command: Command,
+) -> Bool {
+  waiting = @line(address).waiting
+  @can_collect(address)
+    and waiting.size > 1
+    and waiting[0].id == finished
+    and waiting[1].command == command
+}
+
 pub fn Ledger.new() -> Ledger {
   claim result.entries().is_empty() and result.arrivals() == 1
   claim every address: Address { result.line(address) == Line {} }
@@ -102,20 +128,22 @@ pub inline fn Ledger.accept(edit self, device: DeviceId, transfer: Transfer) {
   )
 }
 
-// An address is only given out once all that was meant for its last holder has ended.
 pub inline fn Ledger.assign<W: Wire>(
   edit self,
   edit wire: W,
   socket: Socket,
   address: Address,
 ) -> Bool {
-  proved require @line(address).waiting.is_empty()
+  proved require @can_assign(address)
   claim @entries() == (old self).entries() and @same_lines_except(old self, address)
   claim @line(address)
     == if result { Line { arrival: (old self).arrivals() } } else { (old self).line(address) }
   claim @arrivals() == (old self).arrivals() + Int(result)
 
-  if not wire.assign(socket, address) { return false }
+  mark(:calling)
+  is_assigned = wire.assign(socket, address)
+  mark(:called)
+  if not is_assigned { return false }
   @pages = proof_only(
     Pages {
       ..@pages,
@@ -126,7 +154,6 @@ pub inline fn Ledger.assign<W: Wire>(
   true
 }
 
-// Only the first command in a line may be sent, and only if it hasn't been.
 pub inline fn Ledger.start<W: Wire>(
   edit self,
   edit wire: W,
@@ -134,9 +161,7 @@ pub inline fn Ledger.start<W: Wire>(
   command: Command,
 ) -> StartReply? {
   spec before = (old self).line(address)
-  proved require before.waiting.size > 0
-    and before.waiting[0].command == command
-    and not before.is_sent
+  proved require @can_start(address, command)
   claim @follows(old self, address, none)
   claim @line(address) == Line {
     ..before,
@@ -144,7 +169,9 @@ pub inline fn Ledger.start<W: Wire>(
     answer: if result is some(:fault(fault)) { some(FinalReply.fault(fault)) } else { none },
   }
 
+  mark(:calling)
   reply = wire.start(address, command)
+  mark(:called)
   @note_sent(address)
   if reply is some(:fault(fault)) { @note_answer(address, :fault(fault)) }
   reply
@@ -152,10 +179,12 @@ pub inline fn Ledger.start<W: Wire>(
 
 pub inline fn Ledger.collect<W: Wire>(edit self, edit wire: W, address: Address) -> FinalReply? {
   spec before = (old self).line(address)
-  proved require before.is_sent and before.answer is none
+  proved require @can_collect(address)
   claim @follows(old self, address, none) and @line(address) == Line { ..before, answer: result }
 
+  mark(:calling)
   reply = wire.collect(address)
+  mark(:called)
   if reply is some(answer) { @note_answer(address, answer) }
   reply
 }
@@ -169,8 +198,7 @@ pub inline fn Ledger.start_next<W: Wire>(
   command: Command,
 ) -> Positive32? {
   spec before = (old self).line(address)
-  proved require before.is_sent and before.answer is none and before.waiting.size > 1
-  proved require before.waiting[0].id == finished and before.waiting[1].command == command
+  proved require @can_start_next(address, finished, command)
   claim if result is none {
     identical(self, old self)
   } else {
@@ -178,7 +206,10 @@ pub inline fn Ledger.start_next<W: Wire>(
       and @line(address) == Line { ..before, waiting: before.waiting[1..] }
   }
 
-  ticks = try wire.start_next(address, command)
+  mark(:calling)
+  reply = wire.start_next(address, command)
+  mark(:called)
+  ticks = try reply
   @note_answer(address, :done)
   @end(address, Ending { transfer: finished, outcome: :completed })
   @note_sent(address)
@@ -202,6 +233,12 @@ pub inline fn Ledger.end(edit self, address: Address, ending: Ending) {
     )
   )
 }
+
+pub type Edge = calling | called
+
+// This does nothing. It stands on each side of the calls on the wire here, so that proved.stet can
+// show that the bus makes no others.
+inline fn mark(_edge: Edge) {}
 
 inline fn Ledger.note_sent(edit self, address: Address) {
   spec before = (old self).line(address)
