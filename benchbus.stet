@@ -329,6 +329,24 @@ pub fn Bus.attached(self) -> List<DeviceId> {
 
 // Returns the one attached device whose description passes a test.
 pub fn Bus.find(self, matches: fn(Description) -> Bool) -> DeviceId fails FindError {
+  // It never names a device that has gone, and never guesses.
+  claim if succeeds {
+    @devices.get(result) is not none
+      and every id: DeviceId { @directory.passes(id, matches) == (id == result) }
+  }
+
+  claim if fails :missing {
+    every id: DeviceId { not @directory.passes(id, matches) }
+  }
+
+  claim if fails :ambiguous {
+    any a: DeviceId {
+      any b: DeviceId {
+        a != b and @directory.passes(a, matches) and @directory.passes(b, matches)
+      }
+    }
+  }
+
   match @directory.search(matches) {
     :nothing => fail :missing
     :one(address) => holder(@devices, address)

@@ -16,6 +16,10 @@ DeviceId is Shown {
   fn text(self) -> Text { "device {@arrival} at address {@address}" }
 }
 
+internal spec fn id_of(address: Address, arrival: Int) -> DeviceId? {
+  if 0 <= arrival <= Int.max_value() { DeviceId { address, arrival } } else { none }
+}
+
 // A vacant slot keeps its record, so that the next device there can reuse its memory.
 type Slot<T: Owned> { arrival: Int, record: T }
 
@@ -101,6 +105,10 @@ pub fn Addresses.record_at(self, address: Address) -> edit T { @slots[address].r
 
 // Returns the id of the device that has an address now.
 pub inline fn Addresses.id_at(self, address: Address) -> DeviceId? {
+  claim every id: DeviceId {
+    (result == id) == (id.address == address and @get(id) is not none)
+  }
+
   arrival = try @slots.get(address)?.arrival
   if arrival < 0 { none } else { DeviceId { address, arrival } }
 }

@@ -28,6 +28,14 @@ pub type Directory {
   listed: List<Address> = [],  // Each entry's own address, or `unlisted`.
   serials: List<u32> = [],     // A copy of each entry's serial number.
 } where listed.size == entries.size, serials.size == entries.size, entries.size <= u32.max_value()
+  // The copies that a search reads are never stale.
+  claim every at, entry in @entries {
+    if entry.arrival < 0 {
+      @listed[at] == unlisted
+    } else {
+      @listed[at] == at and at != unlisted and @serials[at] == entry.description.serial
+    }
+  }
 
 pub type Found = nothing | one(Address) | several
 
@@ -35,6 +43,10 @@ pub fn Directory.new() -> Directory { Directory {} }
 
 pub fn Directory.put(edit self, id: DeviceId, take description: Description) {
   require id.address != root_address
+  claim @get(id) == old description
+  claim every other: DeviceId {
+    other.address == id.address or @get(other) == (old self).get(other)
+  }
 
   size = Int(id.address) + 1
   if size > @entries.size {
@@ -49,6 +61,10 @@ pub fn Directory.put(edit self, id: DeviceId, take description: Description) {
 }
 
 pub fn Directory.clear(edit self, address: Address) {
+  claim every id: DeviceId {
+    @get(id) == if id.address == address { none } else { (old self).get(id) }
+  }
+
   if address >= @entries.size { return }
   @listed[address] = unlisted
   @entries[address].arrival = no_arrival
@@ -70,15 +86,61 @@ pub fn Directory.addresses(self) -> List<Address> { @listed.filter(address => ad
 // only the fields that the test reads, so a search by serial number becomes vector code that never
 // touches `entries`.
 pub simd fn Directory.search(self, matches: fn(Description) -> Bool) -> Found {
+  claim match result {
+    :nothing => every id: DeviceId { not @passes(id, matches) }
+    :one(address) => @id_at(address) is some(only)
+      and every id: DeviceId { @passes(id, matches) == (id == only) }
+    :several => any a: DeviceId {
+      any b: DeviceId { a != b and @passes(a, matches) and @passes(b, matches) }
+    }
+  }
+
   simd512.enable()
   var count: u32 = 0, found = unlisted
+  spec var first = unlisted
+  spec var last = unlisted
   for at, address in @listed {
+    invariant count <= at and if count == 0 { found == unlisted }
+    invariant if count > 0 {
+      first <= last < at and @is_hit(first, matches) and @is_hit(last, matches)
+    }
+
+    invariant if count > 1 {
+      first < last
+    } else {
+      found == first and every done in 1..at { @is_hit(done, matches) == (done == found) }
+    }
+
     serial = @serials[at]
     is_match = address != unlisted and matches(Description { ..@entries[at].description, serial })
     hit = if is_match { address } else { unlisted }
+    spec first = if count == 0 { hit } else { first }
+    spec last = if is_match { hit } else { last }
     count += min(hit, 1)
     found |= hit
   }
 
+  prove if count > 1 {
+    @id_at(first) is some(a)
+      and @id_at(last) is some(b)
+      and a != b
+      and @passes(a, matches)
+      and @passes(b, matches)
+  }
+
   if count == 0 { :nothing } else if count == 1 { :one(found) } else { :several }
+}
+
+// Whether a device is listed, and its description passes a test.
+pub spec fn Directory.passes(self, id: DeviceId, matches: fn(Description) -> Bool) -> Bool {
+  @get(id) is some(described) and matches(described)
+}
+
+spec fn Directory.is_hit(self, at: Int, matches: fn(Description) -> Bool) -> Bool {
+  @entries.get(at) is some(entry) and entry.arrival >= 0 and matches(entry.description)
+}
+
+// The device that's listed at an address.
+pub spec fn Directory.id_at(self, address: Address) -> DeviceId? {
+  addresses.id_of(address, try @entries.get(address)?.arrival)
 }
