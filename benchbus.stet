@@ -452,20 +452,50 @@ fn Bus.read_description(edit self, id: DeviceId) -> Description fails Refusal {
 fn Bus.remove_branch(edit self, top: Address) {
   claim @only_replugged(old self)
 
-  @branch.push(top)
+  // A device goes just if it's the top one, or its hub goes.
+  claim every address: Address {
+    is_vacated(old @devices, @devices, address)
+      == (address == top or any hub: Address {
+        is_vacated(old @devices, @devices, hub) and is_child(old @tree, hub, address)
+      })
+  }
+
+  list_branch(@tree, top, edit @branch)
+  spec listed = @branch
+  while @branch.pop() is some(address) {
+    invariant @only_replugged(old self) and @branch.is_prefix_of(listed)
+    invariant every n in @branch.size..listed.size { is_vacated(old @devices, @devices, listed[n]) }
+    invariant every other: Address {
+      @devices.id_at(other) == (old @devices).id_at(other)
+        or (@devices.id_at(other) is none and listed.has(other))
+    }
+
+    @remove(holder(@devices, address))
+  }
+}
+
+// Lists a device and everything beneath it, each after its hub.
+fn list_branch(tree: [Node], top: Address, edit branch: List<Address>) {
+  claim descends_from(tree, top, branch) and has_children_of_first(tree, branch, branch.size)
+
+  branch.clear()
+  branch.push(top)
   var at = 0
-  while at < @branch.size {
-    for child in @tree[@branch[at]].children {
-      if child is some(address) { @branch.push(address) }
+  while at < branch.size {
+    invariant descends_from(tree, top, branch) and has_children_of_first(tree, branch, at)
+
+    hub = branch[at]
+    for port, child in tree[hub].children {
+      invariant descends_from(tree, top, branch) and has_children_of_first(tree, branch, at)
+      invariant branch.get(at) == hub
+      invariant every earlier in 0..port {
+        if tree[hub].children[earlier] is some(address) { branch.has(address) }
+      }
+
+      if child is some(address) { branch.push(address) }
     }
 
     at += 1
-  }
-
-  while @branch.pop() is some(address) {
-    invariant @only_replugged(old self)
-
-    @remove(holder(@devices, address))
   }
 }
 
@@ -480,6 +510,8 @@ fn Bus.remove(edit self, id: DeviceId) {
 
   // Every other device stays as it was.
   claim @only_replugged(old self)
+  claim @devices.id_at(id.address) is none
+    and @devices.same_holders_except(old @devices, id.address)
   claim every other: DeviceId {
     other == id or identical(@devices.get(other), (old @devices).get(other))
   }

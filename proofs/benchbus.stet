@@ -165,6 +165,30 @@ spec fn Bus.only_replugged(self, earlier: Bus<W>) -> Bool {
   }
 }
 
+spec fn is_vacated(before: Addresses<Device>, after: Addresses<Device>, address: Address) -> Bool {
+  before.id_at(address) is not none and after.id_at(address) is none
+}
+
+spec fn is_child(tree: [Node], hub: Address, address: Address) -> Bool {
+  tree.get(hub) is some(node) and any child in node.children { child == address }
+}
+
+// Whether a list starts with the top of a branch, and has the hub of each other device before it.
+spec fn descends_from(tree: [Node], top: Address, branch: [Address]) -> Bool {
+  branch.first() == top and every n in 1..branch.size {
+    any earlier in 0..n { is_child(tree, branch[earlier], branch[n]) }
+  }
+}
+
+// Whether a list has everything that's plugged straight into its first few devices.
+spec fn has_children_of_first(tree: [Node], branch: [Address], count: Int) -> Bool {
+  0 <= count <= branch.size and every n in 0..count {
+    every address: Address {
+      if is_child(tree, branch[n], address) { branch.has(address) }
+    }
+  }
+}
+
 spec fn turns_left(devices: Addresses<Device>, address: Address) -> Int {
   if devices.records().get(address) is some(device) { device.queue.turns_left() } else { 0 }
 }
