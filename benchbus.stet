@@ -415,6 +415,18 @@ fn Bus.admit(edit self, socket: Socket) -> DeviceId? {
       and device.queue.is_empty()
   }
 
+  // It's reported once. If it's refused it has no description, and so can't be given work.
+  spec start = (old self).history().size
+  claim if result is some(id) {
+    @history().size == start + 1 and match @history()[start] {
+      :attached(whose) => whose == id and @directory.get(id) is not none
+      :refused(whose, _) => whose == id and @directory.get(id) is none
+      else => false
+    }
+  } else {
+    @history().size == start
+  }
+
   if not @ledger.assign(edit @bench, socket, @devices.next_address()) { return none }
   id = @devices.add(() => Device {})
   if id.address == @tree.size {

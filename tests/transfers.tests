@@ -1,4 +1,5 @@
 import benchbus { Bus, DeviceId, Event, Unavailable }
+import crc
 import ../bench { Bench, PartId, root }
 import ../catalog { Blueprint }
 import ../drivers { Driver, Rejection }
@@ -111,6 +112,35 @@ test "a request that isn't accepted leaves no trace" {
   expect bus.submit(valve, :dose(1)) fails Rejection.wrong_kind
   bus.run_until_idle()
   expect bus.accepted_count == 0 and drain(edit bus).is_empty()
+}
+
+test "a malformed newcomer with a right checksum gets nothing, while its neighbor carries on" {
+  var bus = Bus.new(Bench(2))
+  (departed_part, departed) = attach(edit bus, catalog.pump(1, 9000), root, 0)
+  (_, neighbor) = attach(edit bus, catalog.pump(2, 9000), root, 1)
+  lost = bus.submit(departed, :dose(500))
+  unharmed = bus.submit(neighbor, :dose(500))
+  bus.step()
+
+  // The last four bytes before the checksum are the largest dose, which may not be zero.
+  var bytes = catalog.pump(3, 9000).description.encode()
+  end = bytes.size - 4
+  bytes.store_le32(end - 4, 0)
+  bytes.store_le32(end, crc.crc32(0, bytes[..end]))
+  bus.bench.unplug(departed_part)
+  part =
+    bus.bench.plug_new(Blueprint { ..catalog.pump(3, 9000), false_description: bytes }, root, 0)
+  bus.step()
+
+  [cancelled, removed, :refused(newcomer, why)] = drain(edit bus) else panic("it's refused")
+  expect cancelled == :ended(departed, lost, :cancelled(:in_flight))
+    and removed == :removed(departed)
+  expect why is :malformed(:invalid_record(_)) and newcomer.address == departed.address
+  expect bus.submit(newcomer, :dose(500)) fails Unavailable.no_driver
+
+  bus.run_until_idle()
+  expect drain(edit bus) == [Event.ended(neighbor, unharmed, :completed)]
+  expect bus.bench.reading(part).dispensed_microliters == 0
 }
 
 test "a syringe pump that's left to the generic driver fails its doses" {
