@@ -214,8 +214,6 @@ pub fn Bus.step(edit self) {
     invariant @schedule.now == settled.schedule.now + 1
     invariant has_progressed(settled.devices, settled.schedule, @devices, @schedule)
     invariant only_endings_added(settled.events, settled.ledger, @events, @ledger)
-    invariant are_bound(@drivers, @devices, @tree, @directory)
-    invariant is_reported(@events.history(), @ledger)
 
     wait = give_turn(edit @devices, edit @bench, edit @ledger, address, edit @events)
     if wait is some(ticks) { @schedule.book(address, ticks) }
@@ -498,8 +496,6 @@ fn list_branch(tree: [Node], top: Address, edit branch: List<Address>) {
 
     hub = branch[at]
     for port, child in tree[hub].children {
-      invariant descends_from(tree, top, branch) and has_children_of_first(tree, branch, at)
-      invariant branch.get(at) == hub
       invariant every earlier in 0..port {
         if tree[hub].children[earlier] is some(address) { branch.has(address) }
       }

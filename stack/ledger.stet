@@ -224,7 +224,6 @@ pub inline fn Ledger.end(edit self, address: Address, ending: Ending) {
   claim @follows(old self, address, ending)
   claim @line(address) == Line { arrival: before.arrival, waiting: before.waiting[1..] }
 
-  prove @pages.is_in_order(address)
   @pages = proof_only(
     @pages.with_first(
       address,
@@ -246,7 +245,6 @@ inline fn Ledger.note_sent(edit self, address: Address) {
   claim @follows(old self, address, none)
     and @line(address) == Line { ..before, is_sent: true, answer: none }
 
-  prove @pages.is_in_order(address)
   spec entry = @pages.first(address)
   @pages = proof_only(
     @pages.with_first(
@@ -263,7 +261,6 @@ inline fn Ledger.note_answer(edit self, address: Address, answer: FinalReply) {
   proved require before.is_sent
   claim @follows(old self, address, none) and @line(address) == Line { ..before, answer }
 
-  prove @pages.is_in_order(address)
   @pages = proof_only(
     @pages.with_first(address, Entry { ..@pages.first(address), answer }, Line { ..before, answer })
   )

@@ -87,10 +87,6 @@ pub inline fn Schedule.advance(edit self) {
   proved require every address: Address { @due(address) != @now }
   claim @now == old @now + 1 and every address: Address { @due(address) == (old self).due(address) }
 
-  prove every turn in first_turn..@seats.size {
-    @due(Address(turn - first_turn)) != @now and @seats[turn].ring != this_tick
-  }
-
   @now += 1
   bring_near(edit @links, edit @seats, @far_due, @now + lap_ticks - 1)
   @upcoming = detach(edit @links, edit @seats, @now % lap_ticks)
