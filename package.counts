@@ -14,21 +14,22 @@
 =Bench_tick_for_Wire#4e1e6325 a6cece4b 131072 93a280b78280000001
 =Bench_unplug#079d38eb 3a4033d1 8192 10dd80000001998c80585b6910dd8025a38030fd80000001000001
 @./benchbus
-=Bus_admit#7adf5b74 cbbe51cb 131072 75c280011480585b6f10148010dd80528378725d78000178abc37f49477f1b747f10dd7f00017f00000100017fa9f48000007400007a
+=Bus_admit#7adf5b74 b10e1e97 131072 75c280585b8000017a000280011480585b6f10148010dd80528378725d78000178abc37f9e0e7f00017fa9f48000007400007a
 =Bus_description#c824322c b8df94c6 8388608 909d801b748010dd80000180000178000101000080
 =Bus_discover#632475f8 0dd4a04c 8192 0001801b7489f0808800018010dd89abc3884039881b748a55e288000188000080
 =Bus_find#7c1cac40 14d72b67 131072 933680000075909d801b74801b748000010100018000010110dd80000080000001000001000001
 =Bus_handle_change#15a1c292 f8e247de 8192 909d801b74801b748000010100018000010110dd80b7c180000001cad980585b802a3280000001
 =Bus_read_description#2af26e8e 50246c2c 131072 abc380abc380000080000074000001
 =Bus_remove#32dfaadc f4732670 131072 909d801b748010dd80abc380585b80000180abc3841b5f846bc780000001
-=Bus_remove_branch#d894856d 67a5aae7 8192 0001801b74884039881b748a10dd88000188bb3488bb34881b7488f0808800018010dd88909d881b74881b748800010100018800010110dd88585b88000001000080
+=Bus_remove_branch#d894856d f9f87a50 8192 585b801b7488f0808800018010dd88909d881b74881b748800010100018800010110dd88585b88000001000080
 =Bus_run_until_idle#1b4a8f04 0efee0bd 1 585b801b7493585b93000080
-=Bus_step#e2c38e2d dac7a463 131072 10dd8000018056cf70cb1001cb1001756901000101000101000001000001000170585b80abc380585b77dcf780cb108058830164ad01c93b01f16580cb108b50b18b909d8b1b748b1b748b00010100018b00010110dd8b00018b000001909d7f1b747f1b747f00010100017f00010110dd7f9e0e7f10dd8bd8978bb6bf01282c8b00018b000001a3ac80
-=Bus_submit_by_driver#a8953604 ff330fa1 131072 6e5780909d801b748010dd8000018000010100010110dd808d2680909d801b748010dd8010dd80d89780693e01a83b80909d801b748010dd80758580000001000001000001000001000001
-=take_turn#e2097a67 d08aad9b 131072 000480abc36fe6606f10dd0100026f00016f00010100016f00000100010110dd6f10dd6ffece6fcdcb6f00000110dd0110dd01fece01cdcb0100000110dd01000101000001000180fece01cdcb0110dd8000016f10dd8010dd8087c5806e57805f7b8000010164d980af208000010137bb80f08001000180874a8010dd80000180585b0100018000000100010110dd8010dd8000018010dd0110dd01fece01cdcb0100000110dd0100010100000100016f00048000008000010110dd6f00006f000001000001000001000001
+=Bus_step#e2c38e2d 0423f2c5 131072 10dd80585b8056cf70d15a01cb1001756901000101000101000001000001000170585b80abc380585b77dcf780cb1080588301a20301c93b01e81e801b748b0001803af38b10dd8b909d8b1b748b1b748b00010100018b00010110dd8b514c8b00018b585b7f10dd8bc07e8bb6bf01a0cd8b00018b000001a3ac80
+=Bus_submit_by_driver#a8953604 36172597 131072 6e5780909d801b748010dd8000018000010100010110dd808d2680909d801b748010dd8010dd80c07e80693e010a0b80fbcf80000001000001000001000001
+=list_branch#4e45227b 2c2deb77 8192 0001801b74884039881b748a10dd88000188bb3488bb3488000080
+=take_turn#e2097a67 df3faf29 131072 000480abc36fe6606f10dd0100026f00016f00010100016f00000100010110dd6f585b6f10dd6f10dd6fd4186fcdcb6f00000110dd0110dd01d41801cdcb0100000110dd01000101000001000180d41801cdcb0110dd8000016f10dd8010dd8087c5806e57805f7b8000010164d980af208000010137bb80f08001000180874a8010dd80000180585b01000180000001000101abc38010dd80585b0110dd8010dd8000018010dd0110dd01d41801cdcb0100000110dd0100010100000100016f10dd8000010110dd8000008010dd6f00006f000001000001000001
 @./catalog
 =benchworks#d4fd8113 00000000 32768 000080
-=corrupted#59f86f2d 436f7a18 1024 700680
+=corrupted#59f86f2d facd33d0 1024 9b7980
 =hub#294c21ae 4f99c18e 4096 2a3280
 =pump#b5d791cf 4f99c18e 16384 2a3280
 =stirrer#2c0e8106 4f99c18e 16384 2a3280
@@ -86,12 +87,12 @@
 =Directory_put#8595102f 50c4e4b0 131072 ec0d801b746fd46d6f1b746f725d6f1b746f725d6f00016f798580
 =Directory_search#75ae98b3 12926f5d 131072 585b801b7492a3b892253e91000292759d9210dd8000007510dd80000080000001
 @./stack/queue
-=Queue_cancel_first#7077427d be8ada7c 524288 10dd801b747c585b0100007c10dd7f00017e00017bfece7fb7827f000001
+=Queue_cancel_first#7077427d 76ccda4d 524288 10dd801b747c585b0100007c10dd7f00017e00017bd4187fb7827f000001
 =Queue_push#8eccad50 8807b16b 8388608 f57880585b0193a280adda80000001
-=Queue_start_next#6f1c2733 7ab5e91e 8388608 10dd8093a2809c27801b7480cb10805f7b8000010164d980af208000010137bb80f0807d00017e874a8000018000010100018000010110dd80f9e580000001000074
+=Queue_start_next#6f1c2733 03e18a85 8388608 10dd8093a2809c27801b7480cb10805f7b8000010164d980af208000010137bb80f0807d00017e874a8000018000010100018000010110dd80ba8a8000010110dd80f9e580000001000074
 @./stack/schedule
 =Schedule_cancel#77914e1b 58f43a10 131072 721f80
-=Schedule_make_room#46b0fe76 eaa3c768 256 0e9f80725d80cb1080b78280000001
-=Schedule_new#b4f9594d b4a98213 1 0001801b7492c64192000080
+=Schedule_make_room#46b0fe76 842f9cb3 256 0e9f80725d80cb10806f9480000001
+=Schedule_new#b4f9594d 2f6aee9c 1 0001801b7492c641922a3280
 =empty_ring#ed3c9c4a b735604d 131072 6c3f80
-=unlink#8581a1d2 2bb55371 131072 200280
+=unlink#8581a1d2 22d538df 131072 8d8e80
