@@ -22,6 +22,8 @@
   then cancelled as unsent.
 - A dose that had just finished when its pump was pulled is cancelled in flight, since the bus never
   heard the result.
+- A transfer whose device doesn't answer waits one tick for a removal to cancel it, and then fails as
+  `:no_answer`.
 - Only a removal cancels a transfer. A program can't withdraw one.
 - A refused device keeps its address and gets no commands, and is reported as removed when it's
   pulled. Nothing beneath a refused hub is seen.

@@ -92,27 +92,58 @@ code, take it again:
 
 ## What's proved
 
-- The description parser can't panic or hang on any bytes, and accepts none whose checksum is wrong.
-- In the address table, a removed device's id never finds a device again, whoever gets its address.
-  Adding or removing a device leaves the others as they were.
-- In a device's queue, starting or collecting either ends the first transfer and takes it out, or
-  leaves them all. Cancelling takes out the first as cancelled, and stops only when none is left.
-- The chosen driver has the highest score, and is the first with that score. There's none only if
-  every driver scores zero.
-- The syringe driver never rounds a dose, and nor does the shortcut that the bus takes in its place.
+The numbers are those of the rules in NOTES.md. The claims on `Bus` hold whatever the wire answers.
+
+1. **One ending.** Each transfer that the bus accepted is either pending or has exactly one `:ended`
+   event, and all have one when `run_until_idle` returns. `next_event` returns each event once, in
+   order. A device with work always has a turn booked, gets it on that tick, and gets further on it.
+2. **Nothing for a newcomer.** A command only goes to an address that was last given to its own
+   device. A removed device's id is refused for good. A newcomer starts with no work, and with its own
+   driver and shortcut or none.
+3. **No dose twice.** Each transfer goes on the wire once at most, in its device's order, as the
+   command that was queued. It ends as `:completed` only if the device said that it was done, and as
+   `:cancelled(:unsent)` only if it never went on the wire.
+4. **Removal.** Removing a device cancels its whole queue, in order, and then reports it as removed.
+   Removing a branch takes everything beneath it in the bus's tree, and nothing else. Devices that
+   stay keep their work and their turns while others come and go.
+5. **Descriptions.** The parser accepts just the bytes that follow the format, reads them rightly, and
+   can't panic or hang. Every description is encoded by the format, and reads back. A newcomer is
+   reported as either attached or refused, and `submit` accepts nothing for one with no description.
+6. **Drivers.** Of the drivers that will have a device, it gets the one with the most specific match,
+   and the first listed in a tie. `submit` accepts just what that driver does, and queues that driver's
+   command, with or without the shortcut. If it fails, it changes nothing. The standard drivers pass on
+   just what's within a device's limits, but the syringe's also refuses a dose that it would have to
+   round.
+
+`find` returns the one attached device that passes its test, or rightly says that there are none or
+several, as long as the test itself changes nothing.
+
+The claims are at the top of `Bus` and its methods, and proofs/ defines their terms. Those about the
+wire are in stack/ledger.stet, an account of every transfer that only proofs can see. proved.stet shows
+that the ledger makes just the calls that it enters, and that a bus on a `Bench` can't go round it.
+
+**Where the proofs stop.** They stop at the wire, and say nothing of what the hardware does with a
+command. Outside the parser they're about calls that return, so they don't rule out a panic, or a
+`step` or `run_until_idle` that never ends.
 
 ## What's only tested
 
-- That the bus puts those parts together rightly, so that every transfer ends exactly once and reaches
-  only its own device. It's compared tick by tick with a plain model, and run while parts are moved
-  between any two calls on the wire.
-- That a new transfer joins the end of its queue, and leaves the others as they were.
-- That the tuned bus and bench behave as the plain ones in tests/plain/ do. Every answer, event and
-  call on the wire is compared, in order.
-- The tree walk, removal and its cost, timing, and how the instruments behave.
-- That good descriptions are accepted and read correctly, and that other kinds of bad one are refused.
-- How a match table is scored, which requests the drivers accept, and that a standard driver's
-  shortcut gives the same commands as the driver.
+- The simulated bench: that a command reaches the part with that address, that a part forgets its
+  address when it's pulled, and that a pump that says it's done has given the whole dose.
+- That the bus's tree matches the bench. So the walk is only tested, and so is finding the branch that
+  was pulled.
+- That the bus parses the bytes that a newcomer sent, refuses it just when they're bad or missing, and
+  gives the right reason.
+- That a device is left alone for as long as it asked, the order of turns within a tick, and that a
+  branch is removed deepest first.
+- The standard drivers' match tables, and `attached`, `socket` and `driver_name`.
+- Speed, and that removal costs only as much as the branch.
 
-The simulated bench also checks at run time that no two devices get one address, and that no device
-gets a command while it's busy.
+For those, the package is compared tick by tick with a plain model, and run while parts are moved
+between any two calls on the wire, with and without `start_next`. The tuned bus and bench are also
+compared with the plain ones in tests/plain/, on every answer, event and call on the wire.
+
+## What's checked at run time
+
+The simulated bench panics if two devices get one address, if a busy device gets a command, or if a
+result is collected early. The bus panics if its tree names a device that isn't there.
