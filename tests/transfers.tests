@@ -160,3 +160,16 @@ test "after a refused transfer, the next has its turn a tick later" {
     expect drain(edit bus) == [Event.ended(pump, dose, :failed(:empty))]
   }
 }
+
+test "a departed pump's id is still refused after a new bus takes the bench over" {
+  var first = Bus.new(Bench(1))
+  (departed_part, departed) = attach(edit first, catalog.pump(1, 9000), root, 0)
+  first.bench.unplug(departed_part)
+  (part, _) = attach(edit first, catalog.pump(2, 9000), root, 0)
+
+  var second = Bus.new(take first.bench)
+  expect by_serial(second, 2).address == departed.address
+  expect second.submit(departed, :dose(500)) fails Unavailable.departed
+  second.run_until_idle()
+  expect second.bench.reading(part).dispensed_microliters == 0
+}
