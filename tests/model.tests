@@ -51,11 +51,23 @@ fn Model.unplug(edit self, part: Int) -> Bool {
   true
 }
 
+fn Model.can_be_found(self, part: Int) -> Bool {
+  path = @path(part)
+  path.has(0) and path.all(above => sorts[above] != :corrupt_hub)
+}
+
+// The old bus's work goes with it, and the new one walks the tree at once.
+fn Model.restart(edit self) {
+  for index in 1..@parts.size {
+    ModelPart { place, dispensed, .. } = @parts[index]
+    @parts[index] = ModelPart { place, dispensed, is_known: @can_be_found(index) }
+  }
+}
+
 fn Model.tick(edit self) -> Map<TransferId, Outcome> {
   var outcomes = Map<TransferId, Outcome>()
   for index in 1..@parts.size {
-    path = @path(index)
-    @parts[index].is_known = path.has(0) and path.all(above => sorts[above] != :corrupt_hub)
+    @parts[index].is_known = @can_be_found(index)
     if @parts[index].was_cut_off { @parts[index].cancel(edit outcomes) }
     @parts[index].work(edit outcomes)
   }
@@ -96,11 +108,12 @@ type Pump = Int where 4 <= it <= 6
 type Port = Int where 0 <= it <= 1
 type Ticks = Int where 1 <= it <= 300
 
-type Step = plug(Movable, Hub, Port) | unplug(Movable) | dose(Pump, u16) | wait(Ticks)
+type Step = plug(Movable, Hub, Port) | unplug(Movable) | dose(Pump, u16) | wait(Ticks) | restart
 
 fn compare(steps: [Step]) {
   var bus = Bus.new(Bench(2)), model = Model { parts: List.filled(sorts.size, ModelPart {}) }
   var parts: List<PartId> = [root], last_ids = Map<Int, DeviceId>()
+  var serials = Map<DeviceId, Int>()  // For every id that a part has had, on any bus.
   for serial in 1..sorts.size {
     parts.push(bus.bench.add(match sorts[serial] {
       :hub => catalog.hub(u32(serial), 2)
@@ -138,9 +151,24 @@ fn compare(steps: [Step]) {
         expect bus.pending_count == model.parts.sum(part => part.doses.size)
         for serial, part in model.parts {
           expect bus.bench.reading(parts[serial]).dispensed_microliters == part.dispensed
-          if part.is_known { last_ids[serial] = by_serial(bus, u32(serial)) }
         }
       }
+      :restart => {
+        earlier = serials.keys()
+        bus = Bus.new(take bus.bench)
+        model.restart()
+        for id in earlier {
+          expect bus.submit(id, :dose(1)) fails benchbus.Unavailable.departed
+        }
+      }
+    }
+
+    // An id never comes to mean another part.
+    for serial, part in model.parts {
+      if not part.is_known { continue }
+      id = by_serial(bus, u32(serial))
+      expect serials.get_or_insert(id, serial) == serial
+      last_ids[serial] = id
     }
   }
 }
@@ -168,6 +196,7 @@ test "the bus agrees with a plain model" (steps: Steps) {
 test "the bus agrees with the model through a long, busy session" {
   var rng = random.new(each(0..8)), steps = List<Step>()
   for _ in 0..1500 {
+    if rng.chance(0.003) { steps.push(:restart) }
     steps.push(match rng.below(20) {
       0..=7 => :plug(1 + rng.below(6), rng.below(4), rng.below(2))
       8..=9 => :unplug(1 + rng.below(6))
