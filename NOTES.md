@@ -9,7 +9,8 @@
 ## Rules that must always hold
 1. Every transfer that the bus accepts ends exactly once, as completed, failed or cancelled, even if
    its device is pulled out halfway.
-2. A command meant for a departed pump never reaches a newcomer that inherits its address.
+2. A command meant for a departed pump never reaches a newcomer that inherits its address, even
+   after a new bus has taken the bench over.
 3. No dose is given twice. A transfer that completed was carried out in full, and one that was
    cancelled unsent wasn't carried out at all.
 4. Pulling out a hub removes everything beneath it, and disturbs nothing else. It costs only as much
@@ -28,6 +29,8 @@
 - A refused device keeps its address and gets no commands, and is reported as removed when it's
   pulled. Nothing beneath a refused hub is seen.
 - A hub that describes fewer ports than it has is used only on those. Hubs never get a driver.
+- A new bus on a used bench cuts the power and finds every device as a newcomer. The old bus's pending
+  transfers and unread events go with it, so run it until it's idle and read them first.
 - The drivers are fixed when the bus is made. A device that none will have stays attached without one.
 - A part that loses power stops: a pump where it is, a valve closed and a stirrer at rest.
 - A pump fails a dose that its supply can't cover, without giving any of it.

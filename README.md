@@ -55,7 +55,9 @@ corrupt spare pump, and examples/dilution.stet fills a row of vials through a va
 | `bus.next_event()` | Returns the next `:attached`, `:refused`, `:ended` or `:removed`. Events pile up until you read them. |
 
 **Ids.** An address is reused at once, but a `DeviceId` means one stay of one device, and is refused
-once that device has been removed. An id only has meaning on the bus that gave it out.
+once that device has been removed, or once a new bus has taken the bench over, as in
+`Bus.new(take bus.bench, other_drivers)`. An id from another bench isn't detected, and may well name a
+device on this one.
 
 **Scheduling.** Each device runs its transfers one at a time and in order, and devices run side by
 side. A device says how long a command will take, and is left alone until then. Nothing is ever

@@ -7,7 +7,7 @@ pub module
 
 import ./catalog { Blueprint }
 import ./description { Positive32, Positive8 }
-import ./protocol { Address, Command, FinalReply, Socket, StartReply, Wire, root_address }
+import ./protocol { Address, Command, FinalReply, RootHub, Socket, StartReply, Wire, root_address }
 import ./simulation/designs { Designs, Make }
 import ./simulation/instrument { Instrument }
 import ./simulation/shelf { Packable, Shelf }
@@ -97,6 +97,7 @@ pub unique type Bench {
 
   changes: Deque<Place> = Deque(),  // A place here is stale unless its port says `has_changed`.
   now: Size = 0,
+  assigned_count: Size = 0,
   scratch: List<PartId> = [],  // This is empty between calls, and only kept to reuse its memory.
 }
 
@@ -253,11 +254,11 @@ fn Bench.power_off(edit self, top: PartId) {
 }
 
 pub Bench is Wire {
-  fn reset(edit self) -> u8 {
+  fn reset(edit self) -> RootHub {
     var children = List<PartId>()
     @add_children(@part(root), edit children)
     for child in children { @power_off(child) }
-    @part(root).port_count
+    RootHub { port_count: @part(root).port_count, assigned_count: @assigned_count }
   }
 
   fn tick(edit self) { @now += 1 }
@@ -285,6 +286,7 @@ pub Bench is Wire {
 
     if @holder(address) is not none { panic("two devices were given the same address") }
     @power_on(id, address)
+    @assigned_count += 1
     true
   }
 

@@ -72,5 +72,6 @@ test "a reset takes back every address but the root's" {
   var bench = Bench(3)
   _ = bench.plug_new(catalog.stirrer(1), root, 0)
   expect bench.assign(first_socket, 1)
-  expect bench.reset() == 3 and bench.describe(1) is none and bench.assign(first_socket, 1)
+  expect bench.reset() == RootHub { port_count: 3, assigned_count: 1 }
+  expect bench.describe(1) is none and bench.assign(first_socket, 1)
 }

@@ -9,7 +9,7 @@ part proofs/benchbus
 
 import ./description { Description, Malformed, Positive32 }
 import ./drivers { Driver, Rejection, Request, Shortcut }
-import ./protocol { Address, Command, Socket, Wire, root_address }
+import ./protocol { Address, Command, RootHub, Socket, Wire, root_address }
 import ./stack/addresses { Addresses }
 import ./stack/directory { Directory }
 import ./stack/inbox { Inbox }
@@ -76,7 +76,7 @@ pub type Bus<W: Wire + Owned> {
   directory: Directory = Directory(),
   events: Inbox<Event> = Inbox.new(),
   schedule: Schedule = Schedule(),
-  ledger: Ledger = Ledger(),
+  ledger: Ledger,
 
   // These are empty between calls, and are only kept to reuse their memory.
   unvisited: List<Socket> = [],
@@ -111,12 +111,13 @@ pub type Bus<W: Wire + Owned> {
   }
   claim every pub method except [next_event] { @events.delivered() == (old @events).delivered() }
 
-// Takes over a bench, and discovers what's already plugged in.
+// Takes over a bench, and discovers what's already plugged in. It refuses the ids that an earlier
+// bus on that bench gave out.
 pub fn Bus.new(take bench: W, take with_drivers: List<Driver> = drivers.standard()) -> Bus<W> {
-  var devices = Addresses<Device>.new()
+  RootHub { port_count, assigned_count } = bench.reset()
+  var devices = Addresses<Device>.new(first_arrival: assigned_count)
   _ = devices.add(() => Device {})  // The root hub.
-  var bus = Bus { bench, drivers: with_drivers, devices }
-  port_count = bus.bench.reset()
+  var bus = Bus { bench, drivers: with_drivers, devices, ledger: Ledger(assigned_count) }
   bus.tree.push(Node { children: List.filled(port_count, none) })
   for port in 0..port_count { bus.discover(Socket { hub: root_address, port }) }
   bus

@@ -37,11 +37,15 @@ pub type FinalReply = done | fault(Fault)
 // One port of one hub. Ports are numbered from 0.
 pub data Socket { hub: Address, port: u8 }
 
+// What the root hub reports after a reset. It counts the addresses that it has ever given out, so
+// that a bus which takes over from another doesn't repeat that one's ids.
+pub data RootHub { port_count: u8, assigned_count: Size }
+
 // The hardware, as the stack sees it. Anything may be plugged in or pulled out between any two
 // calls. A call that returns none got no answer, as when nothing has that address any more.
 pub trait Wire {
-  // Cuts the power to every device for a moment, and returns the number of ports on the root hub.
-  reset(edit self) -> u8
+  // Cuts the power to every device for a moment.
+  reset(edit self) -> RootHub
 
   // Lets one tick pass.
   tick(edit self)

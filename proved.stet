@@ -5,7 +5,7 @@ import ./bench { Bench }
 import ./benchbus { Bus, DeviceId, TransferId }
 import ./description { Positive32 }
 import ./drivers { Request }
-import ./protocol { Address, Command, FinalReply, Socket, StartReply, Wire }
+import ./protocol { Address, Command, FinalReply, RootHub, Socket, StartReply, Wire }
 import ./stack/ledger { Ledger }
 
 // This makes each of the calls that can change a bus. A new one belongs here too.
@@ -41,9 +41,9 @@ pub data Tap {
 }
 
 Tap is Wire {
-  fn reset(edit self) -> u8 {
+  fn reset(edit self) -> RootHub {
     @calls.push(:other)
-    0
+    RootHub { port_count: 0, assigned_count: 0 }
   }
 
   fn tick(edit self) { @calls.push(:other) }

@@ -3,7 +3,7 @@
 
 import ../protocol { Address }
 
-// One stay of one device on the bus. Use it only with the bus that it came from.
+// One stay of one device on the bus. Use it only with the bench that it came from.
 pub type DeviceId { pub readonly address: Address, internal readonly arrival: Int }
   claim @arrival >= 0
 
@@ -39,7 +39,11 @@ pub type Addresses<T: Owned> {
     every j in 0..i { @free[i] != @free[j] }
   }
 
-pub fn Addresses.new() -> Addresses<T> { Addresses { slots: [], free: [], arrivals: 0 } }
+pub fn Addresses.new(first_arrival: Size = 0) -> Addresses<T> {
+  claim every id: DeviceId { result.has_departed(id) == (id.arrival < first_arrival) }
+
+  Addresses { slots: [], free: [], arrivals: first_arrival }
+}
 
 // Returns the address that `add` will use. The first is 0.
 pub fn Addresses.next_address(self) -> Address { @free.last() else Address(@slots.size) }

@@ -5,7 +5,7 @@
 // claims on Ledger then say what can never have happened.
 
 import ../description { Positive32 }
-import ../protocol { Address, Command, FinalReply, Socket, StartReply, Wire }
+import ../protocol { Address, Command, FinalReply, Socket, StartReply, Wire, root_address }
 import ./addresses { DeviceId }
 import ./queue { Ending, Outcome, Transfer, TransferId }
 
@@ -27,13 +27,9 @@ pub spec data Line {
 }
 
 // Arrivals are counted from the wire's side. The root hub is the first.
-pub spec data Pages {
-  entries: [Entry] = [],
-  lines: SpecMap<Address, Line> = SpecMap(),
-  arrivals: Int = 1,
-}
+pub spec data Pages { entries: [Entry] = [], lines: SpecMap<Address, Line>, arrivals: Int }
 
-pub type Ledger { pages: ProofOnly<Pages> = proof_only(Pages {}) }
+pub type Ledger { pages: ProofOnly<Pages> }
   // A command goes out once at most, and only to the device that it was meant for.
   claim every entry in @pages.entries {
     entry.receivers.is_empty() or entry.receivers == [entry.device.arrival]
@@ -102,11 +98,21 @@ pub spec fn Ledger.can_start_next(
     and waiting[1].command == command
 }
 
-pub fn Ledger.new() -> Ledger {
-  claim result.entries().is_empty() and result.arrivals() == 1
-  claim every address: Address { result.line(address) == Line {} }
+pub fn Ledger.new(root_arrival: Size = 0) -> Ledger {
+  claim result.entries().is_empty() and result.arrivals() == root_arrival + 1
+  claim every address: Address {
+    result.line(address)
+      == if address == root_address { Line { arrival: root_arrival } } else { Line {} }
+  }
 
-  Ledger {}
+  Ledger {
+    pages: proof_only(
+      Pages {
+        lines: SpecMap<Address, Line>().with_entry(root_address, Line { arrival: root_arrival }),
+        arrivals: root_arrival + 1,
+      }
+    ),
+  }
 }
 
 pub inline fn Ledger.accept(edit self, device: DeviceId, transfer: Transfer) {

@@ -1,10 +1,10 @@
-import ../protocol { FinalReply, Socket, StartReply }
+import ../protocol { FinalReply, RootHub, Socket, StartReply }
 
 // A wire that gives the same replies every time, and notes each command's argument.
 type Scripted { start_reply: StartReply?, final_reply: FinalReply?, sent: List<u32> = [] }
 
 Scripted is Wire {
-  fn reset(edit self) -> u8 { 0 }
+  fn reset(edit self) -> RootHub { RootHub { port_count: 0, assigned_count: 0 } }
   fn tick(edit self) {}
   fn next_change(edit self) -> Socket? { none }
   fn assign(edit self, _socket: Socket, _address: Address) -> Bool { false }

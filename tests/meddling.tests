@@ -6,7 +6,7 @@ import random
 import ../bench { Bench, PartId, root }
 import ../catalog
 import ../description { Positive32 }
-import ../protocol { Address, Command, FinalReply, Socket, StartReply, Wire }
+import ../protocol { Address, Command, FinalReply, RootHub, Socket, StartReply, Wire }
 import ./helpers { drain }
 
 const hub_count = 4
@@ -75,7 +75,7 @@ fn Meddler.note_done(edit self, address: Address) {
 }
 
 Meddler is Wire {
-  fn reset(edit self) -> u8 { @bench.reset() }
+  fn reset(edit self) -> RootHub { @bench.reset() }
 
   fn tick(edit self) {
     @quick_turns = 0

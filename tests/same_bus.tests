@@ -7,7 +7,7 @@ import ../bench { Bench, PartId, root }
 import ../catalog
 import ../description { Description, Positive32 }
 import ../drivers { Driver, Rejection, Request }
-import ../protocol { Address, Command, FinalReply, Socket, StartReply, Wire }
+import ../protocol { Address, Command, FinalReply, RootHub, Socket, StartReply, Wire }
 import ./plain/plain_bus
 import ./plain/plain_stack
 import ./samples { any_blueprint, any_number }
@@ -76,7 +76,7 @@ fn Flaky.note(edit self, call: Call) {
 }
 
 Flaky is Wire {
-  fn reset(edit self) -> u8 { @bench.reset() }
+  fn reset(edit self) -> RootHub { @bench.reset() }
 
   fn tick(edit self) {
     @note(:tick)

@@ -3,7 +3,9 @@
 import ../../bench { PartId, PlugError, Reading, root }
 import ../../catalog { Blueprint }
 import ../../description { Positive8 }
-import ../../protocol { Address, Command, FinalReply, Socket, StartReply, Wire, root_address }
+import ../../protocol {
+  Address, Command, FinalReply, RootHub, Socket, StartReply, Wire, root_address,
+}
 import ./instrument { Instrument }
 
 type Place { hub: PartId, port: u8 }
@@ -22,6 +24,7 @@ pub unique type Bench {
   holders: List<PartId?>,           // By address. The stack hands out small ones.
   changes: Deque<Place> = Deque(),  // A place here is stale unless its port says `has_changed`.
   now: Int = 0,
+  assigned_count: Size = 0,
 }
 
 pub fn Bench.new(root_ports: Positive8) -> Bench {
@@ -129,9 +132,9 @@ fn Bench.power_off(edit self, top: PartId) {
 }
 
 pub Bench is Wire {
-  fn reset(edit self) -> u8 {
+  fn reset(edit self) -> RootHub {
     for child in @part(root).ports.filter_map(port => port.occupant) { @power_off(child) }
-    u8(@part(root).ports.size)
+    RootHub { port_count: u8(@part(root).ports.size), assigned_count: @assigned_count }
   }
 
   fn tick(edit self) { @now += 1 }
@@ -161,6 +164,7 @@ pub Bench is Wire {
     @holders.grow_to(Int(address) + 1, none)
     @holders[address] = id
     @part(id).address = address
+    @assigned_count += 1
     true
   }
 

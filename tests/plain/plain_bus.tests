@@ -3,7 +3,7 @@
 import benchbus { FindError, Outcome, Refusal, TransferId, Unavailable }
 import ../../description { Description }
 import ../../drivers { Driver, Rejection, Request }
-import ../../protocol { Socket, Wire, root_address }
+import ../../protocol { RootHub, Socket, Wire, root_address }
 import ./plain_stack { Addresses, DeviceId, Ending, Queue, Schedule, Transfer }
 
 pub type Event =
@@ -25,7 +25,7 @@ type Device {
 pub type Bus<W: Wire + Owned> {
   pub bench: W,
   drivers: List<Driver>,
-  devices: Addresses<Device> = Addresses.new(),
+  devices: Addresses<Device>,
   events: Deque<Event> = Deque(),
   schedule: Schedule = Schedule(),
   due: List<DeviceId> = [],  // This is only kept between steps to reuse its memory.
@@ -35,8 +35,8 @@ pub type Bus<W: Wire + Owned> {
 
 // Takes over a bench, and discovers what's already plugged in.
 pub fn Bus.new(take bench: W, take with_drivers: List<Driver> = drivers.standard()) -> Bus<W> {
-  var bus = Bus { bench, drivers: with_drivers }
-  port_count = bus.bench.reset()
+  RootHub { port_count, assigned_count } = bench.reset()
+  var bus = Bus { bench, drivers: with_drivers, devices: Addresses.new(assigned_count) }
   _ = bus.devices.add(Device { socket: none, children: List.filled(port_count, none) })
   for port in 0..port_count { bus.discover(Socket { hub: root_address, port }) }
   bus

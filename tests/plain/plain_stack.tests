@@ -17,7 +17,7 @@ type Slot<T: Owned> { arrival: Int, device: T? }
 
 pub type Addresses<T: Owned> { slots: List<Slot<T>>, free: List<Address>, arrivals: Int }
 
-pub fn Addresses.new() -> Addresses<T> { Addresses { slots: [], free: [], arrivals: 0 } }
+pub fn Addresses.new(arrivals: Int) -> Addresses<T> { Addresses { slots: [], free: [], arrivals } }
 
 // Returns the address that `add` will use. The first is 0.
 pub fn Addresses.next_address(self) -> Address { @free.last() else Address(@slots.size) }
