@@ -1,0 +1,65 @@
+// Runs the bus on a wire that loses commands and replies while their device stays plugged in.
+
+import benchbus { Bus, Outcome }
+import ../bench { Bench, PartId, root }
+import ../catalog
+import ../protocol { Address, Command, FinalReply, RootHub, Socket, StartReply, Wire }
+import ./helpers { by_serial, drain }
+
+type Fate = delivered | call_lost | reply_lost
+
+// Each `start` and `collect` meets the next fate. Once they run out, nothing more is lost.
+type Lossy { bench: Bench, pump: PartId, fates: List<Fate> }
+
+fn Lossy.new(fates: [Fate]) -> Lossy {
+  var bench = Bench(1)
+  pump = bench.plug_new(catalog.pump(1, 100_000), root, 0) catch _ { panic("the port is free") }
+  Lossy { bench, pump, fates: fates.reversed() }
+}
+
+fn Lossy.dispensed(self) -> Int { @bench.reading(@pump).dispensed_microliters }
+
+Lossy is Wire {
+  fn reset(edit self) -> RootHub { @bench.reset() }
+  fn tick(edit self) { @bench.tick() }
+  fn next_change(edit self) -> Socket? { @bench.next_change() }
+  fn assign(edit self, socket: Socket, address: Address) -> Bool { @bench.assign(socket, address) }
+  fn describe(edit self, address: Address) -> List<u8>? { @bench.describe(address) }
+
+  fn start(edit self, address: Address, command: Command) -> StartReply? {
+    fate = @fates.pop() else :delivered
+    if fate is :call_lost { return none }
+    reply = @bench.start(address, command)
+    if fate is :reply_lost { none } else { reply }
+  }
+
+  fn collect(edit self, address: Address) -> FinalReply? {
+    fate = @fates.pop() else :delivered
+    if fate is :call_lost { return none }
+    reply = @bench.collect(address)
+    if fate is :reply_lost { none } else { reply }
+  }
+}
+
+// Queues all the doses at once, and returns how each ended.
+fn run_doses(edit bus: Bus<Lossy>, volumes: [u32]) -> List<Outcome> {
+  pump = by_serial(bus, 1)
+  for microliters in volumes { _ = bus.submit(pump, :dose(microliters)) }
+  bus.run_until_idle()
+  drain(edit bus).filter_map(event => if event is :ended(_, _, outcome) { outcome } else { none })
+}
+
+test "a pump whose reply is lost finishes that dose, and turns the next away meanwhile" {
+  var bus = Bus.new(Lossy([:reply_lost]))
+  [first, second] = run_doses(edit bus, [500, 7]) else panic("both end")
+  expect first == :failed(:no_answer) and second is :failed(_) and second != first
+
+  for _ in 0..10 { bus.step() }
+  expect bus.bench.dispensed() == 500
+}
+
+test "a pump whose result is never collected still takes the next dose" {
+  var bus = Bus.new(Lossy([:delivered, :call_lost]))
+  expect run_doses(edit bus, [500, 7]) == [:failed(:no_answer), :completed]
+  expect bus.bench.dispensed() == 507
+}
