@@ -63,3 +63,29 @@ test "a pump whose result is never collected still takes the next dose" {
   expect run_doses(edit bus, [500, 7]) == [:failed(:no_answer), :completed]
   expect bus.bench.dispensed() == 507
 }
+
+// Each dose is one decimal digit of the total, so the total tells how often each was given.
+test "whatever is lost, each outcome is true and no dose is given twice" (fates: List<Fate>) {
+  volumes: List<u32> = [1000, 1, 10_000, 10, 100]
+  var bus = Bus.new(Lossy(fates))
+  outcomes = run_doses(edit bus, volumes)
+  expect outcomes.size == volumes.size
+  for _ in 0..200 { bus.step() }  // This is enough for the longest dose.
+
+  total = bus.bench.dispensed()
+  for n, microliters in volumes {
+    times_given = total / microliters % 10
+    match outcomes[n] {
+      :completed => expect times_given == 1
+      :failed(:no_answer) => expect times_given <= 1
+      :failed(_) => expect times_given == 0 and outcomes[..n].has(:failed(:no_answer))
+      :cancelled(_) => panic("nothing was pulled out")
+    }
+  }
+
+  // A transfer only goes unanswered if something was lost, and the pump works again afterward.
+  expect outcomes.count(outcome => outcome == :failed(:no_answer))
+    <= fates.count(fate => fate is not :delivered)
+  bus.bench.fates.clear()
+  expect run_doses(edit bus, [5]) == [Outcome.completed] and bus.bench.dispensed() == total + 5
+}
