@@ -24,7 +24,8 @@
 - A dose that had just finished when its pump was pulled is cancelled in flight, since the bus never
   heard the result.
 - A transfer whose device doesn't answer waits one tick for a removal to cancel it, and then fails as
-  `:no_answer`.
+  `:no_answer`. The device may be carrying it out all the same, and until that's done, each transfer
+  that's sent to it fails as `:busy`, without being carried out.
 - Only a removal cancels a transfer. A program can't withdraw one.
 - A refused device keeps its address and gets no commands, and is reported as removed when it's
   pulled. Nothing beneath a refused hub is seen.

@@ -75,7 +75,7 @@ that's listed first. `drivers.standard()` shows how to write one.
 **Parts and formats.** catalog.stet has the parts, and a `Blueprint` describes one of your own.
 description.stet gives the description's bytes, and protocol.stet the bus protocol. A bus runs on
 any `protocol.Wire`, so you can wrap the bench to trace it. Leave the Wire's own calls to the bus.
-A Wire needn't have its own `start_next`, which only saves time.
+A Wire needn't have its own `start_next`, which only saves time, and mustn't if it can lose a reply.
 
 ## Speed
 
@@ -142,10 +142,11 @@ command. Outside the parser they're about calls that return, so they don't rule 
 - Speed, and that removal costs only as much as the branch.
 
 For those, the package is compared tick by tick with a plain model, and run while parts are moved
-between any two calls on the wire, with and without `start_next`. The tuned bus and bench are also
-compared with the plain ones in tests/plain/, on every answer, event and call on the wire.
+between any two calls on the wire, with and without `start_next`, and while commands and replies are
+lost. The tuned bus and bench are also compared with the plain ones in tests/plain/, on every answer,
+event and call on the wire.
 
 ## What's checked at run time
 
-The simulated bench panics if two devices get one address, if a busy device gets a command, or if a
-result is collected early. The bus panics if its tree names a device that isn't there.
+The simulated bench panics if two devices get one address, or if a result is collected early or twice.
+The bus panics if its tree names a device that isn't there.

@@ -23,6 +23,7 @@ pub table Fault | meaning: Str {
   empty         | "the pump has too little liquid left"
   jammed        | "the device is jammed"
   no_answer     | "the device didn't answer"
+  busy          | "the device is still working on an earlier command"
 }
 
 Fault is Shown {
@@ -59,13 +60,16 @@ pub trait Wire {
 
   describe(edit self, address: Address) -> List<u8>?
 
-  // A device works on one command at a time. Its result has to be collected before the next starts,
-  // and no sooner than the device asked.
+  // A device works on one command at a time, and its result may be collected once, no sooner than
+  // the device asked. The stack only sends the next command without that result if a call went
+  // unanswered. A device that's still working then answers `busy`, and any other forgets the
+  // result.
   start(edit self, address: Address, command: Command) -> StartReply?
   collect(edit self, address: Address) -> FinalReply?
 
   // A quicker way to `collect` and then `start`, for when the device would answer `done` and then
   // `working`. Returns the ticks. If it returns none it has done nothing, and the stack makes the
-  // two calls, so a Wire needn't have its own.
+  // two calls, so a Wire needn't have its own. One that could lose this reply mustn't, since the
+  // command would then be sent again.
   start_next(edit self, _address: Address, _command: Command) -> Positive32? { none }
 }

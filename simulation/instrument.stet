@@ -126,9 +126,8 @@ fn Instrument.level_at(self, now: Int) -> u32 {
 }
 
 pub inline fn Instrument.start(edit self, command: Command, now: Int) -> StartReply {
-  if @job is not :idle {
-    panic("a command was sent before the last one's result was collected")
-  }
+  if @job is :running and now < @done_at { return :fault(:busy) }
+  @stop(:idle)
 
   ticks = @begin(command, now) else return :fault(@fault_for(command))
   @job = :running

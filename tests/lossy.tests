@@ -51,9 +51,7 @@ fn run_doses(edit bus: Bus<Lossy>, volumes: [u32]) -> List<Outcome> {
 
 test "a pump whose reply is lost finishes that dose, and turns the next away meanwhile" {
   var bus = Bus.new(Lossy([:reply_lost]))
-  [first, second] = run_doses(edit bus, [500, 7]) else panic("both end")
-  expect first == :failed(:no_answer) and second is :failed(_) and second != first
-
+  expect run_doses(edit bus, [500, 7]) == [:failed(:no_answer), :failed(:busy)]
   for _ in 0..10 { bus.step() }
   expect bus.bench.dispensed() == 500
 }
@@ -78,8 +76,8 @@ test "whatever is lost, each outcome is true and no dose is given twice" (fates:
     match outcomes[n] {
       :completed => expect times_given == 1
       :failed(:no_answer) => expect times_given <= 1
-      :failed(_) => expect times_given == 0 and outcomes[..n].has(:failed(:no_answer))
-      :cancelled(_) => panic("nothing was pulled out")
+      :failed(:busy) => expect times_given == 0 and outcomes[..n].has(:failed(:no_answer))
+      :failed(_) | :cancelled(_) => panic("the pump is sound, and stays plugged in")
     }
   }
 

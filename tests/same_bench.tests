@@ -90,7 +90,9 @@ fn Pair.start_next(edit self, address: Address) -> Bool {
 
 fn Pair.command(edit self, address: Address) {
   if @rng.chance(0.7) and @start_next(address) { return }
-  if @due.get(address) is some(due) {
+
+  // Now and then a result isn't waited for, as when a call has gone unanswered.
+  if @due.get(address) is some(due) and not @rng.chance(0.1) {
     if due > @now { return }
     reply = @tuned.collect(address)
     expect reply == @plain.collect(address)
@@ -102,6 +104,7 @@ fn Pair.command(edit self, address: Address) {
     command = @any_command(opcode)
     reply = @tuned.start(address, command)
     expect reply == @plain.start(address, command)
+    if reply != :fault(:busy) { _ = @due.swap_remove(address) }
     if reply is some(:working(ticks)) {
       @due[address] = @now + ticks
       return

@@ -108,6 +108,7 @@ Flaky is Wire {
     @note(:start(address, command))
     if @is_unlucky() { return none }
     reply = try @bench.start(address, command)
+    if @is_unlucky() { return none }
     if reply is not :working(_) or not @rng.chance(0.05) { return reply }
 
     wait = odd_waits[@rng.below(odd_waits.size)]
@@ -121,6 +122,7 @@ Flaky is Wire {
     }
 
     @note(:collect(address))
+    if @is_unlucky() { return none }
     reply = @bench.collect(address)
     if @is_unlucky() { none } else { reply }
   }
@@ -257,5 +259,5 @@ test "the bus behaves as the plain one does through long sessions, which meet ev
     outcomes.add_all(compare(seed, [0.0005, 0.005, 0.05][seed / 4], 3000).outcomes)
   }
 
-  expect outcomes.size == 8
+  expect outcomes.size == 9
 }

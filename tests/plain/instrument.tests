@@ -52,9 +52,9 @@ pub fn Instrument.reading(self, now: Int) -> Reading {
 }
 
 pub fn Instrument.start(edit self, command: Command, now: Int) -> StartReply {
-  if @job is not :idle {
-    panic("a command was sent before the last one's result was collected")
-  }
+  if @job is :running(earlier) and now - earlier.started < earlier.ticks { return :fault(:busy) }
+  @settled = @reading(now)
+  @job = :idle
 
   (target, ticks) = @plan(command) catch fault { return :fault(fault) }
   run = Run { target, started: now, ticks: Positive32(max(ticks, 1)) }
