@@ -3,6 +3,7 @@ import crc
 import ../bench { Bench, PartId, root }
 import ../catalog { Blueprint }
 import ../drivers { Driver, Rejection }
+import ../protocol { Wire }
 import ./helpers { by_serial, drain }
 
 // Plugs a part in and lets the bus find it, leaving no events to read.
@@ -172,4 +173,19 @@ test "a departed pump's id is still refused after a new bus takes the bench over
   expect second.submit(departed, :dose(500)) fails Unavailable.departed
   second.run_until_idle()
   expect second.bench.reading(part).dispensed_microliters == 0
+}
+
+test "after a power cut, the work is cancelled and the pump is found again" {
+  var bus = Bus.new(Bench(1))
+  (_, before) = attach(edit bus, catalog.pump(1, 9000), root, 0)
+  dose = bus.submit(before, :dose(500))
+  bus.step()
+
+  _ = bus.bench.reset()
+  bus.run_until_idle()
+  expect drain(edit bus) == [
+    :ended(before, dose, :cancelled(:in_flight)),
+    :removed(before),
+    :attached(by_serial(bus, 1)),
+  ]
 }
