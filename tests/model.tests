@@ -5,6 +5,7 @@ import benchbus { Bus, DeviceId, Outcome, TransferId }
 import random
 import ../bench { Bench, PartId, root }
 import ../catalog
+import ../protocol { Wire }
 import ./helpers { by_serial, drain }
 
 const supply = 40_000
@@ -108,7 +109,13 @@ type Pump = Int where 4 <= it <= 6
 type Port = Int where 0 <= it <= 1
 type Ticks = Int where 1 <= it <= 300
 
-type Step = plug(Movable, Hub, Port) | unplug(Movable) | dose(Pump, u16) | wait(Ticks) | restart
+type Step =
+  | plug(Movable, Hub, Port)
+  | unplug(Movable)
+  | dose(Pump, u16)
+  | wait(Ticks)
+  | cut_power
+  | restart
 
 fn compare(steps: [Step]) {
   var bus = Bus.new(Bench(2)), model = Model { parts: List.filled(sorts.size, ModelPart {}) }
@@ -153,6 +160,10 @@ fn compare(steps: [Step]) {
           expect bus.bench.reading(parts[serial]).dispensed_microliters == part.dispensed
         }
       }
+      :cut_power => {
+        _ = bus.bench.reset()
+        for edit part in model.parts { part.was_cut_off = true }
+      }
       :restart => {
         earlier = serials.keys()
         bus = Bus.new(take bus.bench)
@@ -196,6 +207,7 @@ test "the bus agrees with a plain model" (steps: Steps) {
 test "the bus agrees with the model through a long, busy session" {
   var rng = random.new(each(0..8)), steps = List<Step>()
   for _ in 0..1500 {
+    if rng.chance(0.003) { steps.push(:cut_power) }
     if rng.chance(0.003) { steps.push(:restart) }
     steps.push(match rng.below(20) {
       0..=7 => :plug(1 + rng.below(6), rng.below(4), rng.below(2))
