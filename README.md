@@ -49,6 +49,7 @@ corrupt spare pump, and examples/dilution.stet fills a row of vials through a va
 | `Bus.new(bench, drivers)` | Takes over a bench and discovers what's on it. The drivers default to `drivers.standard()`. |
 | `bus.bench.add`, `plug`, `plug_new`, `unplug` | Build and rearrange the hardware. The bus notices on its next step. |
 | `bus.bench.reading`, `set_jammed` | Look at what a part has really done, or break it. |
+| `bus.bench.reset()` | Cuts the power for a moment. On its next step the bus removes every device, and finds it again. |
 | `bus.find(test)`, `attached()` | Return devices' ids. `description`, `driver_name` and `socket` say more about one. |
 | `bus.submit(id, request)` | Queues `:dose(microliters)`, `:switch(position)` or `:stir(rpm)`, or fails and queues nothing. |
 | `bus.step()`, `run_until_idle()` | Let one tick pass, or as many as the pending transfers need. |
@@ -74,8 +75,8 @@ that's listed first. `drivers.standard()` shows how to write one.
 
 **Parts and formats.** catalog.stet has the parts, and a `Blueprint` describes one of your own.
 description.stet gives the description's bytes, and protocol.stet the bus protocol. A bus runs on
-any `protocol.Wire`, so you can wrap the bench to trace it. Leave the Wire's own calls to the bus.
-A Wire needn't have its own `start_next`, which only saves time, and mustn't if it can lose a reply.
+any `protocol.Wire`, so you can wrap the bench to trace it. Leave the Wire's calls to the bus, apart
+from `reset`. A Wire needn't have its own `start_next`, which only saves time, and mustn't if it can lose a reply.
 
 ## Speed
 

@@ -255,10 +255,14 @@ fn Bench.power_off(edit self, top: PartId) {
 
 pub Bench is Wire {
   fn reset(edit self) -> RootHub {
-    var children = List<PartId>()
-    @add_children(@part(root), edit children)
-    for child in children { @power_off(child) }
-    RootHub { port_count: @part(root).port_count, assigned_count: @assigned_count }
+    hub = @part(root)
+    for port in 0..hub.port_count {
+      child = @ports.get(Int(hub.state) + port).occupant else continue
+      @unplug(child) catch _ { panic("an occupant is plugged in") }
+      @connect(child, Place { hub: root, port })
+    }
+
+    RootHub { port_count: hub.port_count, assigned_count: @assigned_count }
   }
 
   fn tick(edit self) { @now += 1 }

@@ -45,7 +45,8 @@ pub data RootHub { port_count: u8, assigned_count: Size }
 // The hardware, as the stack sees it. Anything may be plugged in or pulled out between any two
 // calls. A call that returns none got no answer, as when nothing has that address any more.
 pub trait Wire {
-  // Cuts the power to every device for a moment.
+  // Cuts the power to every device for a moment, as if all that's on the root hub were pulled out
+  // and plugged back in.
   reset(edit self) -> RootHub
 
   // Lets one tick pass.

@@ -5,7 +5,6 @@ import benchbus { Bus, DeviceId, Outcome, TransferId }
 import random
 import ../bench { Bench, PartId, root }
 import ../catalog
-import ../protocol { Wire }
 import ./helpers { by_serial, drain }
 
 const supply = 40_000

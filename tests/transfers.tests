@@ -3,7 +3,6 @@ import crc
 import ../bench { Bench, PartId, root }
 import ../catalog { Blueprint }
 import ../drivers { Driver, Rejection }
-import ../protocol { Wire }
 import ./helpers { by_serial, drain }
 
 // Plugs a part in and lets the bus find it, leaving no events to read.

@@ -133,7 +133,12 @@ fn Bench.power_off(edit self, top: PartId) {
 
 pub Bench is Wire {
   fn reset(edit self) -> RootHub {
-    for child in @part(root).ports.filter_map(port => port.occupant) { @power_off(child) }
+    for port in 0..@part(root).ports.size {
+      child = @part(root).ports[port].occupant else continue
+      @power_off(child)
+      @set_occupant(Place { hub: root, port: u8(port) }, child)
+    }
+
     RootHub { port_count: u8(@part(root).ports.size), assigned_count: @assigned_count }
   }
 
