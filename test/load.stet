@@ -166,8 +166,33 @@ fn deep_chain() {
   Console.print("a chain of {hubs.size} hubs: found and removed in {Clock.monotonic() - started}")
 }
 
+// Returns the best time for plugging each of some loose hubs into the next, in the order given.
+fn joining_time(order: [Int]) -> Duration {
+  var best = 1h
+  for _ in 0..3 {
+    var parts = Bench(1)
+    hubs = List.filled_by(2 * order.size, _ => parts.add(catalog.hub(0, 1)))
+    started = Clock.monotonic()
+    for n in order { parts.plug(hubs[n], hubs[n + 1], 0) }
+    best = min(best, Clock.monotonic() - started)
+  }
+
+  best
+}
+
+// Separate pairs have no chain to walk. If each join walked one, it would take a thousand times as
+// long.
+fn assembly_cost() {
+  upward = List.filled_by(10_000, n => n)
+  pairs = joining_time(upward.map(n => 2 * n))
+  chain = joining_time(upward)
+  Console.print("{upward.size} loose hubs joined: {pairs} in pairs, {chain} in a chain")
+  insist(chain <= pairs * 50, "a chain is about as quick to put together as separate pairs")
+}
+
 fn main() {
   busy_bench()
   removal_cost()
   deep_chain()
+  assembly_cost()
 }
