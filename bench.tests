@@ -75,3 +75,22 @@ test "a reset takes back every address but the root's" {
   expect bench.reset() == RootHub { port_count: 3, assigned_count: 1 }
   expect bench.describe(1) is none and bench.assign(first_socket, 1)
 }
+
+type Hub = Int where 0 <= it < 12
+
+test "a plugging is refused as a loop just when it would make one" (joins: List<(Hub, Hub)>) {
+  var bench = Bench(1), above = List<Int?>.filled(12, none)
+  hubs = List.filled_by(12, _ => bench.add(catalog.hub(0, 12)))
+  for (part, hub) in joins {
+    if above[part] is not none { continue }
+    var top: Int = hub
+    while above[top] is some(next) { top = next }
+
+    if top == part {
+      expect bench.plug(hubs[part], hubs[hub], u8(part)) fails :would_loop
+    } else {
+      bench.plug(hubs[part], hubs[hub], u8(part))
+      above[part] = hub
+    }
+  }
+}

@@ -184,10 +184,15 @@ fn joining_time(order: [Int]) -> Duration {
 // long.
 fn assembly_cost() {
   upward = List.filled_by(10_000, n => n)
+  var shuffled = copy upward, rng = random.new(1)
+  rng.shuffle(edit shuffled)
+
   pairs = joining_time(upward.map(n => 2 * n))
-  chain = joining_time(upward)
-  Console.print("{upward.size} loose hubs joined: {pairs} in pairs, {chain} in a chain")
-  insist(chain <= pairs * 50, "a chain is about as quick to put together as separate pairs")
+  for order in [upward, upward.reversed(), shuffled] {
+    chain = joining_time(order)
+    Console.print("{order.size} loose hubs joined: {pairs} in pairs, {chain} in a chain")
+    insist(chain <= pairs * 50, "a chain is about as quick to put together in any order")
+  }
 }
 
 fn main() {
