@@ -208,13 +208,15 @@ inline fn Bench.add_children(self, hub: Part, edit found: List<PartId>) {
   }
 }
 
-// Whether a hub is `top`, or is beneath it.
+// Whether a hub is `top`, or is beneath it. It climbs from the hub, but only one step for each part
+// in `top`'s branch, which is enough if the hub is there. So it costs the smaller of the two.
 fn Bench.is_within(self, hub: PartId, top: PartId) -> Bool {
   if @part(top).port_count == 0 { return false }
 
-  var unvisited: List<PartId> = [top]
+  var above = hub, unvisited: List<PartId> = [top]
   while unvisited.pop() is some(id) {
-    if id == hub { return true }
+    if above == top { return true }
+    above = @part(above).place?.hub else return false
     @add_children(@part(id), edit unvisited)
   }
 
