@@ -108,7 +108,8 @@ The numbers are those of the rules in NOTES.md. The claims on `Bus` hold whateve
    `:cancelled(:unsent)` only if it never went on the wire.
 4. **Removal.** Removing a device cancels its whole queue, in order, and then reports it as removed.
    Removing a branch takes everything beneath it in the bus's tree, and nothing else. Devices that
-   stay keep their work and their turns while others come and go.
+   stay keep their work and their turns while others come and go, and a transfer is only ever
+   cancelled if its device has been removed.
 5. **Descriptions.** The parser accepts just the bytes that follow the format, reads them rightly, and
    can't panic or hang. Every description is encoded by the format, and reads back. A newcomer is
    reported as either attached or refused, and `submit` accepts nothing for one with no description.

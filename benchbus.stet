@@ -100,6 +100,11 @@ pub type Bus<W: Wire + Owned> {
   // A transfer is either still pending, or has just one `ended` event, with its true outcome.
   claim is_reported(@events.history(), @ledger) and @pending_count == @ledger.open_count()
 
+  // Only a removal cancels a transfer.
+  claim every entry in @ledger.entries() {
+    if entry.is_cancelled() { @devices.has_departed(entry.device) }
+  }
+
   // Each device has the driver that fits it best, and that driver's shortcut and no other's.
   claim are_bound(@drivers, @devices, @tree, @directory)
 
@@ -536,6 +541,12 @@ fn Bus.remove(edit self, id: DeviceId) {
     invariant device.queue.matches(@ledger.line(id.address))
       and @ledger.is_after_work_at(old @ledger, id.address)
     invariant is_reported(@events.history(), @ledger) and @pending_count == @ledger.open_count()
+    invariant every entry in @ledger.entries() {
+      if entry.is_cancelled() {
+        entry.device == id or (old @devices).has_departed(entry.device)
+      }
+    }
+
     invariant every n in 0..done {
       is_cancellation(@events.history()[start + n], id, queued[n].id)
     }

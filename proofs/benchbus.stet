@@ -114,7 +114,8 @@ spec fn is_reported(history: [Event], ledger: Ledger) -> Bool {
     }
 }
 
-// Whether there's one more event for each transfer that has ended since, and no other change.
+// Whether there's one more event for each transfer that has ended since, and no other change. None
+// of those was cancelled.
 spec fn only_endings_added(
   events_before: Inbox<Event>,
   before: Ledger,
@@ -126,6 +127,9 @@ spec fn only_endings_added(
     and events.history().size - events_before.history().size
       == before.open_count() - ledger.open_count()
     and ledger.has_same_transfers(before)
+    and every n, entry in ledger.entries() {
+      entry.is_cancelled() == before.entries()[n].is_cancelled()
+    }
 }
 
 spec fn only_queue_changed(

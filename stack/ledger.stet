@@ -18,6 +18,8 @@ pub spec data Entry {
   outcome: Outcome? = none,    // How the stack says that it ended.
 }
 
+pub spec fn Entry.is_cancelled(self) -> Bool { @outcome is some(:cancelled(_)) }
+
 // One address: the arrival that was last given it, and the transfers there that haven't ended.
 pub spec data Line {
   arrival: Int = 0,

@@ -102,6 +102,7 @@ pub inline fn Queue.collect<W: Wire>(
   proved require @matches(ledger.line(address))
   claim @matches(ledger.line(address)) and ledger.follows(old ledger, address, result)
   claim only_ended((old self).pending(), @pending(), result)
+  claim result?.outcome is not some(:cancelled(_))
   claim if (old ledger).line(address).is_sent {
     @turns_left() < (old self).turns_left()
   } else {
@@ -132,6 +133,7 @@ pub inline fn Queue.start<W: Wire>(
   proved require @matches(ledger.line(address))
   claim @matches(ledger.line(address)) and ledger.follows(old ledger, address, result.ending())
   claim only_ended((old self).pending(), @pending(), result.ending())
+  claim if result is :refused(ending) { ending.outcome is :failed(_) }
 
   // It doesn't leave the first transfer unsent.
   claim result is :refused(_) or @is_empty() or ledger.line(address).is_sent
