@@ -15,6 +15,9 @@ pub fn nothing_goes_round_the_ledger(take bench: Bench, id: DeviceId, request: R
   claim before Bench.collect { is_in_ledger() }
   claim before Bench.start_next { is_in_ledger() }
 
+  // The ledger knows nothing of power cuts, so the only one is as the bus takes over.
+  claim Bench.reset.calls.size <= 1
+
   var bus = Bus.new(bench)
   _ = bus.submit(id, request)
   bus.step()
