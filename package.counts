@@ -1,6 +1,6 @@
 @./bench
 =Bench_add#f8a1b9c1 a1fc4624 65536 10dd800001781b7480fc72780001801b7482405b80585b6e771c80585b0110dd803f7e800000011e5b80585b6e771c80585b0110dd8093a280a55580000001000001
-=Bench_assign_for_Wire#95061081 6cd7d8a1 131072 abc380e75b800381803d87711b748060e48000010110dd80771c80585b5d10dd8025a380abc3800000012a328000007a000001000001000001000001
+=Bench_assign_for_Wire#95061081 8b49ebfe 131072 abc380e75b800381803d87711b748060e48000010110dd80771c80585b5d10dd8025a380abc3800000017e3480b7828000000100007a000001000001000001000001
 =Bench_check_vacant#5e5566be 54f6caf8 65536 e75b800381803d87731b748060e48000010110dd80ddd1800381803d870110dd80000001000080000001000001000001
 =Bench_connect#33d8d07e 58004472 65536 998c80585b0110dd8057ab80000001
 =Bench_describe_for_Wire#187ac840 867b16b4 131072 abc380e75b800381803d87012a3280000001000001
@@ -26,7 +26,7 @@
 =Bus_step#e2c38e2d 0423f2c5 131072 10dd80585b8056cf70d15a01cb1001756901000101000101000001000001000170585b80abc380585b77dcf780cb1080588301a20301c93b01e81e801b748b0001803af38b10dd8b909d8b1b748b1b748b00010100018b00010110dd8b514c8b00018b585b7f10dd8bc07e8bb6bf01a0cd8b00018b000001a3ac80
 =Bus_submit_by_driver#a8953604 36172597 131072 6e5780909d801b748010dd8000018000010100010110dd808d2680909d801b748010dd8010dd80c07e80693e010a0b80fbcf80000001000001000001000001
 =list_branch#4e45227b 2c2deb77 8192 0001801b74884039881b748a10dd88000188bb3488bb3488000080
-=take_turn#e2097a67 df3faf29 131072 000480abc36fe6606f10dd0100026f00016f00010100016f00000100010110dd6f585b6f10dd6f10dd6fd4186fcdcb6f00000110dd0110dd01d41801cdcb0100000110dd01000101000001000180d41801cdcb0110dd8000016f10dd8010dd8087c5806e57805f7b8000010164d980af208000010137bb80f08001000180874a8010dd80000180585b01000180000001000101abc38010dd80585b0110dd8010dd8000018010dd0110dd01d41801cdcb0100000110dd0100010100000100016f10dd8000010110dd8000008010dd6f00006f000001000001000001
+=take_turn#e2097a67 67836481 131072 000480abc36fe6606f10dd0100026f00016f00010100016f00000100010110dd6f585b6f10dd6f10dd6fd4186fcdcb6f00000110dd0110dd01d41801cdcb0100000110dd01000101000001000180d41801cdcb0110dd8000016f10dd8010dd8087c5806e57801b74010001015f7b8000010164d980af208000010137bb80f08001000180874a8010dd80000180585b01000180000101abc38010dd80585b0110dd8010dd8000018010dd0110dd01d41801cdcb0100000110dd0100010100000100016f10dd8000010110dd8000008010dd6f00006f000001000001000001
 @./catalog
 =benchworks#d4fd8113 00000000 32768 000080
 =corrupted#59f86f2d facd33d0 1024 9b7980
