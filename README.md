@@ -74,9 +74,10 @@ which beats one on the vendor and kind, which beats one on the kind alone. A tie
 that's listed first. `drivers.standard()` shows how to write one.
 
 **Parts and formats.** catalog.stet has the parts, and a `Blueprint` describes one of your own.
-description.stet gives the description's bytes, and protocol.stet the bus protocol. A bus runs on
-any `protocol.Wire`, so you can wrap the bench to trace it. Leave the Wire's calls to the bus, apart
-from `reset`. A Wire needn't have its own `start_next`, which only saves time, and mustn't if it can lose a reply.
+description.stet gives the description's bytes, and protocol.stet the bus protocol. A bus runs on any
+`protocol.Wire`, so you can wrap the bench to trace it. Leave the Wire's calls to the bus, apart from
+`reset`. A Wire needn't have its own `start_next`, which only saves time, and mustn't if it can lose a
+reply.
 
 ## Speed
 
@@ -114,21 +115,25 @@ The numbers are those of the rules in NOTES.md. The claims on `Bus` hold whateve
    can't panic or hang. Every description is encoded by the format, and reads back. A newcomer is
    reported as either attached or refused, and `submit` accepts nothing for one with no description.
 6. **Drivers.** Of the drivers that will have a device, it gets the one with the most specific match,
-   and the first listed in a tie. `submit` accepts just what that driver does, and queues that driver's
-   command, with or without the shortcut. If it fails, it changes nothing. The standard drivers pass on
-   just what's within a device's limits, but the syringe's also refuses a dose that it would have to
-   round.
+   and the first listed in a tie, but a hub gets none. `submit` accepts just what that driver does,
+   and queues that driver's command, with or without the shortcut. If it fails, it changes nothing.
+   The standard drivers pass on just what's within a device's limits, but the syringe's also refuses a
+   dose that it would have to round.
 
 `find` returns the one attached device that passes its test, or rightly says that there are none or
 several, as long as the test itself changes nothing.
 
 The claims are at the top of `Bus` and its methods, and proofs/ defines their terms. Those about the
 wire are in stack/ledger.stet, an account of every transfer that only proofs can see. proved.stet shows
-that the ledger makes just the calls that it enters, and that a bus on a `Bench` can't go round it.
+that the ledger makes just the calls that it enters, and that a bus on a `Bench` can't go round it, or
+cut the power a second time. That covers the methods that proved.stet lists, so add any new one there.
 
 **Where the proofs stop.** They stop at the wire, and say nothing of what the hardware does with a
-command. Outside the parser they're about calls that return, so they don't rule out a panic, or a
-`step` or `run_until_idle` that never ends.
+command. A `start_next` that returns none isn't counted as a sending, so rule 3 takes the wire's word
+that it did nothing. They're about one bus and its own calls, so they don't cover an id from another
+bench, or a program that calls `bus.bench.assign` itself or replaces `bus.bench`. Outside the parser
+they're about calls that return, so they don't rule out a panic, or a `step` or `run_until_idle` that
+never ends.
 
 ## What's only tested
 
@@ -138,9 +143,13 @@ command. Outside the parser they're about calls that return, so they don't rule 
   was pulled.
 - That the bus parses the bytes that a newcomer sent, refuses it just when they're bad or missing, and
   gives the right reason.
+- That a new bus refuses the ids of the last one on its bench, and that a bus recovers from a power
+  cut.
+- That a transfer only fails as `:no_answer` if a call really went unanswered, and that `submit` gives
+  the right reason when it fails.
 - That a device is left alone for as long as it asked, the order of turns within a tick, and that a
   branch is removed deepest first.
-- The standard drivers' match tables, and `attached`, `socket` and `driver_name`.
+- The standard drivers' match tables, and `attached`, `description`, `socket` and `driver_name`.
 - Speed, and that removal costs only as much as the branch.
 
 For those, the package is compared tick by tick with a plain model, and run while parts are moved
