@@ -217,7 +217,7 @@ pub fn Bus.step(edit self) {
 
     invariant are_vacancies_blank(@devices)
     invariant is_accounted_for(@devices, @ledger) and @accepted_count == @ledger.entries().size
-    invariant @schedule.now == settled.schedule.now + 1
+    invariant @schedule.now == settled.schedule.now + 1  // No time passes between turns.
     invariant has_progressed(settled.devices, settled.schedule, @devices, @schedule)
     invariant only_endings_added(settled.events, settled.ledger, @events, @ledger)
 
@@ -279,6 +279,7 @@ fn take_turn<W: Wire>(
     and only_endings_added(old events, old ledger, events, ledger)
 
   if work.collect(edit wire, edit ledger, id.address) is some(ending) {
+    // Each ending in the ledger is matched by one event.
     proof one_to_report(events.history(), old ledger, ledger, id, ending)
     events.push(:ended(id, ending.transfer, ending.outcome))
   } else {
@@ -498,6 +499,7 @@ fn list_branch(tree: [Node], top: Address, edit branch: List<Address>) {
   branch.push(top)
   var at = 0
   while at < branch.size {
+    // The devices before `at` have had their children listed.
     invariant descends_from(tree, top, branch) and has_children_of_first(tree, branch, at)
 
     hub = branch[at]
@@ -536,6 +538,7 @@ fn Bus.remove(edit self, id: DeviceId) {
   loop {
     spec done = @events.history().size - start
 
+    // There's one new event for each transfer that has been cancelled so far.
     invariant (old self).history().is_prefix_of(@events.history()) and done <= queued.size
     invariant device.queue.pending() == queued[done..]
     invariant device.queue.matches(@ledger.line(id.address))
