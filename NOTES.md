@@ -1,20 +1,7 @@
 # Notes
 
 ## Open questions about the spec
-- **Should a failed transfer hold back the ones queued behind it?** The spec doesn't say. Today they
-  still run, so a program whose next step depends on the last should wait for its outcome.
-- **Is a pump that's pulled out and plugged back in the same pump?** Today it's a newcomer: its old
-  work stays cancelled and its old id is refused, since nobody knows what was done to it meanwhile.
-- **Should a bus detect an id from another bench?** Today it can't, and such an id may dose one of
-  this bench's pumps. To tell them apart, each bench would need a name from the program, or a random
-  one.
-- **Should a program be stopped from making the Wire's calls on `bus.bench`?** Today it's only told
-  not to. If it gives a newcomer a departed pump's address with `assign`, that pump's doses reach the
-  newcomer. The alternative is a token that only a bus can make, which every Wire would have to pass
-  on.
-- **Should a step give up on a connector that never settles?** Today it deals with changes until the
-  wire has no more, so a Wire that always has one holds up the whole bench. `Bench` itself can't do
-  that. The alternative is a limit for each step, and then some removals would be noticed late.
+None.
 
 ## Rules that must always hold
 1. Every transfer that the bus accepts ends exactly once, as completed, failed or cancelled, even if
@@ -29,6 +16,14 @@
 6. A device gets the driver that fits it best.
 
 ## Other rules that a user would notice
+- A failed transfer doesn't hold back those queued behind it, so a program whose next step depends on
+  the last should wait for its outcome.
+- A pump that's pulled out and plugged back in is a newcomer. Its old work stays cancelled, and its
+  old id is refused.
+- The Wire's calls need no token. A program leaves them to the bus, apart from `reset`. If it gives a
+  newcomer a departed pump's address with `assign`, that pump's doses reach the newcomer.
+- A step has no limit, since it must know of every removal before it sends a command. So a Wire must
+  run out of changes within each tick, as `Bench` does.
 - A transfer that's submitted after its device is pulled, but before the next step, is accepted and
   then cancelled as unsent.
 - A dose that had just finished when its pump was pulled is cancelled in flight, since the bus never

@@ -77,7 +77,8 @@ that's listed first. `drivers.standard()` shows how to write one.
 description.stet gives the description's bytes, and protocol.stet the bus protocol. A bus runs on any
 `protocol.Wire`, so you can wrap the bench to trace it. Leave the Wire's calls to the bus, apart from
 `reset`. A Wire needn't have its own `start_next`, which only saves time, and mustn't if it can lose a
-reply.
+reply. A Wire must run out of changes within each tick: a step has to know of every removal before it
+sends a command, so it calls `next_change` until that returns none, with no limit.
 
 ## Speed
 

@@ -54,6 +54,9 @@ pub trait Wire {
 
   // Returns a socket, on a hub that has an address, where something was plugged in or pulled out
   // since the socket was last returned or given to `assign`. Whatever the stack knew there is gone.
+  //
+  // A Wire must run out of changes within each tick. The stack has to know of every removal before
+  // it sends a command, so a step calls this until it returns none, with no limit.
   next_change(edit self) -> Socket?
 
   // Gives an address to the device in a socket. Returns false if there's no device there.
