@@ -7,7 +7,9 @@ pub module
 
 import ./catalog { Blueprint }
 import ./description { Positive32, Positive8 }
-import ./protocol { Address, Command, FinalReply, RootHub, Socket, StartReply, Wire, root_address }
+import ./protocol {
+  Address, BenchNumber, Command, FinalReply, RootHub, Socket, StartReply, Wire, root_address,
+}
 import ./simulation/designs { Designs, Make }
 import ./simulation/instrument { Instrument }
 import ./simulation/shelf { Packable, Shelf }
@@ -87,6 +89,7 @@ Part is Packable<9> {
 }
 
 pub unique type Bench {
+  number: BenchNumber,
   designs: Designs = Designs(),
   parts: Shelf<Part, 9> = Shelf.new(),
   ports: Shelf<Port, 2> = Shelf.new(),
@@ -114,8 +117,9 @@ PlugError is Shown {
   fn text(self) -> Text { @meaning }
 }
 
-pub fn Bench.new(root_ports: Positive8) -> Bench {
-  var bench = Bench {}
+// A program with several benches should give each a number of its own.
+pub fn Bench.new(root_ports: Positive8, number: BenchNumber = 0) -> Bench {
+  var bench = Bench { number }
   _ = bench.add(catalog.hub(0, root_ports))
   bench.power_on(root, root_address)
   bench
@@ -264,7 +268,7 @@ pub Bench is Wire {
       @connect(child, Place { hub: root, port })
     }
 
-    RootHub { port_count: hub.port_count, assigned_count: @assigned_count }
+    RootHub { port_count: hub.port_count, assigned_count: @assigned_count, bench_number: @number }
   }
 
   fn tick(edit self) { @now += 1 }

@@ -94,3 +94,10 @@ test "a plugging is refused as a loop just when it would make one" (joins: List<
     }
   }
 }
+
+test "a bench reports its number after every power cut, and it's 0 unless one was given" {
+  var plain = Bench(1), numbered = Bench(1, number: 65_535)
+  for _ in 0..2 {
+    expect plain.reset().bench_number == 0 and numbered.reset().bench_number == 65_535
+  }
+}

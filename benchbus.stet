@@ -119,7 +119,7 @@ pub type Bus<W: Wire + Owned> {
 // Takes over a bench, and discovers what's already plugged in. It refuses the ids that an earlier
 // bus on that bench gave out.
 pub fn Bus.new(take bench: W, take with_drivers: List<Driver> = drivers.standard()) -> Bus<W> {
-  RootHub { port_count, assigned_count } = bench.reset()
+  RootHub { port_count, assigned_count, bench_number: _ } = bench.reset()
   var devices = Addresses<Device>.new(first_arrival: assigned_count)
   _ = devices.add(() => Device {})  // The root hub.
   var bus = Bus { bench, drivers: with_drivers, devices, ledger: Ledger(assigned_count) }

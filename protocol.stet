@@ -38,9 +38,13 @@ pub type FinalReply = done | fault(Fault)
 // One port of one hub. Ports are numbered from 0.
 pub data Socket { hub: Address, port: u8 }
 
+// What a program calls one of its benches, to tell it from the others.
+pub type BenchNumber = u16
+
 // What the root hub reports after a reset. It counts the addresses that it has ever given out, so
-// that a bus which takes over from another doesn't repeat that one's ids.
-pub data RootHub { port_count: u8, assigned_count: Size }
+// that a bus which takes over from another doesn't repeat that one's ids. A Wire that wraps
+// another passes all of this on.
+pub data RootHub { port_count: u8, assigned_count: Size, bench_number: BenchNumber = 0 }
 
 // The hardware, as the stack sees it. Anything may be plugged in or pulled out between any two
 // calls. A call that returns none got no answer, as when nothing has that address any more.

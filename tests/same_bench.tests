@@ -133,7 +133,13 @@ fn Pair.act(edit self) {
 }
 
 fn compare(seed: Int, actions: Int, parts_per_action: Int) -> Pair {
-  var pair = Pair { tuned: Bench(4), plain: plain_bench.Bench(4), rng: random.new(seed) }
+  number = u16.wrap(seed)
+  var pair = Pair {
+    tuned: Bench(4, number),
+    plain: plain_bench.Bench(4, number),
+    rng: random.new(seed),
+  }
+
   for _ in 0..12 { pair.add() }
   for port in 0..4 {
     pair.tuned.plug(pair.parts[1 + port], root, u8(port))

@@ -4,7 +4,7 @@ import ../../bench { PartId, PlugError, Reading, root }
 import ../../catalog { Blueprint }
 import ../../description { Positive8 }
 import ../../protocol {
-  Address, Command, FinalReply, RootHub, Socket, StartReply, Wire, root_address,
+  Address, BenchNumber, Command, FinalReply, RootHub, Socket, StartReply, Wire, root_address,
 }
 import ./instrument { Instrument }
 
@@ -20,6 +20,7 @@ type Part {
 }
 
 pub unique type Bench {
+  number: BenchNumber,
   parts: List<Part>,
   holders: List<PartId?>,           // By address. The stack hands out small ones.
   changes: Deque<Place> = Deque(),  // A place here is stale unless its port says `has_changed`.
@@ -27,8 +28,8 @@ pub unique type Bench {
   assigned_count: Size = 0,
 }
 
-pub fn Bench.new(root_ports: Positive8) -> Bench {
-  var bench = Bench { parts: [], holders: [root] }
+pub fn Bench.new(root_ports: Positive8, number: BenchNumber) -> Bench {
+  var bench = Bench { number, parts: [], holders: [root] }
   _ = bench.add(catalog.hub(0, root_ports))
   bench.part(root).address = root_address
   bench
@@ -139,7 +140,11 @@ pub Bench is Wire {
       @set_occupant(Place { hub: root, port: u8(port) }, child)
     }
 
-    RootHub { port_count: u8(@part(root).ports.size), assigned_count: @assigned_count }
+    RootHub {
+      port_count: u8(@part(root).ports.size),
+      assigned_count: @assigned_count,
+      bench_number: @number,
+    }
   }
 
   fn tick(edit self) { @now += 1 }

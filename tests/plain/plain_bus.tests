@@ -35,7 +35,7 @@ pub type Bus<W: Wire + Owned> {
 
 // Takes over a bench, and discovers what's already plugged in.
 pub fn Bus.new(take bench: W, take with_drivers: List<Driver> = drivers.standard()) -> Bus<W> {
-  RootHub { port_count, assigned_count } = bench.reset()
+  RootHub { port_count, assigned_count, bench_number: _ } = bench.reset()
   var bus = Bus { bench, drivers: with_drivers, devices: Addresses.new(assigned_count) }
   _ = bus.devices.add(Device { socket: none, children: List.filled(port_count, none) })
   for port in 0..port_count { bus.discover(Socket { hub: root_address, port }) }
