@@ -1,9 +1,12 @@
 // Runs two benches in one program, and gives each one's bus the other's ids.
 
 import benchbus { Bus, DeviceId, Event }
+import random
 import ../bench { Bench, PartId, root }
 import ../catalog
+import ../drivers { Request }
 import ./helpers { by_serial, drain }
+import ./samples { any_blueprint }
 
 // A bench with one pump, and its bus.
 type Station { bus: Bus<Bench>, part: PartId, pump: DeviceId }
@@ -30,4 +33,53 @@ test "the water pump's id doesn't dose the acid pump on another bench" {
   acid.bus.run_until_idle()
   expect drain(edit water.bus) == [Event.ended(water.pump, dose, :completed)]
   expect water.dispensed() == 500 and acid.dispensed() == 0
+}
+
+// Plugs in and pulls out parts of every sort, cuts the power and changes the bus. Returns the last
+// bus, and every id that was reported on the way.
+fn used_bus(number: u16, seed: Int) -> (Bus<Bench>, List<DeviceId>) {
+  var bus = Bus.new(Bench(3, number)), rng = random.new(seed)
+  var parts: List<PartId> = [root], ids = List<DeviceId>()
+  for _ in 0..40 {
+    part = if rng.chance(0.4) { root } else { parts[rng.below(parts.size)] }
+    match rng.below(12) {
+      0 => bus = Bus.new(take bus.bench)
+      1 => _ = bus.bench.reset()
+      2..=4 => bus.bench.unplug(part) catch _ { continue }
+      else => {
+        blueprint = any_blueprint(edit rng)
+        parts.push(bus.bench.plug_new(blueprint, part, u8(rng.below(3))) catch _ { continue })
+      }
+    }
+
+    bus.step()
+    for event in drain(edit bus) {
+      if event is :attached(id) | :refused(id, _) { ids.push(id) }
+    }
+  }
+
+  (bus, ids)
+}
+
+test "no id from another bench moves or describes anything" (
+  here: u16,
+  there: u16,
+  seed: u32,
+  request: Request,
+) {
+  if here == there { return }
+
+  // With the same past, the benches differ in nothing but their numbers.
+  (_, strangers) = used_bus(there, Int(seed) + each(0, 1))
+  var (bus, own) = used_bus(here, seed)
+  for id in strangers {
+    expect not own.has(id)
+    expect bus.description(id) is none and bus.driver_name(id) is none and bus.socket(id) is none
+    answer = "accepted as {Int(bus.submit(id, request))}" catch why { "{why}" }
+    expect answer == "the device is on another bench"
+  }
+
+  bus.run_until_idle()
+  expect bus.accepted_count == 0 and drain(edit bus).is_empty()
+  expect Set.of(own + strangers).size == own.size + strangers.size
 }
