@@ -14,6 +14,7 @@ None.
    as that branch.
 5. A device with a malformed description is refused, and the rest of the bench carries on.
 6. A device gets the driver that fits it best.
+7. An id from a bench with another number never moves or describes anything on this one.
 
 ## Other rules that a user would notice
 - A failed transfer doesn't hold back those queued behind it, so a program whose next step depends on

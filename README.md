@@ -57,8 +57,17 @@ corrupt spare pump, and examples/dilution.stet fills a row of vials through a va
 
 **Ids.** An address is reused at once, but a `DeviceId` means one stay of one device, and is refused
 once that device has been removed, or once a new bus has taken the bench over, as in
-`Bus.new(take bus.bench, other_drivers)`. An id from another bench isn't detected, and may well name a
-device on this one.
+`Bus.new(take bus.bench, other_drivers)`.
+
+**Several benches.** If your program has more than one, give each its own number, from 0 to 65,535, as
+in `Bench(4, number: 2)`. The default is 0. The number stays with the bench through a power cut, under
+a new bus and behind a Wire that passes its calls on. An id has it as `id.bench_number`, and its text
+ends in " on bench 2", unless the number is 0. Ids with different numbers are never equal. Given an id
+with another number, `submit` fails as `:other_bench`, ahead of any other reason, and `description`,
+`driver_name` and `socket` return none. There are two limits:
+
+- Benches with the same number can't be told apart, so an id from one may dose a pump on the other.
+- A `PartId` isn't checked, so use it only with the bench that it came from.
 
 **Scheduling.** Each device runs its transfers one at a time and in order, and devices run side by
 side. A device says how long a command will take, and is left alone until then. Nothing is ever

@@ -46,6 +46,7 @@ pub type Event =
 pub table Unavailable | meaning: Str {
   departed            | "the device has been removed"
   no_driver           | "the device has no driver"
+  other_bench         | "the device is on another bench"
 }
 
 Unavailable is Shown {
@@ -73,7 +74,7 @@ pub type Bus<W: Wire + Owned> {
   drivers: List<Driver>,
   devices: Addresses<Device>,
   tree: List<Node> = [],  // By address.
-  directory: Directory = Directory(),
+  directory: Directory,
   events: Inbox<Event> = Inbox.new(),
   schedule: Schedule = Schedule(),
   ledger: Ledger,
@@ -90,6 +91,9 @@ pub type Bus<W: Wire + Owned> {
     has_work(@devices, address) == (@schedule.due(address) is not none)
   }
   claim every address: Address { @schedule.due(address) != @schedule.now }
+
+  // Its devices and their descriptions are on the same bench.
+  claim @directory.bench_number == @devices.bench_number
 
   // A departed device leaves nothing for the next holder of its address.
   claim are_vacancies_blank(@devices)
@@ -119,10 +123,17 @@ pub type Bus<W: Wire + Owned> {
 // Takes over a bench, and discovers what's already plugged in. It refuses the ids that an earlier
 // bus on that bench gave out.
 pub fn Bus.new(take bench: W, take with_drivers: List<Driver> = drivers.standard()) -> Bus<W> {
-  RootHub { port_count, assigned_count, bench_number: _ } = bench.reset()
-  var devices = Addresses<Device>.new(first_arrival: assigned_count)
+  RootHub { port_count, assigned_count, bench_number } = bench.reset()
+  var devices = Addresses<Device>.new(first_arrival: assigned_count, bench_number: bench_number)
   _ = devices.add(() => Device {})  // The root hub.
-  var bus = Bus { bench, drivers: with_drivers, devices, ledger: Ledger(assigned_count) }
+  var bus = Bus {
+    bench,
+    drivers: with_drivers,
+    devices,
+    directory: Directory(bench_number),
+    ledger: Ledger(assigned_count),
+  }
+
   bus.tree.push(Node { children: List.filled(port_count, none) })
   for port in 0..port_count { bus.discover(Socket { hub: root_address, port }) }
   bus
@@ -139,6 +150,7 @@ pub inline fn Bus.submit(edit self, id: DeviceId, request: Request) -> TransferI
     fails and identical(self, old self)
   }
 
+  if id.bench_number != @devices.bench_number { fail Unavailable.other_bench }
   device = @devices.get(id) else fail Unavailable.departed
 
   // This is inlined in the program, so it leaves all that's rare to the call below.
@@ -359,7 +371,7 @@ pub fn Bus.find(self, matches: fn(Description) -> Bool) -> DeviceId fails FindEr
   }
 }
 
-// Returns none if the device was refused or has been removed.
+// Returns none if the device was refused, has been removed or is on another bench.
 pub fn Bus.description(self, id: DeviceId) -> read Description? { @directory.get(id) }
 
 pub fn Bus.driver_name(self, id: DeviceId) -> Str? { @drivers[try @node(id)?.driver].name }

@@ -1,10 +1,15 @@
 // Hands out addresses, and keeps each device under its address. An address is reused as soon as
 // it's free, so an id also says which arrival it means, and arrivals are never numbered twice.
+// Each bench counts its own arrivals, so an id says which bench it means too.
 
-import ../protocol { Address }
+import ../protocol { Address, BenchNumber }
 
-// One stay of one device on the bus. Use it only with the bench that it came from.
-pub type DeviceId { pub readonly address: Address, internal readonly arrival: Int }
+// One stay of one device on one bench.
+pub type DeviceId {
+  pub readonly address: Address,
+  pub readonly bench_number: BenchNumber,
+  internal readonly arrival: Int,
+}
   claim @arrival >= 0
 
 // No id has this for its arrival.
@@ -13,17 +18,21 @@ internal const no_arrival = -1
 pub DeviceId is Equal
 
 DeviceId is Shown {
-  fn text(self) -> Text { "device {@arrival} at address {@address}" }
+  fn text(self) -> Text {
+    device = "device {@arrival} at address {@address}"
+    if @bench_number == 0 { device } else { "{device} on bench {@bench_number}" }
+  }
 }
 
-internal spec fn id_of(address: Address, arrival: Int) -> DeviceId? {
-  if 0 <= arrival <= Int.max_value() { DeviceId { address, arrival } } else { none }
+internal spec fn id_of(address: Address, bench_number: BenchNumber, arrival: Int) -> DeviceId? {
+  if 0 <= arrival <= Int.max_value() { DeviceId { address, bench_number, arrival } } else { none }
 }
 
 // A vacant slot keeps its record, so that the next device there can reuse its memory.
 type Slot<T: Owned> { arrival: Int, record: T }
 
 pub type Addresses<T: Owned> {
+  pub readonly bench_number: BenchNumber,
   slots: List<Slot<T>>,
   free: List<Address>,
   pub readonly arrivals: Int,
@@ -39,10 +48,12 @@ pub type Addresses<T: Owned> {
     every j in 0..i { @free[i] != @free[j] }
   }
 
-pub fn Addresses.new(first_arrival: Size = 0) -> Addresses<T> {
-  claim every id: DeviceId { result.has_departed(id) == (id.arrival < first_arrival) }
+pub fn Addresses.new(first_arrival: Size = 0, bench_number: BenchNumber = 0) -> Addresses<T> {
+  claim every id: DeviceId {
+    result.has_departed(id) == (id.bench_number == bench_number and id.arrival < first_arrival)
+  }
 
-  Addresses { slots: [], free: [], arrivals: first_arrival }
+  Addresses { bench_number, slots: [], free: [], arrivals: first_arrival }
 }
 
 // Returns the address that `add` will use. The first is 0.
@@ -68,7 +79,7 @@ pub fn Addresses.add(edit self, new_record: fn() -> T) -> DeviceId {
     },
   )
 
-  id = DeviceId { address: @next_address(), arrival: @arrivals }
+  id = DeviceId { address: @next_address(), bench_number: @bench_number, arrival: @arrivals }
   if @free.pop() is none {
     @slots.push(Slot { arrival: id.arrival, record: new_record() })
   } else {
@@ -92,16 +103,15 @@ pub fn Addresses.remove(edit self, id: DeviceId) -> Bool {
   claim @arrivals == old @arrivals and if result { @id_at(id.address) is none }
   claim @same_holders_except(old self, id.address) and identical(@records(), (old self).records())
 
-  edit slot = @slots.get(id.address) else return false
-  if slot.arrival != id.arrival { return false }
-  slot.arrival = no_arrival
+  if @get(id) is none { return false }
+  @slots[id.address].arrival = no_arrival
   @free.push(id.address)
   true
 }
 
 pub fn Addresses.get(self, id: DeviceId) -> edit T? {
   edit slot = try @slots.get(id.address)
-  if slot.arrival == id.arrival { slot.record } else { none }
+  if slot.arrival == id.arrival and id.bench_number == @bench_number { slot.record } else { none }
 }
 
 // Returns the record at an address that has been given out, whether or not it's still in use.
@@ -114,12 +124,12 @@ pub inline fn Addresses.id_at(self, address: Address) -> DeviceId? {
   }
 
   arrival = try @slots.get(address)?.arrival
-  if arrival < 0 { none } else { DeviceId { address, arrival } }
+  if arrival < 0 { none } else { DeviceId { address, bench_number: @bench_number, arrival } }
 }
 
 // Whether an id's turn has come and gone. `add` and `remove` both claim that this stays true.
 pub spec fn Addresses.has_departed(self, id: DeviceId) -> Bool {
-  id.arrival < @arrivals and @get(id) is none
+  id.bench_number == @bench_number and id.arrival < @arrivals and @get(id) is none
 }
 
 // The record at each address that has been given out, whether or not it's still in use.

@@ -2,7 +2,7 @@
 
 import cpu/simd512
 import ../description { Description }
-import ../protocol { Address, root_address }
+import ../protocol { Address, BenchNumber, root_address }
 import ./addresses { DeviceId, no_arrival }
 
 // An entry outlives its device, until the next one at that address replaces it.
@@ -24,6 +24,7 @@ const blank = Entry {
 const unlisted: Address = root_address
 
 pub type Directory {
+  pub readonly bench_number: BenchNumber,
   entries: List<Entry> = [],
   listed: List<Address> = [],  // Each entry's own address, or `unlisted`.
   serials: List<u32> = [],     // A copy of each entry's serial number.
@@ -39,10 +40,11 @@ pub type Directory {
 
 pub type Found = nothing | one(Address) | several
 
-pub fn Directory.new() -> Directory { Directory {} }
+pub fn Directory.new(bench_number: BenchNumber = 0) -> Directory { Directory { bench_number } }
 
 pub fn Directory.put(edit self, id: DeviceId, take description: Description) {
   require id.address != root_address
+  proved require id.bench_number == @bench_number
   claim @get(id) == old description
   claim every other: DeviceId {
     other.address == id.address or @get(other) == (old self).get(other)
@@ -72,7 +74,11 @@ pub fn Directory.clear(edit self, address: Address) {
 
 pub inline fn Directory.get(self, id: DeviceId) -> read Description? {
   entry = try @entries.get(id.address)
-  if entry.arrival == id.arrival { entry.description } else { none }
+  if entry.arrival == id.arrival and id.bench_number == @bench_number {
+    entry.description
+  } else {
+    none
+  }
 }
 
 pub inline fn Directory.prefetch(self, address: Address) { @entries.prefetch(address) }
@@ -142,5 +148,5 @@ spec fn Directory.is_hit(self, at: Int, matches: fn(Description) -> Bool) -> Boo
 
 // The device that's listed at an address.
 pub spec fn Directory.id_at(self, address: Address) -> DeviceId? {
-  addresses.id_of(address, try @entries.get(address)?.arrival)
+  addresses.id_of(address, @bench_number, try @entries.get(address)?.arrival)
 }

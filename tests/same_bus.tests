@@ -40,7 +40,8 @@ type Flaky {
 }
 
 fn Flaky.new(seed: Int, chance: F64) -> Flaky {
-  var flaky = Flaky { bench: Bench(6), rng: random.new(seed), chance, is_steady: seed % 2 == 1 }
+  bench = Bench(6, number: u16.wrap(seed))
+  var flaky = Flaky { bench, rng: random.new(seed), chance, is_steady: seed % 2 == 1 }
   for _ in 0..part_count {
     flaky.parts.push(flaky.bench.add(any_blueprint(edit flaky.rng)))
   }

@@ -35,8 +35,13 @@ pub type Bus<W: Wire + Owned> {
 
 // Takes over a bench, and discovers what's already plugged in.
 pub fn Bus.new(take bench: W, take with_drivers: List<Driver> = drivers.standard()) -> Bus<W> {
-  RootHub { port_count, assigned_count, bench_number: _ } = bench.reset()
-  var bus = Bus { bench, drivers: with_drivers, devices: Addresses.new(assigned_count) }
+  RootHub { port_count, assigned_count, bench_number } = bench.reset()
+  var bus = Bus {
+    bench,
+    drivers: with_drivers,
+    devices: Addresses.new(assigned_count, bench_number),
+  }
+
   _ = bus.devices.add(Device { socket: none, children: List.filled(port_count, none) })
   for port in 0..port_count { bus.discover(Socket { hub: root_address, port }) }
   bus
@@ -46,6 +51,7 @@ pub fn Bus.new(take bench: W, take with_drivers: List<Driver> = drivers.standard
 // fails, nothing was queued.
 pub fn Bus.submit(edit self, id: DeviceId, request: Request) -> TransferId
     fails Unavailable | Rejection {
+  if id.bench_number != @devices.bench_number { fail Unavailable.other_bench }
   edit device = @devices.get(id) else fail Unavailable.departed
   driver = device.driver else fail Unavailable.no_driver
   described = device.description else panic("a device with a driver has a description")

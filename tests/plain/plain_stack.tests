@@ -2,28 +2,43 @@
 
 import benchbus { Outcome, TransferId }
 import ../../description { Positive32 }
-import ../../protocol { Address, Command, Wire }
+import ../../protocol { Address, BenchNumber, Command, Wire }
 
-// One stay of one device on the bus. Use it only with the bus that it came from.
-pub type DeviceId { pub readonly address: Address, arrival: Int }
+// One stay of one device on one bench.
+pub type DeviceId {
+  pub readonly address: Address,
+  pub readonly bench_number: BenchNumber,
+  arrival: Int,
+}
 
 pub DeviceId is Equal
 
 DeviceId is Shown {
-  fn text(self) -> Text { "device {@arrival} at address {@address}" }
+  fn text(self) -> Text {
+    var text = "device {@arrival} at address {@address}"
+    if @bench_number != 0 { text.add(" on bench {@bench_number}") }
+    text
+  }
 }
 
 type Slot<T: Owned> { arrival: Int, device: T? }
 
-pub type Addresses<T: Owned> { slots: List<Slot<T>>, free: List<Address>, arrivals: Int }
+pub type Addresses<T: Owned> {
+  pub readonly bench_number: BenchNumber,
+  slots: List<Slot<T>>,
+  free: List<Address>,
+  arrivals: Int,
+}
 
-pub fn Addresses.new(arrivals: Int) -> Addresses<T> { Addresses { slots: [], free: [], arrivals } }
+pub fn Addresses.new(arrivals: Int, bench_number: BenchNumber) -> Addresses<T> {
+  Addresses { bench_number, slots: [], free: [], arrivals }
+}
 
 // Returns the address that `add` will use. The first is 0.
 pub fn Addresses.next_address(self) -> Address { @free.last() else Address(@slots.size) }
 
 pub fn Addresses.add(edit self, take device: T) -> DeviceId {
-  id = DeviceId { address: @next_address(), arrival: @arrivals }
+  id = DeviceId { address: @next_address(), bench_number: @bench_number, arrival: @arrivals }
   slot = Slot { arrival: id.arrival, device }
   if @free.pop() is none { @slots.push(slot) } else { @slots[id.address] = slot }
   @arrivals += 1
@@ -39,6 +54,7 @@ pub fn Addresses.remove(edit self, id: DeviceId) -> T? {
 }
 
 pub fn Addresses.get(self, id: DeviceId) -> edit T? {
+  if id.bench_number != @bench_number { return none }
   edit slot = try @slots.get(id.address)
   if slot.arrival == id.arrival { try slot.device } else { none }
 }
@@ -46,7 +62,11 @@ pub fn Addresses.get(self, id: DeviceId) -> edit T? {
 // Returns the id of the device that has an address now.
 pub fn Addresses.id_at(self, address: Address) -> DeviceId? {
   slot = try @slots.get(address)
-  if slot.device is none { none } else { DeviceId { address, arrival: slot.arrival } }
+  if slot.device is none {
+    none
+  } else {
+    DeviceId { address, bench_number: @bench_number, arrival: slot.arrival }
+  }
 }
 
 // Returns every device's id, in order of address.
