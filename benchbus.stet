@@ -92,8 +92,9 @@ pub type Bus<W: Wire + Owned> {
   }
   claim every address: Address { @schedule.due(address) != @schedule.now }
 
-  // Its devices and their descriptions are on the same bench.
+  // Its devices and their descriptions are on one bench, and it's always the same one.
   claim @directory.bench_number == @devices.bench_number
+  claim every pub method { @devices.bench_number == old @devices.bench_number }
 
   // A departed device leaves nothing for the next holder of its address.
   claim are_vacancies_blank(@devices)
@@ -131,7 +132,7 @@ pub fn Bus.new(take bench: W, take with_drivers: List<Driver> = drivers.standard
     drivers: with_drivers,
     devices,
     directory: Directory(bench_number),
-    ledger: Ledger(assigned_count),
+    ledger: Ledger(assigned_count, bench_number),
   }
 
   bus.tree.push(Node { children: List.filled(port_count, none) })
@@ -149,6 +150,8 @@ pub inline fn Bus.submit(edit self, id: DeviceId, request: Request) -> TransferI
   } else {
     fails and identical(self, old self)
   }
+
+  claim (fails Unavailable.other_bench) == (id.bench_number != @bench_number())
 
   if id.bench_number != @devices.bench_number { fail Unavailable.other_bench }
   device = @devices.get(id) else fail Unavailable.departed
@@ -372,12 +375,24 @@ pub fn Bus.find(self, matches: fn(Description) -> Bool) -> DeviceId fails FindEr
 }
 
 // Returns none if the device was refused, has been removed or is on another bench.
-pub fn Bus.description(self, id: DeviceId) -> read Description? { @directory.get(id) }
+pub fn Bus.description(self, id: DeviceId) -> read Description? {
+  claim if id.bench_number != @bench_number() { result is none }
 
-pub fn Bus.driver_name(self, id: DeviceId) -> Str? { @drivers[try @node(id)?.driver].name }
+  @directory.get(id)
+}
+
+pub fn Bus.driver_name(self, id: DeviceId) -> Str? {
+  claim if id.bench_number != @bench_number() { result is none }
+
+  @drivers[try @node(id)?.driver].name
+}
 
 // Returns where a device is plugged in, even if it was refused.
-pub fn Bus.socket(self, id: DeviceId) -> Socket? { @node(id)?.socket }
+pub fn Bus.socket(self, id: DeviceId) -> Socket? {
+  claim if id.bench_number != @bench_number() { result is none }
+
+  @node(id)?.socket
+}
 
 fn Bus.node(self, id: DeviceId) -> read Node? {
   if @devices.get(id) is none { none } else { @tree[id.address] }

@@ -2,6 +2,9 @@
 
 part of benchbus
 
+// The number in every id that the bus gives out.
+pub spec fn Bus.bench_number(self) -> Int { @devices.bench_number }
+
 // Every event so far, in order, whether or not it has been read.
 pub spec fn Bus.history(self) -> [Event] { @events.history() }
 
@@ -82,7 +85,8 @@ spec fn are_vacancies_blank(devices: Addresses<Device>) -> Bool {
 // Whether each address has the holder that the wire last gave it to, and the queue that the ledger
 // has for it.
 spec fn is_accounted_for(devices: Addresses<Device>, ledger: Ledger) -> Bool {
-  devices.arrivals == ledger.arrivals()
+  devices.bench_number == ledger.bench_number()
+    and devices.arrivals == ledger.arrivals()
     and (every address: Address {
       if devices.id_at(address) is some(id) { ledger.is_holder(id) }
     })
@@ -155,6 +159,7 @@ spec fn none_came_back(before: Addresses<Device>, after: Addresses<Device>) -> B
 spec fn Bus.comes_after(self, earlier: Bus<W>) -> Bool {
   earlier.history().is_prefix_of(@history())
     and @read_count() == earlier.read_count()
+    and @bench_number() == earlier.bench_number()
     and @ledger.extends(earlier.ledger)
     and none_came_back(earlier.devices, @devices)
 }

@@ -5,7 +5,9 @@
 // claims on Ledger then say what can never have happened.
 
 import ../description { Positive32 }
-import ../protocol { Address, Command, FinalReply, Socket, StartReply, Wire, root_address }
+import ../protocol {
+  Address, BenchNumber, Command, FinalReply, Socket, StartReply, Wire, root_address,
+}
 import ./addresses { DeviceId }
 import ./queue { Ending, Outcome, Transfer, TransferId }
 
@@ -29,13 +31,21 @@ pub spec data Line {
 }
 
 // Arrivals are counted from the wire's side. The root hub is the first.
-pub spec data Pages { entries: [Entry] = [], lines: SpecMap<Address, Line>, arrivals: Int }
+pub spec data Pages {
+  bench_number: BenchNumber,
+  entries: [Entry] = [],
+  lines: SpecMap<Address, Line>,
+  arrivals: Int,
+}
 
 pub type Ledger { pages: ProofOnly<Pages> }
   // A command goes out once at most, and only to the device that it was meant for.
   claim every entry in @pages.entries {
     entry.receivers.is_empty() or entry.receivers == [entry.device.arrival]
   }
+
+  // Every transfer is for a device on this bench.
+  claim every entry in @pages.entries { entry.device.bench_number == @pages.bench_number }
 
   // An outcome never misleads.
   claim every entry in @pages.entries {
@@ -67,11 +77,12 @@ pub spec fn is_true(outcome: Outcome, is_sent: Bool, answer: FinalReply?) -> Boo
 pub spec fn Ledger.entries(self) -> [Entry] { @pages.entries }
 
 pub spec fn Ledger.line(self, address: Address) -> Line { @pages.line(address) }
+pub spec fn Ledger.bench_number(self) -> Int { @pages.bench_number }
 pub spec fn Ledger.arrivals(self) -> Int { @pages.arrivals }
 pub spec fn Ledger.open_count(self) -> Int { @pages.entries.count(entry => entry.outcome is none) }
 
 pub spec fn Ledger.is_holder(self, device: DeviceId) -> Bool {
-  @line(device.address).arrival == device.arrival
+  device.bench_number == @bench_number() and @line(device.address).arrival == device.arrival
 }
 
 // An address is only given out once all that was meant for its last holder has ended.
@@ -100,7 +111,8 @@ pub spec fn Ledger.can_start_next(
     and waiting[1].command == command
 }
 
-pub fn Ledger.new(root_arrival: Size = 0) -> Ledger {
+pub fn Ledger.new(root_arrival: Size = 0, bench_number: BenchNumber = 0) -> Ledger {
+  claim result.bench_number() == bench_number
   claim result.entries().is_empty() and result.arrivals() == root_arrival + 1
   claim every address: Address {
     result.line(address)
@@ -110,6 +122,7 @@ pub fn Ledger.new(root_arrival: Size = 0) -> Ledger {
   Ledger {
     pages: proof_only(
       Pages {
+        bench_number,
         lines: SpecMap<Address, Line>().with_entry(root_address, Line { arrival: root_arrival }),
         arrivals: root_arrival + 1,
       }
@@ -275,7 +288,7 @@ inline fn Ledger.note_answer(edit self, address: Address, answer: FinalReply) {
 }
 
 pub spec fn Ledger.same_lines_except(self, earlier: Ledger, changed: Address) -> Bool {
-  every address: Address {
+  @bench_number() == earlier.bench_number() and every address: Address {
     address == changed or @line(address) == earlier.line(address)
   }
 }
