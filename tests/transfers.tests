@@ -2,6 +2,7 @@ import benchbus { Bus, DeviceId, Event, Unavailable }
 import crc
 import ../bench { Bench, PartId, root }
 import ../catalog { Blueprint }
+import ../description { PumpLimits }
 import ../drivers { Driver, Rejection }
 import ./helpers { by_serial, drain }
 
@@ -187,4 +188,18 @@ test "after a power cut, the work is cancelled and the pump is found again" {
     :removed(before),
     :attached(by_serial(bus, 1)),
   ]
+}
+
+test "a dose far beyond the catalog's completes, on a pump that's built for it" {
+  var large = catalog.pump(1, 1_000_000), bus = Bus.new(Bench(1))
+  large.description.function =
+    :pump(PumpLimits { microliters_per_tick: 1000, max_microliters: 1_000_000 })
+  (part, pump) = attach(edit bus, large, root, 0)
+  dose = bus.submit(pump, :dose(200_000))
+  for _ in 0..200 { bus.step() }
+  expect drain(edit bus).is_empty()
+
+  bus.step()
+  expect drain(edit bus) == [Event.ended(pump, dose, :completed)]
+  expect bus.bench.reading(part).dispensed_microliters == 200_000
 }
