@@ -15,6 +15,7 @@ None.
 5. A device with a malformed description is refused, and the rest of the bench carries on.
 6. A device gets the driver that fits it best.
 7. An id from a bench with another number never moves or describes anything on this one.
+8. A device that answers every call never has a transfer fail as `:no_answer`.
 
 ## Other rules that a user would notice
 - A failed transfer doesn't hold back those queued behind it, so a program whose next step depends on
@@ -32,6 +33,8 @@ None.
 - A transfer whose device doesn't answer waits one tick for a removal to cancel it, and then fails as
   `:no_answer`. The device may be carrying it out all the same, and until that's done, each transfer
   that's sent to it fails as `:busy`, without being carried out.
+- If a Wire itself replies `:fault(:no_answer)`, the bus takes its word that the device didn't answer,
+  and fails the transfer at once.
 - Only a removal cancels a transfer. A program can't withdraw one.
 - A refused device keeps its address and gets no commands, and is reported as removed when it's
   pulled. Nothing beneath a refused hub is seen.

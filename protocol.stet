@@ -16,7 +16,8 @@ pub type Opcode = dose | push | turn | spin
 
 pub data Command { opcode: Opcode, argument: u32 }
 
-// Why a transfer failed. All but `no_answer` come from the device.
+// Why a transfer failed. All but `no_answer` come from the device. A Wire whose call gets no answer
+// returns none, and not that fault.
 pub table Fault | meaning: Str {
   unsupported   | "the device doesn't know the command"
   out_of_range  | "the command is beyond the device's limits"

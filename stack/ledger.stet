@@ -17,6 +17,7 @@ pub spec data Entry {
   command: Command,
   receivers: [Int] = [],       // Each time that it was sent, the arrival that had the address then.
   answer: FinalReply? = none,  // How the device said that it had gone.
+  met_silence: Bool = false,   // Whether a `start` or `collect` for it returned none.
   outcome: Outcome? = none,    // How the stack says that it ended.
 }
 
@@ -26,8 +27,9 @@ pub spec fn Entry.is_cancelled(self) -> Bool { @outcome is some(:cancelled(_)) }
 pub spec data Line {
   arrival: Int = 0,
   waiting: [Transfer] = [],
-  is_sent: Bool = false,  // These two are about the first transfer.
+  is_sent: Bool = false,  // These three are about the first transfer.
   answer: FinalReply? = none,
+  met_silence: Bool = false,
 }
 
 // Arrivals are counted from the wire's side. The root hub is the first.
@@ -50,7 +52,7 @@ pub type Ledger { pages: ProofOnly<Pages> }
   // An outcome never misleads.
   claim every entry in @pages.entries {
     if entry.outcome is some(outcome) {
-      is_true(outcome, not entry.receivers.is_empty(), entry.answer)
+      is_true(outcome, not entry.receivers.is_empty(), entry.answer, entry.met_silence)
     }
   }
 
@@ -63,11 +65,20 @@ pub type Ledger { pages: ProofOnly<Pages> }
   claim every address: Address { @pages.is_in_order(address) }
 
 // Whether an outcome is the truth about a transfer.
-pub spec fn is_true(outcome: Outcome, is_sent: Bool, answer: FinalReply?) -> Bool {
+pub spec fn is_true(
+  outcome: Outcome,
+  is_sent: Bool,
+  answer: FinalReply?,
+  met_silence: Bool,
+) -> Bool {
   match outcome {
     :completed => is_sent and answer is some(:done)
     :failed(fault) => is_sent
-      and if answer is some(reply) { reply == :fault(fault) } else { fault is :no_answer }
+      and if answer is some(reply) {
+        reply == :fault(fault)
+      } else {
+        fault is :no_answer and met_silence
+      }
     :cancelled(:in_flight) => is_sent and answer is none
     :cancelled(:unsent) => not is_sent
   }
@@ -95,7 +106,7 @@ pub spec fn Ledger.can_start(self, address: Address, command: Command) -> Bool {
 }
 
 pub spec fn Ledger.can_collect(self, address: Address) -> Bool {
-  @line(address).is_sent and @line(address).answer is none
+  @line(address).is_sent and @line(address).answer is none and not @line(address).met_silence
 }
 
 pub spec fn Ledger.can_start_next(
@@ -188,6 +199,7 @@ pub inline fn Ledger.start<W: Wire>(
     ..before,
     is_sent: true,
     answer: if result is some(:fault(fault)) { some(FinalReply.fault(fault)) } else { none },
+    met_silence: result is none,
   }
 
   mark(:calling)
@@ -195,18 +207,20 @@ pub inline fn Ledger.start<W: Wire>(
   mark(:called)
   @note_sent(address)
   if reply is some(:fault(fault)) { @note_answer(address, :fault(fault)) }
+  if reply is none { @note_silence(address) }
   reply
 }
 
 pub inline fn Ledger.collect<W: Wire>(edit self, edit wire: W, address: Address) -> FinalReply? {
   spec before = (old self).line(address)
   proved require @can_collect(address)
-  claim @follows(old self, address, none) and @line(address) == Line { ..before, answer: result }
+  claim @follows(old self, address, none)
+  claim @line(address) == Line { ..before, answer: result, met_silence: result is none }
 
   mark(:calling)
   reply = wire.collect(address)
   mark(:called)
-  if reply is some(answer) { @note_answer(address, answer) }
+  if reply is some(answer) { @note_answer(address, answer) } else { @note_silence(address) }
   reply
 }
 
@@ -241,7 +255,7 @@ pub inline fn Ledger.start_next<W: Wire>(
 pub inline fn Ledger.end(edit self, address: Address, ending: Ending) {
   spec before = (old self).line(address)
   proved require before.waiting.size > 0 and before.waiting[0].id == ending.transfer
-  proved require is_true(ending.outcome, before.is_sent, before.answer)
+  proved require is_true(ending.outcome, before.is_sent, before.answer, before.met_silence)
   claim @follows(old self, address, ending)
   claim @line(address) == Line { arrival: before.arrival, waiting: before.waiting[1..] }
 
@@ -284,6 +298,20 @@ inline fn Ledger.note_answer(edit self, address: Address, answer: FinalReply) {
 
   @pages = proof_only(
     @pages.with_first(address, Entry { ..@pages.first(address), answer }, Line { ..before, answer })
+  )
+}
+
+inline fn Ledger.note_silence(edit self, address: Address) {
+  spec before = (old self).line(address)
+  proved require before.is_sent
+  claim @follows(old self, address, none) and @line(address) == Line { ..before, met_silence: true }
+
+  @pages = proof_only(
+    @pages.with_first(
+      address,
+      Entry { ..@pages.first(address), met_silence: true },
+      Line { ..before, met_silence: true },
+    )
   )
 }
 
@@ -362,7 +390,7 @@ spec fn Pages.with_first(self, address: Address, entry: Entry, line: Line) -> Pa
 spec fn Pages.is_in_order(self, address: Address) -> Bool {
   line = @line(address)
   (line.waiting.size > 0 or not line.is_sent)
-    and (line.is_sent or line.answer is none)
+    and (line.is_sent or (line.answer is none and not line.met_silence))
     and (every i in 0..line.waiting.size {
       every j in 0..i { Int(line.waiting[j].id) < Int(line.waiting[i].id) }
     })
@@ -373,6 +401,7 @@ spec fn Pages.is_in_order(self, address: Address) -> Bool {
         and entry.command == transfer.command
         and entry.receivers.is_empty() == (i > 0 or not line.is_sent)
         and entry.answer == (if i == 0 { line.answer } else { none })
+        and entry.met_silence == (i == 0 and line.met_silence)
         and entry.outcome is none
     }
 }
