@@ -4,7 +4,7 @@ import ../bench { Bench, PartId, root }
 import ../catalog { Blueprint }
 import ../description { PumpLimits }
 import ../drivers { Driver, Rejection }
-import ./helpers { by_serial, drain }
+import ./helpers { Relay, by_serial, drain }
 
 // Plugs a part in and lets the bus find it, leaving no events to read.
 fn attach(edit bus: Bus<Bench>, blueprint: Blueprint, hub: PartId, port: u8) -> (PartId, DeviceId) {
@@ -202,4 +202,21 @@ test "a dose far beyond the catalog's completes, on a pump that's built for it" 
   bus.step()
   expect drain(edit bus) == [Event.ended(pump, dose, :completed)]
   expect bus.bench.reading(part).dispensed_microliters == 200_000
+}
+
+test "no call that's given a departed pump's id puts a command on the wire" {
+  var bus = Bus.new(Relay { bench: Bench(1) })
+  departed_part = bus.bench.bench.plug_new(catalog.pump(1, 9000), root, 0)
+  bus.step()
+  departed = by_serial(bus, 1)
+  bus.bench.bench.unplug(departed_part)
+  part = bus.bench.bench.plug_new(catalog.pump(2, 9000), root, 0)
+  bus.step()
+  expect by_serial(bus, 2).address == departed.address
+
+  expect bus.submit(departed, each(:dose(50), :switch(1), :stir(300))) fails Unavailable.departed
+  expect bus.description(departed) is none
+  expect bus.driver_name(departed) is none and bus.socket(departed) is none
+  for _ in 0..3 { bus.run_until_idle() }
+  expect bus.bench.commands.is_empty() and bus.bench.bench.reading(part).dispensed_microliters == 0
 }
