@@ -16,6 +16,7 @@ None.
 6. A device gets the driver that fits it best.
 7. An id from a bench with another number never moves or describes anything on this one.
 8. A device that answers every call never has a transfer fail as `:no_answer`.
+9. Every command that the bus sends belongs to a transfer that it accepted for that very device.
 
 ## Other rules that a user would notice
 - A failed transfer doesn't hold back those queued behind it, so a program whose next step depends on

@@ -8,7 +8,7 @@ import ./drivers { Request }
 import ./protocol { Address, Command, FinalReply, RootHub, Socket, StartReply, Wire }
 import ./stack/ledger { Ledger }
 
-// This makes each of the calls that can change a bus. A new one belongs here too.
+// This makes each of the calls that can change a bus. test/listed.sh fails if one is missing.
 pub fn nothing_goes_round_the_ledger(take bench: Bench, id: DeviceId, request: Request) {
   claim before Bench.assign { is_in_ledger() }
   claim before Bench.start { is_in_ledger() }

@@ -1,0 +1,53 @@
+#!/bin/sh
+# The proof that nothing goes round the ledger only covers the calls that it makes. So this fails
+# unless it makes every public call that can change a bus. The compiler says what's public.
+set -eu
+
+proof=nothing_goes_round_the_ledger
+
+# Reads an interface, and prints each part of it that can change a bus and isn't in the proof.
+unlisted() {
+  body=$(sed -n "/^pub fn $proof(/,/^}/p" proved.stet | sed 's|//.*||; /^ *claim /d')
+  grep -w Bus | while read -r line; do
+    case $line in
+      # A trait's members aren't shown, so there's no telling what they do.
+      *'Bus is '* | *'Bus<'*'> is '*) echo "$line" ;;
+      *'fn '*[\(\ ]'edit '* | *'fn '*[\(\ ]'take '* | *'fn '*'-> '*Bus*)
+        name=$(echo "${line#*fn }" | sed 's/[<(].*//; s/^Bus\./[Bb]us\\./')
+        echo "$body" | grep -q "[ .]$name(" || echo "$line"
+        ;;
+    esac
+  done
+}
+
+# This shows that the check can fail.
+while read -r planted; do
+  if [ -z "$(echo "$planted" | unlisted)" ]; then
+    echo "This script would miss: $planted"
+    exit 1
+  fi
+done <<END
+pub fn Bus.planted(edit self, id: DeviceId)
+pub fn Bus.planted(take self) -> W
+pub fn Bus.planted(ports: u8) -> Bus<Bench>
+pub fn planted<W: Wire + Owned>(id: DeviceId, edit bus: Bus<W>)
+pub Bus is Planted
+END
+
+interface=$(
+  find . -name '*.stet' -not -path './tmp/*' -not -path './out/*' | while read -r module; do
+    if grep -q '^pub module' "$module"; then stet doc "$module" --quiet || exit; fi
+  done
+)
+
+if ! echo "$interface" | grep -qxF 'pub fn Bus.step(edit self)'; then
+  echo "This script can't find the bus's methods in what stet doc prints."
+  exit 1
+fi
+
+missing=$(echo "$interface" | unlisted)
+if [ -n "$missing" ]; then
+  echo "These can change a bus, so $proof in proved.stet has to call them:"
+  echo "$missing"
+  exit 1
+fi
