@@ -15,11 +15,22 @@ pub fn nothing_goes_round_the_ledger(take bench: Bench, id: DeviceId, request: R
   claim before Bench.collect { is_in_ledger() }
   claim before Bench.start_next { is_in_ledger() }
 
+  // Only the four calls that are proved below count as the ledger's.
+  claim never uses ledger.mark except [
+    Ledger.assign,
+    Ledger.start,
+    Ledger.collect,
+    Ledger.start_next,
+  ]
+
+  // A transfer can't be made up for a command, in the bus's ledger or in a spare one.
+  claim never uses Ledger.accept except [Bus.submit]
+
   // The ledger knows nothing of power cuts, so the only one is as the bus takes over.
   claim Bench.reset.calls.size <= 1
 
   var bus = Bus.new(bench)
-  _ = bus.submit(id, request)
+  _ = bus.submit(id, request) catch _ {}  // The rest are tried after a refusal too.
   bus.step()
   bus.run_until_idle()
   _ = bus.next_event()
