@@ -15,18 +15,18 @@
 =Bench_unplug#079d38eb 3a4033d1 8192 10dd80000001998c80585b6910dd8025a38030fd80000001000001
 @./benchbus
 =Bus_admit#7adf5b74 b10e1e97 131072 75c280585b8000017a000280011480585b6f10148010dd80528378725d78000178abc37f9e0e7f00017fa9f48000007400007a
-=Bus_description#c824322c b8df94c6 8388608 909d801b748010dd80000180000178000101000080
+=Bus_description#c824322c 1f1a01c0 8388608 909d801b748010dd8010dd80000180000178000101000080
 =Bus_discover#632475f8 0dd4a04c 8192 0001801b7489f0808800018010dd89abc3884039881b748a55e288000188000080
 =Bus_find#7c1cac40 14d72b67 131072 933680000075909d801b74801b748000010100018000010110dd80000080000001000001000001
 =Bus_handle_change#15a1c292 f8e247de 8192 909d801b74801b748000010100018000010110dd80b7c180000001cad980585b802a3280000001
 =Bus_read_description#2af26e8e 50246c2c 131072 abc380abc380000080000074000001
-=Bus_remove#32dfaadc f4732670 131072 909d801b748010dd80abc380585b80000180abc3841b5f846bc780000001
+=Bus_remove#32dfaadc f81bff8e 131072 909d801b748010dd8010dd80abc380585b80000180abc3841b5f846bc780000001
 =Bus_remove_branch#d894856d f9f87a50 8192 585b801b7488f0808800018010dd88909d881b74881b748800010100018800010110dd88585b88000001000080
 =Bus_run_until_idle#1b4a8f04 0efee0bd 1 585b801b7493585b93000080
 =Bus_step#e2c38e2d 0423f2c5 131072 10dd80585b8056cf70d15a01cb1001756901000101000101000001000001000170585b80abc380585b77dcf780cb1080588301a20301c93b01e81e801b748b0001803af38b10dd8b909d8b1b748b1b748b00010100018b00010110dd8b514c8b00018b585b7f10dd8bc07e8bb6bf01a0cd8b00018b000001a3ac80
-=Bus_submit_by_driver#a8953604 36172597 131072 6e5780909d801b748010dd8000018000010100010110dd808d2680909d801b748010dd8010dd80c07e80693e010a0b80fbcf80000001000001000001000001
+=Bus_submit_by_driver#a8953604 5176b240 131072 6e5780909d801b748010dd8010dd8000018000010100010110dd808d2680909d801b748010dd8010dd8010dd80c07e80693e010a0b80fbcf80000001000001000001000001
 =list_branch#4e45227b 2c2deb77 8192 0001801b74884039881b748a10dd88000188bb3488bb3488000080
-=take_turn#e2097a67 67836481 131072 000480abc36fe6606f10dd0100026f00016f00010100016f00000100010110dd6f585b6f10dd6f10dd6fd4186fcdcb6f00000110dd0110dd01d41801cdcb0100000110dd01000101000001000180d41801cdcb0110dd8000016f10dd8010dd8087c5806e57801b74010001015f7b8000010164d980af208000010137bb80f08001000180874a8010dd80000180585b01000180000101abc38010dd80585b0110dd8010dd8000018010dd0110dd01d41801cdcb0100000110dd0100010100000100016f10dd8000010110dd8000008010dd6f00006f000001000001000001
+=take_turn#e2097a67 bcd6a882 131072 000480abc36fe6606f10dd0100026f00016f00010100016f00000100010110dd6f585b6f585b0110dd6f10dd6fd4186fcdcb6f00000110dd0110dd01d41801cdcb0100000110dd01000101000001000180d41801cdcb0110dd8000016f10dd8010dd8087c5806e57801b74010001015f7b8000010164d980af208000010137bb80f08001000180874a8010dd80000180585b01000180000101abc38010dd80585b0110dd80585b0110dd8010dd8000018010dd0110dd01d41801cdcb0100000110dd0100010100000100016f10dd8000010110dd8000008010dd6f00006f000001000001000001
 @./catalog
 =benchworks#d4fd8113 00000000 32768 000080
 =corrupted#59f86f2d facd33d0 1024 9b7980
@@ -81,7 +81,7 @@
 @./stack/addresses
 =Addresses_add#16a731a6 356e4b3b 131072 121680f0808000016f10dd80585b6f403980b2a980
 =Addresses_next_address#1793fdd7 e2de89db 262144 1b7480f08080fc7277000080
-=Addresses_remove#2c832405 f091dbbf 131072 909d801b7480a3b880000001000080000001
+=Addresses_remove#2c832405 a19c3e36 131072 909d801b748010dd8010dd803f5280000001
 @./stack/directory
 =Directory_clear#202b9986 bf3fb63a 131072 909d800000013f5280
 =Directory_put#8595102f 50c4e4b0 131072 ec0d801b746fd46d6f1b746f725d6f1b746f725d6f00016f798580
