@@ -129,6 +129,12 @@ The numbers are those of the rules in NOTES.md. The claims on `Bus` hold whateve
    and queues that driver's command, with or without the shortcut. If it fails, it changes nothing.
    The standard drivers pass on just what's within a device's limits, but the syringe's also refuses a
    dose that it would have to round.
+7. **Other benches.** A bus keeps one bench number. `submit` fails as `:other_bench` just when an id
+   has another, and changes nothing. `description`, `driver_name` and `socket` return none for that id.
+8. **No false silence.** A transfer fails as `:no_answer` only if its own `start` or `collect` returned
+   none, or the wire itself replied with that fault.
+9. **No stray commands.** Each command that the bus sends is that of a transfer which `submit`
+   accepted for the device that was last given that address.
 
 `find` returns the one attached device that passes its test, or rightly says that there are none or
 several, as long as the test itself changes nothing.
@@ -136,14 +142,14 @@ several, as long as the test itself changes nothing.
 The claims are at the top of `Bus` and its methods, and proofs/ defines their terms. Those about the
 wire are in stack/ledger.stet, an account of every transfer that only proofs can see. proved.stet shows
 that the ledger makes just the calls that it enters, and that a bus on a `Bench` can't go round it, or
-cut the power a second time. That covers the methods that proved.stet lists, so add any new one there.
+cut the power a second time. That covers the calls that proved.stet lists, so add any new one there.
 
 **Where the proofs stop.** They stop at the wire, and say nothing of what the hardware does with a
 command. A `start_next` that returns none isn't counted as a sending, so rule 3 takes the wire's word
 that it did nothing. They're about one bus and its own calls, so they don't cover an id from another
-bench, or a program that calls `bus.bench.assign` itself or replaces `bus.bench`. Outside the parser
-they're about calls that return, so they don't rule out a panic, or a `step` or `run_until_idle` that
-never ends.
+bench with the same number, or a program that calls `bus.bench.assign` itself or replaces `bus.bench`.
+Outside the parser they're about calls that return, so they don't rule out a panic, or a `step` or
+`run_until_idle` that never ends.
 
 ## What's only tested
 
@@ -155,8 +161,12 @@ never ends.
   gives the right reason.
 - That a new bus refuses the ids of the last one on its bench, and that a bus recovers from a power
   cut.
-- That a transfer only fails as `:no_answer` if a call really went unanswered, and that `submit` gives
-  the right reason when it fails.
+- That a bench keeps its number and its bus takes that one, and an id's text.
+- That the bench answers each `start` and `collect` for a part that has an address, and never with the
+  fault `:no_answer`.
+- That `submit` gives the right reason when it fails, apart from `:other_bench`.
+- That proved.stet lists every public call that can change a bus. test/listed.sh checks it, under
+  `stet test --scripts`.
 - That a device is left alone for as long as it asked, the order of turns within a tick, and that a
   branch is removed deepest first.
 - The standard drivers' match tables, and `attached`, `description`, `socket` and `driver_name`.
