@@ -1,7 +1,10 @@
 # Notes
 
 ## Open questions about the spec
-None.
+- Does a pause count as finished if its procedure is stopped just as its ticks run out, as by an abort
+  after tick 30 of a pause that's over on 31? For now it does, since none of it was cut short.
+- Should a closing request be tried again if its device is still busy with a command that went
+  unanswered? For now it fails as `:busy` like any transfer, so that device may not be left safe.
 
 ## Rules that must always hold
 1. Every transfer that the bus accepts ends exactly once, as completed, failed or cancelled, even if
@@ -10,17 +13,21 @@ None.
    after a new bus has taken the bench over.
 3. No dose is given twice. A transfer that completed was carried out in full, and one that was
    cancelled unsent wasn't carried out at all.
-4. Pulling out a hub removes everything beneath it, and disturbs nothing else. It costs only as much
-   as that branch.
+4. Pulling out a hub removes everything beneath it, stops the procedures that name those devices, and
+   disturbs nothing else. It costs only as much as that branch and those procedures.
 5. A device with a malformed description is refused, and the rest of the bench carries on.
 6. A device gets the driver that fits it best.
 7. An id from a bench with another number never moves or describes anything on this one.
 8. A device that answers every call never has a transfer fail as `:no_answer`.
 9. Every command that the bus sends belongs to a transfer that it accepted for that very device.
+10. A stage never begins unless all before it have finished and its procedure hasn't stopped.
+11. From a procedure's beginning to its end, its devices get no commands but its own.
+12. Every accepted procedure ends exactly once, and as completed only if all its requests were carried
+    out in full.
 
 ## Other rules that a user would notice
 - A failed transfer doesn't hold back those queued behind it, so a program whose next step depends on
-  the last should wait for its outcome.
+  the last should wait for its outcome, or use a procedure.
 - A pump that's pulled out and plugged back in is a newcomer. Its old work stays cancelled, and its
   old id is refused.
 - The Wire's calls need no token. A program leaves them to the bus, apart from `reset`. If it gives a
@@ -41,8 +48,14 @@ None.
   pulled. Nothing beneath a refused hub is seen.
 - A hub that describes fewer ports than it has is used only on those. Hubs never get a driver.
 - A new bus on a used bench cuts the power and finds every device as a newcomer. The old bus's pending
-  transfers and unread events go with it, so run it until it's idle and read them first.
+  transfers, procedures and unread events go with it, so run it until it's idle and read them first.
 - The drivers are fixed when the bus is made. A device that none will have stays attached without one.
 - A part that loses power stops: a pump where it is, a valve closed and a stirrer at rest.
 - A pump fails a dose that its supply can't cover, without giving any of it.
 - Parts stay on the bench when they're unplugged, so a bench's memory grows with the parts ever added.
+- A procedure that's malformed in several ways is refused for having no stage of requests, or else for
+  its first bad stage, or else for its closing.
+- A removal stops a procedure on the step that notices it. So a procedure that names a device which was
+  just pulled is accepted, and an abort before that step is the first cause.
+- A procedure that has stopped can still be aborted until it ends, which changes nothing.
+- A stage whose transfers all complete counts as finished, even if its procedure had stopped by then.
