@@ -175,10 +175,21 @@ fn Bus.submit_by_driver(edit self, id: DeviceId, request: Request) -> TransferId
     fails and identical(self, old self)
   }
 
+  @enqueue(id, @ask_driver(id, request))
+}
+
+// Fails as `submit` would, but never queues anything.
+internal fn Bus.check(self, id: DeviceId, request: Request) fails Unavailable | Rejection {
+  if id.bench_number != @devices.bench_number { fail Unavailable.other_bench }
+  if @devices.get(id) is none { fail Unavailable.departed }
+  _ = @ask_driver(id, request)
+}
+
+inline fn Bus.ask_driver(self, id: DeviceId, request: Request) -> Command
+    fails Unavailable | Rejection {
   driver = @tree[id.address].driver else fail Unavailable.no_driver
   described = @directory.get(id) else panic("a device with a driver has a description")
-  command = @drivers[driver].translate(described, request)
-  @enqueue(id, command)
+  @drivers[driver].translate(described, request)
 }
 
 inline fn Bus.enqueue(edit self, id: DeviceId, command: Command) -> TransferId {

@@ -2,8 +2,9 @@
 
 pub module
 
-import ./benchbus { DeviceId }
-import ./drivers { Request }
+import ./benchbus { Bus, DeviceId, Unavailable }
+import ./drivers { Rejection, Request }
+import ./protocol { Wire }
 
 pub type Action = (DeviceId, Request)
 
@@ -25,7 +26,67 @@ Malformed is Shown {
   fn text(self) -> Text { @meaning }
 }
 
-internal fn Procedure.check_form(self) fails Malformed {
+// Where a request is in its procedure. These are indexes, from 0, but the text counts from 1.
+pub type Place =
+  | stage(Size, Size)  // The stage, and then the request in it.
+  | closing(Size)
+
+Place is Shown {
+  fn text(self) -> Text {
+    match self {
+      :stage(stage, request) => "stage {stage + 1}, request {request + 1}"
+      :closing(request) => "closing request {request + 1}"
+    }
+  }
+}
+
+pub type Reason = unavailable(Unavailable) | rejected(Rejection)
+
+Reason is Shown {
+  fn text(self) -> Text {
+    match self {
+      :unavailable(why) => "{why}"
+      :rejected(why) => "{why}"
+    }
+  }
+}
+
+// The first of a procedure's requests that the bus would refuse on its own.
+pub data BadRequest { place: Place, reason: Reason }
+
+BadRequest is Shown {
+  fn text(self) -> Text { "{@place}: {@reason}" }
+}
+
+internal fn Procedure.check<W: Wire + Owned>(self, bus: Bus<W>) fails Malformed | BadRequest {
+  @check_form()
+  for index, stage in @stages {
+    if stage is :requests(actions) and first_refused(actions, bus) is some((at, reason)) {
+      fail BadRequest { place: :stage(index, at), reason }
+    }
+  }
+
+  if first_refused(@closing, bus) is some((at, reason)) {
+    fail BadRequest { place: :closing(at), reason }
+  }
+}
+
+fn first_refused<W: Wire + Owned>(actions: [Action], bus: Bus<W>) -> (Size, Reason)? {
+  for at, (device, request) in actions {
+    bus.check(device, request) catch refusal {
+      reason: Reason = match refusal {
+        Unavailable(why) => :unavailable(why)
+        Rejection(why) => :rejected(why)
+      }
+
+      return (at, reason)
+    }
+  }
+
+  none
+}
+
+fn Procedure.check_form(self) fails Malformed {
   if not @stages.any(stage => stage is :requests(_)) { fail :no_requests }
   for stage in @stages {
     match stage {

@@ -1,4 +1,4 @@
-import ./tests/mixing { mix, mixing_bus }
+import ./tests/mixing { kit_of, mix, mixing_bus }
 
 test "a device may be in several stages and the closing, and pauses may go anywhere" {
   (_, _, ids) = mixing_bus()
@@ -34,4 +34,34 @@ test "the closing can't name a device twice" {
   var bad = mix(ids)
   bad.closing.push((ids.stirrer, :stir(1)))
   expect bad.check_form() fails :repeated_device
+}
+
+test "a refusal gives the first bad request's place and reason" {
+  (bus, _, ids) = mixing_bus()
+  mix(ids).check(bus)
+
+  var bad = mix(ids)
+  bad.closing[1] = (ids.valve, :switch(7))
+  expect bad.check(bus) fails BadRequest(last)
+    and "{last}" == "closing request 2: the request is beyond the device's limits"
+
+  bad.stages.push(:requests([(ids.water, :stir(1)), (ids.dye, :dose(52))]))
+  expect bad.check(bus) fails BadRequest { place: :stage(4, 0), reason: :rejected(:wrong_kind) }
+
+  bad.stages.push(:pause(0))
+  expect bad.check(bus) fails Malformed.short_pause
+}
+
+test "a procedure is refused if a device has gone, has no driver or is on another bench" {
+  (first, _, ids) = mixing_bus()
+  bus = Bus.new(take first.bench, [])
+  (_, _, foreign) = mixing_bus(number: 2)
+  (kit, why) = each(
+    (ids, Unavailable.departed),
+    (kit_of(bus.attached()), Unavailable.no_driver),
+    (foreign, Unavailable.other_bench),
+  )
+
+  expect mix(kit).check(bus) fails BadRequest(bad)
+    and bad == BadRequest { place: :stage(0, 0), reason: :unavailable(why) }
 }
