@@ -1,11 +1,12 @@
 // This file is only here for its proofs. They show that the ledger, which the bus's claims rest on,
 // is a true account of the wire: nothing goes round it, and it makes just the calls that it enters.
 
-import ./bench { Bench }
+import ./bench { Bench, root }
 import ./benchbus { Bus, DeviceId, TransferId }
 import ./description { Positive32 }
 import ./drivers { Request }
 import ./protocol { Address, Command, FinalReply, RootHub, Socket, StartReply, Wire }
+import ./runner { Runner }
 import ./stack/ledger { Ledger }
 
 // This makes each of the calls that can change a bus. test/listed.sh fails if one is missing.
@@ -34,6 +35,14 @@ pub fn nothing_goes_round_the_ledger(take bench: Bench, id: DeviceId, request: R
   bus.step()
   bus.run_until_idle()
   _ = bus.next_event()
+
+  var runner = Runner.new(bus)
+  _ = runner.bench().reading(root)
+  _ = runner.submit(id, request) catch _ {}
+  runner.step()
+  runner.run_until_idle()
+  _ = runner.next_event()
+  _ = runner.into_bench()
 }
 
 spec fn is_in_ledger() -> Bool { last ledger.mark(edge) returned _ and edge is :calling }

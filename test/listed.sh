@@ -1,6 +1,7 @@
 #!/bin/sh
 # The proof that nothing goes round the ledger only covers the calls that it makes. So this fails
-# unless it makes every public call that can change a bus. The compiler says what's public.
+# unless it makes every public call that can change a bus, or a runner, which holds one. The
+# compiler says what's public.
 set -eu
 
 proof=nothing_goes_round_the_ledger
@@ -8,12 +9,13 @@ proof=nothing_goes_round_the_ledger
 # Reads an interface, and prints each part of it that can change a bus and isn't in the proof.
 unlisted() {
   body=$(sed -n "/^pub fn $proof(/,/^}/p" proved.stet | sed 's|//.*||; /^ *claim /d')
-  grep -w Bus | while read -r line; do
+  grep -wE 'Bus|Runner' | while read -r line; do
     case $line in
       # A trait's members aren't shown, so there's no telling what they do.
-      *'Bus is '* | *'Bus<'*'> is '*) echo "$line" ;;
-      *'fn '*[\(\ ]'edit '* | *'fn '*[\(\ ]'take '* | *'fn '*'-> '*Bus*)
-        name=$(echo "${line#*fn }" | sed 's/[<(].*//; s/^Bus\./[Bb]us\\./')
+      *'Bus is '* | *'Bus<'*'> is '* | *'Runner is '* | *'Runner<'*'> is '*) echo "$line" ;;
+      *'fn '*[\(\ ]'edit '* | *'fn '*[\(\ ]'take '* | *'fn '*'-> '*Bus* | *'fn '*'-> '*Runner*)
+        name=$(echo "${line#*fn }" |
+          sed 's/[<(].*//; s/^Bus\./[Bb]us\\./; s/^Runner\./[Rr]unner\\./')
         echo "$body" | grep -q "[ .]$name(" || echo "$line"
         ;;
     esac
@@ -32,6 +34,9 @@ pub fn Bus.planted(take self) -> W
 pub fn Bus.planted(ports: u8) -> Bus<Bench>
 pub fn planted<W: Wire + Owned>(id: DeviceId, edit bus: Bus<W>)
 pub Bus is Planted
+pub fn Runner.planted(edit self)
+pub fn Runner.planted(ports: u8) -> Runner<Bench>
+pub Runner is Planted
 END
 
 interface=$(
