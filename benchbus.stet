@@ -405,6 +405,10 @@ pub fn Bus.socket(self, id: DeviceId) -> Socket? {
   @node(id)?.socket
 }
 
+internal fn Bus.has_pending(self, id: DeviceId) -> Bool {
+  @devices.get(id) is some(device) and not device.queue.is_empty()
+}
+
 fn Bus.node(self, id: DeviceId) -> read Node? {
   if @devices.get(id) is none { none } else { @tree[id.address] }
 }

@@ -4,7 +4,7 @@ pub module
 
 import ./benchbus { Bus, DeviceId, Unavailable }
 import ./drivers { Rejection, Request }
-import ./protocol { Wire }
+import ./protocol { Fault, Wire }
 
 pub type Action = (DeviceId, Request)
 
@@ -14,6 +14,9 @@ pub type Stage = requests(List<Action>) | pause(Int)
 // The closing requests leave the bench safe, whether or not the stages were finished. They go to
 // different devices too.
 pub data Procedure { stages: List<Stage>, closing: List<Action> = [] }
+
+// A procedure that didn't complete has the first cause that arose before it ended.
+pub type Outcome = completed | failed(DeviceId, Fault) | removed(DeviceId) | aborted
 
 pub table Malformed | meaning: Str {
   no_requests       | "the procedure has no stage of requests"
@@ -56,6 +59,18 @@ pub data BadRequest { place: Place, reason: Reason }
 
 BadRequest is Shown {
   fn text(self) -> Text { "{@place}: {@reason}" }
+}
+
+// Returns each device that the procedure names, once.
+internal fn Procedure.devices(self) -> List<DeviceId> {
+  var named = Set<DeviceId>()
+  for stage in @stages {
+    :requests(actions) = stage else continue
+    for (device, _) in actions { named.add(device) }
+  }
+
+  for (device, _) in @closing { named.add(device) }
+  named.keys()
 }
 
 internal fn Procedure.check<W: Wire + Owned>(self, bus: Bus<W>) fails Malformed | BadRequest {

@@ -1,0 +1,117 @@
+// One procedure, from when it's accepted until it ends.
+
+import ../benchbus { Bus, DeviceId, TransferId }
+import ../procedure { Action, Outcome, Procedure }
+import ../protocol { Wire }
+import ./reservations { Reservations }
+
+type Phase = waiting | in_stage | closing | ended
+
+pub type Run {
+  pub readonly number: Int,
+  procedure: Procedure,
+  pub readonly devices: List<DeviceId>,
+
+  // How many of those it has to itself. A reserved device gets no new work from outside, so one
+  // that's been found free needn't be looked at again.
+  held_count: Size = 0,
+
+  phase: Phase = :waiting,
+  pub readonly finished_stages: Size = 0,
+  stage_began: Int = 0,
+  awaited: Set<TransferId> = Set(),
+  has_lost_transfer: Bool = false,  // Whether one of its own failed or was cancelled.
+
+  // How it will end, unless something stops it.
+  pub readonly outcome: Outcome = :completed,
+}
+
+pub fn Run.new(number: Int, take procedure: Procedure) -> Run {
+  devices = procedure.devices()
+  Run { number, procedure, devices }
+}
+
+pub fn Run.has_ended(self) -> Bool { @phase is :ended }
+pub fn Run.has_pending(self) -> Bool { not @awaited.is_empty() }
+fn Run.has_stopped(self) -> Bool { @outcome is not :completed }
+
+// Returns the tick on which its pause is over. It's none if it isn't pausing, or if the clock can't
+// count that far.
+pub fn Run.pause_end(self) -> Int? {
+  if @phase is not :in_stage { return none }
+  :pause(ticks) = @procedure.stages[@finished_stages] else return none
+  @stage_began.checked_add(ticks)
+}
+
+// Only the first cause counts.
+pub fn Run.stop(edit self, cause: Outcome) {
+  if not @has_stopped() { @outcome = cause }
+}
+
+// Takes note that a transfer has ended, if it's one of this procedure's.
+pub fn Run.note_ending(edit self, device: DeviceId, transfer: TransferId, how: benchbus.Outcome) {
+  if not @awaited.swap_remove(transfer) { return }
+  match how {
+    :completed => return
+    :failed(fault) => @stop(:failed(device, fault))
+    :cancelled(_) => @stop(:removed(device))
+  }
+
+  @has_lost_transfer = true
+}
+
+// Goes as far as it can. That's one stage at most, since each takes at least a tick.
+pub fn Run.advance<W: Wire + Owned>(edit self, edit bus: Bus<W>, reservations: Reservations) {
+  if @has_pending() { return }
+  match @phase {
+    :waiting => if @has_stopped() {
+      @phase = :ended
+    } else if @take_devices(bus, reservations) {
+      @begin_stage(edit bus)
+    }
+    :in_stage => @leave_stage(edit bus)
+    :closing | :ended => @phase = :ended
+  }
+}
+
+// Returns whether it now has all its devices to itself.
+fn Run.take_devices<W: Wire + Owned>(edit self, bus: Bus<W>, reservations: Reservations) -> Bool {
+  while @devices.get(@held_count) is some(device) {
+    if reservations.oldest(device) != @number or bus.has_pending(device) { return false }
+    @held_count += 1
+  }
+
+  true
+}
+
+fn Run.begin_stage<W: Wire + Owned>(edit self, edit bus: Bus<W>) {
+  @phase = :in_stage
+  @stage_began = bus.now()
+  if @procedure.stages[@finished_stages] is :requests(actions) {
+    queue(actions, edit bus, edit @awaited)
+  }
+}
+
+fn Run.leave_stage<W: Wire + Owned>(edit self, edit bus: Bus<W>) {
+  is_finished = match @procedure.stages[@finished_stages] {
+    :requests(_) => not @has_lost_transfer
+    :pause(ticks) => bus.now() - @stage_began >= ticks
+  }
+
+  if is_finished { @finished_stages += 1 }
+  if @has_stopped() or @finished_stages == @procedure.stages.size {
+    queue(@procedure.closing, edit bus, edit @awaited)
+    @phase = if @awaited.is_empty() { :ended } else { :closing }
+  } else if is_finished {
+    @begin_stage(edit bus)
+  }
+}
+
+// A device can only be missing in the closing, since its removal stops the procedure.
+fn queue<W: Wire + Owned>(actions: [Action], edit bus: Bus<W>, edit awaited: Set<TransferId>) {
+  for (device, request) in actions {
+    if bus.description(device) is none { continue }
+    transfer = bus.submit(device, request) catch _ { panic("its driver accepted this before") }
+    awaited.add(transfer)
+  }
+}
