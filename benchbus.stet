@@ -405,6 +405,13 @@ pub fn Bus.socket(self, id: DeviceId) -> Socket? {
   @node(id)?.socket
 }
 
+// No earlier bus that had a device gave its root hub this id.
+internal fn Bus.root_hub(self) -> DeviceId { holder(@devices, root_address) }
+
+internal inline fn Bus.unread(self) -> [Event] { @events.unread() }
+
+internal fn Bus.is_present(self, id: DeviceId) -> Bool { @devices.get(id) is not none }
+
 internal fn Bus.has_pending(self, id: DeviceId) -> Bool {
   @devices.get(id) is some(device) and not device.queue.is_empty()
 }

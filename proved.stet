@@ -5,12 +5,18 @@ import ./bench { Bench, root }
 import ./benchbus { Bus, DeviceId, TransferId }
 import ./description { Positive32 }
 import ./drivers { Request }
+import ./procedure { Procedure }
 import ./protocol { Address, Command, FinalReply, RootHub, Socket, StartReply, Wire }
 import ./runner { Runner }
 import ./stack/ledger { Ledger }
 
 // This makes each of the calls that can change a bus. test/listed.sh fails if one is missing.
-pub fn nothing_goes_round_the_ledger(take bench: Bench, id: DeviceId, request: Request) {
+pub fn nothing_goes_round_the_ledger(
+  take bench: Bench,
+  id: DeviceId,
+  request: Request,
+  plan: Procedure,
+) {
   claim before Bench.assign { is_in_ledger() }
   claim before Bench.start { is_in_ledger() }
   claim before Bench.collect { is_in_ledger() }
@@ -39,6 +45,7 @@ pub fn nothing_goes_round_the_ledger(take bench: Bench, id: DeviceId, request: R
   var runner = Runner.new(bus)
   _ = runner.bench().reading(root)
   _ = runner.submit(id, request) catch _ {}
+  _ = runner.start(plan) catch _ {}
   runner.step()
   runner.run_until_idle()
   _ = runner.next_event()

@@ -5,19 +5,52 @@
 
 pub module
 
-import ./benchbus { Bus, DeviceId, Event, FindError, TransferId, Unavailable }
+import ./benchbus { Bus, DeviceId, FindError, Refusal, TransferId, Unavailable }
 import ./description { Description }
 import ./drivers { Rejection, Request }
+import ./procedure { BadRequest, Malformed, Procedure }
 import ./protocol { Socket, Wire }
+import ./stack/dispatcher { Dispatcher }
+import ./stack/inbox { Inbox }
 
-pub type Runner<W: Wire + Owned> { bus: Bus<W> }
+// Each runner numbers its procedures from 0, so an id has the root hub's to say which bus it means.
+pub type ProcedureId { root_hub: DeviceId, pub readonly number: Int }
+
+pub ProcedureId is Equal
+
+ProcedureId is Shown {
+  fn text(self) -> Text {
+    bench = @root_hub.bench_number
+    if bench == 0 { "procedure {@number}" } else { "procedure {@number} on bench {bench}" }
+  }
+}
+
+// The first four are the bus's. A procedure's event comes after all of those from the same step.
+pub type Event =
+  | attached(DeviceId)
+  | refused(DeviceId, Refusal)
+  | ended(DeviceId, TransferId, benchbus.Outcome)
+  | removed(DeviceId)
+  | procedure_ended(Report)
+
+pub data Report { id: ProcedureId, finished_stages: Size, outcome: procedure.Outcome }
+
+// The bus keeps its own events, so a report says how many of those come before it.
+type PlacedReport { position: Int, report: Report }
+
+pub type Runner<W: Wire + Owned> {
+  bus: Bus<W>,
+  procedures: Dispatcher = Dispatcher(),
+  reports: Inbox<PlacedReport> = Inbox.new(),
+  bus_events_read: Int = 0,
+}
 
 // The bus keeps its time, its ids, its pending transfers and its unread events.
 pub fn Runner.new(take bus: Bus<W>) -> Runner<W> { Runner { bus } }
 
 pub fn Runner.bench(self) -> edit W { @bus.bench }
 
-// Gives the bench up for a new bus. All that's pending or unread is dropped.
+// Gives the bench up for a new bus. Pending transfers, procedures and unread events are dropped.
 pub fn Runner.into_bench(take self) -> W { take @bus.bench }
 
 pub inline fn Runner.submit(edit self, id: DeviceId, request: Request) -> TransferId
@@ -25,11 +58,53 @@ pub inline fn Runner.submit(edit self, id: DeviceId, request: Request) -> Transf
   @bus.submit(id, request)
 }
 
-pub fn Runner.step(edit self) { @bus.step() }
+// If this returns, one `procedure_ended` event will follow. If it fails, nothing has changed.
+pub fn Runner.start(edit self, take plan: Procedure) -> ProcedureId fails Malformed | BadRequest {
+  plan.check(@bus)
+  ProcedureId { root_hub: @bus.root_hub(), number: @procedures.add(plan, @bus.now() + 1) }
+}
 
-pub fn Runner.run_until_idle(edit self) { @bus.run_until_idle() }
+// Lets one tick pass on the bus, and then lets procedures begin, move on and end.
+pub fn Runner.step(edit self) {
+  @reports.tidy()
+  earlier_events = @bus.unread().size
+  @bus.step()
+  if @procedures.size() == 0 { return }
 
-pub inline fn Runner.next_event(edit self) -> Event? { @bus.next_event() }
+  for event in @bus.unread()[earlier_events..] { @procedures.note(event, @bus) }
+  while @procedures.next_ending(edit @bus) is some(run) {
+    id = ProcedureId { root_hub: @bus.root_hub(), number: run.number }
+    @reports.push(PlacedReport {
+      position: @bus_events_read + @bus.unread().size,
+      report: Report { id, finished_stages: run.finished_stages, outcome: run.outcome },
+    })
+  }
+}
+
+// Steps once, and then until every transfer and every procedure has ended.
+pub fn Runner.run_until_idle(edit self) {
+  @step()
+  while @pending_count() > 0 or @procedure_count() > 0 { @step() }
+}
+
+// Returns the oldest event that hasn't been read. Events are kept until they're read.
+pub inline fn Runner.next_event(edit self) -> Event? {
+  if @reports.unread().first()?.position == @bus_events_read {
+    return :procedure_ended((try @reports.pop()).report)
+  }
+
+  event = try @bus.next_event()
+  @bus_events_read += 1
+  match event {
+    :attached(id) => :attached(id)
+    :refused(id, why) => :refused(id, why)
+    :ended(id, transfer, outcome) => :ended(id, transfer, outcome)
+    :removed(id) => :removed(id)
+  }
+}
+
+// Returns how many procedures were accepted and haven't ended.
+pub fn Runner.procedure_count(self) -> Int { @procedures.size() }
 
 // The rest are just as they are on Bus.
 

@@ -47,6 +47,8 @@ pub inline fn Inbox.pop(edit self) -> T? {
   @items[@read_count - 1]
 }
 
+pub inline fn Inbox.unread(self) -> [T] { @items[@read_count..] }
+
 pub inline fn Inbox.peek_second(self) -> T? { @items.get(@read_count + 1) }
 
 // Frees the room of the items that have been read, once they're at least half of them.

@@ -110,7 +110,7 @@ fn Run.leave_stage<W: Wire + Owned>(edit self, edit bus: Bus<W>) {
 // A device can only be missing in the closing, since its removal stops the procedure.
 fn queue<W: Wire + Owned>(actions: [Action], edit bus: Bus<W>, edit awaited: Set<TransferId>) {
   for (device, request) in actions {
-    if bus.description(device) is none { continue }
+    if not bus.is_present(device) { continue }
     transfer = bus.submit(device, request) catch _ { panic("its driver accepted this before") }
     awaited.add(transfer)
   }

@@ -1,0 +1,175 @@
+// Procedures as a program sees them. Each test keeps a log of events, with the tick of each.
+
+import benchbus { Bus, DeviceId }
+import ../bench { Bench, PartId, root }
+import ../procedure { BadRequest, Malformed, Procedure }
+import ../runner { Runner }
+import ./mixing { Kit, kit_of, mix, mixing_bus }
+
+type Lab { runner: Runner<Bench>, parts: Kit<PartId>, ids: Kit<DeviceId> }
+
+fn Lab.new(number: u16 = 0) -> Lab {
+  (bus, parts, ids) = mixing_bus(number)
+  var lab = Lab { runner: Runner.new(bus), parts, ids }
+  _ = lab.read_events()
+  lab
+}
+
+fn Lab.name(self, id: DeviceId) -> Str {
+  at = [@ids.valve, @ids.water, @ids.dye, @ids.stirrer].find(id) else return "newcomer"
+  ["valve", "water", "dye", "stirrer"][at]
+}
+
+fn Lab.read_events(edit self) -> List<Text> {
+  var lines = List<Text>()
+  while @runner.next_event() is some(event) {
+    match event {
+      :attached(_) | :refused(_, _) => {}
+      :ended(id, _, outcome) => lines.push("{@name(id)} {outcome}")
+      :removed(id) => lines.push("{@name(id)} removed")
+      :procedure_ended(report) => {
+        outcome = match report.outcome {
+          :failed(id, fault) => "failed({@name(id)}, {fault.name})"
+          :removed(id) => "removed({@name(id)})"
+          :completed | :aborted => "{report.outcome}"
+        }
+
+        lines.push("{report.id} {outcome} with {report.finished_stages}")
+      }
+    }
+  }
+
+  lines
+}
+
+// Steps until a tick, and returns the log of those steps.
+fn Lab.run_to(edit self, tick: Int) -> ignorable List<Text> {
+  var log = List<Text>()
+  while @runner.now() < tick {
+    @runner.step()
+    for line in @read_events() { log.push("{@runner.now()}: {line}") }
+  }
+
+  log
+}
+
+fn Lab.dispensed(self) -> (Int, Int) {
+  bench = @runner.bench()
+  (
+    bench.reading(@parts.water).dispensed_microliters,
+    bench.reading(@parts.dye).dispensed_microliters,
+  )
+}
+
+fn Lab.is_safe(self) -> Bool {
+  bench = @runner.bench()
+  bench.reading(@parts.stirrer).rpm == 0 and bench.reading(@parts.valve).position == 0
+}
+
+test "each stage waits for the one before, and the closing comes last" {
+  var lab = Lab()
+  _ = lab.runner.start(mix(lab.ids))
+  expect lab.runner.accepted_count() == 0
+  expect lab.run_to(1).is_empty() and lab.runner.pending_count() == 1
+  expect lab.run_to(50) == [
+    "6: valve completed",
+    "12: dye completed",
+    "17: water completed",
+    "21: stirrer completed",
+    "35: stirrer completed",
+    "36: valve completed",
+    "36: procedure 0 completed with 4",
+  ]
+  expect lab.dispensed() == (500, 50) and lab.is_safe()
+}
+
+test "running until idle waits for a procedure, even through its pause" {
+  var lab = Lab()
+  _ = lab.runner.start(mix(lab.ids))
+  lab.runner.run_until_idle()
+  expect lab.runner.now() == 36 and lab.runner.accepted_count() == 6
+}
+
+test "events keep their order if they're left unread" {
+  var eager = Lab(), lazy = Lab()
+  for _ in 0..3 {
+    _ = eager.runner.start(mix(eager.ids))
+    _ = lazy.runner.start(mix(lazy.ids))
+  }
+
+  lazy.runner.run_until_idle()
+  expect lazy.read_events() == eager.run_to(106).map(line => "{line.cut(' ').1 else ""}")
+}
+
+test "no dose follows a switch that jammed" {
+  var lab = Lab()
+  lab.runner.bench().set_jammed(lab.parts.valve, true)
+  _ = lab.runner.start(mix(lab.ids))
+  expect lab.run_to(50) == [
+    "2: valve failed(the device is jammed)",
+    "3: valve failed(the device is jammed)",
+    "4: stirrer completed",
+    "4: procedure 0 failed(valve, jammed) with 0",
+  ]
+  expect lab.dispensed() == (0, 0)
+}
+
+test "replugging an idle valve stops the procedure, and the newcomer gets nothing" {
+  var lab = Lab()
+  _ = lab.runner.start(mix(lab.ids))
+  lab.run_to(8)
+  lab.runner.bench().unplug(lab.parts.valve)
+  lab.runner.bench().plug(lab.parts.valve, root, 0)
+  expect lab.run_to(50) == [
+    "9: valve removed",
+    "12: dye completed",
+    "17: water completed",
+    "19: stirrer completed",
+    "19: procedure 0 removed(valve) with 2",
+  ]
+  expect lab.dispensed() == (500, 50) and lab.is_safe() and lab.runner.accepted_count() == 4
+}
+
+test "a jam or a removal counts even on the last tick of the closing" {
+  var lab = Lab()
+  _ = lab.runner.start(mix(lab.ids))
+  lab.run_to(35)
+  if each(true, false) {
+    lab.runner.bench().set_jammed(lab.parts.valve, true)
+    expect lab.run_to(50).last() == "36: procedure 0 failed(valve, jammed) with 4"
+  } else {
+    lab.runner.bench().unplug(lab.parts.dye)
+    expect lab.run_to(50).last() == "36: procedure 0 removed(dye) with 4"
+  }
+}
+
+test "a procedure that's refused changes nothing" {
+  var lab = Lab()
+  expect lab.runner.start(mix(lab.ids, dye_microliters: 52)) fails BadRequest(bad)
+    and bad.place == :stage(1, 1)
+    and "{bad}" == "stage 2, request 2: the device can't do exactly that much"
+  expect lab.runner.start(Procedure { ..mix(lab.ids), stages: [] }) fails Malformed.no_requests
+  expect lab.runner.accepted_count() == 0 and lab.runner.procedure_count() == 0
+  _ = lab.runner.submit(lab.ids.valve, :switch(1))
+  expect lab.run_to(50) == ["3: valve completed"]
+}
+
+test "a power cut ends a running procedure and a waiting one, and reserves no newcomer" {
+  var lab = Lab()
+  for _ in 0..2 { _ = lab.runner.start(mix(lab.ids)) }
+  lab.run_to(8)
+  _ = lab.runner.bench().reset()
+  expect lab.run_to(9) == [
+    "9: valve removed",
+    "9: water cancelled(in_flight)",
+    "9: water removed",
+    "9: dye cancelled(in_flight)",
+    "9: dye removed",
+    "9: stirrer removed",
+    "9: procedure 0 removed(valve) with 1",
+    "9: procedure 1 removed(valve) with 0",
+  ]
+
+  _ = lab.runner.submit(lab.runner.find(device => device.serial == 2), :dose(50))
+  expect lab.run_to(50) == ["11: newcomer completed"] and lab.runner.accepted_count() == 4
+}
