@@ -35,6 +35,14 @@ pub type Event =
 
 pub data Report { id: ProcedureId, finished_stages: Size, outcome: procedure.Outcome }
 
+pub table Conflict | meaning: Str {
+  reserved         | "the device is reserved by a procedure"
+}
+
+Conflict is Shown {
+  fn text(self) -> Text { @meaning }
+}
+
 // The bus keeps its own events, so a report says how many of those come before it.
 type PlacedReport { position: Int, report: Report }
 
@@ -53,8 +61,14 @@ pub fn Runner.bench(self) -> edit W { @bus.bench }
 // Gives the bench up for a new bus. Pending transfers, procedures and unread events are dropped.
 pub fn Runner.into_bench(take self) -> W { take @bus.bench }
 
+// This is as on Bus, but a request that the bus would accept fails if its device is reserved.
 pub inline fn Runner.submit(edit self, id: DeviceId, request: Request) -> TransferId
-    fails Unavailable | Rejection {
+    fails Unavailable | Rejection | Conflict {
+  if @procedures.is_reserved(id) {
+    @bus.check(id, request)
+    fail Conflict.reserved
+  }
+
   @bus.submit(id, request)
 }
 

@@ -2,8 +2,8 @@
 
 import benchbus { Bus, DeviceId }
 import ../bench { Bench, PartId, root }
-import ../procedure { BadRequest, Malformed, Procedure }
-import ../runner { Runner }
+import ../procedure { Action, BadRequest, Malformed, Procedure }
+import ../runner { Conflict, Runner }
 import ./mixing { Kit, kit_of, mix, mixing_bus }
 
 type Lab { runner: Runner<Bench>, parts: Kit<PartId>, ids: Kit<DeviceId> }
@@ -172,4 +172,55 @@ test "a power cut ends a running procedure and a waiting one, and reserves no ne
 
   _ = lab.runner.submit(lab.runner.find(device => device.serial == 2), :dose(50))
   expect lab.run_to(50) == ["11: newcomer completed"] and lab.runner.accepted_count() == 4
+}
+
+fn one_by_one(actions: [Action]) -> Procedure {
+  Procedure { stages: actions.map(action => :requests([action])) }
+}
+
+test "a procedure waits for plain work and earlier procedures, and reserves its devices meanwhile" {
+  var lab = Lab()
+  Kit { valve, water, stirrer, .. } = lab.ids
+  _ = lab.runner.submit(water, :dose(500))
+  _ = lab.runner.start(one_by_one([(water, :dose(100)), (valve, :switch(1))]))
+  _ = lab.runner.start(one_by_one([(valve, :switch(3))]))
+  _ = lab.runner.start(one_by_one([(stirrer, :stir(100))]))
+
+  var log = List<Text>()
+  for tick in 1..=22 {
+    expect lab.runner.submit(valve, :switch(0)) fails Conflict(why)
+      and "{why}" == "the device is reserved by a procedure"
+    expect lab.runner.submit(valve, :switch(7)) fails :out_of_range
+    log += lab.run_to(tick)
+  }
+
+  expect log.filter(line => line.contains("procedure")) == [
+    "3: procedure 2 completed with 1",
+    "17: procedure 0 completed with 2",
+    "22: procedure 1 completed with 1",
+  ]
+  expect lab.runner.submit(valve, :switch(7)) fails :out_of_range
+  expect Int(lab.runner.submit(valve, :switch(0))) == 5
+}
+
+test "a device that's only named in the closing is reserved too" {
+  var lab = Lab()
+  Kit { water, dye, stirrer, .. } = lab.ids
+  _ = lab.runner.start(Procedure {
+    ..one_by_one([(water, :dose(1))]),
+    closing: [(stirrer, :stir(0))],
+  })
+
+  expect lab.runner.submit(stirrer, :stir(100)) fails :reserved
+  _ = lab.runner.submit(dye, :dose(5))
+}
+
+test "a plain transfer that fails doesn't stop the procedure behind it" {
+  var lab = Lab()
+  lab.runner.bench().set_jammed(lab.parts.valve, true)
+  _ = lab.runner.submit(lab.ids.valve, :switch(1))
+  _ = lab.runner.start(mix(lab.ids))
+  expect lab.run_to(1) == ["1: valve failed(the device is jammed)"]
+  lab.runner.bench().set_jammed(lab.parts.valve, false)
+  expect lab.run_to(50).last() == "36: procedure 0 completed with 4"
 }
