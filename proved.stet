@@ -7,7 +7,7 @@ import ./description { Positive32 }
 import ./drivers { Request }
 import ./procedure { Procedure }
 import ./protocol { Address, Command, FinalReply, RootHub, Socket, StartReply, Wire }
-import ./runner { Runner }
+import ./runner { ProcedureId, Runner }
 import ./stack/ledger { Ledger }
 
 // This makes each of the calls that can change a bus. test/listed.sh fails if one is missing.
@@ -16,6 +16,7 @@ pub fn nothing_goes_round_the_ledger(
   id: DeviceId,
   request: Request,
   plan: Procedure,
+  started: ProcedureId,
 ) {
   claim before Bench.assign { is_in_ledger() }
   claim before Bench.start { is_in_ledger() }
@@ -46,6 +47,7 @@ pub fn nothing_goes_round_the_ledger(
   _ = runner.bench().reading(root)
   _ = runner.submit(id, request) catch _ {}
   _ = runner.start(plan) catch _ {}
+  runner.abort(started) catch _ {}
   runner.step()
   runner.run_until_idle()
   _ = runner.next_event()

@@ -43,6 +43,16 @@ Conflict is Shown {
   fn text(self) -> Text { @meaning }
 }
 
+pub table AbortError | meaning: Str {
+  ended              | "the procedure has ended"
+  earlier_bus        | "the procedure was started on an earlier bus"
+  other_bench        | "the procedure is on another bench"
+}
+
+AbortError is Shown {
+  fn text(self) -> Text { @meaning }
+}
+
 // The bus keeps its own events, so a report says how many of those come before it.
 type PlacedReport { position: Int, report: Report }
 
@@ -76,6 +86,15 @@ pub inline fn Runner.submit(edit self, id: DeviceId, request: Request) -> Transf
 pub fn Runner.start(edit self, take plan: Procedure) -> ProcedureId fails Malformed | BadRequest {
   plan.check(@bus)
   ProcedureId { root_hub: @bus.root_hub(), number: @procedures.add(plan, @bus.now() + 1) }
+}
+
+// Stops a procedure. Its transfers that are already queued run to their end, and then it closes.
+pub fn Runner.abort(edit self, id: ProcedureId) fails AbortError {
+  root_hub = @bus.root_hub()
+  if id.root_hub.bench_number != root_hub.bench_number { fail :other_bench }
+  if id.root_hub != root_hub { fail :earlier_bus }
+  if not @procedures.has(id.number) { fail :ended }
+  @procedures.stop(id.number, :aborted, @bus.now() + 1)
 }
 
 // Lets one tick pass on the bus, and then lets procedures begin, move on and end.

@@ -18,6 +18,7 @@ pub type Dispatcher {
 pub fn Dispatcher.new() -> Dispatcher { Dispatcher {} }
 
 pub fn Dispatcher.size(self) -> Int { @runs.size }
+pub fn Dispatcher.has(self, number: Int) -> Bool { @runs.has(number) }
 
 pub inline fn Dispatcher.is_reserved(self, device: DeviceId) -> Bool {
   @reservations.oldest(device) is not none

@@ -224,3 +224,52 @@ test "a plain transfer that fails doesn't stop the procedure behind it" {
   lab.runner.bench().set_jammed(lab.parts.valve, false)
   expect lab.run_to(50).last() == "36: procedure 0 completed with 4"
 }
+
+test "an abort cuts a pause short, and ends a waiting procedure without its closing" {
+  var lab = Lab()
+  both = [lab.runner.start(mix(lab.ids)), lab.runner.start(mix(lab.ids))]
+  lab.run_to(25)
+  for id in both { lab.runner.abort(id) }
+  expect lab.run_to(50) == [
+    "26: procedure 1 aborted with 0",
+    "30: stirrer completed",
+    "31: valve completed",
+    "31: procedure 0 aborted with 3",
+  ]
+  expect lab.is_safe() and lab.runner.accepted_count() == 6
+  for id in both { expect lab.runner.abort(id) fails :ended }
+}
+
+test "aborting a procedure that has stopped keeps its first cause" {
+  var lab = Lab()
+  lab.runner.bench().set_jammed(lab.parts.valve, true)
+  id = lab.runner.start(mix(lab.ids))
+  lab.run_to(2)
+  lab.runner.abort(id)
+  expect lab.run_to(50).last() == "4: procedure 0 failed(valve, jammed) with 0"
+}
+
+test "a new bus drops the old one's procedures, and their ids abort none of its own" {
+  var lab = Lab()
+  dropped = lab.runner.start(mix(lab.ids))
+  lab.run_to(8)
+  Lab { runner: earlier, parts, .. } = take lab
+  bus = Bus.new(earlier.into_bench())
+  ids = kit_of(bus.attached())
+  lab = Lab { runner: Runner.new(bus), parts, ids }
+  expect lab.runner.procedure_count() == 0
+
+  id = lab.runner.start(mix(lab.ids))
+  expect id != dropped and id.number == dropped.number
+  expect lab.runner.abort(dropped) fails :earlier_bus
+  expect lab.run_to(50).last() == "36: procedure 0 completed with 4"
+  expect lab.runner.accepted_count() == 6
+}
+
+test "an id from another bench aborts nothing" {
+  var here = Lab(2), there = Lab()
+  id = here.runner.start(mix(here.ids))
+  foreign = there.runner.start(mix(there.ids))
+  expect id != foreign and here.runner.abort(foreign) fails :other_bench
+  expect here.run_to(50).last() == "36: procedure 0 on bench 2 completed with 4"
+}
