@@ -9,3 +9,10 @@ test "each vial gets half the dye of the one before" {
     expect output.contains("vial {index + 1}: {dye} uL of dye in {1600 - dye} uL of water")
   }
 }
+
+test "nothing is dosed through a jammed valve" with Console = FakeStdout.new() {
+  var lab = Lab()
+  lab.runner.bench().set_jammed(lab.valve, true)
+  expect lab.fill_vials() fails Spoiled { outcome: :failed(_, :jammed) }
+  expect lab.dispensed(lab.dye) == 0 and lab.dispensed(lab.water) == 0
+}
