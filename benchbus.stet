@@ -180,6 +180,8 @@ fn Bus.submit_by_driver(edit self, id: DeviceId, request: Request) -> TransferId
 
 // Fails as `submit` would, but never queues anything.
 internal fn Bus.check(self, id: DeviceId, request: Request) fails Unavailable | Rejection {
+  claim succeeds == (@command_for(id, request) is not none)
+
   if id.bench_number != @devices.bench_number { fail Unavailable.other_bench }
   if @devices.get(id) is none { fail Unavailable.departed }
   _ = @ask_driver(id, request)
@@ -210,6 +212,7 @@ inline fn Bus.enqueue(edit self, id: DeviceId, command: Command) -> TransferId {
 // a turn to each device that has a result to collect or a transfer to start.
 pub fn Bus.step(edit self) {
   claim @schedule.now == old @schedule.now + 1
+  claim @has_reported_removals(old self)
 
   // A device that stays gets on with its work if its turn has come, and is otherwise left alone.
   claim every id: DeviceId {
@@ -408,11 +411,17 @@ pub fn Bus.socket(self, id: DeviceId) -> Socket? {
 // No earlier bus that had a device gave its root hub this id.
 internal fn Bus.root_hub(self) -> DeviceId { holder(@devices, root_address) }
 
-internal inline fn Bus.unread(self) -> [Event] { @events.unread() }
+internal inline fn Bus.unread(self) -> [Event] {
+  claim result == @history()[@read_count()..]
+
+  @events.unread()
+}
 
 internal fn Bus.is_present(self, id: DeviceId) -> Bool { @devices.get(id) is not none }
 
 internal fn Bus.has_pending(self, id: DeviceId) -> Bool {
+  claim result or every entry in @transfers() { entry.device != id or entry.outcome is not none }
+
   @devices.get(id) is some(device) and not device.queue.is_empty()
 }
 

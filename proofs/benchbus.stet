@@ -11,6 +11,9 @@ pub spec fn Bus.history(self) -> [Event] { @events.history() }
 // How many of those `next_event` has returned.
 pub spec fn Bus.read_count(self) -> Int { @events.delivered() }
 
+// Every transfer that has been accepted, in order of id.
+internal spec fn Bus.transfers(self) -> [Entry] { @ledger.entries() }
+
 // The command that a device's best driver makes of a request. It's none if the device has gone, was
 // refused or has no driver, or if the driver rejects the request.
 pub spec fn Bus.command_for(self, id: DeviceId, request: Request) -> Command? {
@@ -31,6 +34,24 @@ pub spec fn Bus.has_accepted(
   Int(transfer) == earlier.accepted_count
     and @ledger.entries() == earlier.ledger.entries() + [Entry { device, command }]
     and @history() == earlier.history()
+    and @has_same_devices(earlier)
+}
+
+// Whether no time has passed, no device has come or gone, and each takes the same requests.
+internal spec fn Bus.has_same_devices(self, earlier: Bus<W>) -> Bool {
+  @now() == earlier.now()
+    and identical(@drivers, earlier.drivers)
+    and identical(@directory, earlier.directory)
+    and every id: DeviceId { @is_present(id) == earlier.is_present(id) }
+}
+
+// Whether each device that has gone since has a new `removed` event.
+internal spec fn Bus.has_reported_removals(self, earlier: Bus<W>) -> Bool {
+  every id: DeviceId {
+    if earlier.is_present(id) and not @is_present(id) {
+      any n in earlier.history().size..@history().size { @history()[n] == :removed(id) }
+    }
+  }
 }
 
 spec fn driver_for(all: [Driver], described: Description) -> Size? {
@@ -166,12 +187,15 @@ spec fn Bus.comes_after(self, earlier: Bus<W>) -> Bool {
 
 // Whether devices have only come and gone, and those that stayed have the same work and turns.
 spec fn Bus.only_replugged(self, earlier: Bus<W>) -> Bool {
-  @comes_after(earlier) and @schedule.now == earlier.schedule.now and every id: DeviceId {
-    if earlier.devices.get(id) is not none and not @devices.has_departed(id) {
-      identical(@devices.get(id), earlier.devices.get(id))
-        and @schedule.due(id.address) == earlier.schedule.due(id.address)
+  @comes_after(earlier)
+    and @has_reported_removals(earlier)
+    and @schedule.now == earlier.schedule.now
+    and every id: DeviceId {
+      if earlier.devices.get(id) is not none and not @devices.has_departed(id) {
+        identical(@devices.get(id), earlier.devices.get(id))
+          and @schedule.due(id.address) == earlier.schedule.due(id.address)
+      }
     }
-  }
 }
 
 spec fn is_vacated(before: Addresses<Device>, after: Addresses<Device>, address: Address) -> Bool {

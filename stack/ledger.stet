@@ -334,13 +334,14 @@ pub spec fn Ledger.has_same_transfers(self, earlier: Ledger) -> Bool {
   @entries().size == earlier.entries().size and @extends(earlier)
 }
 
-// Whether each earlier transfer is still here, and no sending of it has been forgotten.
+// Whether each earlier transfer is still here, and no sending or outcome has been forgotten.
 pub spec fn Ledger.extends(self, earlier: Ledger) -> Bool {
   @entries().size >= earlier.entries().size and every n, was in earlier.entries() {
     entry = @entries()[n]
     entry.device == was.device
       and entry.command == was.command
       and entry.receivers.size >= was.receivers.size
+      and (was.outcome is none or entry.outcome == was.outcome)
   }
 }
 
