@@ -61,8 +61,19 @@ BadRequest is Shown {
   fn text(self) -> Text { "{@place}: {@reason}" }
 }
 
+internal spec fn has_device(actions: [Action], device: DeviceId) -> Bool {
+  any action in actions { action.0 == device }
+}
+
+internal spec fn Procedure.names(self, device: DeviceId) -> Bool {
+  has_device(@closing, device)
+    or any stage in @stages { stage is :requests(actions) and has_device(actions, device) }
+}
+
 // Returns each device that the procedure names, once.
 internal fn Procedure.devices(self) -> List<DeviceId> {
+  claim every device: DeviceId { result.has(device) == @names(device) }
+
   var named = Set<DeviceId>()
   for stage in @stages {
     :requests(actions) = stage else continue

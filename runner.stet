@@ -62,6 +62,8 @@ pub type Runner<W: Wire + Owned> {
   reports: Inbox<PlacedReport> = Inbox.new(),
   bus_events_read: Int = 0,
 }
+  // From a procedure's beginning to its end, its devices have no pending transfers but its own.
+  claim @procedures.agrees_with(@bus.transfers())
 
 // The bus keeps its time, its ids, its pending transfers and its unread events.
 pub fn Runner.new(take bus: Bus<W>) -> Runner<W> { Runner { bus } }
@@ -74,6 +76,11 @@ pub fn Runner.into_bench(take self) -> W { take @bus.bench }
 // This is as on Bus, but a request that the bus would accept fails if its device is reserved.
 pub inline fn Runner.submit(edit self, id: DeviceId, request: Request) -> TransferId
     fails Unavailable | Rejection | Conflict {
+  spec is_acceptable = (old @bus).command_for(id, request) is not none
+  claim succeeds == (is_acceptable and not @procedures.names(id))
+  claim (fails Conflict.reserved) == (is_acceptable and @procedures.names(id))
+  claim if fails { identical(self, old self) }
+
   if @procedures.is_reserved(id) {
     @bus.check(id, request)
     fail Conflict.reserved

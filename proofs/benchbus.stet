@@ -38,11 +38,19 @@ pub spec fn Bus.has_accepted(
 }
 
 // Whether no time has passed, no device has come or gone, and each takes the same requests.
-internal spec fn Bus.has_same_devices(self, earlier: Bus<W>) -> Bool {
+spec fn Bus.has_same_devices(self, earlier: Bus<W>) -> Bool {
   @now() == earlier.now()
     and identical(@drivers, earlier.drivers)
     and identical(@directory, earlier.directory)
     and every id: DeviceId { @is_present(id) == earlier.is_present(id) }
+}
+
+// Whether all that has happened since is that transfers were accepted.
+internal spec fn Bus.has_only_accepted(self, earlier: Bus<W>) -> Bool {
+  @has_same_devices(earlier)
+    and @history() == earlier.history()
+    and @read_count() == earlier.read_count()
+    and earlier.transfers().is_prefix_of(@transfers())
 }
 
 // Whether each device that has gone since has a new `removed` event.

@@ -5,6 +5,7 @@ import ../benchbus { Bus, DeviceId, Event }
 import ../procedure { Outcome, Procedure }
 import ../protocol { Wire }
 import ./agenda { Agenda }
+import ./ledger { Entry }
 import ./reservations { Reservations }
 import ./run { Run }
 
@@ -14,6 +15,31 @@ pub type Dispatcher {
   reservations: Reservations = Reservations(),
   agenda: Agenda = Agenda(),
 }
+  claim every number, run in @runs { run.number == number and 0 <= number < @started_count }
+
+  // A device is reserved by just the procedures that name it, and only the oldest can hold it.
+  claim are_reserved(@runs, @reservations)
+
+spec fn are_reserved(runs: Map<Int, Run>, reservations: Reservations) -> Bool {
+  every device: DeviceId {
+    every number: Int {
+      if runs.get(number) is some(run) and run.devices.has(device) {
+        reservations.has(device, number)
+          and if run.holds(device) { reservations.is_oldest(device, number) }
+      } else {
+        not reservations.has(device, number)
+      }
+    }
+  }
+}
+
+pub spec fn Dispatcher.agrees_with(self, transfers: [Entry]) -> Bool {
+  every _, run in @runs { run.is_undisturbed(transfers) }
+}
+
+pub spec fn Dispatcher.names(self, device: DeviceId) -> Bool {
+  any _, run in @runs { run.devices.has(device) }
+}
 
 pub fn Dispatcher.new() -> Dispatcher { Dispatcher {} }
 
@@ -21,6 +47,8 @@ pub fn Dispatcher.size(self) -> Int { @runs.size }
 pub fn Dispatcher.has(self, number: Int) -> Bool { @runs.has(number) }
 
 pub inline fn Dispatcher.is_reserved(self, device: DeviceId) -> Bool {
+  claim result == @names(device)
+
   @reservations.oldest(device) is not none
 }
 
@@ -28,7 +56,12 @@ pub inline fn Dispatcher.is_reserved(self, device: DeviceId) -> Bool {
 pub fn Dispatcher.add(edit self, take procedure: Procedure, tick: Int) -> Int {
   number = @started_count
   run = Run(number, procedure)
-  for device in run.devices { @reservations.add(device, number) }
+  for at, device in run.devices {
+    invariant @reservations.only_adds(old @reservations, run.devices[..at], number)
+
+    @reservations.add(device, number)
+  }
+
   @runs[number] = run
   @started_count += 1
   @agenda.book(number, tick)
@@ -42,6 +75,9 @@ pub fn Dispatcher.stop(edit self, number: Int, cause: Outcome, tick: Int) {
 
 // Passes one of this step's events on to the procedures that it concerns.
 pub inline fn Dispatcher.note<W: Wire + Owned>(edit self, event: Event, bus: Bus<W>) {
+  proved require @agrees_with(bus.transfers()) and bus.history().has(event)
+  claim @agrees_with(bus.transfers())
+
   match event {
     :ended(device, transfer, how) => {
       // The transfer was either this procedure's own, or one that it was waiting behind.
@@ -59,7 +95,12 @@ pub inline fn Dispatcher.note<W: Wire + Owned>(edit self, event: Event, bus: Bus
 
 // Gives this tick's turns, oldest first, until a procedure ends. Returns none once all are given.
 pub fn Dispatcher.next_ending<W: Wire + Owned>(edit self, edit bus: Bus<W>) -> Run? {
+  proved require @agrees_with(bus.transfers())
+  claim @agrees_with(bus.transfers()) and bus.has_only_accepted(old bus)
+
   while @agenda.next_due(bus.now()) is some(number) {
+    invariant @agrees_with(bus.transfers()) and bus.has_only_accepted(old bus)
+
     edit run = @runs[number]
     run.advance(edit bus, @reservations)
     if run.has_ended() { return @release(number, bus.now()) }
@@ -71,8 +112,15 @@ pub fn Dispatcher.next_ending<W: Wire + Owned>(edit self, edit bus: Bus<W>) -> R
 
 // Forgets a procedure, and gives a turn to those that were next in line behind it.
 fn Dispatcher.release(edit self, number: Int, now: Int) -> Run {
+  claim identical((old @runs).get(number), result) and not @runs.has(number)
+  claim every other: Int {
+    other == number or identical(@runs.get(other), (old @runs).get(other))
+  }
+
   run = @runs.swap_remove(number) else panic("a procedure ends only once")
-  for device in run.devices {
+  for at, device in run.devices {
+    invariant @reservations.only_removes(old @reservations, run.devices[..at], number)
+
     @reservations.remove(device, number)
     if @reservations.oldest(device) is some(next) and next > number { @agenda.book(next, now) }
   }

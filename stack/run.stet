@@ -1,8 +1,11 @@
 // One procedure, from when it's accepted until it ends.
 
+part proofs/run
+
 import ../benchbus { Bus, DeviceId, TransferId }
-import ../procedure { Action, Outcome, Procedure }
+import ../procedure { Action, Outcome, Procedure, has_device }
 import ../protocol { Wire }
+import ./ledger { Entry }
 import ./reservations { Reservations }
 
 type Phase = waiting | in_stage | closing | ended
@@ -25,8 +28,13 @@ pub type Run {
   // How it will end, unless something stops it.
   pub readonly outcome: Outcome = :completed,
 }
+  // It only begins once it holds every device that it names.
+  claim every device: DeviceId { @devices.has(device) == @procedure.names(device) }
+  claim if @phase is :in_stage | :closing { @held_count >= @devices.size }
 
 pub fn Run.new(number: Int, take procedure: Procedure) -> Run {
+  claim every device: DeviceId { not result.holds(device) }
+
   devices = procedure.devices()
   Run { number, procedure, devices }
 }
@@ -50,6 +58,10 @@ pub fn Run.stop(edit self, cause: Outcome) {
 
 // Takes note that a transfer has ended, if it's one of this procedure's.
 pub fn Run.note_ending(edit self, device: DeviceId, transfer: TransferId, how: benchbus.Outcome) {
+  claim every id: TransferId {
+    @awaited.has(id) == (id != transfer and (old @awaited).has(id))
+  }
+
   if not @awaited.swap_remove(transfer) { return }
   match how {
     :completed => return
@@ -62,6 +74,14 @@ pub fn Run.note_ending(edit self, device: DeviceId, transfer: TransferId, how: b
 
 // Goes as far as it can. That's one stage at most, since each takes at least a tick.
 pub fn Run.advance<W: Wire + Owned>(edit self, edit bus: Bus<W>, reservations: Reservations) {
+  proved require @is_undisturbed(bus.transfers())
+  claim @is_undisturbed(bus.transfers()) and @has_queued(old self, old bus, bus)
+  claim every device: DeviceId {
+    if @holds(device) {
+      (old self).holds(device) or reservations.is_oldest(device, @number)
+    }
+  }
+
   if @has_pending() { return }
   match @phase {
     :waiting => if @has_stopped() {
@@ -76,6 +96,14 @@ pub fn Run.advance<W: Wire + Owned>(edit self, edit bus: Bus<W>, reservations: R
 
 // Returns whether it now has all its devices to itself.
 fn Run.take_devices<W: Wire + Owned>(edit self, bus: Bus<W>, reservations: Reservations) -> Bool {
+  proved require @is_undisturbed(bus.transfers())
+  claim @is_undisturbed(bus.transfers()) and if result { @held_count >= @devices.size }
+  claim every device: DeviceId {
+    if @holds(device) {
+      (old self).holds(device) or reservations.is_oldest(device, @number)
+    }
+  }
+
   while @devices.get(@held_count) is some(device) {
     if reservations.oldest(device) != @number or bus.has_pending(device) { return false }
     @held_count += 1
@@ -85,6 +113,9 @@ fn Run.take_devices<W: Wire + Owned>(edit self, bus: Bus<W>, reservations: Reser
 }
 
 fn Run.begin_stage<W: Wire + Owned>(edit self, edit bus: Bus<W>) {
+  proved require @held_count >= @devices.size
+  claim @has_queued(old self, old bus, bus)
+
   @phase = :in_stage
   @stage_began = bus.now()
   if @procedure.stages[@finished_stages] is :requests(actions) {
@@ -93,6 +124,9 @@ fn Run.begin_stage<W: Wire + Owned>(edit self, edit bus: Bus<W>) {
 }
 
 fn Run.leave_stage<W: Wire + Owned>(edit self, edit bus: Bus<W>) {
+  proved require @held_count >= @devices.size
+  claim @has_queued(old self, old bus, bus)
+
   is_finished = match @procedure.stages[@finished_stages] {
     :requests(_) => not @has_lost_transfer
     :pause(ticks) => bus.now() - @stage_began >= ticks
@@ -109,7 +143,20 @@ fn Run.leave_stage<W: Wire + Owned>(edit self, edit bus: Bus<W>) {
 
 // A device can only be missing in the closing, since its removal stops the procedure.
 fn queue<W: Wire + Owned>(actions: [Action], edit bus: Bus<W>, edit awaited: Set<TransferId>) {
+  spec before = (old bus).transfers()
+  claim bus.has_only_accepted(old bus)
+    and awaits_the_new(old awaited, awaited, before, bus.transfers())
+  claim every n in before.size..bus.transfers().size {
+    has_device(actions, bus.transfers()[n].device)
+  }
+
   for (device, request) in actions {
+    invariant bus.has_only_accepted(old bus)
+      and awaits_the_new(old awaited, awaited, before, bus.transfers())
+    invariant every n in before.size..bus.transfers().size {
+      has_device(actions, bus.transfers()[n].device)
+    }
+
     if not bus.is_present(device) { continue }
     transfer = bus.submit(device, request) catch _ { panic("its driver accepted this before") }
     awaited.add(transfer)
