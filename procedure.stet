@@ -85,6 +85,12 @@ internal fn Procedure.devices(self) -> List<DeviceId> {
 }
 
 internal fn Procedure.check<W: Wire + Owned>(self, bus: Bus<W>) fails Malformed | BadRequest {
+  claim if succeeds {
+    every device: DeviceId {
+      if @names(device) { bus.is_present(device) }
+    }
+  }
+
   @check_form()
   for index, stage in @stages {
     if stage is :requests(actions) and first_refused(actions, bus) is some((at, reason)) {
@@ -98,6 +104,9 @@ internal fn Procedure.check<W: Wire + Owned>(self, bus: Bus<W>) fails Malformed 
 }
 
 fn first_refused<W: Wire + Owned>(actions: [Action], bus: Bus<W>) -> (Size, Reason)? {
+  spec first = actions.find_where(action => bus.command_for(action.0, action.1) is none)
+  claim if result is some((at, _)) { first == at } else { first is none }
+
   for at, (device, request) in actions {
     bus.check(device, request) catch refusal {
       reason: Reason = match refusal {

@@ -62,8 +62,12 @@ pub type Runner<W: Wire + Owned> {
   reports: Inbox<PlacedReport> = Inbox.new(),
   bus_events_read: Int = 0,
 }
-  // From a procedure's beginning to its end, its devices have no pending transfers but its own.
-  claim @procedures.agrees_with(@bus.transfers())
+  // From a procedure's beginning to its end, its devices have no pending transfers but its own, and
+  // each stage that it counts as finished really is.
+  claim @procedures.agrees_with(@bus.transfers(), @bus.now())
+
+  // A procedure has stopped if any device that it names has been removed.
+  claim @procedures.has_what_it_needs(@bus)
 
 // The bus keeps its time, its ids, its pending transfers and its unread events.
 pub fn Runner.new(take bus: Bus<W>) -> Runner<W> { Runner { bus } }
@@ -91,12 +95,17 @@ pub inline fn Runner.submit(edit self, id: DeviceId, request: Request) -> Transf
 
 // If this returns, one `procedure_ended` event will follow. If it fails, nothing has changed.
 pub fn Runner.start(edit self, take plan: Procedure) -> ProcedureId fails Malformed | BadRequest {
+  claim if fails { identical(self, old self) }
+
   plan.check(@bus)
   ProcedureId { root_hub: @bus.root_hub(), number: @procedures.add(plan, @bus.now() + 1) }
 }
 
 // Stops a procedure. Its transfers that are already queued run to their end, and then it closes.
 pub fn Runner.abort(edit self, id: ProcedureId) fails AbortError {
+  claim succeeds == (id.root_hub == @bus.root_hub() and (old @procedures).has(id.number))
+  claim if succeeds { @procedures.has_stopped(id.number) } else { identical(self, old self) }
+
   root_hub = @bus.root_hub()
   if id.root_hub.bench_number != root_hub.bench_number { fail :other_bench }
   if id.root_hub != root_hub { fail :earlier_bus }
@@ -109,9 +118,20 @@ pub fn Runner.step(edit self) {
   @reports.tidy()
   earlier_events = @bus.unread().size
   @bus.step()
+  proof dispatcher.still_agrees(
+    @procedures,
+    (old @bus).transfers(),
+    @bus.transfers(),
+    (old @bus).now(),
+  )
   if @procedures.size() == 0 { return }
 
-  for event in @bus.unread()[earlier_events..] { @procedures.note(event, @bus) }
+  for event in @bus.unread()[earlier_events..] {
+    invariant @procedures.agrees_with(@bus.transfers(), @bus.now())
+
+    @procedures.note(event, @bus)
+  }
+
   while @procedures.next_ending(edit @bus) is some(run) {
     id = ProcedureId { root_hub: @bus.root_hub(), number: run.number }
     @reports.push(PlacedReport {

@@ -1,13 +1,15 @@
 // The procedures that haven't ended. One is only looked at when something has happened to one of
 // its devices, or when its pause is over.
 
+part proofs/dispatcher
+
 import ../benchbus { Bus, DeviceId, Event }
 import ../procedure { Outcome, Procedure }
 import ../protocol { Wire }
 import ./agenda { Agenda }
 import ./ledger { Entry }
 import ./reservations { Reservations }
-import ./run { Run }
+import ./run { Run, have_only_ended, stays_on_course }
 
 pub type Dispatcher {
   runs: Map<Int, Run> = Map(),  // By number.
@@ -19,27 +21,6 @@ pub type Dispatcher {
 
   // A device is reserved by just the procedures that name it, and only the oldest can hold it.
   claim are_reserved(@runs, @reservations)
-
-spec fn are_reserved(runs: Map<Int, Run>, reservations: Reservations) -> Bool {
-  every device: DeviceId {
-    every number: Int {
-      if runs.get(number) is some(run) and run.devices.has(device) {
-        reservations.has(device, number)
-          and if run.holds(device) { reservations.is_oldest(device, number) }
-      } else {
-        not reservations.has(device, number)
-      }
-    }
-  }
-}
-
-pub spec fn Dispatcher.agrees_with(self, transfers: [Entry]) -> Bool {
-  every _, run in @runs { run.is_undisturbed(transfers) }
-}
-
-pub spec fn Dispatcher.names(self, device: DeviceId) -> Bool {
-  any _, run in @runs { run.devices.has(device) }
-}
 
 pub fn Dispatcher.new() -> Dispatcher { Dispatcher {} }
 
@@ -75,8 +56,11 @@ pub fn Dispatcher.stop(edit self, number: Int, cause: Outcome, tick: Int) {
 
 // Passes one of this step's events on to the procedures that it concerns.
 pub inline fn Dispatcher.note<W: Wire + Owned>(edit self, event: Event, bus: Bus<W>) {
-  proved require @agrees_with(bus.transfers()) and bus.history().has(event)
-  claim @agrees_with(bus.transfers())
+  proved require @agrees_with(bus.transfers(), bus.now()) and bus.history().has(event)
+  claim @agrees_with(bus.transfers(), bus.now())
+  claim every device: DeviceId {
+    if @relies_on(device) { (old self).relies_on(device) and event != :removed(device) }
+  }
 
   match event {
     :ended(device, transfer, how) => {
@@ -87,7 +71,13 @@ pub inline fn Dispatcher.note<W: Wire + Owned>(edit self, event: Event, bus: Bus
       if not run.has_pending() and not bus.has_pending(device) { @agenda.book(number, bus.now()) }
     }
     :removed(device) => {
-      for number in @reservations.all(device) { @stop(number, :removed(device), bus.now()) }
+      numbers = @reservations.all(device)
+      for at, number in numbers {
+        invariant every n in 0..at { @has_stopped(numbers[n]) }
+        invariant every other, run in @runs { (old @runs).get(other)?.devices == run.devices }
+
+        @stop(number, :removed(device), bus.now())
+      }
     }
     :attached(_) | :refused(_, _) => {}
   }
@@ -95,27 +85,35 @@ pub inline fn Dispatcher.note<W: Wire + Owned>(edit self, event: Event, bus: Bus
 
 // Gives this tick's turns, oldest first, until a procedure ends. Returns none once all are given.
 pub fn Dispatcher.next_ending<W: Wire + Owned>(edit self, edit bus: Bus<W>) -> Run? {
-  proved require @agrees_with(bus.transfers())
-  claim @agrees_with(bus.transfers()) and bus.has_only_accepted(old bus)
+  proved require @agrees_with(bus.transfers(), bus.now()) and @has_what_it_needs(bus)
+  claim @has_what_it_needs(bus)
+  claim @agrees_with(bus.transfers(), bus.now()) and bus.has_only_accepted(old bus)
 
   while @agenda.next_due(bus.now()) is some(number) {
-    invariant @agrees_with(bus.transfers()) and bus.has_only_accepted(old bus)
+    invariant @agrees_with(bus.transfers(), bus.now()) and bus.has_only_accepted(old bus)
+    invariant @has_what_it_needs(bus)
 
-    edit run = @runs[number]
-    run.advance(edit bus, @reservations)
-    if run.has_ended() { return @release(number, bus.now()) }
-    if run.pause_end() is some(tick) { @agenda.book(number, tick) }
+    @give_turn(number, edit bus)
+    if @runs[number].has_ended() { return @release(number, bus.now()) }
   }
 
   none
 }
 
+fn Dispatcher.give_turn<W: Wire + Owned>(edit self, number: Int, edit bus: Bus<W>) {
+  proved require @agrees_with(bus.transfers(), bus.now()) and @has_what_it_needs(bus)
+  claim @agrees_with(bus.transfers(), bus.now()) and @has_what_it_needs(bus)
+  claim bus.has_only_accepted(old bus)
+
+  edit run = @runs[number]
+  run.advance(edit bus, @reservations)
+  if run.pause_end() is some(tick) { @agenda.book(number, tick) }
+}
+
 // Forgets a procedure, and gives a turn to those that were next in line behind it.
 fn Dispatcher.release(edit self, number: Int, now: Int) -> Run {
   claim identical((old @runs).get(number), result) and not @runs.has(number)
-  claim every other: Int {
-    other == number or identical(@runs.get(other), (old @runs).get(other))
-  }
+  claim @has_same_runs_except(old self, number)
 
   run = @runs.swap_remove(number) else panic("a procedure ends only once")
   for at, device in run.devices {

@@ -3,7 +3,7 @@
 part proofs/run
 
 import ../benchbus { Bus, DeviceId, TransferId }
-import ../procedure { Action, Outcome, Procedure, has_device }
+import ../procedure { Action, Outcome, Procedure, Stage, has_device }
 import ../protocol { Wire }
 import ./ledger { Entry }
 import ./reservations { Reservations }
@@ -24,6 +24,7 @@ pub type Run {
   stage_began: Int = 0,
   awaited: Set<TransferId> = Set(),
   has_lost_transfer: Bool = false,  // Whether one of its own failed or was cancelled.
+  begun: ProofOnly<List<Begun>> = proof_only([]),
 
   // How it will end, unless something stops it.
   pub readonly outcome: Outcome = :completed,
@@ -31,6 +32,11 @@ pub type Run {
   // It only begins once it holds every device that it names.
   claim every device: DeviceId { @devices.has(device) == @procedure.names(device) }
   claim if @phase is :in_stage | :closing { @held_count >= @devices.size }
+
+  claim if @has_lost_transfer { @outcome is not :completed }
+
+  // Once it has stopped, it stays stopped, and keeps that cause.
+  claim every method { old @outcome is :completed or @outcome == old @outcome }
 
 pub fn Run.new(number: Int, take procedure: Procedure) -> Run {
   claim every device: DeviceId { not result.holds(device) }
@@ -62,6 +68,9 @@ pub fn Run.note_ending(edit self, device: DeviceId, transfer: TransferId, how: b
     @awaited.has(id) == (id != transfer and (old @awaited).has(id))
   }
 
+  claim @has_lost_transfer
+    == (old @has_lost_transfer or ((old @awaited).has(transfer) and how is not :completed))
+
   if not @awaited.swap_remove(transfer) { return }
   match how {
     :completed => return
@@ -75,6 +84,8 @@ pub fn Run.note_ending(edit self, device: DeviceId, transfer: TransferId, how: b
 // Goes as far as it can. That's one stage at most, since each takes at least a tick.
 pub fn Run.advance<W: Wire + Owned>(edit self, edit bus: Bus<W>, reservations: Reservations) {
   proved require @is_undisturbed(bus.transfers())
+  proved require @is_on_course(bus.transfers(), bus.now()) and @has_what_it_needs(bus)
+  claim @is_on_course(bus.transfers(), bus.now())
   claim @is_undisturbed(bus.transfers()) and @has_queued(old self, old bus, bus)
   claim every device: DeviceId {
     if @holds(device) {
@@ -114,8 +125,14 @@ fn Run.take_devices<W: Wire + Owned>(edit self, bus: Bus<W>, reservations: Reser
 
 fn Run.begin_stage<W: Wire + Owned>(edit self, edit bus: Bus<W>) {
   proved require @held_count >= @devices.size
-  claim @has_queued(old self, old bus, bus)
 
+  // Every stage before this one has finished, this one hasn't begun, and nothing has stopped it.
+  proved require @counts_truly(bus.transfers(), bus.now()) and @begun.size == @finished_stages
+  proved require not @has_stopped() and @has_what_it_needs(bus)
+  claim @has_queued(old self, old bus, bus) and @is_on_course(bus.transfers(), bus.now())
+
+  @begun =
+    proof_only(@begun + [beginning(actions_of(@procedure.stages.get(@finished_stages)), bus)])
   @phase = :in_stage
   @stage_began = bus.now()
   if @procedure.stages[@finished_stages] is :requests(actions) {
@@ -125,7 +142,9 @@ fn Run.begin_stage<W: Wire + Owned>(edit self, edit bus: Bus<W>) {
 
 fn Run.leave_stage<W: Wire + Owned>(edit self, edit bus: Bus<W>) {
   proved require @held_count >= @devices.size
-  claim @has_queued(old self, old bus, bus)
+  proved require @phase is :in_stage and not @has_pending()
+  proved require @is_on_course(bus.transfers(), bus.now()) and @has_what_it_needs(bus)
+  claim @has_queued(old self, old bus, bus) and @is_on_course(bus.transfers(), bus.now())
 
   is_finished = match @procedure.stages[@finished_stages] {
     :requests(_) => not @has_lost_transfer
@@ -134,6 +153,7 @@ fn Run.leave_stage<W: Wire + Owned>(edit self, edit bus: Bus<W>) {
 
   if is_finished { @finished_stages += 1 }
   if @has_stopped() or @finished_stages == @procedure.stages.size {
+    @begun = proof_only(@begun + [beginning(@procedure.closing, bus)])
     queue(@procedure.closing, edit bus, edit @awaited)
     @phase = if @awaited.is_empty() { :ended } else { :closing }
   } else if is_finished {
@@ -150,7 +170,26 @@ fn queue<W: Wire + Owned>(actions: [Action], edit bus: Bus<W>, edit awaited: Set
     has_device(actions, bus.transfers()[n].device)
   }
 
-  for (device, request) in actions {
+  spec are_present = every action in actions { (old bus).is_present(action.0) }
+  claim if are_present {
+    beginning(actions, old bus).has_queued(actions, bus.transfers())
+  }
+
+  claim if are_present {
+    every n, action in actions {
+      (old bus).command_for(action.0, action.1) == bus.transfers()[before.size + n].command
+    }
+  }
+
+  for at, (device, request) in actions {
+    invariant if are_present {
+      bus.transfers().size == before.size + at and every n in 0..at {
+        entry = bus.transfers()[before.size + n]
+        entry.device == actions[n].0
+          and (old bus).command_for(actions[n].0, actions[n].1) == entry.command
+      }
+    }
+
     invariant bus.has_only_accepted(old bus)
       and awaits_the_new(old awaited, awaited, before, bus.transfers())
     invariant every n in before.size..bus.transfers().size {

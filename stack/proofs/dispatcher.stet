@@ -1,0 +1,55 @@
+// The terms in which the dispatcher's claims are written.
+
+part of dispatcher
+
+spec fn are_reserved(runs: Map<Int, Run>, reservations: Reservations) -> Bool {
+  every device: DeviceId {
+    every number: Int {
+      if runs.get(number) is some(run) and run.devices.has(device) {
+        reservations.has(device, number)
+          and if run.holds(device) { reservations.is_oldest(device, number) }
+      } else {
+        not reservations.has(device, number)
+      }
+    }
+  }
+}
+
+pub spec fn Dispatcher.agrees_with(self, transfers: [Entry], now: Int) -> Bool {
+  every _, run in @runs {
+    run.is_undisturbed(transfers) and run.is_on_course(transfers, now)
+  }
+}
+
+pub spec fn Dispatcher.relies_on(self, device: DeviceId) -> Bool {
+  any _, run in @runs { run.relies_on(device) }
+}
+
+pub spec fn Dispatcher.has_what_it_needs<W: Wire + Owned>(self, bus: Bus<W>) -> Bool {
+  every device: DeviceId {
+    if @relies_on(device) { bus.is_present(device) }
+  }
+}
+
+spec fn Dispatcher.has_same_runs_except(self, earlier: Dispatcher, number: Int) -> Bool {
+  every other: Int {
+    other == number or identical(@runs.get(other), earlier.runs.get(other))
+  }
+}
+
+pub spec fn Dispatcher.has_stopped(self, number: Int) -> Bool {
+  @runs.get(number) is some(run) and run.outcome is not :completed
+}
+
+pub spec fn Dispatcher.names(self, device: DeviceId) -> Bool {
+  any _, run in @runs { run.devices.has(device) }
+}
+
+pub proof fn still_agrees(procedures: Dispatcher, before: [Entry], after: [Entry], now: Int) {
+  require procedures.agrees_with(before, now), have_only_ended(before, after)
+  claim procedures.agrees_with(after, now + 1)
+
+  prove every _, run in procedures.runs { run.is_on_course(after, now + 1) } by {
+    stays_on_course(run, before, after, now)
+  }
+}
