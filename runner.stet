@@ -12,6 +12,7 @@ import ./procedure { BadRequest, Malformed, Procedure }
 import ./protocol { Socket, Wire }
 import ./stack/dispatcher { Dispatcher }
 import ./stack/inbox { Inbox }
+import ./stack/run { Run }
 
 // Each runner numbers its procedures from 0, so an id has the root hub's to say which bus it means.
 pub type ProcedureId { root_hub: DeviceId, pub readonly number: Int }
@@ -69,6 +70,21 @@ pub type Runner<W: Wire + Owned> {
   // A procedure has stopped if any device that it names has been removed.
   claim @procedures.has_what_it_needs(@bus)
 
+  claim are_reported(@procedures, @reports.history())
+
+// Whether each procedure that was accepted either hasn't ended or has just one report, and there
+// are no other reports.
+spec fn are_reported(procedures: Dispatcher, reports: [PlacedReport]) -> Bool {
+  every number: Int {
+    report_count(reports, number)
+      == Int(0 <= number < procedures.started_count and not procedures.has(number))
+  }
+}
+
+spec fn report_count(reports: [PlacedReport], number: Int) -> Int {
+  reports.count(placed => placed.report.id.number == number)
+}
+
 // The bus keeps its time, its ids, its pending transfers and its unread events.
 pub fn Runner.new(take bus: Bus<W>) -> Runner<W> { Runner { bus } }
 
@@ -95,7 +111,11 @@ pub inline fn Runner.submit(edit self, id: DeviceId, request: Request) -> Transf
 
 // If this returns, one `procedure_ended` event will follow. If it fails, nothing has changed.
 pub fn Runner.start(edit self, take plan: Procedure) -> ProcedureId fails Malformed | BadRequest {
-  claim if fails { identical(self, old self) }
+  claim if succeeds {
+    result.number == old @procedures.started_count and @procedures.plan(result.number) == old plan
+  } else {
+    identical(self, old self)
+  }
 
   plan.check(@bus)
   ProcedureId { root_hub: @bus.root_hub(), number: @procedures.add(plan, @bus.now() + 1) }
@@ -103,7 +123,7 @@ pub fn Runner.start(edit self, take plan: Procedure) -> ProcedureId fails Malfor
 
 // Stops a procedure. Its transfers that are already queued run to their end, and then it closes.
 pub fn Runner.abort(edit self, id: ProcedureId) fails AbortError {
-  claim succeeds == (id.root_hub == @bus.root_hub() and (old @procedures).has(id.number))
+  claim succeeds == (id.root_hub == (old @bus).root_hub() and (old @procedures).has(id.number))
   claim if succeeds { @procedures.has_stopped(id.number) } else { identical(self, old self) }
 
   root_hub = @bus.root_hub()
@@ -133,22 +153,43 @@ pub fn Runner.step(edit self) {
   }
 
   while @procedures.next_ending(edit @bus) is some(run) {
-    id = ProcedureId { root_hub: @bus.root_hub(), number: run.number }
-    @reports.push(PlacedReport {
-      position: @bus_events_read + @bus.unread().size,
-      report: Report { id, finished_stages: run.finished_stages, outcome: run.outcome },
-    })
+    invariant are_reported(@procedures, @reports.history())
+
+    position = @bus_events_read + @bus.unread().size
+    @reports.push(PlacedReport { position, report: report_of(run, @bus) })
   }
+}
+
+fn report_of<W: Wire + Owned>(run: Run, bus: Bus<W>) -> Report {
+  proved require run.has_ended() and run.is_on_course(bus.transfers(), bus.now())
+  claim result.id.number == run.number and result.finished_stages == run.finished_stages
+  claim if result.outcome is :completed { run.was_carried_out(bus.transfers(), bus.now()) }
+
+  id = ProcedureId { root_hub: bus.root_hub(), number: run.number }
+  Report { id, finished_stages: run.finished_stages, outcome: run.outcome }
 }
 
 // Steps once, and then until every transfer and every procedure has ended.
 pub fn Runner.run_until_idle(edit self) {
+  claim @pending_count() == 0
+  claim every number in 0..@procedures.started_count {
+    report_count(@reports.history(), number) == 1
+  }
+
   @step()
   while @pending_count() > 0 or @procedure_count() > 0 { @step() }
 }
 
 // Returns the oldest event that hasn't been read. Events are kept until they're read.
 pub inline fn Runner.next_event(edit self) -> Event? {
+  // No report is passed over, and none is returned twice.
+  spec delivered = (old @reports).delivered()
+  claim if result is some(:procedure_ended(report)) {
+    @reports.history().get(delivered)?.report == report and @reports.delivered() == delivered + 1
+  } else {
+    @reports.delivered() == delivered
+  }
+
   if @reports.unread().first()?.position == @bus_events_read {
     return :procedure_ended((try @reports.pop()).report)
   }

@@ -13,7 +13,7 @@ import ./run { Run, have_only_ended, stays_on_course }
 
 pub type Dispatcher {
   runs: Map<Int, Run> = Map(),  // By number.
-  started_count: Size = 0,
+  pub readonly started_count: Size = 0,
   reservations: Reservations = Reservations(),
   agenda: Agenda = Agenda(),
 }
@@ -35,6 +35,10 @@ pub inline fn Dispatcher.is_reserved(self, device: DeviceId) -> Bool {
 
 // Returns the procedure's number. It has its first turn on the tick that's given.
 pub fn Dispatcher.add(edit self, take procedure: Procedure, tick: Int) -> Int {
+  claim result == old @started_count and @started_count == result + 1
+  claim @has_same_runs_except(old self, result)
+  claim @runs.get(result) is some(added) and added.is_new(old procedure)
+
   number = @started_count
   run = Run(number, procedure)
   for at, device in run.devices {
@@ -57,7 +61,7 @@ pub fn Dispatcher.stop(edit self, number: Int, cause: Outcome, tick: Int) {
 // Passes one of this step's events on to the procedures that it concerns.
 pub inline fn Dispatcher.note<W: Wire + Owned>(edit self, event: Event, bus: Bus<W>) {
   proved require @agrees_with(bus.transfers(), bus.now()) and bus.history().has(event)
-  claim @agrees_with(bus.transfers(), bus.now())
+  claim @agrees_with(bus.transfers(), bus.now()) and @has_only_lost(old self, none)
   claim every device: DeviceId {
     if @relies_on(device) { (old self).relies_on(device) and event != :removed(device) }
   }
@@ -73,6 +77,7 @@ pub inline fn Dispatcher.note<W: Wire + Owned>(edit self, event: Event, bus: Bus
     :removed(device) => {
       numbers = @reservations.all(device)
       for at, number in numbers {
+        invariant @has_only_lost(old self, none)
         invariant every n in 0..at { @has_stopped(numbers[n]) }
         invariant every other, run in @runs { (old @runs).get(other)?.devices == run.devices }
 
@@ -88,10 +93,18 @@ pub fn Dispatcher.next_ending<W: Wire + Owned>(edit self, edit bus: Bus<W>) -> R
   proved require @agrees_with(bus.transfers(), bus.now()) and @has_what_it_needs(bus)
   claim @has_what_it_needs(bus)
   claim @agrees_with(bus.transfers(), bus.now()) and bus.has_only_accepted(old bus)
+  claim if result is some(run) {
+    (old self).has(run.number)
+      and @has_only_lost(old self, run.number)
+      and run.has_ended()
+      and run.is_on_course(bus.transfers(), bus.now())
+  } else {
+    @has_only_lost(old self, none)
+  }
 
   while @agenda.next_due(bus.now()) is some(number) {
     invariant @agrees_with(bus.transfers(), bus.now()) and bus.has_only_accepted(old bus)
-    invariant @has_what_it_needs(bus)
+    invariant @has_what_it_needs(bus) and @has_only_lost(old self, none)
 
     @give_turn(number, edit bus)
     if @runs[number].has_ended() { return @release(number, bus.now()) }
@@ -103,7 +116,7 @@ pub fn Dispatcher.next_ending<W: Wire + Owned>(edit self, edit bus: Bus<W>) -> R
 fn Dispatcher.give_turn<W: Wire + Owned>(edit self, number: Int, edit bus: Bus<W>) {
   proved require @agrees_with(bus.transfers(), bus.now()) and @has_what_it_needs(bus)
   claim @agrees_with(bus.transfers(), bus.now()) and @has_what_it_needs(bus)
-  claim bus.has_only_accepted(old bus)
+  claim bus.has_only_accepted(old bus) and @has_only_lost(old self, none)
 
   edit run = @runs[number]
   run.advance(edit bus, @reservations)

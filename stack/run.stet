@@ -12,7 +12,7 @@ type Phase = waiting | in_stage | closing | ended
 
 pub type Run {
   pub readonly number: Int,
-  procedure: Procedure,
+  pub readonly procedure: Procedure,
   pub readonly devices: List<DeviceId>,
 
   // How many of those it has to itself. A reserved device gets no new work from outside, so one
@@ -33,13 +33,15 @@ pub type Run {
   claim every device: DeviceId { @devices.has(device) == @procedure.names(device) }
   claim if @phase is :in_stage | :closing { @held_count >= @devices.size }
 
+  claim if @phase is :ended { @awaited.is_empty() }
   claim if @has_lost_transfer { @outcome is not :completed }
 
   // Once it has stopped, it stays stopped, and keeps that cause.
   claim every method { old @outcome is :completed or @outcome == old @outcome }
+  claim every method { identical(@procedure, old @procedure) }
 
 pub fn Run.new(number: Int, take procedure: Procedure) -> Run {
-  claim every device: DeviceId { not result.holds(device) }
+  claim result.is_new(old procedure)
 
   devices = procedure.devices()
   Run { number, procedure, devices }

@@ -53,3 +53,11 @@ pub proof fn still_agrees(procedures: Dispatcher, before: [Entry], after: [Entry
     stays_on_course(run, before, after, now)
   }
 }
+
+pub spec fn Dispatcher.plan(self, number: Int) -> Procedure? { @runs.get(number)?.procedure }
+
+// Whether none has been added since, and just this one has gone, or none has.
+pub spec fn Dispatcher.has_only_lost(self, earlier: Dispatcher, lost: Int?) -> Bool {
+  @started_count == earlier.started_count
+    and every number: Int { @has(number) == (earlier.has(number) and lost != number) }
+}

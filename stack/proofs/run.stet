@@ -2,6 +2,14 @@
 
 part of run
 
+pub spec fn Run.is_new(self, plan: Procedure) -> Bool {
+  identical(@procedure, plan)
+    and @phase is :waiting
+    and @held_count == 0
+    and @finished_stages == 0
+    and @begun.is_empty()
+}
+
 pub spec fn Run.holds(self, device: DeviceId) -> Bool {
   any n, named in @devices { n < @held_count and named == device }
 }
@@ -115,4 +123,12 @@ pub spec fn have_only_ended(before: [Entry], after: [Entry]) -> Bool {
 pub proof fn stays_on_course(run: Run, before: [Entry], after: [Entry], now: Int) {
   require run.is_on_course(before, now), have_only_ended(before, after)
   claim run.is_on_course(after, now + 1)
+}
+
+// Whether every stage really finished, and every closing request's transfer completed.
+pub spec fn Run.was_carried_out(self, transfers: [Entry], now: Int) -> Bool {
+  @finished_stages == @procedure.stages.size
+    and @counts_truly(transfers, now)
+    and @begun.get(@finished_stages) is some(closing)
+    and closing.is_complete(@procedure.closing, transfers)
 }
