@@ -244,7 +244,7 @@ pub fn Bus.step(edit self) {
       has_work(@devices, other) == (@schedule.due(other) is not none)
     }
 
-    invariant are_vacancies_blank(@devices)
+    invariant are_vacancies_blank(@devices)  // A turn leaves nothing at a free address.
     invariant is_accounted_for(@devices, @ledger) and @accepted_count == @ledger.entries().size
     invariant @schedule.now == settled.schedule.now + 1  // No time passes between turns.
     invariant has_progressed(settled.devices, settled.schedule, @devices, @schedule)

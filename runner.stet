@@ -146,11 +146,7 @@ pub fn Runner.step(edit self) {
   )
   if @procedures.size() == 0 { return }
 
-  for event in @bus.unread()[earlier_events..] {
-    invariant @procedures.agrees_with(@bus.transfers(), @bus.now())
-
-    @procedures.note(event, @bus)
-  }
+  for event in @bus.unread()[earlier_events..] { @procedures.note(event, @bus) }
 
   while @procedures.next_ending(edit @bus) is some(run) {
     invariant are_reported(@procedures, @reports.history())

@@ -9,7 +9,7 @@ import ../protocol { Wire }
 import ./agenda { Agenda }
 import ./ledger { Entry }
 import ./reservations { Reservations }
-import ./run { Run, have_only_ended, stays_on_course }
+import ./run { Run }
 
 pub type Dispatcher {
   runs: Map<Int, Run> = Map(),  // By number.

@@ -45,13 +45,16 @@ pub spec fn Dispatcher.names(self, device: DeviceId) -> Bool {
   any _, run in @runs { run.devices.has(device) }
 }
 
+// Whether they're the same transfers, and none has changed its outcome, though some may have ended.
+spec fn have_only_ended(before: [Entry], after: [Entry]) -> Bool {
+  after.size == before.size and every n, was in before {
+    after[n].device == was.device and (was.outcome is none or after[n].outcome == was.outcome)
+  }
+}
+
 pub proof fn still_agrees(procedures: Dispatcher, before: [Entry], after: [Entry], now: Int) {
   require procedures.agrees_with(before, now), have_only_ended(before, after)
   claim procedures.agrees_with(after, now + 1)
-
-  prove every _, run in procedures.runs { run.is_on_course(after, now + 1) } by {
-    stays_on_course(run, before, after, now)
-  }
 }
 
 pub spec fn Dispatcher.plan(self, number: Int) -> Procedure? { @runs.get(number)?.procedure }

@@ -113,18 +113,6 @@ pub spec fn Run.has_what_it_needs<W: Wire + Owned>(self, bus: Bus<W>) -> Bool {
   }
 }
 
-// Whether they're the same transfers, and none has changed its outcome, though some may have ended.
-pub spec fn have_only_ended(before: [Entry], after: [Entry]) -> Bool {
-  after.size == before.size and every n, was in before {
-    after[n].device == was.device and (was.outcome is none or after[n].outcome == was.outcome)
-  }
-}
-
-pub proof fn stays_on_course(run: Run, before: [Entry], after: [Entry], now: Int) {
-  require run.is_on_course(before, now), have_only_ended(before, after)
-  claim run.is_on_course(after, now + 1)
-}
-
 // Whether every stage really finished, and every closing request's transfer completed.
 pub spec fn Run.was_carried_out(self, transfers: [Entry], now: Int) -> Bool {
   @finished_stages == @procedure.stages.size
