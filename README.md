@@ -38,7 +38,7 @@ dose 2: cancelled(unsent)
 ```
 
 There are two longer experiments. demo/main.stet is a titration that survives a knocked-out hub and a
-corrupt spare pump, and examples/dilution.stet fills a row of vials through a valve. To try one:
+corrupt spare pump, and examples/dilution.stet fills a row of vials with procedures. To try one:
 
     stet build demo/main.stet -o tmp/demo && tmp/demo
 
@@ -89,6 +89,69 @@ description.stet gives the description's bytes, and protocol.stet the bus protoc
 reply. A Wire must run out of changes within each tick: a step has to know of every removal before it
 sends a command, so it calls `next_change` until that returns none, with no limit.
 
+## Procedures
+
+A `Runner` takes a bus over, and runs whole procedures on it. Here nothing is dosed unless the valve
+reaches vial 2:
+
+```stet
+import lab/benchbus/procedure { Procedure }
+import lab/benchbus/runner { Runner }
+
+var lab = Runner.new(bus)
+_ = lab.start(Procedure {
+  stages: [
+    :requests([(valve, :switch(2))]),
+    :requests([(water, :dose(500)), (dye, :dose(50))]),  // These run side by side.
+    :requests([(stirrer, :stir(300))]),
+    :pause(10),
+  ],
+  closing: [(stirrer, :stir(0)), (valve, :switch(0))],
+})
+
+lab.run_until_idle()
+while lab.next_event() is some(event) {
+  if event is :procedure_ended(report) { Console.print("{report.id}: {report.outcome}") }
+}
+```
+
+A runner has all the bus's calls, though `bench()`, `accepted_count()` and `pending_count()` are
+methods. It adds or changes these:
+
+| Call | What it does |
+|-|-|
+| `start(procedure)` | Returns its id. Or it changes nothing, and fails as `Malformed`, or else as a `BadRequest` with the first refused request's `place` and `reason`. |
+| `abort(id)` | Stops a procedure. Or it changes nothing, and fails as `:other_bench`, `:earlier_bus` or `:ended`. |
+| `submit(id, request)` | Fails as `:reserved` if the bus would accept it, but a procedure that hasn't ended names the device. |
+| `run_until_idle()` | Waits for every procedure too. `procedure_count()` says how many haven't ended. |
+| `next_event()` | Also returns one `:procedure_ended` for each procedure, after its transfers' events, with its `id`, `finished_stages` and `outcome`. |
+| `into_bench()` | Gives the bench up, as in `Bus.new(lab.into_bench())`, and drops the procedures. |
+
+**Form.** A procedure is malformed if it has no stage of requests, an empty stage, a pause under one
+tick, or a device twice in one stage or in the closing.
+
+**Timing.** A procedure begins once every earlier one that shares a device has ended, and none of its
+devices has a transfer pending. Procedures begin, move on and end only at the end of a step, oldest
+first. A stage is finished when all its transfers have completed, or its ticks have passed.
+
+**Stopping.** A procedure stops if one of its transfers fails, if any device that it names is removed,
+or if it's aborted. No further stage begins, and a pause is cut short. Its outcome is `:completed`, or
+else the first cause, even during the closing: `:failed(device, fault)`, `:removed(device)` or
+`:aborted`.
+
+**Closing.** Once it has finished or stopped, and has no transfer pending, its closing requests are
+queued, except those for removed devices. One that stops while it's waiting ends without them.
+
+There are some limits:
+
+- **Stopping isn't an emergency stop.** Transfers that are already queued run to their end, even those
+  that haven't been sent yet, and the closing waits for them. So if one request depends on another, put
+  it in a later stage.
+- A procedure that stops doesn't hold back the next, which can begin on the same tick.
+- A closing request can fail too. The report has only the first cause, so read the `:ended` events to
+  know whether the bench was left safe.
+- As with devices, ids from two benches with the same number can't be told apart.
+
 ## Speed
 
 test/long_run.stet runs 100 million transfers on 400 instruments and 30 hubs, with 100,000 replugs
@@ -98,6 +161,11 @@ that's been left unplugged shrinks to about 8 bytes if others share its design.
 
 test/load.stet checks the cost of removal. Replugging a branch of 16 takes about 2 microseconds,
 whether 320 other devices are attached or 160,000.
+
+test/procedure_load.stet runs 100,000 procedures on 400 instruments in about 0.2 s. It also checks that
+a step with a removal takes about as long beside 100,000 waiting or pausing procedures as beside 100.
+A procedure's memory is freed or reused when it ends. A `Bus` pays nothing for procedures, and plain
+transfers take about 10% longer through a `Runner` that has none.
 
 package.counts tells the compiler which paths are rare, and saves about 4%. After changing the busy
 code, take it again:
@@ -135,14 +203,26 @@ The numbers are those of the rules in NOTES.md. The claims on `Bus` hold whateve
    none, or the wire itself replied with that fault.
 9. **No stray commands.** Each command that the bus sends is that of a transfer which `submit`
    accepted for the device that was last given that address.
+10. **Stages in order.** A stage begins once at most, and only if each request of the stages before it
+    has a transfer that completed, and their pauses have passed. It never begins once its procedure has
+    been aborted, or the bus has removed a device that the procedure names. A procedure that has stopped
+    keeps its cause. A `start` or an `abort` that fails changes nothing.
+11. **Devices to itself.** From a procedure's beginning to its end, each pending transfer for its devices
+    is one that it queued, and no older procedure that names one of them is left. A plain request fails
+    as `:reserved` just when the bus would accept it and a procedure names its device.
+12. **One report.** Each procedure that was accepted either hasn't ended or has exactly one report, and
+    all have one when `run_until_idle` returns. `next_event` returns reports in order, and none twice.
+    One says `:completed` only if every pause passed, and every request, the closing's too, became a
+    transfer of its driver's command that completed.
 
 `find` returns the one attached device that passes its test, or rightly says that there are none or
 several, as long as the test itself changes nothing.
 
-The claims are at the top of `Bus` and its methods, and proofs/ defines their terms. Those about the
-wire are in stack/ledger.stet, an account of every transfer that only proofs can see. proved.stet shows
-that the ledger makes just the calls that it enters, and that a bus on a `Bench` can't go round it, or
-cut the power a second time. That covers the calls that proved.stet lists, so add any new one there.
+The claims are at the top of `Bus`, `Runner` and their methods, and in stack/run.stet. proofs/ and
+stack/proofs/ define their terms. Those about the wire are in stack/ledger.stet, an account of every
+transfer that only proofs can see. proved.stet shows that the ledger makes just the calls that it
+enters, and that a bus on a `Bench` can't go round it, or cut the power a second time. That covers the
+calls that proved.stet lists, so add any new one there.
 
 **Where the proofs stop.** They stop at the wire, and say nothing of what the hardware does with a
 command. A `start_next` that returns none isn't counted as a sending, so rule 3 takes the wire's word
@@ -170,14 +250,22 @@ Outside the parser they're about calls that return, so they don't rule out a pan
 - That a device is left alone for as long as it asked, the order of turns within a tick, and that a
   branch is removed deepest first.
 - The standard drivers' match tables, and `attached`, `description`, `socket` and `driver_name`.
-- Speed, and that removal costs only as much as the branch.
+- That a procedure begins, moves on and ends as soon as it may, or at all, and only stops for a cause.
+- Which cause a report gives, that `next_event` gets to it, and where it comes among the other events.
+- That a procedure which has stopped runs its closing, unless it was still waiting.
+- Which procedures `start` refuses and why, and that `abort` knows an id from another bus or bench.
+- That a runner passes the bus's other calls and events on.
+- Speed, that removal costs only as much as the branch and its procedures, and that an ended procedure
+  leaves nothing behind.
 
 For those, the package is compared tick by tick with a plain model, and run while parts are moved
 between any two calls on the wire, with and without `start_next`, and while commands and replies are
 lost. The tuned bus and bench are also compared with the plain ones in tests/plain/, on every answer,
-event and call on the wire.
+event and call on the wire. A runner is compared with a plain model of procedures, on every event and
+command, while parts are replugged and jammed and replies are lost.
 
 ## What's checked at run time
 
 The simulated bench panics if two devices get one address, or if a result is collected early or twice.
-The bus panics if its tree names a device that isn't there.
+The bus panics if its tree names a device that isn't there. A runner panics if a driver refuses a
+procedure's request that it accepted at the start.
