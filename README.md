@@ -213,7 +213,7 @@ The numbers are those of the rules in NOTES.md. The claims on `Bus` hold whateve
 12. **One report.** Each procedure that was accepted either hasn't ended or has exactly one report, and
     all have one when `run_until_idle` returns. `next_event` returns reports in order, and none twice.
     One says `:completed` only if every pause passed, and every request, the closing's too, became a
-    transfer of its driver's command that completed.
+    transfer for its device that completed.
 
 `find` returns the one attached device that passes its test, or rightly says that there are none or
 several, as long as the test itself changes nothing.
@@ -251,6 +251,8 @@ Outside the parser they're about calls that return, so they don't rule out a pan
   branch is removed deepest first.
 - The standard drivers' match tables, and `attached`, `description`, `socket` and `driver_name`.
 - That a procedure begins, moves on and ends as soon as it may, or at all, and only stops for a cause.
+- That a procedure's requests reach `queue` in stack/run.stet unaltered. From there, it's proved that
+  each becomes its driver's command.
 - Which cause a report gives, that `next_event` gets to it, and where it comes among the other events.
 - That a procedure which has stopped runs its closing, unless it was still waiting.
 - Which procedures `start` refuses and why, and that `abort` knows an id from another bus or bench.
