@@ -1,10 +1,11 @@
 # Notes
 
 ## Open questions about the spec
-- Does a pause count as finished if its procedure is stopped just as its ticks run out, as by an abort
-  after tick 30 of a pause that's over on 31? For now it does, since none of it was cut short.
-- Should a closing request be tried again if its device is still busy with a command that went
-  unanswered? For now it fails as `:busy` like any transfer, so that device may not be left safe.
+- Should a dose be retried if some of it may have been given? The ticket on retries makes no exception,
+  but that would break rule 3: a pump that jams after 200 of 500 microliters would give 700, and the
+  procedure would end as completed. So for now a dose is only retried if the pump turned it away before
+  starting. One that jams while it runs, or fails as `:no_answer`, counts as having no retry left. To
+  save that vial, a pump would have to say how much it gave, which the protocol has no way to do.
 
 ## Rules that must always hold
 1. Every transfer that the bus accepts ends exactly once, as completed, failed or cancelled, even if
@@ -12,7 +13,7 @@
 2. A command meant for a departed pump never reaches a newcomer that inherits its address, even
    after a new bus has taken the bench over.
 3. No dose is given twice. A transfer that completed was carried out in full, and one that was
-   cancelled unsent wasn't carried out at all.
+   cancelled unsent wasn't carried out at all. A dose is never retried if any of it may have been given.
 4. Pulling out a hub removes everything beneath it, stops the procedures that name those devices, and
    disturbs nothing else. It costs only as much as that branch and those procedures.
 5. A device with a malformed description is refused, and the rest of the bench carries on.
@@ -23,7 +24,10 @@
 10. A stage never begins unless all before it have finished and its procedure hasn't stopped.
 11. From a procedure's beginning to its end, its devices get no commands but its own.
 12. Every accepted procedure ends exactly once, and as completed only if all its requests were carried
-    out in full.
+    out in full, on whichever try.
+13. No request is retried more often than its procedure allows.
+14. No retry of a stage's request is queued once its procedure has stopped.
+15. A procedure with no retries stops at its first failure, and queues each request once at most.
 
 ## Other rules that a user would notice
 - A failed transfer doesn't hold back those queued behind it, so a program whose next step depends on
@@ -58,4 +62,8 @@
 - A removal stops a procedure on the step that notices it. So a procedure that names a device which was
   just pulled is accepted, and an abort before that step is the first cause.
 - A procedure that has stopped can still be aborted until it ends, which changes nothing.
-- A stage whose transfers all complete counts as finished, even if its procedure had stopped by then.
+- A stage whose requests all complete counts as finished, even if its procedure had stopped by then.
+  So does a pause whose ticks have all passed.
+- A request that finds its device busy, even in the closing, gets its procedure's retries and no others.
+- A failure that has a retry left is never a procedure's cause, even if something else stops the
+  procedure later in that step, so that the retry isn't queued.
