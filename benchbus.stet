@@ -425,6 +425,12 @@ internal fn Bus.has_pending(self, id: DeviceId) -> Bool {
   @devices.get(id) is some(device) and not device.queue.is_empty()
 }
 
+// Whether a transfer failed before its device began any of it. Only a device's latest is
+// remembered.
+internal fn Bus.was_turned_away(self, id: DeviceId, transfer: TransferId) -> Bool {
+  @devices.get(id) is some(device) and device.queue.turned_away == transfer
+}
+
 fn Bus.node(self, id: DeviceId) -> read Node? {
   if @devices.get(id) is none { none } else { @tree[id.address] }
 }

@@ -31,7 +31,8 @@ Fault is Shown {
   fn text(self) -> Text { @meaning }
 }
 
-// A device that takes a command on says how many ticks it needs, and is left alone until then.
+// A device that takes a command on says how many ticks it needs, and is left alone until then. One
+// that replies with a fault has done none of it.
 pub type StartReply = working(Positive32) | fault(Fault)
 
 pub type FinalReply = done | fault(Fault)

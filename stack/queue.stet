@@ -30,7 +30,15 @@ const filler = Transfer { id: TransferId(0), command: Command { opcode: :dose, a
 type Ring = List<Transfer> where it.size.is_power_of_two()
 
 // The counts only go up, and a transfer's place in the ring is its count modulo the ring's size.
-pub type Queue { ring: Ring, ended: Size = 0, pushed: Size = 0, first: Progress = :unsent }
+pub type Queue {
+  ring: Ring,
+  ended: Size = 0,
+  pushed: Size = 0,
+  first: Progress = :unsent,
+
+  // The latest transfer that the device wouldn't start, and so did none of.
+  pub readonly turned_away: TransferId? = none,
+}
   claim @ended <= @pushed <= @ended + @ring.size
   claim @first is :unsent or @ended < @pushed
 
@@ -145,7 +153,11 @@ pub inline fn Queue.start<W: Wire>(
       @first = :working
       :working(ticks)
     }
-    some(:fault(fault)) => :refused(@end_first(edit ledger, address, :failed(fault)))
+    some(:fault(fault)) => {
+      // A Wire that replies `no_answer` can't know whether the device started.
+      if fault is not :no_answer { @turned_away = @slot(@ended).id }
+      :refused(@end_first(edit ledger, address, :failed(fault)))
+    }
     none => {
       @first = :unanswered
       :nothing

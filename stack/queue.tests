@@ -54,6 +54,20 @@ test "a refused transfer fails, and the next is left waiting" {
   expect wire.sent == [0] and not queue.is_empty()
 }
 
+test "a transfer only counts as turned away if the device itself wouldn't start it" {
+  fault = each(protocol.Fault.all)
+  is_started = each(false, true)
+  var queue = two_doses(), ledger = Ledger()
+  var wire = Scripted { start_reply: :fault(fault), final_reply: :fault(fault) }
+  if is_started { wire.start_reply = :working(9) }
+  _ = queue.start(edit wire, edit ledger, 1)
+  if is_started {
+    expect queue.collect(edit wire, edit ledger, 1) == ending(0, :failed(fault))
+  }
+
+  expect queue.turned_away == if is_started or fault is :no_answer { none } else { TransferId(0) }
+}
+
 test "a transfer that meets silence is never sent again, and fails on its next turn" {
   is_started = each(false, true)
   var queue = two_doses(), ledger = Ledger()
@@ -65,6 +79,7 @@ test "a transfer that meets silence is never sent again, and fails on its next t
   expect queue.start(edit wire, edit ledger, 1) == :nothing and not queue.is_empty()
   expect queue.collect(edit wire, edit ledger, 1) == ending(0, :failed(:no_answer))
     and wire.sent == [0]
+  expect queue.turned_away is none
 }
 
 test "cancelling says which transfer may have reached the device" {
