@@ -13,7 +13,10 @@ pub type Stage = requests(List<Action>) | pause(Int)
 
 // The closing requests leave the bench safe, whether or not the stages were finished. They go to
 // different devices too.
-pub data Procedure { stages: List<Stage>, closing: List<Action> = [] }
+//
+// Each request may be tried again `retries` times if it fails, unless it's a dose that may have
+// been given in part or in full.
+pub data Procedure { stages: List<Stage>, closing: List<Action> = [], retries: u8 = 0 }
 
 // A procedure that didn't complete has the first cause that arose before it ended.
 pub type Outcome = completed | failed(DeviceId, Fault) | removed(DeviceId) | aborted

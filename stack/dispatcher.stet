@@ -71,8 +71,10 @@ pub inline fn Dispatcher.note<W: Wire + Owned>(edit self, event: Event, bus: Bus
       // The transfer was either this procedure's own, or one that it was waiting behind.
       number = @reservations.oldest(device) else return
       edit run = @runs[number]
-      run.note_ending(device, transfer, how)
-      if not run.has_pending() and not bus.has_pending(device) { @agenda.book(number, bus.now()) }
+      run.note_ending(device, transfer, how, bus)
+      if run.has_retries_due() or (not run.has_pending() and not bus.has_pending(device)) {
+        @agenda.book(number, bus.now())
+      }
     }
     :removed(device) => {
       numbers = @reservations.all(device)

@@ -10,6 +10,9 @@ import ./reservations { Reservations }
 
 type Phase = waiting | in_stage | closing | ended
 
+// One try at a request, which is known by its index in the current stage or in the closing.
+type Attempt { index: Size, retries_used: u8 = 0 }
+
 pub type Run {
   pub readonly number: Int,
   pub readonly procedure: Procedure,
@@ -22,8 +25,9 @@ pub type Run {
   phase: Phase = :waiting,
   pub readonly finished_stages: Size = 0,
   stage_began: Int = 0,
-  awaited: Set<TransferId> = Set(),
-  has_lost_transfer: Bool = false,  // Whether one of its own failed or was cancelled.
+  awaited: Map<TransferId, Attempt> = Map(),
+  due_retries: Deque<Attempt> = Deque(),  // For this step's failures, in the order they came.
+  has_lost_request: Bool = false,         // Whether one didn't complete, and won't be tried again.
   begun: ProofOnly<List<Begun>> = proof_only([]),
 
   // How it will end, unless something stops it.
@@ -34,7 +38,7 @@ pub type Run {
   claim if @phase is :in_stage | :closing { @held_count >= @devices.size }
 
   claim if @phase is :ended { @awaited.is_empty() }
-  claim if @has_lost_transfer { @outcome is not :completed }
+  claim if @has_lost_request { @outcome is not :completed }
 
   // Once it has stopped, it stays stopped, and keeps that cause.
   claim every method { old @outcome is :completed or @outcome == old @outcome }
@@ -49,7 +53,14 @@ pub fn Run.new(number: Int, take procedure: Procedure) -> Run {
 
 pub fn Run.has_ended(self) -> Bool { @phase is :ended }
 pub fn Run.has_pending(self) -> Bool { not @awaited.is_empty() }
+pub fn Run.has_retries_due(self) -> Bool { not @due_retries.is_empty() }
 fn Run.has_stopped(self) -> Bool { @outcome is not :completed }
+
+// Returns the requests that it's working on.
+fn Run.actions(self) -> [Action] {
+  if @phase is :closing { return @procedure.closing }
+  if @procedure.stages[@finished_stages] is :requests(actions) { actions } else { [] }
+}
 
 // Returns the tick on which its pause is over. It's none if it isn't pausing, or if the clock can't
 // count that far.
@@ -65,22 +76,45 @@ pub fn Run.stop(edit self, cause: Outcome) {
 }
 
 // Takes note that a transfer has ended, if it's one of this procedure's.
-pub fn Run.note_ending(edit self, device: DeviceId, transfer: TransferId, how: benchbus.Outcome) {
+pub fn Run.note_ending<W: Wire + Owned>(
+  edit self,
+  device: DeviceId,
+  transfer: TransferId,
+  how: benchbus.Outcome,
+  bus: Bus<W>,
+) {
   claim every id: TransferId {
     @awaited.has(id) == (id != transfer and (old @awaited).has(id))
   }
 
-  claim @has_lost_transfer
-    == (old @has_lost_transfer or ((old @awaited).has(transfer) and how is not :completed))
+  claim (@has_lost_request or @has_retries_due())
+    == (old @has_lost_request
+      or (old self).has_retries_due()
+      or ((old @awaited).has(transfer) and how is not :completed))
 
-  if not @awaited.swap_remove(transfer) { return }
+  attempt = @awaited.swap_remove(transfer) else return
   match how {
-    :completed => return
-    :failed(fault) => @stop(:failed(device, fault))
-    :cancelled(_) => @stop(:removed(device))
+    :completed => {}
+    :failed(_) if @can_retry(attempt, transfer, bus) =>
+      @due_retries.push_back(Attempt { ..attempt, retries_used: attempt.retries_used + 1 })
+    :failed(fault) => @lose_request(:failed(device, fault))
+    :cancelled(_) => @lose_request(:removed(device))
   }
+}
 
-  @has_lost_transfer = true
+// A switch or a stir goes to a setting, so repeating it does no harm. But a dose adds to whatever
+// the failed one gave, and the bus can't know how much that was unless the pump never started.
+fn Run.can_retry<W: Wire + Owned>(self, attempt: Attempt, failed: TransferId, bus: Bus<W>) -> Bool {
+  (device, request) = @actions()[attempt.index]
+  attempt.retries_used < @procedure.retries and match request {
+    :dose(_) => bus.was_turned_away(device, failed)
+    :switch(_) | :stir(_) => true
+  }
+}
+
+fn Run.lose_request(edit self, cause: Outcome) {
+  @stop(cause)
+  @has_lost_request = true
 }
 
 // Goes as far as it can. That's one stage at most, since each takes at least a tick.
@@ -95,6 +129,7 @@ pub fn Run.advance<W: Wire + Owned>(edit self, edit bus: Bus<W>, reservations: R
     }
   }
 
+  @retry(edit bus)
   if @has_pending() { return }
   match @phase {
     :waiting => if @has_stopped() {
@@ -137,9 +172,7 @@ fn Run.begin_stage<W: Wire + Owned>(edit self, edit bus: Bus<W>) {
     proof_only(@begun + [beginning(actions_of(@procedure.stages.get(@finished_stages)), bus)])
   @phase = :in_stage
   @stage_began = bus.now()
-  if @procedure.stages[@finished_stages] is :requests(actions) {
-    queue(actions, edit bus, edit @awaited)
-  }
+  @queue_all(edit bus)
 }
 
 fn Run.leave_stage<W: Wire + Owned>(edit self, edit bus: Bus<W>) {
@@ -149,25 +182,37 @@ fn Run.leave_stage<W: Wire + Owned>(edit self, edit bus: Bus<W>) {
   claim @has_queued(old self, old bus, bus) and @is_on_course(bus.transfers(), bus.now())
 
   is_finished = match @procedure.stages[@finished_stages] {
-    :requests(_) => not @has_lost_transfer
+    :requests(_) => not @has_lost_request
     :pause(ticks) => bus.now() - @stage_began >= ticks
   }
 
   if is_finished { @finished_stages += 1 }
   if @has_stopped() or @finished_stages == @procedure.stages.size {
     @begun = proof_only(@begun + [beginning(@procedure.closing, bus)])
-    queue(@procedure.closing, edit bus, edit @awaited)
-    @phase = if @awaited.is_empty() { :ended } else { :closing }
+    @phase = :closing
+    @queue_all(edit bus)
+    if not @has_pending() { @phase = :ended }
   } else if is_finished {
     @begin_stage(edit bus)
   }
 }
 
-// A device can only be missing in the closing, since its removal stops the procedure.
-fn queue<W: Wire + Owned>(actions: [Action], edit bus: Bus<W>, edit awaited: Set<TransferId>) {
+// It may have stopped since a failure was noted, so this is where a stage's retries are dropped.
+fn Run.retry<W: Wire + Owned>(edit self, edit bus: Bus<W>) {
+  while @due_retries.pop_front() is some(attempt) {
+    if @has_stopped() and @phase is not :closing {
+      @has_lost_request = true
+    } else {
+      @queue(attempt, edit bus)
+    }
+  }
+}
+
+fn Run.queue_all<W: Wire + Owned>(edit self, edit bus: Bus<W>) {
   spec before = (old bus).transfers()
+  spec actions = (old self).actions()
   claim bus.has_only_accepted(old bus)
-    and awaits_the_new(old awaited, awaited, before, bus.transfers())
+    and awaits_the_new(old @awaited, @awaited, before, bus.transfers())
   claim every n in before.size..bus.transfers().size {
     has_device(actions, bus.transfers()[n].device)
   }
@@ -183,9 +228,9 @@ fn queue<W: Wire + Owned>(actions: [Action], edit bus: Bus<W>, edit awaited: Set
     }
   }
 
-  for at, (device, request) in actions {
+  for index in 0..@actions().size {
     invariant if are_present {
-      bus.transfers().size == before.size + at and every n in 0..at {
+      bus.transfers().size == before.size + index and every n in 0..index {
         entry = bus.transfers()[before.size + n]
         entry.device == actions[n].0
           and (old bus).command_for(actions[n].0, actions[n].1) == entry.command
@@ -193,13 +238,19 @@ fn queue<W: Wire + Owned>(actions: [Action], edit bus: Bus<W>, edit awaited: Set
     }
 
     invariant bus.has_only_accepted(old bus)
-      and awaits_the_new(old awaited, awaited, before, bus.transfers())
+      and awaits_the_new(old @awaited, @awaited, before, bus.transfers())
     invariant every n in before.size..bus.transfers().size {
       has_device(actions, bus.transfers()[n].device)
     }
 
-    if not bus.is_present(device) { continue }
-    transfer = bus.submit(device, request) catch _ { panic("its driver accepted this before") }
-    awaited.add(transfer)
+    @queue(Attempt { index }, edit bus)
   }
+}
+
+// A device can only be missing in the closing, since its removal stops the procedure.
+fn Run.queue<W: Wire + Owned>(edit self, attempt: Attempt, edit bus: Bus<W>) {
+  (device, request) = @actions()[attempt.index]
+  if not bus.is_present(device) { return }
+  transfer = bus.submit(device, request) catch _ { panic("its driver accepted this before") }
+  @awaited[transfer] = attempt
 }

@@ -8,7 +8,7 @@ fn Run.drive(edit self, edit bus: Bus<Bench>, until: Int = 100) {
   while bus.now() < until and not @has_ended() {
     bus.step()
     while bus.next_event() is some(event) {
-      if event is :ended(device, transfer, how) { @note_ending(device, transfer, how) }
+      if event is :ended(device, transfer, how) { @note_ending(device, transfer, how, bus) }
     }
 
     @advance(edit bus, reservations)

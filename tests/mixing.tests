@@ -7,11 +7,14 @@ import ../procedure { Procedure }
 
 pub data Kit<T: Plain> { valve: T, water: T, dye: T, stirrer: T }
 
-pub fn mixing_bus(number: u16 = 0) -> (Bus<Bench>, Kit<PartId>, Kit<DeviceId>) {
+pub fn mixing_bus(
+  number: u16 = 0,
+  water_microliters: u32 = 1_000_000,
+) -> (Bus<Bench>, Kit<PartId>, Kit<DeviceId>) {
   var bench = Bench(4, number: number)
   parts = Kit {
     valve: bench.plug_new(catalog.valve(1, 6), root, 0),
-    water: bench.plug_new(catalog.pump(2, 1_000_000), root, 1),
+    water: bench.plug_new(catalog.pump(2, water_microliters), root, 1),
     dye: bench.plug_new(catalog.syringe_pump(3, 1_000_000), root, 2),
     stirrer: bench.plug_new(catalog.stirrer(4), root, 3),
   }
@@ -26,7 +29,7 @@ pub fn kit_of(ids: [DeviceId]) -> Kit<DeviceId> {
   Kit { valve, water, dye, stirrer }
 }
 
-pub fn mix(ids: Kit<DeviceId>, dye_microliters: u32 = 50) -> Procedure {
+pub fn mix(ids: Kit<DeviceId>, dye_microliters: u32 = 50, retries: u8 = 0) -> Procedure {
   Procedure {
     stages: [
       :requests([(ids.valve, :switch(2))]),
@@ -35,5 +38,6 @@ pub fn mix(ids: Kit<DeviceId>, dye_microliters: u32 = 50) -> Procedure {
       :pause(10),
     ],
     closing: [(ids.stirrer, :stir(0)), (ids.valve, :switch(0))],
+    retries,
   }
 }

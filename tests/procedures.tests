@@ -8,8 +8,8 @@ import ./mixing { Kit, kit_of, mix, mixing_bus }
 
 type Lab { runner: Runner<Bench>, parts: Kit<PartId>, ids: Kit<DeviceId> }
 
-fn Lab.new(number: u16 = 0) -> Lab {
-  (bus, parts, ids) = mixing_bus(number)
+fn Lab.new(number: u16 = 0, water_microliters: u32 = 1_000_000) -> Lab {
+  (bus, parts, ids) = mixing_bus(number, water_microliters)
   var lab = Lab { runner: Runner.new(bus), parts, ids }
   _ = lab.read_events()
   lab
@@ -272,4 +272,107 @@ test "an id from another bench aborts nothing" {
   foreign = there.runner.start(mix(there.ids))
   expect id != foreign and here.runner.abort(foreign) fails :other_bench
   expect here.run_to(50).last() == "36: procedure 0 on bench 2 completed with 4"
+}
+
+fn Lab.jam(edit self, part: PartId) { @runner.bench().set_jammed(part, true) }
+fn Lab.free(edit self, part: PartId) { @runner.bench().set_jammed(part, false) }
+
+// Returns the log of a device's transfers that fail on these ticks because it's jammed.
+fn jams(name: Str, ticks: [Int]) -> List<Text> {
+  ticks.map(tick => "{tick}: {name} failed(the device is jammed)")
+}
+
+test "a procedure that needed retries can complete" {
+  var lab = Lab()
+  lab.jam(lab.parts.valve)
+  _ = lab.runner.start(mix(lab.ids, retries: 2))
+  expect lab.run_to(3) == jams("valve", [2, 3])
+  lab.free(lab.parts.valve)
+  expect lab.run_to(8) == ["8: valve completed"]
+  expect lab.run_to(50).last() == "38: procedure 0 completed with 4"
+  expect lab.runner.accepted_count() == 8
+}
+
+test "a failure with no retry left stops the procedure, and the closing has its own retries" {
+  var lab = Lab()
+  lab.jam(lab.parts.valve)
+  _ = lab.runner.start(mix(lab.ids, retries: 2))
+  expect lab.run_to(5) == jams("valve", [2, 3, 4, 5])
+  expect lab.run_to(50) == [
+    "6: stirrer completed",
+    "6: valve failed(the device is jammed)",
+    "7: valve failed(the device is jammed)",
+    "7: procedure 0 failed(valve, jammed) with 0",
+  ]
+  expect lab.runner.accepted_count() == 7 and lab.dispensed() == (0, 0)
+}
+
+test "a procedure has no retries unless it gives some" {
+  var lab = Lab()
+  lab.jam(lab.parts.valve)
+  Procedure { stages, closing, .. } = mix(lab.ids)
+  _ = lab.runner.start(Procedure { stages, closing })
+  expect lab.run_to(50).last() == "4: procedure 0 failed(valve, jammed) with 0"
+  expect lab.runner.accepted_count() == 3
+}
+
+test "a retry doesn't wait for the stage's other transfers" {
+  var lab = Lab()
+  lab.jam(lab.parts.water)
+  _ = lab.runner.start(mix(lab.ids, retries: 2))
+  expect lab.run_to(8) == ["6: valve completed"] + jams("water", [7, 8])
+  lab.free(lab.parts.water)
+  expect lab.run_to(19) == ["12: dye completed", "19: water completed"]
+  expect lab.run_to(50).last() == "38: procedure 0 completed with 4"
+  expect lab.runner.accepted_count() == 8 and lab.dispensed() == (500, 50)
+}
+
+test "a stir that jams while it runs is retried" {
+  var lab = Lab()
+  _ = lab.runner.start(mix(lab.ids, retries: 2))
+  lab.run_to(19)
+  lab.jam(lab.parts.stirrer)
+  expect lab.run_to(20).is_empty()
+  lab.free(lab.parts.stirrer)
+  expect lab.run_to(25) == jams("stirrer", [21]) + ["25: stirrer completed"]
+  expect lab.run_to(50).last() == "40: procedure 0 completed with 4"
+  expect lab.runner.accepted_count() == 7
+}
+
+test "a dose that the supply can't cover uses up its retries" {
+  var lab = Lab(water_microliters: 300)
+  _ = lab.runner.start(mix(lab.ids, retries: 2))
+  lab.run_to(6)
+  expect lab.run_to(12) == [
+    "7: water failed(the pump has too little liquid left)",
+    "8: water failed(the pump has too little liquid left)",
+    "9: water failed(the pump has too little liquid left)",
+    "12: dye completed",
+  ]
+  expect lab.run_to(50).last() == "17: procedure 0 failed(water, empty) with 1"
+  expect lab.runner.accepted_count() == 7
+}
+
+test "an abort ends a stage's retries, but not the closing's" {
+  var lab = Lab()
+  lab.jam(lab.parts.stirrer)
+  id = lab.runner.start(mix(lab.ids, retries: 255))
+  lab.run_to(17)
+  expect lab.run_to(20) == jams("stirrer", [18, 19, 20])
+  lab.runner.abort(id)
+  expect lab.run_to(23) == jams("stirrer", [21, 22, 23])
+  lab.free(lab.parts.stirrer)
+  expect lab.run_to(50)
+    == ["25: stirrer completed", "26: valve completed", "26: procedure 0 aborted with 2"]
+  expect lab.runner.accepted_count() == 11 and lab.is_safe()
+}
+
+test "a dose that jams while it runs isn't retried, since some of it has been given" {
+  var lab = Lab()
+  _ = lab.runner.start(mix(lab.ids, retries: 2))
+  lab.run_to(11)
+  lab.jam(lab.parts.water)
+  lab.free(lab.parts.water)
+  expect lab.run_to(50).last() == "22: procedure 0 failed(water, jammed) with 1"
+  expect lab.dispensed() == (200, 50) and lab.is_safe() and lab.runner.accepted_count() == 5
 }

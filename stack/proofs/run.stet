@@ -34,8 +34,8 @@ spec fn Run.has_queued<W: Wire + Owned>(self, earlier: Run, before: Bus<W>, afte
 }
 
 spec fn awaits_the_new(
-  earlier: Set<TransferId>,
-  awaited: Set<TransferId>,
+  earlier: Map<TransferId, Attempt>,
+  awaited: Map<TransferId, Attempt>,
   before: [Entry],
   after: [Entry],
 ) -> Bool {
@@ -86,7 +86,7 @@ spec fn Run.counts_truly(self, transfers: [Entry], now: Int) -> Bool {
 spec fn Run.is_watching(self, actions: [Action], transfers: [Entry]) -> Bool {
   @begun.size == @finished_stages + 1
     and @begun[@finished_stages].has_queued(actions, transfers)
-    and (@has_lost_transfer or every id: TransferId {
+    and (@has_lost_request or every id: TransferId {
       if @begun[@finished_stages].lacks(id, transfers) { @awaited.has(id) }
     })
 }
