@@ -18,6 +18,7 @@ type Shaky {
   chance: F64,
   places: List<(PartId, PartId, u8)>,  // A part, its hub and its port.
   commands: List<(Address, Command)> = [],
+  was_turned_away: Map<Address, Bool> = Map(),  // Whether the latest `start` was heard to fail.
 }
 
 fn Shaky.new(seed: Int, chance: F64) -> Shaky {
@@ -57,7 +58,9 @@ Shaky is Wire {
     @commands.push((address, command))
     @shake()
     reply = @bench.start(address, command)
-    if @rng.chance(@chance) { none } else { reply }
+    heard = if @rng.chance(@chance) { none } else { reply }
+    @was_turned_away[address] = heard is some(:fault(_))
+    heard
   }
 
   fn collect(edit self, address: Address) -> FinalReply? {
@@ -69,6 +72,9 @@ Shaky is Wire {
 
 type Begun { tick: Int, transfers: List<TransferId> }
 
+// What came of a failure.
+type Fate = undecided | retried | retried_in_closing | out_of_retries | maybe_given | too_late
+
 type Job {
   id: ProcedureId,
   plan: Procedure,
@@ -76,6 +82,7 @@ type Job {
   closing: List<TransferId>? = none,
   closing_began: Int? = none,
   causes: List<Outcome> = [],
+  failures: List<(Action, Fate)> = [],
   has_ended: Bool = false,
 }
 
@@ -91,10 +98,16 @@ fn Job.transfers(self) -> List<TransferId> {
   @stages.flat_map(stage => stage.transfers) + (@closing else [])
 }
 
+// Returns the transfers of the stage or the closing that it's in, retries and all.
+fn Job.latest_transfers(self) -> List<TransferId> {
+  @closing else @stages[@stages.size - 1].transfers
+}
+
 type Model {
   bus: Bus<Shaky>,
   jobs: List<Job> = [],
   pending: Map<TransferId, DeviceId> = Map(),
+  actions: List<Action> = [],  // By transfer.
   completed: Set<TransferId> = Set(),
   events: Deque<Text> = Deque(),
 }
@@ -102,6 +115,7 @@ type Model {
 fn Model.submit(edit self, action: Action) -> TransferId {
   transfer = @bus.submit(action.0, action.1) catch _ { panic("the request is a good one") }
   @pending[transfer] = action.0
+  @actions.push(action)
   transfer
 }
 
@@ -109,11 +123,17 @@ fn is_named(jobs: [Job], device: DeviceId) -> Bool {
   jobs.any(job => not job.has_ended and job.devices().has(device))
 }
 
+fn Model.tries(self, action: Action, transfers: [TransferId]) -> List<TransferId> {
+  transfers.filter(transfer => @actions[Int(transfer)] == action)
+}
+
 fn Model.finished_stages(self, job: Job) -> Size {
   var count = 0
   for n, begun in job.stages {
     count += Int(match job.plan.stages[n] {
-      :requests(_) => begun.transfers.all(transfer => @completed.has(transfer))
+      :requests(actions) => actions.all(
+        action => @tries(action, begun.transfers).any(transfer => @completed.has(transfer))
+      )
       :pause(ticks) => begun.tick + ticks <= (job.closing_began else @bus.now())
     })
   }
@@ -125,6 +145,7 @@ fn Model.step(edit self) {
   @bus.step()
   @take_events()
   for n in 0..@jobs.size {
+    @retry(n)
     while not @jobs[n].has_ended and @move_on(n) {}
   }
 }
@@ -137,13 +158,46 @@ fn Model.take_events(edit self) {
       if outcome is :completed { @completed.add(transfer) }
     }
 
-    for edit job in @jobs {
+    for n in 0..@jobs.size {
       match event {
-        :ended(id, transfer, :failed(fault)) if job.transfers().has(transfer) =>
-          job.causes.push(:failed(id, fault))
-        :removed(id) if job.devices().has(id) => job.causes.push(:removed(id))
+        :ended(id, transfer, :failed(fault)) if @jobs[n].transfers().has(transfer) => {
+          action = @actions[Int(transfer)]
+          fate = @fate_of(action, @jobs[n])
+          @jobs[n].failures.push((action, fate))
+          if fate is not :undecided { @jobs[n].causes.push(:failed(id, fault)) }
+        }
+        :removed(id) if @jobs[n].devices().has(id) => @jobs[n].causes.push(:removed(id))
         else => {}
       }
+    }
+  }
+}
+
+fn Model.fate_of(self, failed: Action, job: Job) -> Fate {
+  if @tries(failed, job.latest_transfers()).size > job.plan.retries { return :out_of_retries }
+  if failed.1 is :dose(_) and not @bus.bench.was_turned_away[failed.0.address] {
+    return :maybe_given
+  }
+
+  :undecided
+}
+
+fn Model.retry(edit self, n: Int) {
+  for at, (action, fate) in copy @jobs[n].failures {
+    if fate is not :undecided { continue }
+    if @jobs[n].closing is none and not @jobs[n].causes.is_empty() {
+      @jobs[n].failures[at].1 = :too_late
+      continue
+    }
+
+    transfer = @submit(action)
+    edit job = @jobs[n]
+    if edit job.closing is some(transfers) {
+      transfers.push(transfer)
+      job.failures[at].1 = :retried_in_closing
+    } else {
+      job.stages[job.stages.size - 1].transfers.push(transfer)
+      job.failures[at].1 = :retried
     }
   }
 }
@@ -176,7 +230,7 @@ fn Model.move_on(edit self, n: Int) -> Bool {
   true
 }
 
-type Pair { real: Runner<Shaky>, model: Model, rng: random.Rng }
+type Pair { real: Runner<Shaky>, model: Model, rng: random.Rng, has_retries: Bool }
 
 // Returns good requests for so many different instruments, or for all if there are fewer.
 fn Pair.any_actions(edit self, count: Int) -> List<Action> {
@@ -203,7 +257,8 @@ fn Pair.start(edit self) {
   }
 
   @rng.shuffle(edit stages)
-  plan = Procedure { stages, closing: @any_actions(@rng.below(3)) }
+  var plan = Procedure { stages, closing: @any_actions(@rng.below(3)) }
+  if @has_retries { plan.retries = u8(@rng.below(5)) }
   @model.jobs.push(Job { id: @real.start(plan), plan })
 }
 
@@ -240,11 +295,12 @@ fn Pair.read_event(edit self) -> Bool {
   expected is not none
 }
 
-fn compare(seed: Int, chance: F64, ticks: Int) -> List<Job> {
+fn compare(seed: Int, chance: F64, ticks: Int, has_retries: Bool = false) -> List<Job> {
   var pair = Pair {
     real: Runner.new(Bus.new(Shaky(seed, chance))),
     model: Model { bus: Bus.new(Shaky(seed, chance)) },
     rng: random.new(seed + 1),
+    has_retries,
   }
 
   pair.model.take_events()
@@ -280,4 +336,23 @@ test "a runner agrees with the model through long sessions, which meet every end
     expect causes.count(cause => cause is :aborted) >= 10
     expect causes.count(cause => cause is :removed(_)) >= 10
   }
+}
+
+test "a runner agrees with the model when procedures have retries" (seed: u32) {
+  _ = compare(seed, 0.06, 60, has_retries: true)
+}
+
+test "long sessions with retries agree too, and meet all that can come of a failure" {
+  var jobs = List<Job>()
+  for seed in 0..32 {
+    jobs += compare(seed, [0.005, 0.02, 0.05, 0.1][seed % 4], 1000, has_retries: true)
+  }
+
+  expect jobs.count(job => job.causes.is_empty() and not job.failures.is_empty()) >= 10
+  failures = jobs.flat_map(job => job.failures)
+  for fate in Fate.all.filter(fate => fate is not :undecided) {
+    expect failures.count(failure => failure.1 == fate) >= 10
+  }
+
+  expect failures.count(((action, fate)) => action.1 is :dose(_) and fate is :retried) >= 10
 }
