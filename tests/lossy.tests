@@ -3,7 +3,9 @@
 import benchbus { Bus, Outcome }
 import ../bench { Bench, PartId, root }
 import ../catalog
+import ../procedure { Procedure, Stage }
 import ../protocol { Address, Command, FinalReply, RootHub, Socket, StartReply, Wire }
+import ../runner { Runner }
 import ./helpers { by_serial, drain }
 
 type Fate = delivered | call_lost | reply_lost
@@ -86,4 +88,54 @@ test "whatever is lost, each outcome is true and no dose is given twice" (fates:
     <= fates.count(fate => fate is not :delivered)
   bus.bench.fates.clear()
   expect run_doses(edit bus, [5]) == [Outcome.completed] and bus.bench.dispensed() == total + 5
+}
+
+// Runs a procedure with a stage for each dose and one more dose in its closing. The pump is jammed
+// on each tick for which `jams` is true. Returns how it ended, and what the pump gave in the end.
+fn run_procedure(
+  fates: [Fate],
+  jams: [Bool],
+  volumes: [u32],
+  closing: u32,
+  retries: u8,
+) -> (procedure.Outcome, Int) {
+  bus = Bus.new(Lossy(fates))
+  pump = by_serial(bus, 1)
+  var lab = Runner.new(bus), outcomes = List<procedure.Outcome>()
+  stages = volumes.map(microliters => Stage.requests([(pump, :dose(microliters))]))
+  _ = lab.start(Procedure { stages, closing: [(pump, :dose(closing))], retries })
+  for is_jammed in jams + [false] {
+    edit wire = lab.bench()
+    wire.bench.set_jammed(wire.pump, is_jammed)
+    lab.step()
+  }
+
+  lab.run_until_idle()
+  for _ in 0..200 { lab.step() }
+  while lab.next_event() is some(event) {
+    if event is :procedure_ended(report) { outcomes.push(report.outcome) }
+  }
+
+  expect outcomes.size == 1
+  (outcomes[0], lab.bench().dispensed())
+}
+
+test "a dose that goes unanswered isn't retried, but the next is while the pump is busy" {
+  (outcome, given) = run_procedure([:reply_lost], [], [500], 7, retries: 255)
+  expect outcome is :failed(_, :no_answer) and given == 507
+
+  // The closing's dose meets the first one, and has no more retries than the procedure gives.
+  expect run_procedure([:reply_lost], [], [500], 7, retries: 2).1 == 500
+}
+
+test "whatever is lost or jams, retries never give more than a procedure asks for" (
+  fates: List<Fate>,
+  jams: List<Bool>,
+  retries: u8,
+) {
+  (outcome, given) = run_procedure(fates, jams, [150, 1, 200], 120, retries)
+  expect given <= 471 and (outcome is not :completed or given == 471)
+
+  (outcome_of_one, given_by_one) = run_procedure(fates, jams, [150], 0, retries)
+  expect given_by_one <= 150 and (outcome_of_one is not :completed or given_by_one == 150)
 }

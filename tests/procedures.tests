@@ -376,3 +376,84 @@ test "a dose that jams while it runs isn't retried, since some of it has been gi
   expect lab.run_to(50).last() == "22: procedure 0 failed(water, jammed) with 1"
   expect lab.dispensed() == (200, 50) and lab.is_safe() and lab.runner.accepted_count() == 5
 }
+
+test "a closing dose is only retried if the pump never started it" {
+  var lab = Lab()
+  flush = Procedure {
+    stages: [:requests([(lab.ids.valve, :switch(1))])],
+    closing: [(lab.ids.water, :dose(500))],
+    retries: 255,
+  }
+
+  lab.jam(lab.parts.water)
+  _ = lab.runner.start(flush)
+  expect lab.run_to(6) == ["4: valve completed"] + jams("water", [5, 6])
+  lab.free(lab.parts.water)
+  lab.run_to(9)
+  lab.jam(lab.parts.water)
+  lab.free(lab.parts.water)
+  expect lab.run_to(50) == jams("water", [17]) + ["17: procedure 0 failed(water, jammed) with 1"]
+  expect lab.dispensed() == (100, 0)
+}
+
+test "retries go in the order of their failures, and not of their requests" {
+  var lab = Lab()
+  Kit { valve, stirrer, .. } = lab.ids
+  lab.jam(lab.parts.valve)
+  stage = procedure.Stage.requests([(valve, :switch(1)), (stirrer, :stir(100))])
+  _ = lab.runner.start(Procedure { stages: [stage], retries: 3 })
+  expect lab.run_to(2) == jams("valve", [2])
+
+  // The stir jams after it has started, so its turn on tick 3 was booked before the valve's.
+  lab.jam(lab.parts.stirrer)
+  expect lab.run_to(4) == [3, 4].flat_map(tick => jams("stirrer", [tick]) + jams("valve", [tick]))
+}
+
+test "a retry that's due is dropped if another failure stops the procedure on that step" {
+  var lab = Lab()
+  Kit { valve, water, .. } = lab.ids
+  stage = procedure.Stage.requests([(valve, :switch(1)), (water, :dose(100))])
+  _ = lab.runner.start(Procedure { stages: [stage], retries: 255 })
+  lab.run_to(2)
+  for part in [lab.parts.valve, lab.parts.water] { lab.jam(part) }
+  expect lab.run_to(50)
+    == jams("valve", [4]) + jams("water", [4]) + ["4: procedure 0 failed(water, jammed) with 0"]
+}
+
+test "a retry that's already queued runs to its end, and can finish its stage" {
+  var lab = Lab()
+  lab.jam(lab.parts.valve)
+  id = lab.runner.start(mix(lab.ids, retries: 2))
+  lab.run_to(2)
+  lab.free(lab.parts.valve)
+  lab.runner.abort(id)
+  expect lab.run_to(7) == ["7: valve completed"]
+  expect lab.run_to(50).last() == "12: procedure 0 aborted with 1"
+  expect lab.dispensed() == (0, 0) and lab.is_safe()
+}
+
+test "a removal ends a closing request's retries" {
+  var lab = Lab()
+  lab.jam(lab.parts.valve)
+  _ = lab.runner.start(mix(lab.ids, retries: 2))
+  lab.run_to(5)
+  lab.runner.bench().unplug(lab.parts.valve)
+  lab.runner.bench().plug(lab.parts.valve, root, 0)
+  expect lab.run_to(50) == [
+    "6: valve cancelled(unsent)",
+    "6: valve removed",
+    "6: stirrer completed",
+    "6: procedure 0 failed(valve, jammed) with 0",
+  ]
+  expect lab.runner.accepted_count() == 6
+}
+
+test "each request gets every one of its retries, and a plain request gets none" {
+  retries: u8 = each(0, 1, 254, 255)
+  var lab = Lab()
+  lab.jam(lab.parts.valve)
+  _ = lab.runner.submit(lab.ids.valve, :switch(1))
+  _ = lab.runner.start(mix(lab.ids, retries: retries))
+  failures = lab.run_to(600).count(line => line.contains("valve failed"))
+  expect failures == 1 + 2 * (Int(retries) + 1) and lab.runner.procedure_count() == 0
+}
