@@ -152,8 +152,40 @@ fn width_cost() {
   insist(wide <= narrow * 10, "a wide procedure doesn't slow the steps that it waits through")
 }
 
+// Returns the best time for each request, when all those in a stage and a closing use 255 retries.
+fn retrying_time(width: Int) -> Duration {
+  var best = 1h
+  for _ in 0..3 {
+    var lab = Lab(200)
+    for part in lab.parts { lab.runner.bench().set_jammed(part, true) }
+    doses: List<Action> = lab.ids.chunks(4).map(kit => (kit[1], :dose(500)))
+    stage = copy doses[..width]
+
+    started = Clock.monotonic()
+    _ = lab.runner.start(Procedure { stages: [:requests(stage)], closing: stage, retries: 255 })
+    while lab.runner.procedure_count() > 0 {
+      lab.runner.step()
+      while lab.runner.next_event() is not none {}
+    }
+
+    best = min(best, Clock.monotonic() - started)
+    insist(lab.runner.accepted_count() == 2 * 256 * width, "each request gets just its retries")
+  }
+
+  best / width
+}
+
+// If each retry looked through the stage's other requests, it would take 100 times as long.
+fn retry_cost() {
+  narrow = retrying_time(100)
+  wide = retrying_time(10_000)
+  Console.print("512 tries on a jammed pump: {narrow} as one of 100, {wide} as one of 10000")
+  insist(wide <= narrow * 10, "a wide stage doesn't slow its retries")
+}
+
 fn main() {
   whole_day()
   bystander_cost()
   width_cost()
+  retry_cost()
 }
