@@ -428,6 +428,10 @@ internal fn Bus.has_pending(self, id: DeviceId) -> Bool {
 // Whether a transfer failed before its device began any of it. Only a device's latest is
 // remembered.
 internal fn Bus.was_turned_away(self, id: DeviceId, transfer: TransferId) -> Bool {
+  claim if result {
+    @transfers().get(Int(transfer)) is some(entry) and entry.was_turned_away
+  }
+
   @devices.get(id) is some(device) and device.queue.turned_away == transfer
 }
 

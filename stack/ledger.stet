@@ -15,10 +15,11 @@ import ./queue { Ending, Outcome, Transfer, TransferId }
 pub spec data Entry {
   device: DeviceId,
   command: Command,
-  receivers: [Int] = [],       // Each time that it was sent, the arrival that had the address then.
+  receivers: [Int] = [],  // Each time that it was sent, the arrival that had the address then.
   answer: FinalReply? = none,  // How the device said that it had gone.
-  met_silence: Bool = false,   // Whether a `start` or `collect` for it returned none.
-  outcome: Outcome? = none,    // How the stack says that it ended.
+  met_silence: Bool = false,  // Whether a `start` or `collect` for it returned none.
+  was_turned_away: Bool = false,  // Whether its `start` got a fault other than `no_answer`.
+  outcome: Outcome? = none,  // How the stack says that it ended.
 }
 
 pub spec fn Entry.is_cancelled(self) -> Bool { @outcome is some(:cancelled(_)) }
@@ -30,6 +31,7 @@ pub spec data Line {
   is_sent: Bool = false,  // These three are about the first transfer.
   answer: FinalReply? = none,
   met_silence: Bool = false,
+  turned_away: TransferId? = none,  // The latest that was, even for an earlier arrival.
 }
 
 // Arrivals are counted from the wire's side. The root hub is the first.
@@ -63,6 +65,12 @@ pub type Ledger { pages: ProofOnly<Pages> }
     }
   }
   claim every address: Address { @pages.is_in_order(address) }
+
+  claim every address: Address {
+    if @pages.line(address).turned_away is some(id) {
+      @pages.entries.get(Int(id)) is some(entry) and entry.was_turned_away
+    }
+  }
 
 // Whether an outcome is the truth about a transfer.
 pub spec fn is_true(
@@ -166,10 +174,16 @@ pub inline fn Ledger.assign<W: Wire>(
   socket: Socket,
   address: Address,
 ) -> Bool {
+  spec before = (old self).line(address)
   proved require @can_assign(address)
   claim @entries() == (old self).entries() and @same_lines_except(old self, address)
   claim @line(address)
-    == if result { Line { arrival: (old self).arrivals() } } else { (old self).line(address) }
+    == if result {
+      Line { arrival: (old self).arrivals(), turned_away: before.turned_away }
+    } else {
+      before
+    }
+
   claim @arrivals() == (old self).arrivals() + Int(result)
 
   mark(:calling)
@@ -179,7 +193,10 @@ pub inline fn Ledger.assign<W: Wire>(
   @pages = proof_only(
     Pages {
       ..@pages,
-      lines: @pages.lines.with_entry(address, Line { arrival: @pages.arrivals }),
+      lines: @pages.lines.with_entry(address, Line {
+        arrival: @pages.arrivals,
+        turned_away: before.turned_away,
+      }),
       arrivals: @pages.arrivals + 1,
     }
   )
@@ -200,13 +217,22 @@ pub inline fn Ledger.start<W: Wire>(
     is_sent: true,
     answer: if result is some(:fault(fault)) { some(FinalReply.fault(fault)) } else { none },
     met_silence: result is none,
+    turned_away: if result is some(:fault(fault)) and fault is not :no_answer {
+      some(before.waiting[0].id)
+    } else {
+      before.turned_away
+    },
   }
 
   mark(:calling)
   reply = wire.start(address, command)
   mark(:called)
   @note_sent(address)
-  if reply is some(:fault(fault)) { @note_answer(address, :fault(fault)) }
+  if reply is some(:fault(fault)) {
+    @note_answer(address, :fault(fault))
+    if fault is not :no_answer { @note_turned_away(address) }
+  }
+
   if reply is none { @note_silence(address) }
   reply
 }
@@ -257,13 +283,13 @@ pub inline fn Ledger.end(edit self, address: Address, ending: Ending) {
   proved require before.waiting.size > 0 and before.waiting[0].id == ending.transfer
   proved require is_true(ending.outcome, before.is_sent, before.answer, before.met_silence)
   claim @follows(old self, address, ending)
-  claim @line(address) == Line { arrival: before.arrival, waiting: before.waiting[1..] }
+  claim @line(address) == before.without_first()
 
   @pages = proof_only(
     @pages.with_first(
       address,
       Entry { ..@pages.first(address), outcome: ending.outcome },
-      Line { arrival: before.arrival, waiting: before.waiting[1..] },
+      before.without_first(),
     )
   )
 }
@@ -315,6 +341,21 @@ inline fn Ledger.note_silence(edit self, address: Address) {
   )
 }
 
+inline fn Ledger.note_turned_away(edit self, address: Address) {
+  spec before = (old self).line(address)
+  proved require before.is_sent and before.waiting.size > 0
+  claim @follows(old self, address, none)
+    and @line(address) == Line { ..before, turned_away: before.waiting[0].id }
+
+  @pages = proof_only(
+    @pages.with_first(
+      address,
+      Entry { ..@pages.first(address), was_turned_away: true },
+      Line { ..before, turned_away: before.waiting[0].id },
+    )
+  )
+}
+
 pub spec fn Ledger.same_lines_except(self, earlier: Ledger, changed: Address) -> Bool {
   @bench_number() == earlier.bench_number() and every address: Address {
     address == changed or @line(address) == earlier.line(address)
@@ -341,6 +382,7 @@ pub spec fn Ledger.extends(self, earlier: Ledger) -> Bool {
     entry.device == was.device
       and entry.command == was.command
       and entry.receivers.size >= was.receivers.size
+      and (entry.was_turned_away or not was.was_turned_away)
       and (was.outcome is none or entry.outcome == was.outcome)
   }
 }
@@ -365,6 +407,12 @@ pub spec fn Ledger.follows(self, earlier: Ledger, address: Address, ending: Endi
     } else {
       true
     }
+}
+
+spec fn Line.without_first(self) -> Line {
+  require @waiting.size > 0
+
+  Line { arrival: @arrival, waiting: @waiting[1..], turned_away: @turned_away }
 }
 
 spec fn Pages.line(self, address: Address) -> Line { @lines.get(address) else Line {} }

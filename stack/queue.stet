@@ -193,6 +193,7 @@ inline fn Queue.end_first(
   spec line = (old ledger).line(address)
   proved require @ended < @pushed and line.waiting == @pending()
   proved require is_true(outcome, line.is_sent, line.answer, line.met_silence)
+  proved require @turned_away is none or @turned_away == line.turned_away
   claim @first is :unsent
     and result.outcome == outcome
     and only_ended((old self).pending(), @pending(), result)
@@ -220,13 +221,14 @@ pub spec fn Queue.pending(self) -> [Transfer] {
   List.filled_by(@pushed - @ended, n => @ring[(@ended + n) % @ring.size])
 }
 
-// Whether the queue holds just what a line of the ledger does, and knows what has been sent and
-// what has gone unanswered.
+// Whether the queue holds just what a line of the ledger does, and knows what has been sent, what
+// has gone unanswered and what was turned away.
 pub spec fn Queue.matches(self, line: Line) -> Bool {
   line.waiting == @pending()
     and line.is_sent == (@first is not :unsent)
     and line.answer is none
     and line.met_silence == (@first is :unanswered)
+    and (@turned_away is none or @turned_away == line.turned_away)
 }
 
 // The most turns that the queue can need. A transfer has one to start, one to collect its result,
