@@ -37,7 +37,7 @@ pub type Run {
   claim every device: DeviceId { @devices.has(device) == @procedure.names(device) }
   claim if @phase is :in_stage | :closing { @held_count >= @devices.size }
 
-  claim if @phase is :ended { @awaited.is_empty() }
+  claim if @phase is :waiting | :ended { @awaited.is_empty() and @due_retries.is_empty() }
   claim if @has_lost_request { @outcome is not :completed }
 
   // Once it has stopped, it stays stopped, and keeps that cause.
@@ -83,14 +83,23 @@ pub fn Run.note_ending<W: Wire + Owned>(
   how: benchbus.Outcome,
   bus: Bus<W>,
 ) {
+  proved require @is_on_course(bus.transfers(), bus.now())
+  proved require bus.transfers().get(Int(transfer))?.outcome == how
+  claim @is_on_course(bus.transfers(), bus.now())
   claim every id: TransferId {
     @awaited.has(id) == (id != transfer and (old @awaited).has(id))
   }
 
-  claim (@has_lost_request or @has_retries_due())
-    == (old @has_lost_request
-      or (old self).has_retries_due()
-      or ((old @awaited).has(transfer) and how is not :completed))
+  // A request is lost unless it completed or is to be retried, and with no retries it never is.
+  spec fell_short = (old @awaited).has(transfer) and how is not :completed
+  claim if @due_retries.size > (old @due_retries).size {
+    fell_short
+      and @procedure.retries > 0
+      and @has_lost_request == old @has_lost_request
+      and @outcome == old @outcome
+  } else {
+    @has_lost_request == (old @has_lost_request or fell_short)
+  }
 
   attempt = @awaited.swap_remove(transfer) else return
   match how {
@@ -113,6 +122,8 @@ fn Run.can_retry<W: Wire + Owned>(self, attempt: Attempt, failed: TransferId, bu
 }
 
 fn Run.lose_request(edit self, cause: Outcome) {
+  proved require cause is not :completed
+
   @stop(cause)
   @has_lost_request = true
 }
@@ -161,7 +172,7 @@ fn Run.take_devices<W: Wire + Owned>(edit self, bus: Bus<W>, reservations: Reser
 }
 
 fn Run.begin_stage<W: Wire + Owned>(edit self, edit bus: Bus<W>) {
-  proved require @held_count >= @devices.size
+  proved require @held_count >= @devices.size and @is_at_rest()
 
   // Every stage before this one has finished, this one hasn't begun, and nothing has stopped it.
   proved require @counts_truly(bus.transfers(), bus.now()) and @begun.size == @finished_stages
@@ -177,7 +188,7 @@ fn Run.begin_stage<W: Wire + Owned>(edit self, edit bus: Bus<W>) {
 
 fn Run.leave_stage<W: Wire + Owned>(edit self, edit bus: Bus<W>) {
   proved require @held_count >= @devices.size
-  proved require @phase is :in_stage and not @has_pending()
+  proved require @phase is :in_stage and @is_at_rest()
   proved require @is_on_course(bus.transfers(), bus.now()) and @has_what_it_needs(bus)
   claim @has_queued(old self, old bus, bus) and @is_on_course(bus.transfers(), bus.now())
 
@@ -199,58 +210,78 @@ fn Run.leave_stage<W: Wire + Owned>(edit self, edit bus: Bus<W>) {
 
 // It may have stopped since a failure was noted, so this is where a stage's retries are dropped.
 fn Run.retry<W: Wire + Owned>(edit self, edit bus: Bus<W>) {
-  while @due_retries.pop_front() is some(attempt) {
+  proved require @is_on_course(bus.transfers(), bus.now()) and @has_what_it_needs(bus)
+  claim @has_queued(old self, old bus, bus) and @is_on_course(bus.transfers(), bus.now())
+  claim @due_retries.is_empty()
+
+  loop {
+    invariant @has_queued(old self, old bus, bus) and @is_on_course(bus.transfers(), bus.now())
+
+    spec earlier = self
+    spec before = bus.transfers()
+    attempt = @due_retries.pop_front() else break
+    prove every at in 1..earlier.due_retries.size {
+      @due_retries[at - 1] == earlier.due_retries[at]
+    }
+
+    prove @keeps_count(before)
     if @has_stopped() and @phase is not :closing {
       @has_lost_request = true
+      prove @keeps_count(before)
+      prove @is_on_course(bus.transfers(), bus.now())
     } else {
       @queue(attempt, edit bus)
+      prove @counts_truly(bus.transfers(), bus.now())
+      prove @has_stopped() or @is_watching(@requests(), bus.transfers())
+      prove @is_on_course(bus.transfers(), bus.now())
     }
   }
 }
 
 fn Run.queue_all<W: Wire + Owned>(edit self, edit bus: Bus<W>) {
-  spec before = (old bus).transfers()
-  spec actions = (old self).actions()
-  claim bus.has_only_accepted(old bus)
-    and awaits_the_new(old @awaited, @awaited, before, bus.transfers())
-  claim every n in before.size..bus.transfers().size {
-    has_device(actions, bus.transfers()[n].device)
-  }
-
-  spec are_present = every action in actions { (old bus).is_present(action.0) }
-  claim if are_present {
-    beginning(actions, old bus).has_queued(actions, bus.transfers())
-  }
-
-  claim if are_present {
-    every n, action in actions {
-      (old bus).command_for(action.0, action.1) == bus.transfers()[before.size + n].command
-    }
-  }
+  spec actions = (old self).requests()
+  proved require @may_queue(bus) and @is_at_rest()
+  proved require @begun.size > @finished_stages
+    and @begun[@begun.size - 1] == beginning(actions, bus)
+  claim @has_queued(old self, old bus, bus) and @keeps_count(bus.transfers())
+  claim @has_same_stages(old self)
+  claim if are_present(actions, old bus) { @has_queued_in_order(actions.size, old bus, bus) }
 
   for index in 0..@actions().size {
-    invariant if are_present {
-      bus.transfers().size == before.size + index and every n in 0..index {
-        entry = bus.transfers()[before.size + n]
-        entry.device == actions[n].0
-          and (old bus).command_for(actions[n].0, actions[n].1) == entry.command
-      }
-    }
-
-    invariant bus.has_only_accepted(old bus)
-      and awaits_the_new(old @awaited, @awaited, before, bus.transfers())
-    invariant every n in before.size..bus.transfers().size {
-      has_device(actions, bus.transfers()[n].device)
-    }
+    invariant @has_queued(old self, old bus, bus) and @keeps_count(bus.transfers())
+    invariant @has_same_stages(old self)
+    invariant every n in index..actions.size { @tries()[n] == Tries {} }
+    invariant if are_present(actions, old bus) { @has_queued_in_order(index, old bus, bus) }
 
     @queue(Attempt { index }, edit bus)
   }
 }
 
-// A device can only be missing in the closing, since its removal stops the procedure.
+// Every transfer of a procedure is queued here. A device can only be missing in the closing, since
+// its removal stops the procedure.
 fn Run.queue<W: Wire + Owned>(edit self, attempt: Attempt, edit bus: Bus<W>) {
+  // A stage gets no transfers once its procedure has stopped. No request gets more retries than are
+  // allowed, and a dose only gets one if the pump turned its last try away.
+  proved require @may_queue(bus) and @allows(attempt, bus.transfers())
+  proved require @keeps_count(bus.transfers())
+  proved require every at in 0..@due_retries.size { @due_retries[at].index != attempt.index }
+  claim @has_queued(old self, old bus, bus) and @keeps_count(bus.transfers())
+
+  // It becomes its driver's command, and is counted.
+  spec action = (old self).requests()[attempt.index]
+  spec next = (old bus).transfers().size
+  claim if (old bus).is_present(action.0) {
+    bus.transfers().size == next + 1
+      and bus.transfers()[next].device == action.0
+      and (old bus).command_for(action.0, action.1) == bus.transfers()[next].command
+      and @begun == with_try(old @begun, attempt.index, TransferId((old bus).accepted_count))
+  } else {
+    identical(self, old self) and identical(bus, old bus)
+  }
+
   (device, request) = @actions()[attempt.index]
   if not bus.is_present(device) { return }
   transfer = bus.submit(device, request) catch _ { panic("its driver accepted this before") }
   @awaited[transfer] = attempt
+  @begun = proof_only(with_try(@begun, attempt.index, transfer))
 }

@@ -48,7 +48,9 @@ pub spec fn Dispatcher.names(self, device: DeviceId) -> Bool {
 // Whether they're the same transfers, and none has changed its outcome, though some may have ended.
 spec fn have_only_ended(before: [Entry], after: [Entry]) -> Bool {
   after.size == before.size and every n, was in before {
-    after[n].device == was.device and (was.outcome is none or after[n].outcome == was.outcome)
+    after[n].device == was.device
+      and (after[n].was_turned_away or not was.was_turned_away)
+      and (was.outcome is none or after[n].outcome == was.outcome)
   }
 }
 

@@ -44,32 +44,133 @@ spec fn awaits_the_new(
   }
 }
 
-// A stage or the closing, as it began. Its transfers are numbered in a row.
-spec data Begun { tick: Int, first_transfer: Int, size: Int }
+// The transfers that one request has had.
+spec data Tries { count: Int = 0, latest: TransferId? = none }
+
+spec fn Tries.has_completed(self, transfers: [Entry]) -> Bool {
+  @latest is some(id) and transfers.get(Int(id))?.outcome is some(:completed)
+}
+
+// A stage or the closing that has begun, with the tries of each of its requests.
+spec data Begun { tick: Int, first_transfer: Int, tries: [Tries] }
 
 spec fn beginning<W: Wire + Owned>(actions: [Action], bus: Bus<W>) -> Begun {
-  Begun { tick: bus.now(), first_transfer: bus.transfers().size, size: actions.size }
+  Begun { tick: bus.now(), first_transfer: bus.transfers().size, tries: actions.map(_ => Tries {}) }
 }
 
 spec fn actions_of(stage: Stage?) -> [Action] {
   if stage is some(:requests(actions)) { actions } else { [] }
 }
 
-// Whether each request became a transfer for its device, in order.
-spec fn Begun.has_queued(self, actions: [Action], transfers: [Entry]) -> Bool {
-  @size == actions.size and every n, action in actions {
-    transfers.get(@first_transfer + n) is some(entry) and entry.device == action.0
-  }
-}
-
-// Whether a transfer is one of these, and hasn't completed.
-spec fn Begun.lacks(self, id: TransferId, transfers: [Entry]) -> Bool {
-  @first_transfer <= Int(id) < @first_transfer + @size
-    and transfers.get(Int(id))?.outcome is not some(:completed)
+// Whether each request's latest transfer is for its device, is no other's and came after it began.
+spec fn Begun.is_for(self, actions: [Action], transfers: [Entry]) -> Bool {
+  @tries.size == actions.size
+    and @first_transfer <= transfers.size
+    and (every n, tried in @tries {
+      if tried.latest is some(id) {
+        Int(id) >= @first_transfer
+          and transfers.get(Int(id)) is some(entry)
+          and entry.device == actions[n].0
+      }
+    })
+    and every n, tried in @tries {
+      every other in 0..n { tried.latest is none or @tries[other].latest != tried.latest }
+    }
 }
 
 spec fn Begun.is_complete(self, actions: [Action], transfers: [Entry]) -> Bool {
-  @has_queued(actions, transfers) and every id: TransferId { not @lacks(id, transfers) }
+  @is_for(actions, transfers) and every tried in @tries { tried.has_completed(transfers) }
+}
+
+// The tries of the requests that it's working on.
+spec fn Run.tries(self) -> [Tries] {
+  if @begun.is_empty() { [] } else { @begun[@begun.size - 1].tries }
+}
+
+spec fn Run.requests(self) -> [Action] {
+  if @phase is :closing {
+    @procedure.closing
+  } else {
+    actions_of(@procedure.stages.get(@finished_stages))
+  }
+}
+
+spec fn with_try(begun: [Begun], index: Int, transfer: TransferId) -> [Begun] {
+  require begun.size > 0, 0 <= index < begun[begun.size - 1].tries.size
+
+  last = begun[begun.size - 1]
+  tried = Tries { count: last.tries[index].count + 1, latest: transfer }
+  begun.with_item_at(begun.size - 1, Begun { ..last, tries: last.tries.with_item_at(index, tried) })
+}
+
+// Whether a request's transfer failed, and left nothing that another would add to.
+spec fn is_repeatable(action: Action, id: TransferId, transfers: [Entry]) -> Bool {
+  transfers.get(Int(id)) is some(entry)
+    and entry.outcome is some(:failed(_))
+    and (action.1 is not :dose(_) or entry.was_turned_away)
+}
+
+// Whether an attempt is the one that its request would have next, and the procedure allows it.
+spec fn Run.allows(self, attempt: Attempt, transfers: [Entry]) -> Bool {
+  @tries().get(attempt.index) is some(tried)
+    and @requests().get(attempt.index) is some(action)
+    and tried.count == attempt.retries_used
+    and tried.count <= @procedure.retries
+    and if tried.latest is some(id) {
+      not @awaited.has(id) and is_repeatable(action, id, transfers)
+    } else {
+      true
+    }
+}
+
+// Whether each transfer that it waits for is its request's latest try, and it has one retry due at
+// most for each of the other requests.
+spec fn Run.keeps_count(self, transfers: [Entry]) -> Bool {
+  @begun.size > @finished_stages
+    and @begun[@begun.size - 1].is_for(@requests(), transfers)
+    and (every id, attempt in @awaited {
+      @tries().get(attempt.index) is some(tried)
+        and tried.latest == id
+        and tried.count == attempt.retries_used + 1
+    })
+    and (every at in 0..@due_retries.size { @allows(@due_retries[at], transfers) })
+    and every at in 0..@due_retries.size {
+      every other in 0..at { @due_retries[other].index != @due_retries[at].index }
+    }
+}
+
+// Whether it's closing, or is in a stage and nothing has stopped it.
+spec fn Run.may_queue<W: Wire + Owned>(self, bus: Bus<W>) -> Bool {
+  @phase is :closing or (@phase is :in_stage and not @has_stopped() and @has_what_it_needs(bus))
+}
+
+// Whether nothing more has begun, and only the latest to begin has had any more tries.
+spec fn Run.has_same_stages(self, earlier: Run) -> Bool {
+  @begun.size == earlier.begun.size and every n, begun in @begun {
+    begun.tick == earlier.begun[n].tick and (n == @begun.size - 1 or begun == earlier.begun[n])
+  }
+}
+
+spec fn are_present<W: Wire + Owned>(actions: [Action], bus: Bus<W>) -> Bool {
+  every action in actions { bus.is_present(action.0) }
+}
+
+// Whether the new transfers are its first few requests, in order and as their drivers' commands.
+spec fn Run.has_queued_in_order<W: Wire + Owned>(
+  self,
+  count: Int,
+  before: Bus<W>,
+  after: Bus<W>,
+) -> Bool {
+  after.transfers().size == before.transfers().size + count and every n in 0..count {
+    @requests().get(n) is some(action)
+      and @tries().get(n) is some(tried)
+      and tried.latest is some(id)
+      and Int(id) == before.transfers().size + n
+      and after.transfers().get(Int(id)) is some(entry)
+      and entry.device == action.0
+      and before.command_for(action.0, action.1) == entry.command
+  }
 }
 
 // Whether the stages that it counts as finished really are, by the bus's ledger and clock.
@@ -82,25 +183,33 @@ spec fn Run.counts_truly(self, transfers: [Entry], now: Int) -> Bool {
   }
 }
 
-// Whether these requests are the latest to have begun, and it waits for all that haven't completed.
+// Whether these requests are the latest to have begun, and each that hasn't completed is waited for
+// or has a retry due.
 spec fn Run.is_watching(self, actions: [Action], transfers: [Entry]) -> Bool {
   @begun.size == @finished_stages + 1
-    and @begun[@finished_stages].has_queued(actions, transfers)
-    and (@has_lost_request or every id: TransferId {
-      if @begun[@finished_stages].lacks(id, transfers) { @awaited.has(id) }
+    and @begun[@finished_stages].is_for(actions, transfers)
+    and (@has_lost_request or every n, tried in @begun[@finished_stages].tries {
+      tried.has_completed(transfers)
+        or (tried.latest is some(id) and @awaited.has(id))
+        or any at in 0..@due_retries.size { @due_retries[at].index == n }
     })
 }
 
 pub spec fn Run.is_on_course(self, transfers: [Entry], now: Int) -> Bool {
-  @counts_truly(transfers, now) and match @phase {
-    :waiting => @begun.is_empty()
-    :in_stage => @is_watching(actions_of(@procedure.stages.get(@finished_stages)), transfers)
-      and @begun[@finished_stages].tick == @stage_began
-    :closing | :ended => @has_stopped()
-      or (@finished_stages == @procedure.stages.size
-        and @is_watching(@procedure.closing, transfers))
-  }
+  @counts_truly(transfers, now)
+    and (not @is_working() or @keeps_count(transfers))
+    and match @phase {
+      :waiting => @begun.is_empty()
+      :in_stage => @is_watching(actions_of(@procedure.stages.get(@finished_stages)), transfers)
+        and @begun[@finished_stages].tick == @stage_began
+      :closing | :ended => @has_stopped()
+        or (@finished_stages == @procedure.stages.size
+          and @is_watching(@procedure.closing, transfers))
+    }
 }
+
+spec fn Run.is_working(self) -> Bool { @phase is :in_stage | :closing }
+spec fn Run.is_at_rest(self) -> Bool { @awaited.is_empty() and @due_retries.is_empty() }
 
 // Whether it names a device and hasn't stopped.
 pub spec fn Run.relies_on(self, device: DeviceId) -> Bool {
