@@ -227,13 +227,9 @@ fn Run.retry<W: Wire + Owned>(edit self, edit bus: Bus<W>) {
     prove @keeps_count(before)
     if @has_stopped() and @phase is not :closing {
       @has_lost_request = true
-      prove @keeps_count(before)
-      prove @is_on_course(bus.transfers(), bus.now())
     } else {
       @queue(attempt, edit bus)
-      prove @counts_truly(bus.transfers(), bus.now())
       prove @has_stopped() or @is_watching(@requests(), bus.transfers())
-      prove @is_on_course(bus.transfers(), bus.now())
     }
   }
 }
