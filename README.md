@@ -70,7 +70,7 @@ with another number, `submit` fails as `:other_bench`, ahead of any other reason
 - A `PartId` isn't checked, so use it only with the bench that it came from.
 
 **Scheduling.** Each device runs its transfers one at a time and in order, and devices run side by
-side. A device says how long a command will take, and is left alone until then. Nothing is ever
+side. A device says how long a command will take, and is left alone until then. No transfer is ever
 resent.
 
 **Outcomes.** A transfer ends as `:completed`, `:failed(fault)`, `:cancelled(:unsent)` or
@@ -107,6 +107,7 @@ _ = lab.start(Procedure {
     :pause(10),
   ],
   closing: [(stirrer, :stir(0)), (valve, :switch(0))],
+  retries: 2,  // For each request. The default is 0.
 })
 
 lab.run_until_idle()
@@ -132,12 +133,19 @@ tick, or a device twice in one stage or in the closing.
 
 **Timing.** A procedure begins once every earlier one that shares a device has ended, and none of its
 devices has a transfer pending. Procedures begin, move on and end only at the end of a step, oldest
-first. A stage is finished when all its transfers have completed, or its ticks have passed.
+first. A stage is finished when each of its requests has completed, on whichever try, or its ticks have
+passed.
 
-**Stopping.** A procedure stops if one of its transfers fails, if any device that it names is removed,
-or if it's aborted. No further stage begins, and a pause is cut short. Its outcome is `:completed`, or
-else the first cause, even during the closing: `:failed(device, fault)`, `:removed(device)` or
-`:aborted`.
+**Retries.** Each request has the procedure's `retries` to itself, from 0 to 255. If its transfer fails
+and it has one left, it's queued again at the end of that step, without waiting for the stage's other
+transfers. Several go in the order in which they failed. A retry is a new transfer, with its own id and
+event. Once a procedure has stopped, a stage's requests get no more retries, but the closing's still
+do. Plain requests and cancelled transfers are never retried.
+
+**Stopping.** A procedure stops if one of its transfers fails with no retry left, if any device that it
+names is removed, or if it's aborted. No further stage begins, and a pause is cut short. Its outcome is
+`:completed`, or else the first cause, even during the closing: `:failed(device, fault)`,
+`:removed(device)` or `:aborted`.
 
 **Closing.** Once it has finished or stopped, and has no transfer pending, its closing requests are
 queued, except those for removed devices. One that stops while it's waiting ends without them.
@@ -147,6 +155,11 @@ There are some limits:
 - **Stopping isn't an emergency stop.** Transfers that are already queued run to their end, even those
   that haven't been sent yet, and the closing waits for them. So if one request depends on another, put
   it in a later stage.
+- **A dose is only retried if the pump turned it away before starting,** as when it was already jammed,
+  busy or short of liquid. One that jams while it runs, or fails as `:no_answer`, may have been given in
+  part or in full. So it counts as having no retry left, even in the closing.
+- Retries don't wait. A device that keeps turning a request away uses up one on each tick, so give at
+  least as many as the ticks that a jam or a busy spell may last.
 - A procedure that stops doesn't hold back the next, which can begin on the same tick.
 - A closing request can fail too. The report has only the first cause, so read the `:ended` events to
   know whether the bench was left safe.
@@ -163,7 +176,8 @@ test/load.stet checks the cost of removal. Replugging a branch of 16 takes about
 whether 320 other devices are attached or 160,000.
 
 test/procedure_load.stet runs 100,000 procedures on 400 instruments in about 0.2 s. It also checks that
-a step with a removal takes about as long beside 100,000 waiting or pausing procedures as beside 100.
+a step with a removal takes about as long beside 100,000 waiting or pausing procedures as beside 100,
+and that a retry costs about as much in a stage of 10,000 requests as in one of 100.
 A procedure's memory is freed or reused when it ends. A `Bus` pays nothing for procedures, and plain
 transfers take about 10% longer through a `Runner` that has none.
 
@@ -184,7 +198,8 @@ The numbers are those of the rules in NOTES.md. The claims on `Bus` hold whateve
    driver and shortcut or none.
 3. **No dose twice.** Each transfer goes on the wire once at most, in its device's order, as the
    command that was queued. It ends as `:completed` only if the device said that it was done, and as
-   `:cancelled(:unsent)` only if it never went on the wire.
+   `:cancelled(:unsent)` only if it never went on the wire. A procedure only retries a dose if the wire
+   answered its last try's `start` with a fault other than `:no_answer`.
 4. **Removal.** Removing a device cancels its whole queue, in order, and then reports it as removed.
    Removing a branch takes everything beneath it in the bus's tree, and nothing else. Devices that
    stay keep their work and their turns while others come and go, and a transfer is only ever
@@ -214,6 +229,14 @@ The numbers are those of the rules in NOTES.md. The claims on `Bus` hold whateve
     all have one when `run_until_idle` returns. `next_event` returns reports in order, and none twice.
     One says `:completed` only if every pause passed, and every request, the closing's too, became a
     transfer for its device that completed.
+13. **No extra retries.** A request, the closing's too, gets at most one transfer more than its
+    procedure's `retries`. Each is its driver's command for that request, and each but the first is
+    queued only after the one before has failed.
+14. **No retry after a stop.** Nothing is queued for a stage once its procedure has stopped. It has if it
+    was aborted, if the bus has removed a device that it names, or if it's been told of a failure with no
+    retry left.
+15. **No retries unless asked.** With no retries, each request gets one transfer at most, and the
+    procedure stops when it's told of one that didn't complete.
 
 `find` returns the one attached device that passes its test, or rightly says that there are none or
 several, as long as the test itself changes nothing.
@@ -234,7 +257,8 @@ Outside the parser they're about calls that return, so they don't rule out a pan
 ## What's only tested
 
 - The simulated bench: that a command reaches the part with that address, that a part forgets its
-  address when it's pulled, and that a pump that says it's done has given the whole dose.
+  address when it's pulled, that a pump that says it's done has given the whole dose, and that one that
+  turns a dose away has given none.
 - That the bus's tree matches the bench. So the walk is only tested, and so is finding the branch that
   was pulled.
 - That the bus parses the bytes that a newcomer sent, refuses it just when they're bad or missing, and
@@ -251,8 +275,9 @@ Outside the parser they're about calls that return, so they don't rule out a pan
   branch is removed deepest first.
 - The standard drivers' match tables, and `attached`, `description`, `socket` and `driver_name`.
 - That a procedure begins, moves on and ends as soon as it may, or at all, and only stops for a cause.
-- That a procedure's requests reach `queue` in stack/run.stet unaltered. From there, it's proved that
-  each becomes its driver's command.
+- That a request does get the retries that it has left, and when and in what order they're queued.
+- That a procedure is told of each of its transfers' endings on the step when it happens.
+- That a procedure with no retries gets the same events, on the same ticks, as before there were any.
 - Which cause a report gives, that `next_event` gets to it, and where it comes among the other events.
 - That a procedure which has stopped runs its closing, unless it was still waiting.
 - Which procedures `start` refuses and why, and that `abort` knows an id from another bus or bench.
@@ -264,7 +289,7 @@ For those, the package is compared tick by tick with a plain model, and run whil
 between any two calls on the wire, with and without `start_next`, and while commands and replies are
 lost. The tuned bus and bench are also compared with the plain ones in tests/plain/, on every answer,
 event and call on the wire. A runner is compared with a plain model of procedures, on every event and
-command, while parts are replugged and jammed and replies are lost.
+command, with and without retries, while parts are replugged and jammed and replies are lost.
 
 ## What's checked at run time
 

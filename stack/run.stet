@@ -90,7 +90,7 @@ pub fn Run.note_ending<W: Wire + Owned>(
     @awaited.has(id) == (id != transfer and (old @awaited).has(id))
   }
 
-  // A request is lost unless it completed or is to be retried, and with no retries it never is.
+  // A request that falls short is either due a retry or lost. With no retries, it's always lost.
   spec fell_short = (old @awaited).has(transfer) and how is not :completed
   claim if @due_retries.size > (old @due_retries).size {
     fell_short
