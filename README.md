@@ -188,71 +188,82 @@ code, take it again:
 
 ## What's proved
 
-The numbers are those of the rules in NOTES.md. The claims on `Bus` hold whatever the wire answers.
+The numbers are those of the rules in NOTES.md. The rules hold whatever the wire answers.
+
+**For a `Bus`:**
 
 1. **One ending.** Each transfer that the bus accepted is either pending or has exactly one `:ended`
    event, and all have one when `run_until_idle` returns. `next_event` returns each event once, in
-   order. A device with work always has a turn booked, gets it on that tick, and gets further on it.
+   order. A device with work always has a turn coming, and gets further on each turn.
 2. **Nothing for a newcomer.** A command only goes to an address that was last given to its own
-   device. A removed device's id is refused for good. A newcomer starts with no work, and with its own
-   driver and shortcut or none.
+   device. A removed device's id is refused for good. A newcomer inherits no work and no driver.
 3. **No dose twice.** Each transfer goes on the wire once at most, in its device's order, as the
    command that was queued. It ends as `:completed` only if the device said that it was done, and as
-   `:cancelled(:unsent)` only if it never went on the wire. A procedure only retries a dose if the wire
-   answered its last try's `start` with a fault other than `:no_answer`.
+   `:cancelled(:unsent)` only if it never went on the wire.
 4. **Removal.** Removing a device cancels its whole queue, in order, and then reports it as removed.
-   Removing a branch takes everything beneath it in the bus's tree, and nothing else. Devices that
-   stay keep their work and their turns while others come and go, and a transfer is only ever
-   cancelled if its device has been removed.
+   Removing a branch takes everything that the bus has found beneath it, and nothing else. Devices that
+   stay keep their work and their turns, and only a removal cancels a transfer.
 5. **Descriptions.** The parser accepts just the bytes that follow the format, reads them rightly, and
-   can't panic or hang. Every description is encoded by the format, and reads back. A newcomer is
-   reported as either attached or refused, and `submit` accepts nothing for one with no description.
+   can't panic or hang. An encoded description reads back the same. A newcomer is reported as either
+   attached or refused, and `submit` accepts nothing for one that was refused.
 6. **Drivers.** Of the drivers that will have a device, it gets the one with the most specific match,
    and the first listed in a tie, but a hub gets none. `submit` accepts just what that driver does,
-   and queues that driver's command, with or without the shortcut. If it fails, it changes nothing.
-   The standard drivers pass on just what's within a device's limits, but the syringe's also refuses a
-   dose that it would have to round.
+   and queues that driver's command. If it fails, it changes nothing. The standard translation accepts
+   just what's within a device's limits, and the syringe's also refuses a dose that it would have to
+   round. That each standard driver uses the right one is only tested.
 7. **Other benches.** A bus keeps one bench number. `submit` fails as `:other_bench` just when an id
    has another, and changes nothing. `description`, `driver_name` and `socket` return none for that id.
-8. **No false silence.** A transfer fails as `:no_answer` only if its own `start` or `collect` returned
-   none, or the wire itself replied with that fault.
+8. **No false silence.** A transfer fails as `:no_answer` only if the wire gave no reply to its command
+   or to the call for its result, or itself replied with that fault.
 9. **No stray commands.** Each command that the bus sends is that of a transfer which `submit`
    accepted for the device that was last given that address.
+
+Also, `find` returns the one attached device that passes its test, or rightly says that there are none
+or several, as long as the test itself changes nothing.
+
+**For a `Runner`:** those rules hold for the bus inside it. But it's only tested that a runner's
+`submit` queues your request once, and that its `next_event` gives you each of the bus's events
+unchanged. These are proved of procedures:
+
 10. **Stages in order.** A stage begins once at most, and only if each request of the stages before it
     has a transfer that completed, and their pauses have passed. It never begins once its procedure has
-    been aborted, or the bus has removed a device that the procedure names. A procedure that has stopped
-    keeps its cause. A `start` or an `abort` that fails changes nothing.
-11. **Devices to itself.** From a procedure's beginning to its end, each pending transfer for its devices
-    is one that it queued, and no older procedure that names one of them is left. A plain request fails
-    as `:reserved` just when the bus would accept it and a procedure names its device.
+    stopped. A call of `start` or `abort` that fails changes nothing.
+11. **No one else's commands.** From a procedure's beginning to its end, each pending transfer for its
+    devices is its own, and every older procedure that names one of them has ended. A plain request
+    fails as `:reserved` just when the bus would accept it and a procedure names its device.
 12. **One report.** Each procedure that was accepted either hasn't ended or has exactly one report, and
     all have one when `run_until_idle` returns. `next_event` returns reports in order, and none twice.
     One says `:completed` only if every pause passed, and every request, the closing's too, became a
-    transfer for its device that completed.
-13. **No extra retries.** A request, the closing's too, gets at most one transfer more than its
-    procedure's `retries`. Each is its driver's command for that request, and each but the first is
-    queued only after the one before has failed.
-14. **No retry after a stop.** Nothing is queued for a stage once its procedure has stopped. It has if it
-    was aborted, if the bus has removed a device that it names, or if it's been told of a failure with no
-    retry left.
-15. **No retries unless asked.** With no retries, each request gets one transfer at most, and the
-    procedure stops when it's told of one that didn't complete.
+    transfer for its device that completed. Which cause any other report gives is only tested.
+13. **No extra retries.** A request, the closing's too, is retried no more often than its procedure
+    allows, and only after its last try has failed. Each try is its driver's command for that request.
+    For rule 3, a `:dose` is only retried if the pump turned its last try away before starting.
+14. **No retry after a stop.** Nothing is queued for a stage once its procedure has stopped.
+15. **No retries unless asked.** With no retries, each request gets one transfer at most.
 
-`find` returns the one attached device that passes its test, or rightly says that there are none or
-several, as long as the test itself changes nothing.
+An abort always stops a procedure, and so does the bus's removal of a device that it names. So does a
+failure with no retry left, once the procedure hears of it. That it hears on the same step is only
+tested.
 
-The claims are at the top of `Bus`, `Runner` and their methods, and in stack/run.stet. proofs/ and
-stack/proofs/ define their terms. Those about the wire are in stack/ledger.stet, an account of every
-transfer that only proofs can see. proved.stet shows that the ledger makes just the calls that it
-enters, and that a bus on a `Bench` can't go round it, or cut the power a second time. That covers the
-calls that proved.stet lists, so add any new one there.
+**Where the proofs stop.**
 
-**Where the proofs stop.** They stop at the wire, and say nothing of what the hardware does with a
-command. A `start_next` that returns none isn't counted as a sending, so rule 3 takes the wire's word
-that it did nothing. They're about one bus and its own calls, so they don't cover an id from another
-bench with the same number, or a program that calls `bus.bench.assign` itself or replaces `bus.bench`.
-Outside the parser they're about calls that return, so they don't rule out a panic, or a `step` or
-`run_until_idle` that never ends.
+- They say nothing of what the hardware does with a command. After a `:no_answer`, a pump may still be
+  dosing when the next procedure begins. If that one's retries outlast the stray dose, it can end as
+  `:completed` with the extra liquid in its vial.
+- Retries go by the request, and not by its command. If a driver of your own turns a `:switch` or a
+  `:stir` into a dose, a retry can give that dose again.
+- If a Wire's `start_next` returns none, rule 3 takes its word that it sent nothing.
+- They're about one bus and its own calls. So they don't cover an id from another bench with the same
+  number, or a program that calls `bus.bench.assign` itself or replaces `bus.bench`.
+- Outside the parser they're about calls that return. So they don't rule out a panic, or a `step` or
+  `run_until_idle` that never ends.
+
+**Where the claims are.** They're at the top of `Bus`, `Runner` and their methods, and in
+stack/run.stet, description.stet and drivers.stet. proofs/ and stack/proofs/ define their terms. Those
+about the wire are in stack/ledger.stet, an account of every transfer that only proofs can see.
+proved.stet shows that this account misses no command that a bus sends to a `Bench`, and that the bus
+only cuts the power as it takes over. That covers the calls that proved.stet lists, so add any new one
+there.
 
 ## What's only tested
 
@@ -273,15 +284,16 @@ Outside the parser they're about calls that return, so they don't rule out a pan
   `stet test --scripts`.
 - That a device is left alone for as long as it asked, the order of turns within a tick, and that a
   branch is removed deepest first.
-- The standard drivers' match tables, and `attached`, `description`, `socket` and `driver_name`.
+- The standard drivers' match tables and which translation each uses, and `attached`, `description`,
+  `socket` and `driver_name`.
 - That a procedure begins, moves on and ends as soon as it may, or at all, and only stops for a cause.
 - That a request does get the retries that it has left, and when and in what order they're queued.
-- That a procedure is told of each of its transfers' endings on the step when it happens.
+- That a procedure hears of each of its transfers' endings on the step when it happens.
 - That a procedure with no retries gets the same events, on the same ticks, as before there were any.
 - Which cause a report gives, that `next_event` gets to it, and where it comes among the other events.
 - That a procedure which has stopped runs its closing, unless it was still waiting.
 - Which procedures `start` refuses and why, and that `abort` knows an id from another bus or bench.
-- That a runner passes the bus's other calls and events on.
+- That a runner passes the bus's calls and events on, including a plain request that it accepts.
 - Speed, that removal costs only as much as the branch and its procedures, and that an ended procedure
   leaves nothing behind.
 
