@@ -1,5 +1,57 @@
 # Reviews
 
+## 2027-01-07, at 5b3b55c
+
+**Two bugs, and each stops a program that imports the package from being released.** I saw no wrong
+answer at run time.
+
+### Bugs
+For each, make a project outside this one with `stet new DIR tool`, remove its sample code and tests,
+and run `stet add PATH/TO/THIS/FOLDER lab/benchbus`. Each program below builds and runs rightly with
+`stet build`. Each also releases against 1f2d503, the last commit before the ticket on retries.
+
+1. **A program that runs procedures can't be released.**
+   - *Input:* copy examples/dilution.stet to src/main.stet, change its `import benchbus` lines to
+     `import lab/benchbus`, and run `stet release`.
+   - *Right answer:* a release. SPEC.md asks for a package that other programs import, and this is the
+     package's own example.
+   - *What it did:* `release: FAILED: the claim at deps/lab.benchbus/stack/run.stet:261 isn't proved`.
+     `stet prove` there fails too. So did the release of each of the three other programs with a
+     `Runner` that I tried, even one that gives a single dose with no retries. For that one, the report
+     says that the search in `Run.retry<Bench>` reached its limit, on `@allows(attempt, bus.transfers())`.
+     Neither `stet prove deps` nor a copy of this project's proofs/found/ helped.
+   - It only shows from outside. In this folder, `stet prove --thorough` and
+     `stet release examples/dilution.stet` both pass.
+2. **A program that traces its Wire by printing can't be released.**
+   - *Input:* README.md's first sample, on a Wire that wraps the `Bench` and passes on each call but
+     `start_next`. Its `start` begins with `Console.print("start {address} {command}")`, and its
+     `collect` with `Console.print("collect {address}")`. Run `stet release`.
+   - *Right answer:* a release. README.md says "A bus runs on any `protocol.Wire`, so you can wrap the
+     bench to trace it."
+   - *What it did:* `release: FAILED: the claim at deps/lab.benchbus/benchbus.stet:171 isn't proved`.
+     The search got stuck at stack/ledger.stet:421 and 428. The same Wire releases if it prints nothing,
+     or keeps its lines in a list.
+
+### What I tried
+- Releasing callers, as above. README.md's first sample and the demo release.
+- 2,120 random sessions against a model of my own in Python, comparing every event, id, refusal and
+  reading. All 11 million lines agreed. They had drivers with probes, revisions and stored arguments,
+  parts that lie, descriptions with vendors' records, jobs of over 256 ticks, `find` by four tests,
+  thousands of spare parts, and a new bus with other drivers while procedures ran.
+- Eleven loads at two sizes, 50,000 and 200,000. They included 4 million transfers in one queue, a
+  driver that holds a large table, overlapping procedures, a procedure's pumps pulled one at a time,
+  replugging while parts pile up, and power cuts. None took over 2.1 s, or seven times as long at four
+  times the size.
+
+### For the owner to decide
+The last review's six gaps are below, and this is one more.
+
+- **A pump that's moved can be reported as attached before its old stay has ended.** Put pumps A and B
+  on ports 0 and 1, and start a dose on B. Between two steps, pull A and then B, and plug each into the
+  other's port. B's new `:attached` comes before its dose's `:cancelled(:in_flight)` and its old
+  `:removed`. So a program that resumes a pump's work on `:attached`, by serial number, hasn't yet heard
+  that part of the dose may have been given. Should a step report all its removals first?
+
 ## 2027-01-07, at 4668bce
 
 **No bug found.** There are six gaps for the owner to decide on, below.
