@@ -1,0 +1,55 @@
+#!/bin/sh
+# Releases programs that use the package as README.md says to, each in a project of its own, and
+# checks what they print. Such a release proves the package's claims again, for its own Wire and
+# without proofs/found/, so it can fail although everything passes in this folder.
+#
+# Each program takes a minute or two. To try just some, name them: slow/release.sh dilution
+set -eu
+
+package=$(cd "$(dirname "$0")/.." && pwd)
+scratch=$(mktemp -d)
+trap 'rm -rf "$scratch"' EXIT
+chosen=" $* "
+failed=
+
+# Copies one of this folder's files into the project, with any edits that follow as sed's options.
+copy() {
+  from=$1 to=$2
+  shift 2
+  sed -e 's|^import benchbus|import lab/benchbus|' "$@" "$package/$from" >"src/$to"
+}
+
+# Takes a name, and then the command that writes the program. What it should print is on stdin.
+check() {
+  name=$1
+  shift
+  case $chosen in "  " | *" $name "*) ;; *) return ;; esac
+
+  cat >"$scratch/expected"
+  cd "$scratch"
+  stet new "$name" tool empty >log 2>&1
+  cd "$name"
+  stet add "$package" lab/benchbus >../log 2>&1
+  "$@"
+
+  # This machine's cache may have proofs that a user's wouldn't find.
+  if stet release --fresh >../log 2>&1 && out/main >../printed 2>../log &&
+    diff ../expected ../printed >../log; then
+    echo "$name: released"
+  else
+    echo "$name: FAILED"
+    cat ../log
+    failed=yes
+  fi
+}
+
+check dilution copy examples/dilution.stet main.stet <<END
+vial 1: 800 uL of dye in 800 uL of water  ################################
+vial 2: 400 uL of dye in 1200 uL of water  ################
+vial 3: 200 uL of dye in 1400 uL of water  ########
+vial 4: 100 uL of dye in 1500 uL of water  ####
+vial 5: 50 uL of dye in 1550 uL of water  ##
+vial 6: 25 uL of dye in 1575 uL of water  #
+END
+
+[ -z "$failed" ]
