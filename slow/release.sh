@@ -52,4 +52,13 @@ vial 5: 50 uL of dye in 1550 uL of water  ##
 vial 6: 25 uL of dye in 1575 uL of water  #
 END
 
+check every_call copy slow/every_call.stet main.stet <<END
+bus: completed on tick 3
+bus: priming driver
+runner: procedure 1 aborted
+runner: procedure 0 completed
+runner: priming driver, same devices: true
+runner: (3, 0, 0) on tick 17
+END
+
 [ -z "$failed" ]
