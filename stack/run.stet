@@ -208,30 +208,43 @@ fn Run.leave_stage<W: Wire + Owned>(edit self, edit bus: Bus<W>) {
   }
 }
 
-// It may have stopped since a failure was noted, so this is where a stage's retries are dropped.
 fn Run.retry<W: Wire + Owned>(edit self, edit bus: Bus<W>) {
   proved require @is_on_course(bus.transfers(), bus.now()) and @has_what_it_needs(bus)
   claim @has_queued(old self, old bus, bus) and @is_on_course(bus.transfers(), bus.now())
   claim @due_retries.is_empty()
 
-  loop {
+  while @has_retries_due() {
     invariant @has_queued(old self, old bus, bus) and @is_on_course(bus.transfers(), bus.now())
 
-    spec earlier = self
-    spec before = bus.transfers()
-    attempt = @due_retries.pop_front() else break
-    prove every at in 1..earlier.due_retries.size {
-      @due_retries[at - 1] == earlier.due_retries[at]
-    }
-
-    prove @keeps_count(before)
-    if @has_stopped() and @phase is not :closing {
-      @has_lost_request = true
-    } else {
-      @queue(attempt, edit bus)
-      prove @has_stopped() or @is_watching(@requests(), bus.transfers())
-    }
+    @retry_first(edit bus)
   }
+}
+
+// It may have stopped since a failure was noted, so this is where a stage's retries are dropped.
+fn Run.retry_first<W: Wire + Owned>(edit self, edit bus: Bus<W>) {
+  proved require @has_retries_due()
+  proved require @is_on_course(bus.transfers(), bus.now()) and @has_what_it_needs(bus)
+  claim @has_queued(old self, old bus, bus) and @is_on_course(bus.transfers(), bus.now())
+
+  attempt = @take_retry(proof_only(bus.transfers()))
+  if @has_stopped() and @phase is not :closing {
+    @has_lost_request = true
+  } else {
+    @queue(attempt, edit bus)
+    prove @has_stopped() or @is_watching(@requests(), bus.transfers())
+  }
+}
+
+// This is kept apart from the bus, whose claims would make its proof too long for a user's release.
+fn Run.take_retry(edit self, transfers: ProofOnly<List<Entry>>) -> Attempt {
+  proved require @keeps_count(transfers)
+  claim @keeps_count(transfers) and @allows(result, transfers)
+  claim every at in 0..@due_retries.size { @due_retries[at].index != result.index }
+  claim every n: Int { (old self).is_due(n) == (n == result.index or @is_due(n)) }
+
+  attempt = @due_retries.pop_front() else panic("a retry is due")
+  prove every at in 1..(old @due_retries).size { @due_retries[at - 1] == (old @due_retries)[at] }
+  attempt
 }
 
 fn Run.queue_all<W: Wire + Owned>(edit self, edit bus: Bus<W>) {

@@ -183,6 +183,10 @@ spec fn Run.counts_truly(self, transfers: [Entry], now: Int) -> Bool {
   }
 }
 
+spec fn Run.is_due(self, index: Int) -> Bool {
+  any at in 0..@due_retries.size { @due_retries[at].index == index }
+}
+
 // Whether these requests are the latest to have begun, and each that hasn't completed is waited for
 // or has a retry due.
 spec fn Run.is_watching(self, actions: [Action], transfers: [Entry]) -> Bool {
@@ -191,7 +195,7 @@ spec fn Run.is_watching(self, actions: [Action], transfers: [Entry]) -> Bool {
     and (@has_lost_request or every n, tried in @begun[@finished_stages].tries {
       tried.has_completed(transfers)
         or (tried.latest is some(id) and @awaited.has(id))
-        or any at in 0..@due_retries.size { @due_retries[at].index == n }
+        or @is_due(n)
     })
 }
 
