@@ -19,22 +19,24 @@ copy() {
   sed -e 's|^import benchbus|import lab/benchbus|' "$@" "$package/$from" >"src/$to"
 }
 
-# Takes a name, and then the command that writes the program. What it should print is on stdin.
+# Takes a name, a pattern for the printed lines that matter, what those should be, and then the
+# command that writes the program.
 check() {
-  name=$1
-  shift
+  name=$1 pattern=$2 expected=$3
+  shift 3
   case $chosen in "  " | *" $name "*) ;; *) return ;; esac
 
-  cat >"$scratch/expected"
   cd "$scratch"
+  echo "$expected" >expected
   stet new "$name" tool empty >log 2>&1
   cd "$name"
   stet add "$package" lab/benchbus >../log 2>&1
   "$@"
+  if grep -q '^import ./wires' src/main.stet; then copy slow/wires.stet wires.stet; fi
 
   # This machine's cache may have proofs that a user's wouldn't find.
   if stet release --fresh >../log 2>&1 && out/main >../printed 2>../log &&
-    diff ../expected ../printed >../log; then
+    grep "$pattern" ../printed | diff ../expected - >../log; then
     echo "$name: released"
   else
     echo "$name: FAILED"
@@ -43,22 +45,36 @@ check() {
   fi
 }
 
-check dilution copy examples/dilution.stet main.stet <<END
-vial 1: 800 uL of dye in 800 uL of water  ################################
+vials='vial 1: 800 uL of dye in 800 uL of water  ################################
 vial 2: 400 uL of dye in 1200 uL of water  ################
 vial 3: 200 uL of dye in 1400 uL of water  ########
 vial 4: 100 uL of dye in 1500 uL of water  ####
 vial 5: 50 uL of dye in 1550 uL of water  ##
-vial 6: 25 uL of dye in 1575 uL of water  #
-END
+vial 6: 25 uL of dye in 1575 uL of water  #'
 
-check every_call copy slow/every_call.stet main.stet <<END
-bus: completed on tick 3
+traced_doses='start 2 dose 500
+collect 2
+start 2 dose 500
+dose 0: completed
+dose 1: cancelled(in_flight)
+dose 2: cancelled(unsent)'
+
+answers='bus: completed on tick 3
 bus: priming driver
 runner: procedure 1 aborted
 runner: procedure 0 completed
 runner: priming driver, same devices: true
-runner: (3, 0, 0) on tick 17
-END
+runner: (3, 0, 0) on tick 17'
+
+check dilution '' "$vials" copy examples/dilution.stet main.stet
+check every_call '' "$answers" copy slow/every_call.stet main.stet
+
+check traced_first_dose '' "$traced_doses" copy examples/first_dose.stet main.stet \
+  -e '/^import .*catalog/a import ./wires { Traced }' \
+  -e 's/Bench(4)/Traced { bench: & }/' -e 's/bus\.bench/&.bench/'
+
+check traced_dilution '^vial' "$vials" copy examples/dilution.stet main.stet \
+  -e '/^import .*runner/a import ./wires { Traced }' \
+  -e 's/<Bench>/<Traced>/' -e 's/(parts)/(Traced { bench: parts })/' -e 's/\.bench()/&.bench/'
 
 [ -z "$failed" ]
