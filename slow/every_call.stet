@@ -1,5 +1,6 @@
 // A program for release.sh. A release only proves the claims of the code that it reaches, so this
-// makes every public call of a bus and a runner, and brings a driver of its own.
+// makes every public call of a bus and a runner, and brings a driver of its own. Its Wire has
+// effects, so `stet prove` in this folder covers one that does.
 
 import benchbus { Bus }
 import benchbus/bench { Bench, root }
@@ -9,6 +10,7 @@ import benchbus/drivers { Driver, Rejection, Request }
 import benchbus/procedure { Procedure }
 import benchbus/protocol { Command }
 import benchbus/runner { Runner }
+import ./wires { Logged }
 
 fn prime(device: Description, request: Request) -> Command fails Rejection {
   if request is :switch(_) { return Command { opcode: :dose, argument: 500 } }
@@ -19,7 +21,7 @@ fn main() {
   var parts = Bench(1)
   _ = parts.plug_new(catalog.pump(1, 50_000), root, 0)
   own = Driver { name: "priming", matches: [:kind(:pump)], translate: prime }
-  var bus = Bus.new(parts, [own])
+  var bus = Bus.new(Logged { bench: parts }, [own])
 
   pump = bus.find(device => device.serial == 1)
   _ = bus.submit(pump, :dose(100))

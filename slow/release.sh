@@ -67,7 +67,10 @@ runner: priming driver, same devices: true
 runner: (3, 0, 0) on tick 17'
 
 check dilution '' "$vials" copy examples/dilution.stet main.stet
-check every_call '' "$answers" copy slow/every_call.stet main.stet
+check logged_every_call '' "$answers" copy slow/every_call.stet main.stet
+
+check every_call '' "$answers" copy slow/every_call.stet main.stet \
+  -e '/^import .*wires/d' -e 's/Logged { bench: parts }/parts/'
 
 check traced_first_dose '' "$traced_doses" copy examples/first_dose.stet main.stet \
   -e '/^import .*catalog/a import ./wires { Traced }' \
