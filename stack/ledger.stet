@@ -417,15 +417,17 @@ spec fn Line.without_first(self) -> Line {
 
 spec fn Pages.line(self, address: Address) -> Line { @lines.get(address) else Line {} }
 
+// A user's release on a Wire with effects checks each `require` here on its own, so none may index
+// a list on the strength of another.
 spec fn Pages.first(self, address: Address) -> Entry {
-  require @line(address).waiting.size > 0, 0 <= Int(@line(address).waiting[0].id) < @entries.size
+  require @line(address).waiting.first() is some(transfer) and 0 <= Int(transfer.id) < @entries.size
 
   @entries[Int(@line(address).waiting[0].id)]
 }
 
 // Replaces an address's line, and the entry of the transfer that was first in it.
 spec fn Pages.with_first(self, address: Address, entry: Entry, line: Line) -> Pages {
-  require @line(address).waiting.size > 0, 0 <= Int(@line(address).waiting[0].id) < @entries.size
+  require @line(address).waiting.first() is some(transfer) and 0 <= Int(transfer.id) < @entries.size
 
   first = Int(@line(address).waiting[0].id)
   Pages {

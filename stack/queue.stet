@@ -90,7 +90,7 @@ pub inline fn Queue.start_next<W: Wire>(
   claim if result is none {
     identical(self, old self)
   } else {
-    @turns_left() < (old self).turns_left()
+    not @is_empty() and @turns_left() < (old self).turns_left()
   }
 
   if @first is not :working or @ended + 1 >= @pushed { return none }
@@ -142,6 +142,7 @@ pub inline fn Queue.start<W: Wire>(
   claim @matches(ledger.line(address)) and ledger.follows(old ledger, address, result.ending())
   claim only_ended((old self).pending(), @pending(), result.ending())
   claim if result is :refused(ending) { ending.outcome is :failed(_) }
+  claim if result is :working(_) { not @is_empty() }
 
   // It doesn't leave the first transfer unsent.
   claim result is :refused(_) or @is_empty() or ledger.line(address).is_sent
