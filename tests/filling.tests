@@ -1,0 +1,120 @@
+// A valve and two pumps on a Wire that can lose one reply, for tests of what gets into a vial.
+
+import benchbus { Bus, DeviceId }
+import ../bench { Bench, PartId, root }
+import ../catalog
+import ../description { Description }
+import ../drivers { Driver, Rejection, Request }
+import ../procedure { Procedure }
+import ../protocol { Address, Command, FinalReply, Opcode, RootHub, Socket, StartReply, Wire }
+import ../runner { Report, Runner }
+import ./helpers { by_serial }
+
+// It loses the reply to the first start of a command with that opcode.
+type Forgetful { bench: Bench, loses: Opcode? }
+
+Forgetful is Wire {
+  fn reset(edit self) -> RootHub { @bench.reset() }
+  fn tick(edit self) { @bench.tick() }
+  fn next_change(edit self) -> Socket? { @bench.next_change() }
+  fn assign(edit self, socket: Socket, address: Address) -> Bool { @bench.assign(socket, address) }
+  fn describe(edit self, address: Address) -> List<u8>? { @bench.describe(address) }
+  fn collect(edit self, address: Address) -> FinalReply? { @bench.collect(address) }
+
+  fn start(edit self, address: Address, command: Command) -> StartReply? {
+    reply = @bench.start(address, command)
+    if @loses != command.opcode { return reply }
+    @loses = none
+    none
+  }
+}
+
+type Unit { part: PartId, id: DeviceId }
+
+type Rig {
+  runner: Runner<Forgetful>,
+  valve: Unit,
+  pump: Unit,
+  syringe: Unit,
+  reports: List<(Int, Report)> = [],  // Each with its tick.
+}
+
+fn Rig.new(loses: Opcode? = none, with_drivers: List<Driver> = drivers.standard()) -> Rig {
+  var bench = Bench(3)
+  valve = bench.plug_new(catalog.valve(1, 6), root, 0)
+  pump = bench.plug_new(catalog.pump(2, 1_000_000), root, 1)
+  syringe = bench.plug_new(catalog.syringe_pump(3, 1_000_000), root, 2)
+  bus = Bus.new(Forgetful { bench, loses }, with_drivers)
+  Rig {
+    valve: Unit { part: valve, id: by_serial(bus, 1) },
+    pump: Unit { part: pump, id: by_serial(bus, 2) },
+    syringe: Unit { part: syringe, id: by_serial(bus, 3) },
+    runner: Runner.new(bus),
+  }
+}
+
+fn Rig.run_to(edit self, tick: Int) {
+  while @runner.now() < tick {
+    @runner.step()
+    while @runner.next_event() is some(event) {
+      if event is :procedure_ended(report) { @reports.push((@runner.now(), report)) }
+    }
+  }
+}
+
+// Runs for longer than any of these tests need, and returns when and how each procedure ended.
+fn Rig.finish(edit self) -> List<(Int, procedure.Outcome)> {
+  @run_to(200)
+  @reports.map(((tick, report)) => (tick, report.outcome))
+}
+
+fn Rig.set_jammed(edit self, unit: Unit, is_jammed: Bool) {
+  @runner.bench().bench.set_jammed(unit.part, is_jammed)
+}
+
+fn Rig.given(self, pump: Unit) -> Int {
+  @runner.bench().bench.reading(pump.part).dispensed_microliters
+}
+
+// Primes a pump for a switch, and a syringe pump for a stir.
+fn prime(_device: Description, request: Request) -> Command fails Rejection {
+  match request {
+    :switch(_) => Command { opcode: :dose, argument: 500 }
+    :stir(_) => Command { opcode: :push, argument: 100 }
+    :dose(_) => fail :wrong_kind
+  }
+}
+
+fn priming_rig() -> Rig {
+  Rig(with_drivers: [Driver { name: "priming", matches: [:kind(:pump)], translate: prime }])
+}
+
+// Starts a procedure of one request, whose device is jammed after one tick and freed after another.
+fn Rig.run_with_jam(edit self, unit: Unit, request: Request, jammed_after: Int, freed_after: Int) {
+  _ = @runner.start(Procedure { stages: [:requests([(unit.id, request)])], retries: 2 })
+  @run_to(jammed_after)
+  @set_jammed(unit, true)
+  @run_to(freed_after)
+  @set_jammed(unit, false)
+}
+
+test "a switch that a driver makes a dose of isn't retried once the pump has started" {
+  var rig = priming_rig()
+  rig.run_with_jam(rig.pump, :switch(1), jammed_after: 6, freed_after: 8)
+  expect rig.finish() == [(12, :failed(rig.pump.id, :jammed))]
+  expect rig.runner.accepted_count() == 1 and rig.given(rig.pump) == 200
+}
+
+test "such a switch is retried if the pump turned it away" {
+  var rig = priming_rig()
+  rig.run_with_jam(rig.pump, :switch(1), jammed_after: 0, freed_after: 2)
+  expect rig.finish() == [(13, :completed)]
+  expect rig.runner.accepted_count() == 2 and rig.given(rig.pump) == 500
+}
+
+test "a stir that a driver makes a push of isn't retried once the syringe has started" {
+  var rig = priming_rig()
+  rig.run_with_jam(rig.syringe, :stir(1), jammed_after: 6, freed_after: 8)
+  expect rig.finish() == [(52, :failed(rig.syringe.id, :jammed))]
+  expect rig.runner.accepted_count() == 1 and rig.given(rig.syringe) == 40
+}
