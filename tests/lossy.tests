@@ -2,9 +2,11 @@
 
 import benchbus { Bus, Outcome }
 import ../bench { Bench, PartId, root }
-import ../catalog
+import ../catalog { Blueprint }
+import ../description { Description }
+import ../drivers { Driver, Rejection, Request }
 import ../procedure { Procedure, Stage }
-import ../protocol { Address, Command, FinalReply, RootHub, Socket, StartReply, Wire }
+import ../protocol { Address, Command, FinalReply, Opcode, RootHub, Socket, StartReply, Wire }
 import ../runner { Runner }
 import ./helpers { by_serial, drain }
 
@@ -13,9 +15,10 @@ type Fate = delivered | call_lost | reply_lost
 // Each `start` and `collect` meets the next fate. Once they run out, nothing more is lost.
 type Lossy { bench: Bench, pump: PartId, fates: List<Fate> }
 
-fn Lossy.new(fates: [Fate]) -> Lossy {
+fn Lossy.new(fates: [Fate], firmware: catalog.Firmware = :standard) -> Lossy {
   var bench = Bench(1)
-  pump = bench.plug_new(catalog.pump(1, 100_000), root, 0) catch _ { panic("the port is free") }
+  blueprint = Blueprint { ..catalog.pump(1, 100_000), firmware }
+  pump = bench.plug_new(blueprint, root, 0) catch _ { panic("the port is free") }
   Lossy { bench, pump, fates: fates.reversed() }
 }
 
@@ -90,6 +93,33 @@ test "whatever is lost, each outcome is true and no dose is given twice" (fates:
   expect run_doses(edit bus, [5]) == [Outcome.completed] and bus.bench.dispensed() == total + 5
 }
 
+// A driver of the program's own, which makes a dose or a push of every request.
+data Disguise { asked_as: Verb, is_pushed: Bool }
+type Verb = dose | switch | stir
+
+fn as_dose(_device: Description, request: Request, opcode: Opcode) -> Command fails Rejection {
+  match request {
+    :dose(microliters) => Command { opcode, argument: microliters }
+    :switch(position) => Command { opcode, argument: position }
+    :stir(rpm) => Command { opcode, argument: rpm }
+  }
+}
+
+fn lossy_bus(fates: [Fate], disguise: Disguise?) -> Bus<Lossy> {
+  Disguise { is_pushed, .. } = disguise else return Bus.new(Lossy(fates))
+  opcode: Opcode = if is_pushed { :push } else { :dose }
+  driver = Driver { name: "own", matches: [:kind(:pump)], translate: as_dose(_, _, opcode) }
+  Bus.new(Lossy(fates, if is_pushed { :stepping(1) } else { :standard }), [driver])
+}
+
+fn request_for(microliters: u32, disguise: Disguise?) -> Request {
+  match disguise?.asked_as else :dose {
+    :dose => :dose(microliters)
+    :switch => :switch(u8(microliters))
+    :stir => :stir(u16(microliters))
+  }
+}
+
 // Runs a procedure with a stage for each dose and one more dose in its closing. The pump is jammed
 // on each tick for which `jams` is true. Returns how it ended, and what the pump gave in the end.
 fn run_procedure(
@@ -98,12 +128,13 @@ fn run_procedure(
   volumes: [u32],
   closing: u32,
   retries: u8,
+  disguise: Disguise? = none,
 ) -> (procedure.Outcome, Int) {
-  bus = Bus.new(Lossy(fates))
+  bus = lossy_bus(fates, disguise)
   pump = by_serial(bus, 1)
   var lab = Runner.new(bus), outcomes = List<procedure.Outcome>()
-  stages = volumes.map(microliters => Stage.requests([(pump, :dose(microliters))]))
-  _ = lab.start(Procedure { stages, closing: [(pump, :dose(closing))], retries })
+  stages = volumes.map(microliters => Stage.requests([(pump, request_for(microliters, disguise))]))
+  _ = lab.start(Procedure { stages, closing: [(pump, request_for(closing, disguise))], retries })
   for is_jammed in jams + [false] {
     edit wire = lab.bench()
     wire.bench.set_jammed(wire.pump, is_jammed)
@@ -138,4 +169,14 @@ test "whatever is lost or jams, retries never give more than a procedure asks fo
 
   (outcome_of_one, given_by_one) = run_procedure(fates, jams, [150], 0, retries)
   expect given_by_one <= 150 and (outcome_of_one is not :completed or given_by_one == 150)
+}
+
+test "nor do they if the pump's own driver makes the doses, of whatever request" (
+  fates: List<Fate>,
+  jams: List<Bool>,
+  retries: u8,
+  disguise: Disguise,
+) {
+  (outcome, given) = run_procedure(fates, jams, [150], 120, retries, disguise)
+  expect given <= 270 and (outcome is not :completed or given == 270)
 }

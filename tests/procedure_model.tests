@@ -5,7 +5,8 @@ import benchbus { Bus, DeviceId, TransferId }
 import random
 import ../bench { Bench, PartId, root }
 import ../catalog
-import ../drivers { Request }
+import ../description { Description }
+import ../drivers { Driver, Rejection, Request }
 import ../procedure { Action, Outcome, Procedure, Stage }
 import ../protocol { Address, Command, FinalReply, RootHub, Socket, StartReply, Wire }
 import ../runner { ProcedureId, Report, Runner }
@@ -18,7 +19,7 @@ type Shaky {
   chance: F64,
   places: List<(PartId, PartId, u8)>,  // A part, its hub and its port.
   commands: List<(Address, Command)> = [],
-  was_turned_away: Map<Address, Bool> = Map(),  // Whether the latest `start` was heard to fail.
+  latest_starts: Map<Address, (Command, StartReply?)> = Map(),  // With the reply that was heard.
 }
 
 fn Shaky.new(seed: Int, chance: F64) -> Shaky {
@@ -59,7 +60,7 @@ Shaky is Wire {
     @shake()
     reply = @bench.start(address, command)
     heard = if @rng.chance(@chance) { none } else { reply }
-    @was_turned_away[address] = heard is some(:fault(_))
+    @latest_starts[address] = (command, heard)
     heard
   }
 
@@ -175,11 +176,9 @@ fn Model.take_events(edit self) {
 
 fn Model.fate_of(self, failed: Action, job: Job) -> Fate {
   if @tries(failed, job.latest_transfers()).size > job.plan.retries { return :out_of_retries }
-  if failed.1 is :dose(_) and not @bus.bench.was_turned_away[failed.0.address] {
-    return :maybe_given
-  }
-
-  :undecided
+  (command, reply) = @bus.bench.latest_starts[failed.0.address]
+  is_dose = failed.1 is :dose(_) or command.opcode is :dose | :push
+  if is_dose and reply is not some(:fault(_)) { :maybe_given } else { :undecided }
 }
 
 fn Model.retry(edit self, n: Int) {
@@ -230,7 +229,44 @@ fn Model.move_on(edit self, n: Int) -> Bool {
   true
 }
 
-type Pair { real: Runner<Shaky>, model: Model, rng: random.Rng, has_retries: Bool }
+// Makes the command that the device knows, whatever was asked for.
+fn translate_any(device: Description, request: Request) -> Command fails Rejection {
+  argument: u32 = match request {
+    :dose(microliters) => microliters / 5
+    :switch(position) => position
+    :stir(rpm) => rpm / 50
+  }
+
+  match device.kind() {
+    :pump => Command { opcode: :push, argument }
+    :valve => Command { opcode: :turn, argument: argument % 4 }
+    :stirrer | :hub => Command { opcode: :spin, argument: 50 * argument }
+  }
+}
+
+fn shaky_bus(seed: Int, chance: F64, has_own_driver: Bool) -> Bus<Shaky> {
+  own = Driver {
+    name: "own",
+    matches: [:kind(:pump), :kind(:valve), :kind(:stirrer)],
+    translate: translate_any,
+  }
+
+  Bus.new(Shaky(seed, chance), if has_own_driver { [own] } else { drivers.standard() })
+}
+
+type Pair {
+  real: Runner<Shaky>,
+  model: Model,
+  rng: random.Rng,
+  has_retries: Bool,
+  has_own_driver: Bool,
+}
+
+// Returns a kind of device whose requests this one takes.
+fn Pair.any_kind(edit self, id: DeviceId) -> description.Kind? {
+  if not @has_own_driver { return @real.description(id)?.kind() }
+  [description.Kind.pump, :valve, :stirrer][@rng.below(3)]
+}
 
 // Returns good requests for so many different instruments, or for all if there are fewer.
 fn Pair.any_actions(edit self, count: Int) -> List<Action> {
@@ -239,7 +275,7 @@ fn Pair.any_actions(edit self, count: Int) -> List<Action> {
   ids.first_items(count).map(
     id => (
       id,
-      match @real.description(id)?.kind() {
+      match @any_kind(id) {
         some(:pump) => Request.dose(u32(5 * @rng.below(9)))
         some(:valve) => Request.switch(u8(@rng.below(4)))
         else => Request.stir(u16(@rng.below(400)))
@@ -295,12 +331,19 @@ fn Pair.read_event(edit self) -> Bool {
   expected is not none
 }
 
-fn compare(seed: Int, chance: F64, ticks: Int, has_retries: Bool = false) -> List<Job> {
+fn compare(
+  seed: Int,
+  chance: F64,
+  ticks: Int,
+  has_retries: Bool = false,
+  has_own_driver: Bool = false,
+) -> List<Job> {
   var pair = Pair {
-    real: Runner.new(Bus.new(Shaky(seed, chance))),
-    model: Model { bus: Bus.new(Shaky(seed, chance)) },
+    real: Runner.new(shaky_bus(seed, chance, has_own_driver)),
+    model: Model { bus: shaky_bus(seed, chance, has_own_driver) },
     rng: random.new(seed + 1),
     has_retries,
+    has_own_driver,
   }
 
   pair.model.take_events()
@@ -355,4 +398,10 @@ test "long sessions with retries agree too, and meet all that can come of a fail
   }
 
   expect failures.count(((action, fate)) => action.1 is :dose(_) and fate is :retried) >= 10
+}
+
+test "a runner agrees with the model when a driver makes any command of any request" {
+  for seed in 0..8 {
+    _ = compare(seed, 0.06, 1000, has_retries: true, has_own_driver: true)
+  }
 }

@@ -103,11 +103,16 @@ spec fn with_try(begun: [Begun], index: Int, transfer: TransferId) -> [Begun] {
   begun.with_item_at(begun.size - 1, Begun { ..last, tries: last.tries.with_item_at(index, tried) })
 }
 
+// Whether a request was asked as a dose, or went out as any command but one that goes to a setting.
+spec fn counts_as_dose(action: Action, entry: Entry) -> Bool {
+  action.1 is :dose(_) or entry.command.opcode is not :turn | :spin
+}
+
 // Whether a request's transfer failed, and left nothing that another would add to.
 spec fn is_repeatable(action: Action, id: TransferId, transfers: [Entry]) -> Bool {
   transfers.get(Int(id)) is some(entry)
     and entry.outcome is some(:failed(_))
-    and (action.1 is not :dose(_) or entry.was_turned_away)
+    and (not counts_as_dose(action, entry) or entry.was_turned_away)
 }
 
 // Whether an attempt is the one that its request would have next, and the procedure allows it.
