@@ -13,7 +13,8 @@
 2. A command meant for a departed pump never reaches a newcomer that inherits its address, even
    after a new bus has taken the bench over.
 3. No dose is given twice. A transfer that completed was carried out in full, and one that was
-   cancelled unsent wasn't carried out at all. A dose is never retried if any of it may have been given.
+   cancelled unsent wasn't carried out at all. Whatever the driver, a dose is never retried if any of it
+   may have been given.
 4. Pulling out a hub removes everything beneath it, stops the procedures that name those devices, and
    disturbs nothing else. It costs only as much as that branch and those procedures.
 5. A device with a malformed description is refused, and the rest of the bench carries on.

@@ -157,7 +157,8 @@ There are some limits:
   it in a later stage.
 - **A dose is only retried if the pump turned it away before starting,** as when it was already jammed,
   busy or short of liquid. One that jams while it runs, or fails as `:no_answer`, may have been given in
-  part or in full. So it counts as having no retry left, even in the closing.
+  part or in full. So it counts as having no retry left, even in the closing. A request counts as a dose
+  if it's a `:dose`, or if its driver makes a `dose` or `push` command of it.
 - Retries don't wait. A device that keeps turning a request away uses up one on each tick, so give at
   least as many as the ticks that a jam or a busy spell may last.
 - A procedure that stops doesn't hold back the next, which can begin on the same tick.
@@ -237,7 +238,8 @@ unchanged. These are proved of procedures:
     transfer for its device that completed. Which cause any other report gives is only tested.
 13. **No extra retries.** A request, the closing's too, is retried no more often than its procedure
     allows, and only after its last try has failed. Each try is its driver's command for that request.
-    For rule 3, a `:dose` is only retried if the pump turned its last try away before starting.
+    For rule 3, whatever the driver, a dose is only retried if the pump turned its last try away before
+    starting.
 14. **No retry after a stop.** Nothing is queued for a stage once its procedure has stopped.
 15. **No retries unless asked.** With no retries, each request gets one transfer at most.
 
@@ -250,8 +252,6 @@ tested.
 - They say nothing of what the hardware does with a command. After a `:no_answer`, a pump may still be
   dosing when the next procedure begins. If that one's retries outlast the stray dose, it can end as
   `:completed` with the extra liquid in its vial.
-- Retries go by the request, and not by its command. If a driver of your own turns a `:switch` or a
-  `:stir` into a dose, a retry can give that dose again.
 - If a Wire's `start_next` returns none, rule 3 takes its word that it sent nothing.
 - They're about one bus and its own calls. So they don't cover an id from another bench with the same
   number, or a program that calls `bus.bench.assign` itself or replaces `bus.bench`.

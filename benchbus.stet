@@ -178,13 +178,18 @@ fn Bus.submit_by_driver(edit self, id: DeviceId, request: Request) -> TransferId
   @enqueue(id, @ask_driver(id, request))
 }
 
-// Fails as `submit` would, but never queues anything.
-internal fn Bus.check(self, id: DeviceId, request: Request) fails Unavailable | Rejection {
-  claim succeeds == (@command_for(id, request) is not none)
+// Fails as `submit` would, or returns the command that it would queue. It never queues anything.
+internal fn Bus.check(self, id: DeviceId, request: Request) -> ignorable Command
+    fails Unavailable | Rejection {
+  claim if @command_for(id, request) is some(command) {
+    succeeds and result == command
+  } else {
+    fails
+  }
 
   if id.bench_number != @devices.bench_number { fail Unavailable.other_bench }
   if @devices.get(id) is none { fail Unavailable.departed }
-  _ = @ask_driver(id, request)
+  @ask_driver(id, request)
 }
 
 inline fn Bus.ask_driver(self, id: DeviceId, request: Request) -> Command

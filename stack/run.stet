@@ -3,15 +3,20 @@
 part proofs/run
 
 import ../benchbus { Bus, DeviceId, TransferId }
+import ../drivers { Request }
 import ../procedure { Action, Outcome, Procedure, Stage, has_device }
-import ../protocol { Wire }
+import ../protocol { Opcode, Wire }
 import ./ledger { Entry }
 import ./reservations { Reservations }
 
 type Phase = waiting | in_stage | closing | ended
 
 // One try at a request, which is known by its index in the current stage or in the closing.
-type Attempt { index: Size, retries_used: u8 = 0 }
+type Attempt {
+  index: Size,
+  retries_used: u8 = 0,
+  is_dose: Bool = true,  // Until it's queued, and its command shows otherwise.
+}
 
 pub type Run {
   pub readonly number: Int,
@@ -111,14 +116,19 @@ pub fn Run.note_ending<W: Wire + Owned>(
   }
 }
 
-// A switch or a stir goes to a setting, so repeating it does no harm. But a dose adds to whatever
+// A turn or a spin goes to a setting, so repeating it does no harm. But a dose adds to whatever
 // the failed one gave, and the bus can't know how much that was unless the pump never started.
 fn Run.can_retry<W: Wire + Owned>(self, attempt: Attempt, failed: TransferId, bus: Bus<W>) -> Bool {
-  (device, request) = @actions()[attempt.index]
-  attempt.retries_used < @procedure.retries and match request {
-    :dose(_) => bus.was_turned_away(device, failed)
-    :switch(_) | :stir(_) => true
-  }
+  device = @actions()[attempt.index].0
+  attempt.retries_used < @procedure.retries
+    and (not attempt.is_dose or bus.was_turned_away(device, failed))
+}
+
+// A driver may make any command of any request, so both have a say.
+table is_dose(request: Request, opcode: Opcode) -> Bool {
+  :dose(_) | _              => true
+  _        | :dose or :push => true
+  _        | :turn or :spin => false
 }
 
 fn Run.lose_request(edit self, cause: Outcome) {
@@ -290,7 +300,10 @@ fn Run.queue<W: Wire + Owned>(edit self, attempt: Attempt, edit bus: Bus<W>) {
 
   (device, request) = @actions()[attempt.index]
   if not bus.is_present(device) { return }
-  transfer = bus.submit(device, request) catch _ { panic("its driver accepted this before") }
-  @awaited[transfer] = attempt
+  (command, transfer) = (bus.check(device, request), bus.submit(device, request)) catch _ {
+    panic("its driver accepted this before")
+  }
+
+  @awaited[transfer] = Attempt { ..attempt, is_dose: is_dose(request, command.opcode) }
   @begun = proof_only(with_try(@begun, attempt.index, transfer))
 }

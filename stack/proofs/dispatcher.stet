@@ -49,6 +49,7 @@ pub spec fn Dispatcher.names(self, device: DeviceId) -> Bool {
 spec fn have_only_ended(before: [Entry], after: [Entry]) -> Bool {
   after.size == before.size and every n, was in before {
     after[n].device == was.device
+      and after[n].command == was.command
       and (after[n].was_turned_away or not was.was_turned_away)
       and (was.outcome is none or after[n].outcome == was.outcome)
   }

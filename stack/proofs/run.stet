@@ -128,8 +128,8 @@ spec fn Run.allows(self, attempt: Attempt, transfers: [Entry]) -> Bool {
     }
 }
 
-// Whether each transfer that it waits for is its request's latest try, and it has one retry due at
-// most for each of the other requests.
+// Whether each transfer that it waits for is its request's latest try and is known for a dose if it
+// is one, and it has one retry due at most for each of the other requests.
 spec fn Run.keeps_count(self, transfers: [Entry]) -> Bool {
   @begun.size > @finished_stages
     and @begun[@begun.size - 1].is_for(@requests(), transfers)
@@ -137,6 +137,9 @@ spec fn Run.keeps_count(self, transfers: [Entry]) -> Bool {
       @tries().get(attempt.index) is some(tried)
         and tried.latest == id
         and tried.count == attempt.retries_used + 1
+        and @requests().get(attempt.index) is some(action)
+        and transfers.get(Int(id)) is some(entry)
+        and attempt.is_dose == counts_as_dose(action, entry)
     })
     and (every at in 0..@due_retries.size { @allows(@due_retries[at], transfers) })
     and every at in 0..@due_retries.size {
