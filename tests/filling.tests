@@ -1,6 +1,6 @@
 // A valve and two pumps on a Wire that can lose one reply, for tests of what gets into a vial.
 
-import benchbus { Bus, DeviceId }
+import benchbus { Bus, DeviceId, Outcome }
 import ../bench { Bench, PartId, root }
 import ../catalog
 import ../description { Description }
@@ -36,7 +36,10 @@ type Rig {
   valve: Unit,
   pump: Unit,
   syringe: Unit,
-  reports: List<(Int, Report)> = [],  // Each with its tick.
+
+  // These have the tick of each.
+  endings: List<(Int, DeviceId, Outcome)> = [],
+  reports: List<(Int, Report)> = [],
 }
 
 fn Rig.new(loses: Opcode? = none, with_drivers: List<Driver> = drivers.standard()) -> Rig {
@@ -57,6 +60,7 @@ fn Rig.run_to(edit self, tick: Int) {
   while @runner.now() < tick {
     @runner.step()
     while @runner.next_event() is some(event) {
+      if event is :ended(id, _, outcome) { @endings.push((@runner.now(), id, outcome)) }
       if event is :procedure_ended(report) { @reports.push((@runner.now(), report)) }
     }
   }
@@ -66,6 +70,18 @@ fn Rig.run_to(edit self, tick: Int) {
 fn Rig.finish(edit self) -> List<(Int, procedure.Outcome)> {
   @run_to(200)
   @reports.map(((tick, report)) => (tick, report.outcome))
+}
+
+fn Rig.endings_of(self, unit: Unit) -> List<(Int, Outcome)> {
+  @endings.filter_map(((tick, id, outcome)) => if id == unit.id { (tick, outcome) } else { none })
+}
+
+fn Rig.fill(self, vial: u8, microliters: u32, retries: u8) -> Procedure {
+  Procedure {
+    stages: [:requests([(@valve.id, :switch(vial))]), :requests([(@pump.id, :dose(microliters))])],
+    closing: [(@valve.id, :switch(0))],
+    retries,
+  }
 }
 
 fn Rig.set_jammed(edit self, unit: Unit, is_jammed: Bool) {
@@ -117,4 +133,32 @@ test "a stir that a driver makes a push of isn't retried once the syringe has st
   rig.run_with_jam(rig.syringe, :stir(1), jammed_after: 6, freed_after: 8)
   expect rig.finish() == [(52, :failed(rig.syringe.id, :jammed))]
   expect rig.runner.accepted_count() == 1 and rig.given(rig.syringe) == 40
+}
+
+test "a procedure whose pump is still giving the last vial's dose fails, and doesn't wait it out" {
+  var rig = Rig(loses: :dose)
+  _ = rig.runner.start(rig.fill(2, 5000, retries: 0))
+  _ = rig.runner.start(rig.fill(3, 500, retries: 255))
+  expect rig.finish() == [(13, :failed(rig.pump.id, :no_answer)), (28, :failed(rig.pump.id, :busy))]
+  expect rig.endings_of(rig.pump).last() == (21, :failed(:busy))
+  expect rig.reports[1].1.finished_stages == 1 and rig.runner.accepted_count() == 6
+}
+
+test "a closing dose that finds its pump busy isn't retried either" {
+  var rig = Rig(loses: :dose)
+  var plan = rig.fill(2, 5000, retries: 255)
+  plan.closing.push((rig.pump.id, :dose(100)))
+  _ = rig.runner.start(plan)
+  expect rig.finish() == [(13, :failed(rig.pump.id, :no_answer))]
+  expect rig.endings_of(rig.pump).last() == (9, :failed(:busy))
+  expect rig.runner.accepted_count() == 4
+}
+
+test "a switch that finds its valve busy keeps its retries" {
+  var rig = Rig(loses: :turn)
+  _ = rig.runner.start(rig.fill(2, 500, retries: 255))
+  expect rig.finish() == [(23, :completed)]
+  expect rig.endings_of(rig.valve)[..4]
+    == [(3, :failed(:no_answer)), (4, :failed(:busy)), (5, :failed(:busy)), (7, :completed)]
+  expect rig.runner.accepted_count() == 6 and rig.given(rig.pump) == 500
 }
