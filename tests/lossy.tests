@@ -13,7 +13,12 @@ import ./helpers { by_serial, drain }
 type Fate = delivered | call_lost | reply_lost
 
 // Each `start` and `collect` meets the next fate. Once they run out, nothing more is lost.
-type Lossy { bench: Bench, pump: PartId, fates: List<Fate> }
+type Lossy {
+  bench: Bench,
+  pump: PartId,
+  fates: List<Fate>,
+  given_before: Map<u32, Int> = Map(),  // What the pump had given when each volume was first sent.
+}
 
 fn Lossy.new(fates: [Fate], firmware: catalog.Firmware = :standard) -> Lossy {
   var bench = Bench(1)
@@ -32,6 +37,7 @@ Lossy is Wire {
   fn describe(edit self, address: Address) -> List<u8>? { @bench.describe(address) }
 
   fn start(edit self, address: Address, command: Command) -> StartReply? {
+    _ = @given_before.get_or_insert(command.argument, @dispensed())
     fate = @fates.pop() else :delivered
     if fate is :call_lost { return none }
     reply = @bench.start(address, command)
@@ -179,4 +185,33 @@ test "nor do they if the pump's own driver makes the doses, of whatever request"
 ) {
   (outcome, given) = run_procedure(fates, jams, [150], 120, retries, disguise)
   expect given <= 270 and (outcome is not :completed or given == 270)
+}
+
+test "once a procedure that completes has reached its pump, that gives its dose and no other's" (
+  fates: List<Fate>,
+  jams: List<Bool>,
+  retries: u8,
+  disguise: Disguise?,
+) {
+  volumes: List<u32> = [250, 240, 230, 220]
+  bus = lossy_bus(fates, disguise)
+  pump = by_serial(bus, 1)
+  var lab = Runner.new(bus)
+  for microliters in volumes {
+    dose = Stage.requests([(pump, request_for(microliters, disguise))])
+    _ = lab.start(Procedure { stages: [dose], retries })
+  }
+
+  while lab.procedure_count() > 0 {
+    is_jammed = jams.get(lab.now()) == true
+    edit wire = lab.bench()
+    wire.bench.set_jammed(wire.pump, is_jammed)
+    lab.step()
+    while lab.next_event() is some(event) {
+      if event is :procedure_ended(report) and report.outcome is :completed {
+        microliters = volumes[report.id.number]
+        expect lab.bench().dispensed() - lab.bench().given_before[microliters] == microliters
+      }
+    }
+  }
 }

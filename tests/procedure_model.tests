@@ -74,7 +74,14 @@ Shaky is Wire {
 type Begun { tick: Int, transfers: List<TransferId> }
 
 // What came of a failure.
-type Fate = undecided | retried | retried_in_closing | out_of_retries | maybe_given | too_late
+type Fate =
+  | undecided
+  | retried
+  | retried_in_closing
+  | out_of_retries
+  | maybe_given
+  | pump_running
+  | too_late
 
 type Job {
   id: ProcedureId,
@@ -178,7 +185,12 @@ fn Model.fate_of(self, failed: Action, job: Job) -> Fate {
   if @tries(failed, job.latest_transfers()).size > job.plan.retries { return :out_of_retries }
   (command, reply) = @bus.bench.latest_starts[failed.0.address]
   is_dose = failed.1 is :dose(_) or command.opcode is :dose | :push
-  if is_dose and reply is not some(:fault(_)) { :maybe_given } else { :undecided }
+  match reply {
+    _ if not is_dose => :undecided
+    some(:fault(:busy)) => :pump_running
+    some(:fault(_)) => :undecided
+    some(:working(_)) | none => :maybe_given
+  }
 }
 
 fn Model.retry(edit self, n: Int) {

@@ -108,11 +108,12 @@ spec fn counts_as_dose(action: Action, entry: Entry) -> Bool {
   action.1 is :dose(_) or entry.command.opcode is not :turn | :spin
 }
 
-// Whether a request's transfer failed, and left nothing that another would add to.
+// Whether a request's transfer failed, and another wouldn't add to what its device has given or is
+// giving.
 spec fn is_repeatable(action: Action, id: TransferId, transfers: [Entry]) -> Bool {
   transfers.get(Int(id)) is some(entry)
-    and entry.outcome is some(:failed(_))
-    and (not counts_as_dose(action, entry) or entry.was_turned_away)
+    and entry.outcome is some(:failed(fault))
+    and (not counts_as_dose(action, entry) or (entry.was_turned_away and fault is not :busy))
 }
 
 // Whether an attempt is the one that its request would have next, and the procedure allows it.
