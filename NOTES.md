@@ -14,7 +14,7 @@
    after a new bus has taken the bench over.
 3. No dose is given twice. A transfer that completed was carried out in full, and one that was
    cancelled unsent wasn't carried out at all. Whatever the driver, a dose is never retried if any of it
-   may have been given.
+   may have been given, or if it found its pump already running.
 4. Pulling out a hub removes everything beneath it, stops the procedures that name those devices, and
    disturbs nothing else. It costs only as much as that branch and those procedures.
 5. A device with a malformed description is refused, and the rest of the bench carries on.
@@ -65,6 +65,7 @@
 - A procedure that has stopped can still be aborted until it ends, which changes nothing.
 - A stage whose requests all complete counts as finished, even if its procedure had stopped by then.
   So does a pause whose ticks have all passed.
-- A request that finds its device busy, even in the closing, gets its procedure's retries and no others.
+- A switch or a stir that finds its device busy, even in the closing, gets its procedure's retries and
+  no others.
 - A failure that has a retry left is never a procedure's cause, even if something else stops the
   procedure later in that step, so that the retry isn't queued.

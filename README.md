@@ -155,10 +155,14 @@ There are some limits:
 - **Stopping isn't an emergency stop.** Transfers that are already queued run to their end, even those
   that haven't been sent yet, and the closing waits for them. So if one request depends on another, put
   it in a later stage.
-- **A dose is only retried if the pump turned it away before starting,** as when it was already jammed,
-  busy or short of liquid. One that jams while it runs, or fails as `:no_answer`, may have been given in
-  part or in full. So it counts as having no retry left, even in the closing. A request counts as a dose
-  if it's a `:dose`, or if its driver makes a `dose` or `push` command of it.
+- **A dose is only retried if an idle pump turned it away,** as when it was already jammed or short of
+  liquid. One that jams while it runs, or fails as `:no_answer`, may have been given in part or in
+  full. One that fails as `:busy` has found a stray dose running. Each counts as having no retry left,
+  even in the closing. A request counts as a dose if it's a `:dose`, or if its driver makes a `dose` or
+  `push` command of it.
+- **A stray dose can go unnoticed.** After a `:no_answer`, a pump may run on into the next procedure's
+  vial. That procedure fails if it finds the pump busy. But if the stray dose ends before it reaches
+  the pump, it can end as `:completed` with the extra liquid in its vial.
 - Retries don't wait. A device that keeps turning a request away uses up one on each tick, so give at
   least as many as the ticks that a jam or a busy spell may last.
 - A procedure that stops doesn't hold back the next, which can begin on the same tick.
@@ -239,7 +243,7 @@ unchanged. These are proved of procedures:
 13. **No extra retries.** A request, the closing's too, is retried no more often than its procedure
     allows, and only after its last try has failed. Each try is its driver's command for that request.
     For rule 3, whatever the driver, a dose is only retried if the pump turned its last try away before
-    starting.
+    starting, and not as busy.
 14. **No retry after a stop.** Nothing is queued for a stage once its procedure has stopped.
 15. **No retries unless asked.** With no retries, each request gets one transfer at most.
 
@@ -249,9 +253,7 @@ tested.
 
 **Where the proofs stop.**
 
-- They say nothing of what the hardware does with a command. After a `:no_answer`, a pump may still be
-  dosing when the next procedure begins. If that one's retries outlast the stray dose, it can end as
-  `:completed` with the extra liquid in its vial.
+- They say nothing of what the hardware does with a command, so they don't rule out a stray dose.
 - If a Wire's `start_next` returns none, rule 3 takes its word that it sent nothing.
 - They're about one bus and its own calls. So they don't cover an id from another bench with the same
   number, or a program that calls `bus.bench.assign` itself or replaces `bus.bench`.

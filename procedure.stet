@@ -15,7 +15,8 @@ pub type Stage = requests(List<Action>) | pause(Int)
 // different devices too.
 //
 // Each request may be tried again `retries` times if it fails, unless it's a dose that may have
-// been given in part or in full. That includes any request that its driver makes a dose of.
+// been given in part or in full, or that found its pump busy. Any request that its driver makes a
+// dose of counts as one.
 pub data Procedure { stages: List<Stage>, closing: List<Action> = [], retries: u8 = 0 }
 
 // A procedure that didn't complete has the first cause that arose before it ended.

@@ -5,7 +5,7 @@ part proofs/run
 import ../benchbus { Bus, DeviceId, TransferId }
 import ../drivers { Request }
 import ../procedure { Action, Outcome, Procedure, Stage, has_device }
-import ../protocol { Opcode, Wire }
+import ../protocol { Fault, Opcode, Wire }
 import ./ledger { Entry }
 import ./reservations { Reservations }
 
@@ -109,7 +109,7 @@ pub fn Run.note_ending<W: Wire + Owned>(
   attempt = @awaited.swap_remove(transfer) else return
   match how {
     :completed => {}
-    :failed(_) if @can_retry(attempt, transfer, bus) =>
+    :failed(fault) if @can_retry(attempt, transfer, fault, bus) =>
       @due_retries.push_back(Attempt { ..attempt, retries_used: attempt.retries_used + 1 })
     :failed(fault) => @lose_request(:failed(device, fault))
     :cancelled(_) => @lose_request(:removed(device))
@@ -117,11 +117,18 @@ pub fn Run.note_ending<W: Wire + Owned>(
 }
 
 // A turn or a spin goes to a setting, so repeating it does no harm. But a dose adds to whatever
-// the failed one gave, and the bus can't know how much that was unless the pump never started.
-fn Run.can_retry<W: Wire + Owned>(self, attempt: Attempt, failed: TransferId, bus: Bus<W>) -> Bool {
+// the failed one gave, and the bus can't know how much that was unless the pump never started. A
+// pump that's busy is giving some other dose, which would go into this one's vial.
+fn Run.can_retry<W: Wire + Owned>(
+  self,
+  attempt: Attempt,
+  failed: TransferId,
+  fault: Fault,
+  bus: Bus<W>,
+) -> Bool {
   device = @actions()[attempt.index].0
   attempt.retries_used < @procedure.retries
-    and (not attempt.is_dose or bus.was_turned_away(device, failed))
+    and (not attempt.is_dose or (fault is not :busy and bus.was_turned_away(device, failed)))
 }
 
 // A driver may make any command of any request, so both have a say.
@@ -280,7 +287,7 @@ fn Run.queue_all<W: Wire + Owned>(edit self, edit bus: Bus<W>) {
 // its removal stops the procedure.
 fn Run.queue<W: Wire + Owned>(edit self, attempt: Attempt, edit bus: Bus<W>) {
   // A stage gets no transfers once its procedure has stopped. No request gets more retries than are
-  // allowed, and a dose only gets one if the pump turned its last try away.
+  // allowed, and a dose only gets one if the pump turned its last try away, and not as busy.
   proved require @may_queue(bus) and @allows(attempt, bus.transfers())
   proved require @keeps_count(bus.transfers())
   proved require every at in 0..@due_retries.size { @due_retries[at].index != attempt.index }

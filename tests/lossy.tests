@@ -157,12 +157,9 @@ fn run_procedure(
   (outcomes[0], lab.bench().dispensed())
 }
 
-test "a dose that goes unanswered isn't retried, but the next is while the pump is busy" {
-  (outcome, given) = run_procedure([:reply_lost], [], [500], 7, retries: 255)
-  expect outcome is :failed(_, :no_answer) and given == 507
-
-  // The closing's dose meets the first one, and has no more retries than the procedure gives.
-  expect run_procedure([:reply_lost], [], [500], 7, retries: 2).1 == 500
+test "a dose that goes unanswered isn't retried, and nor is the next if the pump is busy" {
+  (outcome, given) = run_procedure([:reply_lost], [], [500], 7, retries: each(2, 255))
+  expect outcome is :failed(_, :no_answer) and given == 500
 }
 
 test "whatever is lost or jams, retries never give more than a procedure asks for" (

@@ -399,7 +399,7 @@ test "a runner agrees with the model when procedures have retries" (seed: u32) {
 
 test "long sessions with retries agree too, and meet all that can come of a failure" {
   var jobs = List<Job>()
-  for seed in 0..32 {
+  for seed in 0..96 {
     jobs += compare(seed, [0.005, 0.02, 0.05, 0.1][seed % 4], 1000, has_retries: true)
   }
 
