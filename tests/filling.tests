@@ -162,3 +162,22 @@ test "a switch that finds its valve busy keeps its retries" {
     == [(3, :failed(:no_answer)), (4, :failed(:busy)), (5, :failed(:busy)), (7, :completed)]
   expect rig.runner.accepted_count() == 6 and rig.given(rig.pump) == 500
 }
+
+// Fills vial 2, and runs until its dose is under way.
+fn Rig.begin_filling(edit self) -> runner.ProcedureId {
+  id = @runner.start(@fill(2, 500, retries: 2))
+  @run_to(10)
+  id
+}
+
+fn Rig.valve_position(self) -> Int { @runner.bench().bench.reading(@valve.part).position }
+
+test "an aborted procedure's report tells whether its valve closed" {
+  var sound = Rig(), jammed = Rig()
+  sound.runner.abort(sound.begin_filling())
+  jammed.runner.abort(jammed.begin_filling())
+  jammed.set_jammed(jammed.valve, true)
+  expect sound.finish() == [(22, :aborted)] and sound.valve_position() == 0
+  expect jammed.finish() == [(20, :aborted)] and jammed.valve_position() == 2
+  expect jammed.reports[0].1 != sound.reports[0].1
+}
