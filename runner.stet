@@ -34,7 +34,15 @@ pub type Event =
   | removed(DeviceId)
   | procedure_ended(Report)
 
-pub data Report { id: ProcedureId, finished_stages: Size, outcome: procedure.Outcome }
+pub data Report {
+  id: ProcedureId,
+  finished_stages: Size,
+  outcome: procedure.Outcome,
+
+  // The devices whose closing request didn't complete on any try, in the closing's order. A
+  // procedure that stopped while it was waiting had no closing to run, and lists none.
+  unclosed: List<DeviceId> = [],
+}
 
 pub table Conflict | meaning: Str {
   reserved         | "the device is reserved by a procedure"
@@ -160,6 +168,7 @@ fn report_of<W: Wire + Owned>(run: Run, bus: Bus<W>) -> Report {
   proved require run.has_ended() and run.is_on_course(bus.transfers(), bus.now())
   claim result.id.number == run.number and result.finished_stages == run.finished_stages
   claim if result.outcome is :completed { run.was_carried_out(bus.transfers(), bus.now()) }
+  claim run.has_left_unclosed(result.unclosed, bus.transfers())
 
   id = ProcedureId { root_hub: bus.root_hub(), number: run.number }
   Report { id, finished_stages: run.finished_stages, outcome: run.outcome }

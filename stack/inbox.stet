@@ -1,7 +1,7 @@
 // Holds events until the program reads them. They usually come a tick's worth at a time and are all
 // read, so a list that's emptied now and then does less work than a ring would.
 
-pub type Inbox<T: Plain> {
+pub type Inbox<T: Owned + Copy> {
   items: List<T> = [],
   read_count: Size = 0,
   dropped: ProofOnly<List<T>> = proof_only([]),  // What `tidy` has thrown away.
@@ -30,8 +30,8 @@ pub inline fn Inbox.size(self) -> Int {
   @items.size - @read_count
 }
 
-pub inline fn Inbox.push(edit self, item: T) {
-  claim identical(@history(), (old self).history() + [item])
+pub inline fn Inbox.push(edit self, take item: T) {
+  claim identical(@history(), (old self).history() + [old item])
     and @delivered() == (old self).delivered()
 
   @items.push(item)

@@ -72,6 +72,8 @@ fn Rig.finish(edit self) -> List<(Int, procedure.Outcome)> {
   @reports.map(((tick, report)) => (tick, report.outcome))
 }
 
+fn Rig.unclosed(self) -> List<List<DeviceId>> { @reports.map(((_, report)) => report.unclosed) }
+
 fn Rig.endings_of(self, unit: Unit) -> List<(Int, Outcome)> {
   @endings.filter_map(((tick, id, outcome)) => if id == unit.id { (tick, outcome) } else { none })
 }
@@ -142,6 +144,7 @@ test "a procedure whose pump is still giving the last vial's dose fails, and doe
   expect rig.finish() == [(13, :failed(rig.pump.id, :no_answer)), (28, :failed(rig.pump.id, :busy))]
   expect rig.endings_of(rig.pump).last() == (21, :failed(:busy))
   expect rig.reports[1].1.finished_stages == 1 and rig.runner.accepted_count() == 6
+  expect rig.unclosed() == [[], []]
 }
 
 test "a closing dose that finds its pump busy isn't retried either" {
@@ -151,7 +154,7 @@ test "a closing dose that finds its pump busy isn't retried either" {
   _ = rig.runner.start(plan)
   expect rig.finish() == [(13, :failed(rig.pump.id, :no_answer))]
   expect rig.endings_of(rig.pump).last() == (9, :failed(:busy))
-  expect rig.runner.accepted_count() == 4
+  expect rig.runner.accepted_count() == 4 and rig.unclosed() == [[rig.pump.id]]
 }
 
 test "a switch that finds its valve busy keeps its retries" {
@@ -161,6 +164,7 @@ test "a switch that finds its valve busy keeps its retries" {
   expect rig.endings_of(rig.valve)[..4]
     == [(3, :failed(:no_answer)), (4, :failed(:busy)), (5, :failed(:busy)), (7, :completed)]
   expect rig.runner.accepted_count() == 6 and rig.given(rig.pump) == 500
+  expect rig.unclosed() == [[]]
 }
 
 // Fills vial 2, and runs until its dose is under way.
@@ -179,5 +183,38 @@ test "an aborted procedure's report tells whether its valve closed" {
   jammed.set_jammed(jammed.valve, true)
   expect sound.finish() == [(22, :aborted)] and sound.valve_position() == 0
   expect jammed.finish() == [(20, :aborted)] and jammed.valve_position() == 2
-  expect jammed.reports[0].1 != sound.reports[0].1
+  expect sound.unclosed() == [[]] and jammed.unclosed() == [[jammed.valve.id]]
+}
+
+test "a valve that was pulled out is listed, but not by a procedure that was still waiting" {
+  var rig = Rig()
+  _ = rig.runner.start(rig.fill(2, 500, retries: 2))
+  _ = rig.runner.start(rig.fill(3, 500, retries: 2))
+  rig.run_to(10)
+  rig.runner.bench().bench.unplug(rig.valve.part)
+  expect rig.finish() == [(11, :removed(rig.valve.id)), (17, :removed(rig.valve.id))]
+  expect rig.reports[0].1.id.number == 1 and rig.unclosed() == [[], [rig.valve.id]]
+}
+
+test "devices are listed in the closing's order, and not in that of their failures" {
+  var rig = Rig()
+  Rig { valve, pump, syringe, .. } = copy rig
+  _ = rig.runner.start(Procedure {
+    stages: [:requests([(valve.id, :switch(2))])],
+    closing: [(syringe.id, :dose(500)), (valve.id, :switch(0)), (pump.id, :dose(5))],
+    retries: 2,
+  })
+
+  // The pump uses up its retries, the valve needs one, and the syringe's dose is cancelled.
+  rig.run_to(6)
+  for unit in [pump, valve] { rig.set_jammed(unit, true) }
+  rig.run_to(7)
+  rig.set_jammed(valve, false)
+  rig.run_to(20)
+
+  // The valve has closed by now, so its removal doesn't list it.
+  for unit in [valve, syringe] { rig.runner.bench().bench.unplug(unit.part) }
+  expect rig.finish() == [(21, :failed(pump.id, :jammed))]
+  expect rig.endings_of(valve)[1..] == [(7, :failed(:jammed)), (12, :completed)]
+  expect rig.unclosed() == [[syringe.id, pump.id]]
 }

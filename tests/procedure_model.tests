@@ -135,13 +135,21 @@ fn Model.tries(self, action: Action, transfers: [TransferId]) -> List<TransferId
   transfers.filter(transfer => @actions[Int(transfer)] == action)
 }
 
+fn Model.has_completed(self, action: Action, transfers: [TransferId]) -> Bool {
+  @tries(action, transfers).any(transfer => @completed.has(transfer))
+}
+
+fn Model.unclosed(self, job: Job) -> List<DeviceId> {
+  if job.stages.is_empty() { return [] }
+  transfers = job.closing else []
+  job.plan.closing.filter(action => not @has_completed(action, transfers)).map(action => action.0)
+}
+
 fn Model.finished_stages(self, job: Job) -> Size {
   var count = 0
   for n, begun in job.stages {
     count += Int(match job.plan.stages[n] {
-      :requests(actions) => actions.all(
-        action => @tries(action, begun.transfers).any(transfer => @completed.has(transfer))
-      )
+      :requests(actions) => actions.all(action => @has_completed(action, begun.transfers))
       :pause(ticks) => begun.tick + ticks <= (job.closing_began else @bus.now())
     })
   }
@@ -234,7 +242,8 @@ fn Model.move_on(edit self, n: Int) -> Bool {
     @jobs[n].closing_began = @bus.now()
   } else {
     @jobs[n].has_ended = true
-    report = Report { id: job.id, finished_stages, outcome: job.causes.first() else :completed }
+    outcome = job.causes.first() else :completed
+    report = Report { id: job.id, finished_stages, outcome, unclosed: @unclosed(job) }
     @events.push_back("{runner.Event.procedure_ended(report)}")
   }
 

@@ -242,3 +242,25 @@ pub spec fn Run.was_carried_out(self, transfers: [Entry], now: Int) -> Bool {
     and @begun.get(@finished_stages) is some(closing)
     and closing.is_complete(@procedure.closing, transfers)
 }
+
+// Whether these are just the devices whose closing request didn't complete, by the bus's ledger, or
+// there are none if it never began. Only a request's latest try can have completed.
+pub spec fn Run.has_left_unclosed(self, devices: [DeviceId], transfers: [Entry]) -> Bool {
+  closing = @begun.last() else return devices.is_empty()
+  closing.is_for(@procedure.closing, transfers)
+    and devices == incomplete(@procedure.closing, closing.tries, closing.tries.size, transfers)
+}
+
+// The devices of those among the first few requests that haven't completed, in order.
+spec fn incomplete(
+  actions: [Action],
+  tries: [Tries],
+  count: Int,
+  transfers: [Entry],
+) -> [DeviceId] {
+  require count <= actions.size, count <= tries.size
+
+  if count <= 0 { return [] }
+  earlier = incomplete(actions, tries, count - 1, transfers)
+  if tries[count - 1].has_completed(transfers) { earlier } else { earlier + [actions[count - 1].0] }
+}
