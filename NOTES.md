@@ -29,6 +29,8 @@
 13. No request is retried more often than its procedure allows.
 14. No retry of a stage's request is queued once its procedure has stopped.
 15. A procedure with no retries stops at its first failure, and queues each request once at most.
+16. Once a procedure has begun, its report lists just those devices whose closing request didn't
+    complete.
 
 ## Other rules that a user would notice
 - A failed transfer doesn't hold back those queued behind it, so a program whose next step depends on
@@ -67,5 +69,7 @@
   So does a pause whose ticks have all passed.
 - A switch or a stir that finds its device busy, even in the closing, gets its procedure's retries and
   no others.
+- A device whose closing request completed isn't listed as unclosed, even if it's removed before the
+  procedure ends. One whose closing request went unanswered is listed, though it may have closed.
 - A failure that has a retry left is never a procedure's cause, even if something else stops the
   procedure later in that step, so that the retry isn't queued.

@@ -112,7 +112,9 @@ _ = lab.start(Procedure {
 
 lab.run_until_idle()
 while lab.next_event() is some(event) {
-  if event is :procedure_ended(report) { Console.print("{report.id}: {report.outcome}") }
+  :procedure_ended(report) = event else continue
+  Console.print("{report.id}: {report.outcome}")
+  for device in report.unclosed { Console.print("{device} wasn't closed") }
 }
 ```
 
@@ -125,7 +127,7 @@ methods. It adds or changes these:
 | `abort(id)` | Stops a procedure. Or it changes nothing, and fails as `:other_bench`, `:earlier_bus` or `:ended`. |
 | `submit(id, request)` | Fails as `:reserved` if the bus would accept it, but a procedure that hasn't ended names the device. |
 | `run_until_idle()` | Waits for every procedure too. `procedure_count()` says how many haven't ended. |
-| `next_event()` | Also returns one `:procedure_ended` for each procedure, after its transfers' events, with its `id`, `finished_stages` and `outcome`. |
+| `next_event()` | Also returns one `:procedure_ended` for each procedure, after its transfers' events, with its `id`, `finished_stages`, `outcome` and `unclosed`. |
 | `into_bench()` | Gives the bench up, as in `Bus.new(lab.into_bench())`, and drops the procedures. |
 
 **Form.** A procedure is malformed if it has no stage of requests, an empty stage, a pause under one
@@ -148,7 +150,10 @@ names is removed, or if it's aborted. No further stage begins, and a pause is cu
 `:removed(device)` or `:aborted`.
 
 **Closing.** Once it has finished or stopped, and has no transfer pending, its closing requests are
-queued, except those for removed devices. One that stops while it's waiting ends without them.
+queued, except those for removed devices. One that stops while it's waiting ends without them. A
+report's `unclosed` lists the devices whose closing request didn't complete on any try, in the
+closing's order, whether it failed, was cancelled or was left out because its device had been removed.
+It's empty for a procedure that stopped while it was waiting.
 
 There are some limits:
 
@@ -166,8 +171,8 @@ There are some limits:
 - Retries don't wait. A device that keeps turning a request away uses up one on each tick, so give at
   least as many as the ticks that a jam or a busy spell may last.
 - A procedure that stops doesn't hold back the next, which can begin on the same tick.
-- A closing request can fail too. The report has only the first cause, so read the `:ended` events to
-  know whether the bench was left safe.
+- A closing request can fail too. The outcome is only the first cause, so look at `unclosed` to know
+  whether the bench was left safe.
 - As with devices, ids from two benches with the same number can't be told apart.
 
 ## Speed
@@ -246,6 +251,9 @@ unchanged. These are proved of procedures:
     starting, and not as busy.
 14. **No retry after a stop.** Nothing is queued for a stage once its procedure has stopped.
 15. **No retries unless asked.** With no retries, each request gets one transfer at most.
+16. **Nothing left open unsaid.** Once a procedure has begun, its report lists just the devices whose
+    closing request has no transfer that completed, in the closing's order. One that never began lists
+    none.
 
 An abort always stops a procedure, and so does the bus's removal of a device that it names. So does a
 failure with no retry left, once the procedure hears of it. That it hears on the same step is only

@@ -154,7 +154,18 @@ pub fn Runner.step(edit self) {
   )
   if @procedures.size() == 0 { return }
 
-  for event in @bus.unread()[earlier_events..] { @procedures.note(event, @bus) }
+  events = @bus.unread()[earlier_events..]
+  for at, event in events {
+    invariant @procedures.agrees_with(@bus.transfers(), @bus.now())
+      and @procedures.has_only_lost(old @procedures, none)
+    invariant every device: DeviceId {
+      if @procedures.relies_on(device) {
+        (old @bus).is_present(device) and not events[..at].has(:removed(device))
+      }
+    }
+
+    @procedures.note(event, @bus)
+  }
 
   while @procedures.next_ending(edit @bus) is some(run) {
     invariant are_reported(@procedures, @reports.history())
@@ -171,7 +182,12 @@ fn report_of<W: Wire + Owned>(run: Run, bus: Bus<W>) -> Report {
   claim run.has_left_unclosed(result.unclosed, bus.transfers())
 
   id = ProcedureId { root_hub: bus.root_hub(), number: run.number }
-  Report { id, finished_stages: run.finished_stages, outcome: run.outcome }
+  Report {
+    id,
+    finished_stages: run.finished_stages,
+    outcome: run.outcome,
+    unclosed: run.unclosed(proof_only(bus.transfers())),
+  }
 }
 
 // Steps once, and then until every transfer and every procedure has ended.

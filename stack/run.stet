@@ -33,6 +33,7 @@ pub type Run {
   awaited: Map<TransferId, Attempt> = Map(),
   due_retries: Deque<Attempt> = Deque(),  // For this step's failures, in the order they came.
   has_lost_request: Bool = false,         // Whether one didn't complete, and won't be tried again.
+  is_closed: List<Bool> = [],             // By closing request, once the closing has begun.
   begun: ProofOnly<List<Begun>> = proof_only([]),
 
   // How it will end, unless something stops it.
@@ -75,6 +76,21 @@ pub fn Run.pause_end(self) -> Int? {
   @stage_began.checked_add(ticks)
 }
 
+// Returns the devices whose closing request didn't complete, once it has ended.
+pub fn Run.unclosed(self, transfers: ProofOnly<List<Entry>>) -> List<DeviceId> {
+  proved require @has_ended() and @knows_what_closed(transfers)
+  claim @has_left_unclosed(result, transfers)
+
+  var devices = List<DeviceId>()
+  for at, is_closed in @is_closed {
+    invariant devices == incomplete(@procedure.closing, @tries(), at, transfers)
+
+    if not is_closed { devices.push(@procedure.closing[at].0) }
+  }
+
+  devices
+}
+
 // Only the first cause counts.
 pub fn Run.stop(edit self, cause: Outcome) {
   if not @has_stopped() { @outcome = cause }
@@ -108,7 +124,7 @@ pub fn Run.note_ending<W: Wire + Owned>(
 
   attempt = @awaited.swap_remove(transfer) else return
   match how {
-    :completed => {}
+    :completed => if @phase is :closing { @is_closed[attempt.index] = true }
     :failed(fault) if @can_retry(attempt, transfer, fault, bus) =>
       @due_retries.push_back(Attempt { ..attempt, retries_used: attempt.retries_used + 1 })
     :failed(fault) => @lose_request(:failed(device, fault))
@@ -193,7 +209,7 @@ fn Run.begin_stage<W: Wire + Owned>(edit self, edit bus: Bus<W>) {
 
   // Every stage before this one has finished, this one hasn't begun, and nothing has stopped it.
   proved require @counts_truly(bus.transfers(), bus.now()) and @begun.size == @finished_stages
-  proved require not @has_stopped() and @has_what_it_needs(bus)
+  proved require not @has_stopped() and @has_what_it_needs(bus) and @is_closed.is_empty()
   claim @has_queued(old self, old bus, bus) and @is_on_course(bus.transfers(), bus.now())
 
   @begun =
@@ -218,6 +234,7 @@ fn Run.leave_stage<W: Wire + Owned>(edit self, edit bus: Bus<W>) {
   if @has_stopped() or @finished_stages == @procedure.stages.size {
     @begun = proof_only(@begun + [beginning(@procedure.closing, bus)])
     @phase = :closing
+    @is_closed = List.filled(@procedure.closing.size, false)
     @queue_all(edit bus)
     if not @has_pending() { @phase = :ended }
   } else if is_finished {
@@ -269,13 +286,14 @@ fn Run.queue_all<W: Wire + Owned>(edit self, edit bus: Bus<W>) {
   proved require @may_queue(bus) and @is_at_rest()
   proved require @begun.size > @finished_stages
     and @begun[@begun.size - 1] == beginning(actions, bus)
+  proved require @knows_what_closed(bus.transfers())
   claim @has_queued(old self, old bus, bus) and @keeps_count(bus.transfers())
-  claim @has_same_stages(old self)
+  claim @has_same_stages(old self) and @knows_what_closed(bus.transfers())
   claim if are_present(actions, old bus) { @has_queued_in_order(actions.size, old bus, bus) }
 
   for index in 0..@actions().size {
     invariant @has_queued(old self, old bus, bus) and @keeps_count(bus.transfers())
-    invariant @has_same_stages(old self)
+    invariant @has_same_stages(old self) and @knows_what_closed(bus.transfers())
     invariant every n in index..actions.size { @tries()[n] == Tries {} }
     invariant if are_present(actions, old bus) { @has_queued_in_order(index, old bus, bus) }
 
@@ -289,9 +307,10 @@ fn Run.queue<W: Wire + Owned>(edit self, attempt: Attempt, edit bus: Bus<W>) {
   // A stage gets no transfers once its procedure has stopped. No request gets more retries than are
   // allowed, and a dose only gets one if the pump turned its last try away, and not as busy.
   proved require @may_queue(bus) and @allows(attempt, bus.transfers())
-  proved require @keeps_count(bus.transfers())
+  proved require @keeps_count(bus.transfers()) and @knows_what_closed(bus.transfers())
   proved require every at in 0..@due_retries.size { @due_retries[at].index != attempt.index }
   claim @has_queued(old self, old bus, bus) and @keeps_count(bus.transfers())
+  claim @knows_what_closed(bus.transfers())
 
   // It becomes its driver's command, and is counted.
   spec action = (old self).requests()[attempt.index]

@@ -8,6 +8,7 @@ pub spec fn Run.is_new(self, plan: Procedure) -> Bool {
     and @held_count == 0
     and @finished_stages == 0
     and @begun.is_empty()
+    and @is_closed.is_empty()
 }
 
 pub spec fn Run.holds(self, device: DeviceId) -> Bool {
@@ -208,8 +209,26 @@ spec fn Run.is_watching(self, actions: [Action], transfers: [Entry]) -> Bool {
     })
 }
 
+// Whether it has marked just the closing requests that it has heard complete.
+spec fn Run.knows_what_closed(self, transfers: [Entry]) -> Bool {
+  if @phase is :in_stage or @begun.is_empty() { return @is_closed.is_empty() }
+  @begun[@begun.size - 1].is_for(@procedure.closing, transfers)
+    and @is_closed.size == @tries().size
+    and every n, tried in @tries() {
+      if @is_closed[n] {
+        tried.has_completed(transfers)
+      } else if tried.latest is some(id) {
+        @awaited.has(id) or transfers.get(Int(id))?.outcome is some(:failed(_) | :cancelled(_))
+      } else {
+        true
+      }
+    }
+}
+
 pub spec fn Run.is_on_course(self, transfers: [Entry], now: Int) -> Bool {
+  opaque
   @counts_truly(transfers, now)
+    and @knows_what_closed(transfers)
     and (not @is_working() or @keeps_count(transfers))
     and match @phase {
       :waiting => @begun.is_empty()
