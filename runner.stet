@@ -114,7 +114,14 @@ pub inline fn Runner.submit(edit self, id: DeviceId, request: Request) -> Transf
     fail Conflict.reserved
   }
 
-  @bus.submit(id, request)
+  transfer = @bus.submit(id, request)
+  proof dispatcher.all_stay_on_course(
+    @procedures,
+    (old @bus).transfers(),
+    @bus.transfers(),
+    @bus.now(),
+  )
+  transfer
 }
 
 // If this returns, one `procedure_ended` event will follow. If it fails, nothing has changed.
@@ -139,6 +146,7 @@ pub fn Runner.abort(edit self, id: ProcedureId) fails AbortError {
   if id.root_hub != root_hub { fail :earlier_bus }
   if not @procedures.has(id.number) { fail :ended }
   @procedures.stop(id.number, :aborted, @bus.now() + 1)
+  proof dispatcher.agrees_once_stopped(old @procedures, @procedures, @bus.transfers(), @bus.now())
 }
 
 // Lets one tick pass on the bus, and then lets procedures begin, move on and end.

@@ -79,12 +79,13 @@ pub inline fn Dispatcher.note<W: Wire + Owned>(edit self, event: Event, bus: Bus
     :removed(device) => {
       numbers = @reservations.all(device)
       for at, number in numbers {
-        invariant @has_only_lost(old self, none)
+        invariant @has_only_lost(old self, none) and @has_only_stopped(old self)
         invariant every n in 0..at { @has_stopped(numbers[n]) }
-        invariant every other, run in @runs { (old @runs).get(other)?.devices == run.devices }
 
         @stop(number, :removed(device), bus.now())
       }
+
+      proof agrees_once_stopped(old self, self, bus.transfers(), bus.now())
     }
     :attached(_) | :refused(_, _) => {}
   }
@@ -122,6 +123,7 @@ fn Dispatcher.give_turn<W: Wire + Owned>(edit self, number: Int, edit bus: Bus<W
 
   edit run = @runs[number]
   run.advance(edit bus, @reservations)
+  proof all_stay_on_course(old self, (old bus).transfers(), bus.transfers(), bus.now())
   if run.pause_end() is some(tick) { @agenda.book(number, tick) }
 }
 

@@ -60,6 +60,34 @@ pub proof fn still_agrees(procedures: Dispatcher, before: [Entry], after: [Entry
   claim procedures.agrees_with(after, now + 1)
 }
 
+// More transfers put no procedure off its course.
+pub proof fn all_stay_on_course(procedures: Dispatcher, before: [Entry], after: [Entry], now: Int) {
+  require procedures.agrees_with(before, now), before.is_prefix_of(after)
+  claim every _, run in procedures.runs { run.is_on_course(after, now) } by {
+    run.stays_on_course(before, after, now)
+  }
+}
+
+pub proof fn agrees_once_stopped(
+  before: Dispatcher,
+  after: Dispatcher,
+  transfers: [Entry],
+  now: Int,
+) {
+  require before.agrees_with(transfers, now), after.has_only_stopped(before)
+  claim after.agrees_with(transfers, now)
+
+  prove every number, run in after.runs { run.is_on_course(transfers, now) } by {
+    run.stops_on_course(before.runs[number], transfers, now)
+  }
+}
+
+pub spec fn Dispatcher.has_only_stopped(self, earlier: Dispatcher) -> Bool {
+  every number, run in @runs {
+    earlier.runs.get(number) is some(was) and run.has_only_stopped(was)
+  }
+}
+
 pub spec fn Dispatcher.plan(self, number: Int) -> Procedure? { @runs.get(number)?.procedure }
 
 // Whether none has been added since, and just this one has gone, or none has.

@@ -283,3 +283,21 @@ spec fn incomplete(
   earlier = incomplete(actions, tries, count - 1, transfers)
   if tries[count - 1].has_completed(transfers) { earlier } else { earlier + [actions[count - 1].0] }
 }
+
+// The dispatcher's proofs use these two lemmas, so that they never have to look inside
+// `is_on_course`. That takes a search which a user's release may not finish.
+
+pub proof fn Run.stays_on_course(self, before: [Entry], after: [Entry], now: Int) {
+  require @is_on_course(before, now), before.is_prefix_of(after)
+  claim @is_on_course(after, now)
+}
+
+pub proof fn Run.stops_on_course(self, earlier: Run, transfers: [Entry], now: Int) {
+  require earlier.is_on_course(transfers, now), @has_only_stopped(earlier)
+  claim @is_on_course(transfers, now)
+}
+
+pub spec fn Run.has_only_stopped(self, earlier: Run) -> Bool {
+  identical(self, Run { ..earlier, outcome: @outcome })
+    and (@has_stopped() or not earlier.has_stopped())
+}
