@@ -123,13 +123,32 @@ pub fn Run.note_ending<W: Wire + Owned>(
   }
 
   attempt = @awaited.swap_remove(transfer) else return
+
+  // The steps here keep the search short enough for a user's release.
+  prove @keeps_count(bus.transfers()) and not @is_due(attempt.index)
   match how {
     :completed => if @phase is :closing { @is_closed[attempt.index] = true }
-    :failed(fault) if @can_retry(attempt, transfer, fault, bus) =>
-      @due_retries.push_back(Attempt { ..attempt, retries_used: attempt.retries_used + 1 })
+    :failed(fault) if @can_retry(attempt, transfer, fault, bus) => @add_retry(attempt)
     :failed(fault) => @lose_request(:failed(device, fault))
     :cancelled(_) => @lose_request(:removed(device))
   }
+
+  // Each part of `is_on_course` is proved by itself.
+  proof {
+    prove @keeps_count(bus.transfers()) and @knows_what_closed(bus.transfers())
+    prove @counts_truly(bus.transfers(), bus.now())
+    prove if (old self).is_watching(@requests(), bus.transfers()) {
+      @is_watching(@requests(), bus.transfers())
+    }
+  }
+}
+
+fn Run.add_retry(edit self, failed: Attempt) {
+  proved require @is_working()
+  claim every n: Int { @is_due(n) == (n == failed.index or (old self).is_due(n)) }
+
+  @due_retries.push_back(Attempt { ..failed, retries_used: failed.retries_used + 1 })
+  prove @due_retries[@due_retries.size - 1].index == failed.index
 }
 
 // A turn or a spin goes to a setting, so repeating it does no harm. But a dose adds to whatever
@@ -216,6 +235,9 @@ fn Run.begin_stage<W: Wire + Owned>(edit self, edit bus: Bus<W>) {
     proof_only(@begun + [beginning(actions_of(@procedure.stages.get(@finished_stages)), bus)])
   @phase = :in_stage
   @stage_began = bus.now()
+
+  // This keeps the search short enough for a user's release.
+  prove are_present(@requests(), bus)
   @queue_all(edit bus)
 }
 
@@ -266,6 +288,7 @@ fn Run.retry_first<W: Wire + Owned>(edit self, edit bus: Bus<W>) {
   } else {
     @queue(attempt, edit bus)
     prove @has_stopped() or @is_watching(@requests(), bus.transfers())
+    prove @counts_truly(bus.transfers(), bus.now())
   }
 }
 
@@ -290,12 +313,14 @@ fn Run.queue_all<W: Wire + Owned>(edit self, edit bus: Bus<W>) {
   claim @has_queued(old self, old bus, bus) and @keeps_count(bus.transfers())
   claim @has_same_stages(old self) and @knows_what_closed(bus.transfers())
   claim if are_present(actions, old bus) { @has_queued_in_order(actions.size, old bus, bus) }
+  claim if are_present(actions, old bus) { @awaits_first(actions.size) }
 
   for index in 0..@actions().size {
     invariant @has_queued(old self, old bus, bus) and @keeps_count(bus.transfers())
     invariant @has_same_stages(old self) and @knows_what_closed(bus.transfers())
     invariant every n in index..actions.size { @tries()[n] == Tries {} }
     invariant if are_present(actions, old bus) { @has_queued_in_order(index, old bus, bus) }
+    invariant if are_present(actions, old bus) { @awaits_first(index) }
 
     @queue(Attempt { index }, edit bus)
   }

@@ -183,6 +183,13 @@ spec fn Run.has_queued_in_order<W: Wire + Owned>(
   }
 }
 
+// Whether it waits for a transfer for each of its first few requests.
+spec fn Run.awaits_first(self, count: Int) -> Bool {
+  every n, tried in @tries() {
+    n >= count or (tried.latest is some(id) and @awaited.has(id))
+  }
+}
+
 // Whether the stages that it counts as finished really are, by the bus's ledger and clock.
 spec fn Run.counts_truly(self, transfers: [Entry], now: Int) -> Bool {
   every n in 0..@finished_stages {
