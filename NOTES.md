@@ -1,11 +1,7 @@
 # Notes
 
 ## Open questions about the spec
-- Should a dose be retried if some of it may have been given? The ticket on retries makes no exception,
-  but that would break rule 3: a pump that jams after 200 of 500 microliters would give 700, and the
-  procedure would end as completed. So for now a dose is only retried if the pump turned it away before
-  starting. One that jams while it runs, or fails as `:no_answer`, counts as having no retry left. To
-  save that vial, a pump would have to say how much it gave, which the protocol has no way to do.
+None.
 
 ## Rules that must always hold
 1. Every transfer that the bus accepts ends exactly once, as completed, failed or cancelled, even if
@@ -31,6 +27,8 @@
 15. A procedure with no retries stops at its first failure, and queues each request once at most.
 16. Once a procedure has begun, its report lists just those devices whose closing request didn't
     complete.
+17. A program outside the package can be released, with a bus or a runner, on the bench or on a Wire
+    that wraps it.
 
 ## Other rules that a user would notice
 - A failed transfer doesn't hold back those queued behind it, so a program whose next step depends on

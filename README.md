@@ -59,6 +59,10 @@ corrupt spare pump, and examples/dilution.stet fills a row of vials with procedu
 once that device has been removed, or once a new bus has taken the bench over, as in
 `Bus.new(take bus.bench, other_drivers)`.
 
+**Moved parts.** Within one step, a part that has been moved may be reported as `:attached` before its
+old stay has ended, and so before its old transfers are cancelled. Read all of a step's events before
+you resume a part's work by its serial number.
+
 **Several benches.** If your program has more than one, give each its own number, from 0 to 65,535, as
 in `Bench(4, number: 2)`. The default is 0. The number stays with the bench through a power cut, under
 a new bus and behind a Wire that passes its calls on. An id has it as `id.bench_number`, and its text
@@ -84,10 +88,11 @@ that's listed first. `drivers.standard()` shows how to write one.
 
 **Parts and formats.** catalog.stet has the parts, and a `Blueprint` describes one of your own.
 description.stet gives the description's bytes, and protocol.stet the bus protocol. A bus runs on any
-`protocol.Wire`, so you can wrap the bench to trace it. Leave the Wire's calls to the bus, apart from
-`reset`. A Wire needn't have its own `start_next`, which only saves time, and mustn't if it can lose a
-reply. A Wire must run out of changes within each tick: a step has to know of every removal before it
-sends a command, so it calls `next_change` until that returns none, with no limit.
+`protocol.Wire`, so you can wrap the bench to trace it, as slow/wires.stet does. Leave the Wire's calls
+to the bus, apart from `reset`. A Wire needn't have its own `start_next`, which only saves time, and
+mustn't if it can lose a reply. A Wire must run out of changes within each tick: a step has to know of
+every removal before it sends a command, so it calls `next_change` until that returns none, with no
+limit.
 
 ## Procedures
 
@@ -167,7 +172,7 @@ There are some limits:
   `push` command of it.
 - **A stray dose can go unnoticed.** After a `:no_answer`, a pump may run on into the next procedure's
   vial. That procedure fails if it finds the pump busy. But if the stray dose ends before it reaches
-  the pump, it can end as `:completed` with the extra liquid in its vial.
+  the pump, or it doesn't use that pump, it can end as `:completed` with the extra liquid in its vial.
 - Retries don't wait. A device that keeps turning a request away uses up one on each tick, so give at
   least as many as the ticks that a jam or a busy spell may last.
 - A procedure that stops doesn't hold back the next, which can begin on the same tick.
@@ -306,12 +311,17 @@ there.
 - That a runner passes the bus's calls and events on, including a plain request that it accepts.
 - Speed, that removal costs only as much as the branch and its procedures, and that an ended procedure
   leaves nothing behind.
+- That a program which adds the package can be released. Its release proves these claims again, for its
+  own Wire and without proofs/found/, so a proof that only just passes here may fail there.
+  slow/release.sh releases five programs, on the bench and on Wires with effects. It takes about five
+  minutes and `stet test` doesn't run it, so run it after changing a claim or the code under one.
 
 For those, the package is compared tick by tick with a plain model, and run while parts are moved
 between any two calls on the wire, with and without `start_next`, and while commands and replies are
 lost. The tuned bus and bench are also compared with the plain ones in tests/plain/, on every answer,
 event and call on the wire. A runner is compared with a plain model of procedures, on every event and
-command, with and without retries, while parts are replugged and jammed and replies are lost.
+command, with and without retries and a driver of the program's own, while parts are replugged and
+jammed and replies are lost.
 
 ## What's checked at run time
 
