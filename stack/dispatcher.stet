@@ -79,6 +79,7 @@ pub inline fn Dispatcher.note<W: Wire + Owned>(edit self, event: Event, bus: Bus
     :removed(device) => {
       numbers = @reservations.all(device)
       for at, number in numbers {
+        // Nothing changes but that procedures stop, which is what the lemma below needs.
         invariant @has_only_lost(old self, none) and @has_only_stopped(old self)
         invariant every n in 0..at { @has_stopped(numbers[n]) }
 

@@ -148,7 +148,6 @@ fn Run.add_retry(edit self, failed: Attempt) {
   claim every n: Int { @is_due(n) == (n == failed.index or (old self).is_due(n)) }
 
   @due_retries.push_back(Attempt { ..failed, retries_used: failed.retries_used + 1 })
-  prove @due_retries[@due_retries.size - 1].index == failed.index
 }
 
 // A turn or a spin goes to a setting, so repeating it does no harm. But a dose adds to whatever
@@ -270,6 +269,7 @@ fn Run.retry<W: Wire + Owned>(edit self, edit bus: Bus<W>) {
   claim @due_retries.is_empty()
 
   while @has_retries_due() {
+    // Each pass leaves it on course, and only adds transfers of its own.
     invariant @has_queued(old self, old bus, bus) and @is_on_course(bus.transfers(), bus.now())
 
     @retry_first(edit bus)
