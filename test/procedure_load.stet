@@ -165,7 +165,11 @@ fn retrying_time(width: Int) -> Duration {
     _ = lab.runner.start(Procedure { stages: [:requests(stage)], closing: stage, retries: 255 })
     while lab.runner.procedure_count() > 0 {
       lab.runner.step()
-      while lab.runner.next_event() is not none {}
+      while lab.runner.next_event() is some(event) {
+        if event is :procedure_ended(report) {
+          insist(report.unclosed == stage.map(dose => dose.0), "each jammed pump is listed")
+        }
+      }
     }
 
     best = min(best, Clock.monotonic() - started)
