@@ -187,9 +187,26 @@ fn retry_cost() {
   insist(wide <= narrow * 10, "a wide stage doesn't slow its retries")
 }
 
+fn long_report() {
+  var lab = Lab(200)
+  for part in lab.parts { lab.runner.bench().set_jammed(part, true) }
+  closing: List<Action> = lab.ids.chunks(4).map(kit => (kit[0], :switch(0)))
+  _ = lab.runner.start(Procedure { stages: [:requests([closing[0]])], closing })
+  lab.runner.run_until_idle()
+
+  var last = ""
+  while lab.runner.next_event() is some(event) { last = "{event}" }
+  valves = closing.map(action => "{action.0}").join(", ")
+  insist(
+    last.ends_with("unclosed: [{valves}] })") and not last.contains("\n"),
+    "a report prints 10,000 unclosed valves on one line",
+  )
+}
+
 fn main() {
   whole_day()
   bystander_cost()
   width_cost()
   retry_cost()
+  long_report()
 }
