@@ -34,6 +34,19 @@ pub type Event =
   | removed(DeviceId)
   | procedure_ended(Report)
 
+// Another package can't print an event or a report by its parts, since a report holds a list.
+Event is Shown {
+  fn text(self) -> Text {
+    match self {
+      :attached(id) => "attached({id})"
+      :refused(id, why) => "refused({id}, {why})"
+      :ended(id, transfer, outcome) => "ended({id}, {transfer}, {outcome})"
+      :removed(id) => "removed({id})"
+      :procedure_ended(report) => "procedure_ended({report})"
+    }
+  }
+}
+
 pub data Report {
   id: ProcedureId,
   finished_stages: Size,
@@ -42,6 +55,14 @@ pub data Report {
   // The devices whose closing request didn't complete on any try, in the closing's order. A
   // procedure that stopped while it was waiting had no closing to run, and lists none.
   unclosed: List<DeviceId> = [],
+}
+
+Report is Shown {
+  fn text(self) -> Text {
+    Report { id, finished_stages, outcome, unclosed } = self
+    "Report \{ id: {id}, finished_stages: {finished_stages}, outcome: {outcome}, "
+      + "unclosed: {unclosed} }"
+  }
 }
 
 pub table Conflict | meaning: Str {
