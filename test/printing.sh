@@ -10,10 +10,10 @@ trap 'rm -rf "$scratch"' EXIT
 # Runs a program, which has to print the expected log.
 check_log() {
   stet run "$1" >"$scratch/printed"
-  diff "$package/test/outside/run_log.txt" "$scratch/printed"
+  diff "$package/examples/run_log.txt" "$scratch/printed"
 }
 
-check_log test/outside/run_log.stet
+check_log examples/run_log.stet
 
 cd "$scratch"
 stet new lab tool empty
@@ -44,5 +44,5 @@ fi
 } >src/main.stet
 stet check
 
-sed 's|^import benchbus|import lab/benchbus|' "$package/test/outside/run_log.stet" >src/main.stet
+sed 's|^import benchbus|import lab/benchbus|' "$package/examples/run_log.stet" >src/main.stet
 check_log src/main.stet

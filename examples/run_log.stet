@@ -1,5 +1,5 @@
-// A program for printing.sh and slow/release.sh. It keeps a log of some runs, as a user would, and
-// run_log.txt has what it should print.
+// Keeps a log of some runs, by printing their events and reports. run_log.txt has what it prints,
+// which test/printing.sh checks.
 
 import benchbus { Bus, DeviceId }
 import benchbus/bench { Bench, PartId, root }
