@@ -1,7 +1,10 @@
 # Notes
 
 ## Open questions about the spec
-None.
+- Should a runner's events also read just as a bus's do in `Log.line` and `Console.line`? They do in
+  `Console.print` and any ordinary string. But those two calls quote a runner's event whole and cut it
+  off at 1,000 bytes, where they quote a bus's part by part. Making them agree would change how a bus's
+  events read there, so that's left alone.
 
 ## Rules that must always hold
 1. Every transfer that the bus accepts ends exactly once, as completed, failed or cancelled, even if
@@ -29,6 +32,8 @@ None.
     complete.
 17. A program outside the package can be released, with a bus or a runner, on the bench or on a Wire
     that wraps it.
+18. A program outside the package can print any event or report that a bus or a runner gives it, or a
+    list of them. The text is the same as inside the package, and on one line.
 
 ## Other rules that a user would notice
 - A failed transfer doesn't hold back those queued behind it, so a program whose next step depends on

@@ -160,7 +160,18 @@ report's `unclosed` lists the devices whose closing request didn't complete on a
 closing's order, whether it failed, was cancelled or was left out because its device had been removed.
 It's empty for a procedure that stopped while it was waiting.
 
-There are some limits:
+**Keeping a log.** `Console.print("{event}")` prints any event on one line, as examples/run_log.stet
+does. A report prints too, and so does a list of either. The bus's four events read the same from a
+runner, and a procedure's reads like this:
+
+```text
+procedure_ended(Report { id: procedure 0, finished_stages: 1, outcome: aborted, unclosed: [device 1 at address 1] })
+```
+
+`Log.line` and `Console.line` take a runner's event or a report as one text. So they put all of it in
+quotes, and cut it off at 1,000 bytes, which is about 35 unclosed devices. `Console.print` does neither.
+
+Procedures have some limits:
 
 - **Stopping isn't an emergency stop.** Transfers that are already queued run to their end, even those
   that haven't been sent yet, and the closing waits for them. So if one request depends on another, put
@@ -311,9 +322,11 @@ there.
 - That a runner passes the bus's calls and events on, including a plain request that it accepts.
 - Speed, that removal costs only as much as the branch and its procedures, and that an ended procedure
   leaves nothing behind.
+- How events and reports read, and that a program which adds the package can print them.
+  test/printing.sh builds one under `stet test --scripts`, and lists the few types that it can't print.
 - That a program which adds the package can be released. Its release proves these claims again, for its
   own Wire and without proofs/found/, so a proof that only just passes here may fail there.
-  slow/release.sh releases five programs, on the bench and on Wires with effects. It takes about five
+  slow/release.sh releases six programs, on the bench and on Wires with effects. It takes about six
   minutes and `stet test` doesn't run it, so run it after changing a claim or the code under one.
 
 For those, the package is compared tick by tick with a plain model, and run while parts are moved
