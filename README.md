@@ -214,7 +214,7 @@ code, take it again:
 
 ## What's proved
 
-The numbers are those of the rules in NOTES.md. The rules hold whatever the wire answers.
+These rules hold whatever the wire answers.
 
 **For a `Bus`:**
 
