@@ -37,9 +37,7 @@ test "wherever a procedure is stopped, it lets its transfers end, begins no stag
 
 test "a pause may be longer than the clock can count" {
   (fresh, _, ids) = mixing_bus()
-  var endless = mix(ids)
-  endless.stages[3] = :pause(Int.max_value())
-  var bus = fresh, run = Run(0, endless)
+  var bus = fresh, run = Run(0, mix(ids, pause: Int.max_value()))
   run.drive(edit bus)
   expect not run.has_ended() and run.finished_stages == 3 and run.pause_end() is none
 }

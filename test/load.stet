@@ -6,16 +6,13 @@ import random
 import benchbus/bench { Bench, PartId, root }
 import benchbus/catalog
 import benchbus/drivers { Request }
+import ./helpers { insist }
 
 const transfer_count = 5_000_000
 const transfers_per_replug = 500
 const queue_depth = 4
 const instruments_per_hub = 15
 const timed_replugs = 20  // One is too quick for the clock.
-
-fn insist(holds: Bool, rule: Str) {
-  if not holds { panic("broken: {rule}") }
-}
 
 // Adds a loose hub with pumps, valves and stirrers on it, and one port to spare.
 fn add_rack(edit parts: Bench) -> PartId {

@@ -5,13 +5,11 @@ import benchbus/bench { Bench, PartId, root }
 import benchbus/catalog
 import benchbus/procedure { Action, Procedure }
 import benchbus/runner { Runner }
+import ../tests/mixing { kit_of, mix }
+import ./helpers { insist }
 
 const kits_per_hub = 50
 const chain_port = 4 * kits_per_hub
-
-fn insist(holds: Bool, rule: Str) {
-  if not holds { panic("broken: {rule}") }
-}
 
 // A kit is a valve, a water pump, a dye pump and a stirrer, in that order in both lists.
 type Lab { runner: Runner<Bench>, parts: List<PartId>, ids: List<DeviceId>, first_hub: PartId }
@@ -39,19 +37,6 @@ fn Lab.new(hub_count: Int) -> Lab {
   Lab { runner: Runner.new(bus), parts, ids, first_hub: hubs[0] }
 }
 
-fn mix(kit: [DeviceId], pause: Int = 10) -> Procedure {
-  [valve, water, dye, stirrer] = kit else panic("a kit has four devices")
-  Procedure {
-    stages: [
-      :requests([(valve, :switch(2))]),
-      :requests([(water, :dose(500)), (dye, :dose(50))]),
-      :requests([(stirrer, :stir(300))]),
-      :pause(pause),
-    ],
-    closing: [(stirrer, :stir(0)), (valve, :switch(0))],
-  }
-}
-
 // Runs until idle, and returns how many procedures completed.
 fn Lab.finish(edit self) -> Int {
   @runner.run_until_idle()
@@ -69,7 +54,7 @@ fn whole_day() {
     var lab = Lab(2)
     started = Clock.monotonic()
     for _ in 0..1000 {
-      for kit in lab.ids.chunks(4) { _ = lab.runner.start(mix(kit)) }
+      for kit in lab.ids.chunks(4) { _ = lab.runner.start(mix(kit_of(kit))) }
     }
 
     insist(lab.finish() == 100_000, "every procedure completes")
@@ -90,7 +75,7 @@ fn whole_day() {
 fn step_time(other_kits: Int) -> Duration {
   var lab = Lab(21)
   for kit in lab.ids[4..4 + 4 * other_kits].chunks(4) {
-    for _ in 0..100 { _ = lab.runner.start(mix(kit, pause: 1_000_000)) }
+    for _ in 0..100 { _ = lab.runner.start(mix(kit_of(kit), pause: 1_000_000)) }
   }
 
   for _ in 0..30 { lab.runner.step() }
@@ -100,7 +85,7 @@ fn step_time(other_kits: Int) -> Duration {
   for _ in 0..15 {
     started = Clock.monotonic()
     for _ in 0..200 {
-      _ = lab.runner.start(mix(lab.ids[..4]))
+      _ = lab.runner.start(mix(kit_of(lab.ids[..4])))
       lab.runner.bench().unplug(lab.parts[0])
       lab.runner.bench().plug(lab.parts[0], lab.first_hub, 0)
       lab.runner.step()

@@ -1,4 +1,5 @@
-// The bench and the procedure that most tests of procedures use.
+// The bench and the procedure that most tests of procedures use. It isn't a .tests file, since
+// test/procedure_load.stet imports it too.
 
 import benchbus { Bus, DeviceId }
 import ../bench { Bench, PartId, root }
@@ -29,13 +30,18 @@ pub fn kit_of(ids: [DeviceId]) -> Kit<DeviceId> {
   Kit { valve, water, dye, stirrer }
 }
 
-pub fn mix(ids: Kit<DeviceId>, dye_microliters: u32 = 50, retries: u8 = 0) -> Procedure {
+pub fn mix(
+  ids: Kit<DeviceId>,
+  dye_microliters: u32 = 50,
+  retries: u8 = 0,
+  pause: Int = 10,
+) -> Procedure {
   Procedure {
     stages: [
       :requests([(ids.valve, :switch(2))]),
       :requests([(ids.water, :dose(500)), (ids.dye, :dose(dye_microliters))]),
       :requests([(ids.stirrer, :stir(300))]),
-      :pause(10),
+      :pause(pause),
     ],
     closing: [(ids.stirrer, :stir(0)), (ids.valve, :switch(0))],
     retries,
