@@ -9,47 +9,13 @@ import ../procedure { Procedure, Stage }
 import ../protocol { Address, Command, FinalReply, Opcode, RootHub, Socket, StartReply, Wire }
 import ../runner { Runner }
 import ./helpers { by_serial, drain }
+import ./lossy_wire { Fate, Lossy }
 
-type Fate = delivered | call_lost | reply_lost
-
-// Each `start` and `collect` meets the next fate. Once they run out, nothing more is lost.
-type Lossy {
-  bench: Bench,
-  pump: PartId,
-  fates: List<Fate>,
-  given_before: Map<u32, Int> = Map(),  // What the pump had given when each volume was first sent.
-}
-
-fn Lossy.new(fates: [Fate], firmware: catalog.Firmware = :standard) -> Lossy {
+fn lossy_pump(fates: [Fate], firmware: catalog.Firmware = :standard) -> Lossy {
   var bench = Bench(1)
   blueprint = Blueprint { ..catalog.pump(1, 100_000), firmware }
   pump = bench.plug_new(blueprint, root, 0) catch _ { panic("the port is free") }
-  Lossy { bench, pump, fates: fates.reversed() }
-}
-
-fn Lossy.dispensed(self) -> Int { @bench.reading(@pump).dispensed_microliters }
-
-Lossy is Wire {
-  fn reset(edit self) -> RootHub { @bench.reset() }
-  fn tick(edit self) { @bench.tick() }
-  fn next_change(edit self) -> Socket? { @bench.next_change() }
-  fn assign(edit self, socket: Socket, address: Address) -> Bool { @bench.assign(socket, address) }
-  fn describe(edit self, address: Address) -> List<u8>? { @bench.describe(address) }
-
-  fn start(edit self, address: Address, command: Command) -> StartReply? {
-    _ = @given_before.get_or_insert(command.argument, @dispensed())
-    fate = @fates.pop() else :delivered
-    if fate is :call_lost { return none }
-    reply = @bench.start(address, command)
-    if fate is :reply_lost { none } else { reply }
-  }
-
-  fn collect(edit self, address: Address) -> FinalReply? {
-    fate = @fates.pop() else :delivered
-    if fate is :call_lost { return none }
-    reply = @bench.collect(address)
-    if fate is :reply_lost { none } else { reply }
-  }
+  Lossy(bench, pump, fates)
 }
 
 // Queues all the doses at once, and returns how each ended.
@@ -61,14 +27,14 @@ fn run_doses(edit bus: Bus<Lossy>, volumes: [u32]) -> List<Outcome> {
 }
 
 test "a pump whose reply is lost finishes that dose, and turns the next away meanwhile" {
-  var bus = Bus.new(Lossy([:reply_lost]))
+  var bus = Bus.new(lossy_pump([:reply_lost]))
   expect run_doses(edit bus, [500, 7]) == [:failed(:no_answer), :failed(:busy)]
   for _ in 0..10 { bus.step() }
   expect bus.bench.dispensed() == 500
 }
 
 test "a pump whose result is never collected still takes the next dose" {
-  var bus = Bus.new(Lossy([:delivered, :call_lost]))
+  var bus = Bus.new(lossy_pump([:delivered, :call_lost]))
   expect run_doses(edit bus, [500, 7]) == [:failed(:no_answer), :completed]
   expect bus.bench.dispensed() == 507
 }
@@ -76,7 +42,7 @@ test "a pump whose result is never collected still takes the next dose" {
 // Each dose is one decimal digit of the total, so the total tells how often each was given.
 test "whatever is lost, each outcome is true and no dose is given twice" (fates: List<Fate>) {
   volumes: List<u32> = [1000, 1, 10_000, 10, 100]
-  var bus = Bus.new(Lossy(fates))
+  var bus = Bus.new(lossy_pump(fates))
   outcomes = run_doses(edit bus, volumes)
   expect outcomes.size == volumes.size
   for _ in 0..200 { bus.step() }  // This is enough for the longest dose.
@@ -112,10 +78,10 @@ fn as_dose(_device: Description, request: Request, opcode: Opcode) -> Command fa
 }
 
 fn lossy_bus(fates: [Fate], disguise: Disguise?) -> Bus<Lossy> {
-  Disguise { is_pushed, .. } = disguise else return Bus.new(Lossy(fates))
+  Disguise { is_pushed, .. } = disguise else return Bus.new(lossy_pump(fates))
   opcode: Opcode = if is_pushed { :push } else { :dose }
   driver = Driver { name: "own", matches: [:kind(:pump)], translate: as_dose(_, _, opcode) }
-  Bus.new(Lossy(fates, if is_pushed { :stepping(1) } else { :standard }), [driver])
+  Bus.new(lossy_pump(fates, if is_pushed { :stepping(1) } else { :standard }), [driver])
 }
 
 fn request_for(microliters: u32, disguise: Disguise?) -> Request {

@@ -3,30 +3,26 @@
 
 import benchbus { Bus, DeviceId }
 import ../bench { Bench, PartId, root }
-import ../catalog
+import ../catalog { Blueprint }
 import ../procedure { Procedure }
 
 pub data Kit<T: Plain> { valve: T, water: T, dye: T, stirrer: T }
 
-pub fn mixing_bus(
-  number: u16 = 0,
-  water_microliters: u32 = 1_000_000,
-) -> (Bus<Bench>, Kit<PartId>, Kit<DeviceId>) {
-  var bench = Bench(4, number: number)
-  parts = Kit {
-    valve: bench.plug_new(catalog.valve(1, 6), root, 0),
-    water: bench.plug_new(catalog.pump(2, water_microliters), root, 1),
-    dye: bench.plug_new(catalog.syringe_pump(3, 1_000_000), root, 2),
-    stirrer: bench.plug_new(catalog.stirrer(4), root, 3),
-  }
-
-  bus = Bus.new(bench)
-  ids = kit_of(bus.attached().sorted_by(id => bus.description(id)?.serial else 0))
-  (bus, parts, ids)
+// These are in the order of a Kit's fields, which is that of their ports and serial numbers too.
+pub fn kit_blueprints(water: Blueprint = catalog.pump(2, 1_000_000)) -> List<Blueprint> {
+  [catalog.valve(1, 6), water, catalog.syringe_pump(3, 1_000_000), catalog.stirrer(4)]
 }
 
-pub fn kit_of(ids: [DeviceId]) -> Kit<DeviceId> {
-  [valve, water, dye, stirrer] = ids else panic("a kit has four devices")
+pub fn mixing_bus(number: u16 = 0) -> (Bus<Bench>, Kit<PartId>, Kit<DeviceId>) {
+  var bench = Bench(4, number: number), parts = List<PartId>()
+  for port, blueprint in kit_blueprints() { parts.push(bench.plug_new(blueprint, root, u8(port))) }
+  bus = Bus.new(bench)
+  ids = kit_of(bus.attached())
+  (bus, kit_of(parts), ids)
+}
+
+pub fn kit_of<T: Plain>(items: [T]) -> Kit<T> {
+  [valve, water, dye, stirrer] = items else panic("a kit has four devices")
   Kit { valve, water, dye, stirrer }
 }
 

@@ -1,74 +1,14 @@
 // Procedures as a program sees them. Each test keeps a log of events, with the tick of each.
 
-import benchbus { Bus, DeviceId }
-import ../bench { Bench, PartId, root }
+import ../catalog
 import ../procedure { Action, BadRequest, Malformed, Procedure }
-import ../runner { Conflict, Runner }
-import ./mixing { Kit, kit_of, mix, mixing_bus }
-
-type Lab { runner: Runner<Bench>, parts: Kit<PartId>, ids: Kit<DeviceId> }
-
-fn Lab.new(number: u16 = 0, water_microliters: u32 = 1_000_000) -> Lab {
-  (bus, parts, ids) = mixing_bus(number, water_microliters)
-  var lab = Lab { runner: Runner.new(bus), parts, ids }
-  _ = lab.read_events()
-  lab
-}
-
-fn Lab.name(self, id: DeviceId) -> Str {
-  at = [@ids.valve, @ids.water, @ids.dye, @ids.stirrer].find(id) else return "newcomer"
-  ["valve", "water", "dye", "stirrer"][at]
-}
-
-fn Lab.read_events(edit self) -> List<Text> {
-  var lines = List<Text>()
-  while @runner.next_event() is some(event) {
-    match event {
-      :attached(_) | :refused(_, _) => {}
-      :ended(id, _, outcome) => lines.push("{@name(id)} {outcome}")
-      :removed(id) => lines.push("{@name(id)} removed")
-      :procedure_ended(report) => {
-        outcome = match report.outcome {
-          :failed(id, fault) => "failed({@name(id)}, {fault.name})"
-          :removed(id) => "removed({@name(id)})"
-          :completed | :aborted => "{report.outcome}"
-        }
-
-        lines.push("{report.id} {outcome} with {report.finished_stages}")
-      }
-    }
-  }
-
-  lines
-}
-
-// Steps until a tick, and returns the log of those steps.
-fn Lab.run_to(edit self, tick: Int) -> ignorable List<Text> {
-  var log = List<Text>()
-  while @runner.now() < tick {
-    @runner.step()
-    for line in @read_events() { log.push("{@runner.now()}: {line}") }
-  }
-
-  log
-}
-
-fn Lab.dispensed(self) -> (Int, Int) {
-  bench = @runner.bench()
-  (
-    bench.reading(@parts.water).dispensed_microliters,
-    bench.reading(@parts.dye).dispensed_microliters,
-  )
-}
-
-fn Lab.is_safe(self) -> Bool {
-  bench = @runner.bench()
-  bench.reading(@parts.stirrer).rpm == 0 and bench.reading(@parts.valve).position == 0
-}
+import ../runner { Conflict }
+import ./lab { Lab, jams }
+import ./mixing { Kit, kit_blueprints, mix }
 
 test "each stage waits for the one before, and the closing comes last" {
   var lab = Lab()
-  _ = lab.runner.start(mix(lab.ids))
+  _ = lab.runner.start(mix(lab.kit()))
   expect lab.runner.accepted_count() == 0
   expect lab.run_to(1).is_empty() and lab.runner.pending_count() == 1
   expect lab.run_to(50) == [
@@ -85,7 +25,7 @@ test "each stage waits for the one before, and the closing comes last" {
 
 test "running until idle waits for a procedure, even through its pause" {
   var lab = Lab()
-  _ = lab.runner.start(mix(lab.ids))
+  _ = lab.runner.start(mix(lab.kit()))
   lab.runner.run_until_idle()
   expect lab.runner.now() == 36 and lab.runner.accepted_count() == 6
 }
@@ -93,8 +33,8 @@ test "running until idle waits for a procedure, even through its pause" {
 test "events keep their order if they're left unread" {
   var eager = Lab(), lazy = Lab()
   for _ in 0..3 {
-    _ = eager.runner.start(mix(eager.ids))
-    _ = lazy.runner.start(mix(lazy.ids))
+    _ = eager.runner.start(mix(eager.kit()))
+    _ = lazy.runner.start(mix(lazy.kit()))
   }
 
   lazy.runner.run_until_idle()
@@ -103,8 +43,8 @@ test "events keep their order if they're left unread" {
 
 test "no dose follows a switch that jammed" {
   var lab = Lab()
-  lab.runner.bench().set_jammed(lab.parts.valve, true)
-  _ = lab.runner.start(mix(lab.ids))
+  lab.jam(:valve)
+  _ = lab.runner.start(mix(lab.kit()))
   expect lab.run_to(50) == [
     "2: valve failed(the device is jammed)",
     "3: valve failed(the device is jammed)",
@@ -116,10 +56,9 @@ test "no dose follows a switch that jammed" {
 
 test "replugging an idle valve stops the procedure, and the newcomer gets nothing" {
   var lab = Lab()
-  _ = lab.runner.start(mix(lab.ids))
+  _ = lab.runner.start(mix(lab.kit()))
   lab.run_to(8)
-  lab.runner.bench().unplug(lab.parts.valve)
-  lab.runner.bench().plug(lab.parts.valve, root, 0)
+  lab.replug(:valve)
   expect lab.run_to(50) == [
     "9: valve removed",
     "12: dye completed",
@@ -132,33 +71,33 @@ test "replugging an idle valve stops the procedure, and the newcomer gets nothin
 
 test "a jam or a removal counts even on the last tick of the closing" {
   var lab = Lab()
-  _ = lab.runner.start(mix(lab.ids))
+  _ = lab.runner.start(mix(lab.kit()))
   lab.run_to(35)
   if each(true, false) {
-    lab.runner.bench().set_jammed(lab.parts.valve, true)
+    lab.jam(:valve)
     expect lab.run_to(50).last() == "36: procedure 0 failed(valve, jammed) with 4"
   } else {
-    lab.runner.bench().unplug(lab.parts.dye)
+    lab.unplug(:dye)
     expect lab.run_to(50).last() == "36: procedure 0 removed(dye) with 4"
   }
 }
 
 test "a procedure that's refused changes nothing" {
   var lab = Lab()
-  expect lab.runner.start(mix(lab.ids, dye_microliters: 52)) fails BadRequest(bad)
+  expect lab.runner.start(mix(lab.kit(), dye_microliters: 52)) fails BadRequest(bad)
     and bad.place == :stage(1, 1)
     and "{bad}" == "stage 2, request 2: the device can't do exactly that much"
-  expect lab.runner.start(Procedure { ..mix(lab.ids), stages: [] }) fails Malformed.no_requests
+  expect lab.runner.start(Procedure { ..mix(lab.kit()), stages: [] }) fails Malformed.no_requests
   expect lab.runner.accepted_count() == 0 and lab.runner.procedure_count() == 0
-  _ = lab.runner.submit(lab.ids.valve, :switch(1))
+  _ = lab.runner.submit(lab.id(:valve), :switch(1))
   expect lab.run_to(50) == ["3: valve completed"]
 }
 
 test "a power cut ends a running procedure and a waiting one, and reserves no newcomer" {
   var lab = Lab()
-  for _ in 0..2 { _ = lab.runner.start(mix(lab.ids)) }
+  for _ in 0..2 { _ = lab.runner.start(mix(lab.kit())) }
   lab.run_to(8)
-  _ = lab.runner.bench().reset()
+  lab.cut_power()
   expect lab.run_to(9) == [
     "9: valve removed",
     "9: water cancelled(in_flight)",
@@ -180,7 +119,7 @@ fn one_by_one(actions: [Action]) -> Procedure {
 
 test "a procedure waits for plain work and earlier procedures, and reserves its devices meanwhile" {
   var lab = Lab()
-  Kit { valve, water, stirrer, .. } = lab.ids
+  Kit { valve, water, stirrer, .. } = lab.kit()
   _ = lab.runner.submit(water, :dose(500))
   _ = lab.runner.start(one_by_one([(water, :dose(100)), (valve, :switch(1))]))
   _ = lab.runner.start(one_by_one([(valve, :switch(3))]))
@@ -205,7 +144,7 @@ test "a procedure waits for plain work and earlier procedures, and reserves its 
 
 test "a device that's only named in the closing is reserved too" {
   var lab = Lab()
-  Kit { water, dye, stirrer, .. } = lab.ids
+  Kit { water, dye, stirrer, .. } = lab.kit()
   _ = lab.runner.start(Procedure {
     ..one_by_one([(water, :dose(1))]),
     closing: [(stirrer, :stir(0))],
@@ -217,17 +156,17 @@ test "a device that's only named in the closing is reserved too" {
 
 test "a plain transfer that fails doesn't stop the procedure behind it" {
   var lab = Lab()
-  lab.runner.bench().set_jammed(lab.parts.valve, true)
-  _ = lab.runner.submit(lab.ids.valve, :switch(1))
-  _ = lab.runner.start(mix(lab.ids))
+  lab.jam(:valve)
+  _ = lab.runner.submit(lab.id(:valve), :switch(1))
+  _ = lab.runner.start(mix(lab.kit()))
   expect lab.run_to(1) == ["1: valve failed(the device is jammed)"]
-  lab.runner.bench().set_jammed(lab.parts.valve, false)
+  lab.free(:valve)
   expect lab.run_to(50).last() == "36: procedure 0 completed with 4"
 }
 
 test "an abort cuts a pause short, and ends a waiting procedure without its closing" {
   var lab = Lab()
-  both = [lab.runner.start(mix(lab.ids)), lab.runner.start(mix(lab.ids))]
+  both = [lab.runner.start(mix(lab.kit())), lab.runner.start(mix(lab.kit()))]
   lab.run_to(25)
   for id in both { lab.runner.abort(id) }
   expect lab.run_to(50) == [
@@ -242,8 +181,8 @@ test "an abort cuts a pause short, and ends a waiting procedure without its clos
 
 test "aborting a procedure that has stopped keeps its first cause" {
   var lab = Lab()
-  lab.runner.bench().set_jammed(lab.parts.valve, true)
-  id = lab.runner.start(mix(lab.ids))
+  lab.jam(:valve)
+  id = lab.runner.start(mix(lab.kit()))
   lab.run_to(2)
   lab.runner.abort(id)
   expect lab.run_to(50).last() == "4: procedure 0 failed(valve, jammed) with 0"
@@ -251,15 +190,12 @@ test "aborting a procedure that has stopped keeps its first cause" {
 
 test "a new bus drops the old one's procedures, and their ids abort none of its own" {
   var lab = Lab()
-  dropped = lab.runner.start(mix(lab.ids))
+  dropped = lab.runner.start(mix(lab.kit()))
   lab.run_to(8)
-  Lab { runner: earlier, parts, .. } = take lab
-  bus = Bus.new(earlier.into_bench())
-  ids = kit_of(bus.attached())
-  lab = Lab { runner: Runner.new(bus), parts, ids }
+  lab = lab.restarted()
   expect lab.runner.procedure_count() == 0
 
-  id = lab.runner.start(mix(lab.ids))
+  id = lab.runner.start(mix(lab.kit()))
   expect id != dropped and id.number == dropped.number
   expect lab.runner.abort(dropped) fails :earlier_bus
   expect lab.run_to(50).last() == "36: procedure 0 completed with 4"
@@ -267,27 +203,19 @@ test "a new bus drops the old one's procedures, and their ids abort none of its 
 }
 
 test "an id from another bench aborts nothing" {
-  var here = Lab(2), there = Lab()
-  id = here.runner.start(mix(here.ids))
-  foreign = there.runner.start(mix(there.ids))
+  var here = Lab(number: 2), there = Lab()
+  id = here.runner.start(mix(here.kit()))
+  foreign = there.runner.start(mix(there.kit()))
   expect id != foreign and here.runner.abort(foreign) fails :other_bench
   expect here.run_to(50).last() == "36: procedure 0 on bench 2 completed with 4"
 }
 
-fn Lab.jam(edit self, part: PartId) { @runner.bench().set_jammed(part, true) }
-fn Lab.free(edit self, part: PartId) { @runner.bench().set_jammed(part, false) }
-
-// Returns the log of a device's transfers that fail on these ticks because it's jammed.
-fn jams(name: Str, ticks: [Int]) -> List<Text> {
-  ticks.map(tick => "{tick}: {name} failed(the device is jammed)")
-}
-
 test "a procedure that needed retries can complete" {
   var lab = Lab()
-  lab.jam(lab.parts.valve)
-  _ = lab.runner.start(mix(lab.ids, retries: 2))
-  expect lab.run_to(3) == jams("valve", [2, 3])
-  lab.free(lab.parts.valve)
+  lab.jam(:valve)
+  _ = lab.runner.start(mix(lab.kit(), retries: 2))
+  expect lab.run_to(3) == jams(:valve, [2, 3])
+  lab.free(:valve)
   expect lab.run_to(8) == ["8: valve completed"]
   expect lab.run_to(50).last() == "38: procedure 0 completed with 4"
   expect lab.runner.accepted_count() == 8
@@ -295,9 +223,9 @@ test "a procedure that needed retries can complete" {
 
 test "a failure with no retry left stops the procedure, and the closing has its own retries" {
   var lab = Lab()
-  lab.jam(lab.parts.valve)
-  _ = lab.runner.start(mix(lab.ids, retries: 2))
-  expect lab.run_to(5) == jams("valve", [2, 3, 4, 5])
+  lab.jam(:valve)
+  _ = lab.runner.start(mix(lab.kit(), retries: 2))
+  expect lab.run_to(5) == jams(:valve, [2, 3, 4, 5])
   expect lab.run_to(50) == [
     "6: stirrer completed",
     "6: valve failed(the device is jammed)",
@@ -309,8 +237,8 @@ test "a failure with no retry left stops the procedure, and the closing has its 
 
 test "a procedure has no retries unless it gives some" {
   var lab = Lab()
-  lab.jam(lab.parts.valve)
-  Procedure { stages, closing, .. } = mix(lab.ids)
+  lab.jam(:valve)
+  Procedure { stages, closing, .. } = mix(lab.kit())
   _ = lab.runner.start(Procedure { stages, closing })
   expect lab.run_to(50).last() == "4: procedure 0 failed(valve, jammed) with 0"
   expect lab.runner.accepted_count() == 3
@@ -318,10 +246,10 @@ test "a procedure has no retries unless it gives some" {
 
 test "a retry doesn't wait for the stage's other transfers" {
   var lab = Lab()
-  lab.jam(lab.parts.water)
-  _ = lab.runner.start(mix(lab.ids, retries: 2))
-  expect lab.run_to(8) == ["6: valve completed"] + jams("water", [7, 8])
-  lab.free(lab.parts.water)
+  lab.jam(:water)
+  _ = lab.runner.start(mix(lab.kit(), retries: 2))
+  expect lab.run_to(8) == ["6: valve completed"] + jams(:water, [7, 8])
+  lab.free(:water)
   expect lab.run_to(19) == ["12: dye completed", "19: water completed"]
   expect lab.run_to(50).last() == "38: procedure 0 completed with 4"
   expect lab.runner.accepted_count() == 8 and lab.dispensed() == (500, 50)
@@ -329,19 +257,19 @@ test "a retry doesn't wait for the stage's other transfers" {
 
 test "a stir that jams while it runs is retried" {
   var lab = Lab()
-  _ = lab.runner.start(mix(lab.ids, retries: 2))
+  _ = lab.runner.start(mix(lab.kit(), retries: 2))
   lab.run_to(19)
-  lab.jam(lab.parts.stirrer)
+  lab.jam(:stirrer)
   expect lab.run_to(20).is_empty()
-  lab.free(lab.parts.stirrer)
-  expect lab.run_to(25) == jams("stirrer", [21]) + ["25: stirrer completed"]
+  lab.free(:stirrer)
+  expect lab.run_to(25) == jams(:stirrer, [21]) + ["25: stirrer completed"]
   expect lab.run_to(50).last() == "40: procedure 0 completed with 4"
   expect lab.runner.accepted_count() == 7
 }
 
 test "a dose that the supply can't cover uses up its retries" {
-  var lab = Lab(water_microliters: 300)
-  _ = lab.runner.start(mix(lab.ids, retries: 2))
+  var lab = Lab(kit_blueprints(water: catalog.pump(2, 300)))
+  _ = lab.runner.start(mix(lab.kit(), retries: 2))
   lab.run_to(6)
   expect lab.run_to(12) == [
     "7: water failed(the pump has too little liquid left)",
@@ -355,13 +283,13 @@ test "a dose that the supply can't cover uses up its retries" {
 
 test "an abort ends a stage's retries, but not the closing's" {
   var lab = Lab()
-  lab.jam(lab.parts.stirrer)
-  id = lab.runner.start(mix(lab.ids, retries: 255))
+  lab.jam(:stirrer)
+  id = lab.runner.start(mix(lab.kit(), retries: 255))
   lab.run_to(17)
-  expect lab.run_to(20) == jams("stirrer", [18, 19, 20])
+  expect lab.run_to(20) == jams(:stirrer, [18, 19, 20])
   lab.runner.abort(id)
-  expect lab.run_to(23) == jams("stirrer", [21, 22, 23])
-  lab.free(lab.parts.stirrer)
+  expect lab.run_to(23) == jams(:stirrer, [21, 22, 23])
+  lab.free(:stirrer)
   expect lab.run_to(50)
     == ["25: stirrer completed", "26: valve completed", "26: procedure 0 aborted with 2"]
   expect lab.runner.accepted_count() == 11 and lab.is_safe()
@@ -369,10 +297,10 @@ test "an abort ends a stage's retries, but not the closing's" {
 
 test "a dose that jams while it runs isn't retried, since some of it has been given" {
   var lab = Lab()
-  _ = lab.runner.start(mix(lab.ids, retries: 2))
+  _ = lab.runner.start(mix(lab.kit(), retries: 2))
   lab.run_to(11)
-  lab.jam(lab.parts.water)
-  lab.free(lab.parts.water)
+  lab.jam(:water)
+  lab.free(:water)
   expect lab.run_to(50).last() == "22: procedure 0 failed(water, jammed) with 1"
   expect lab.dispensed() == (200, 50) and lab.is_safe() and lab.runner.accepted_count() == 5
 }
@@ -380,52 +308,53 @@ test "a dose that jams while it runs isn't retried, since some of it has been gi
 test "a closing dose is only retried if the pump never started it" {
   var lab = Lab()
   flush = Procedure {
-    stages: [:requests([(lab.ids.valve, :switch(1))])],
-    closing: [(lab.ids.water, :dose(500))],
+    stages: [:requests([(lab.id(:valve), :switch(1))])],
+    closing: [(lab.id(:water), :dose(500))],
     retries: 255,
   }
 
-  lab.jam(lab.parts.water)
+  lab.jam(:water)
   _ = lab.runner.start(flush)
-  expect lab.run_to(6) == ["4: valve completed"] + jams("water", [5, 6])
-  lab.free(lab.parts.water)
+  expect lab.run_to(6) == ["4: valve completed"] + jams(:water, [5, 6])
+  lab.free(:water)
   lab.run_to(9)
-  lab.jam(lab.parts.water)
-  lab.free(lab.parts.water)
-  expect lab.run_to(50) == jams("water", [17]) + ["17: procedure 0 failed(water, jammed) with 1"]
+  lab.jam(:water)
+  lab.free(:water)
+  expect lab.run_to(50) == jams(:water, [17]) + ["17: procedure 0 failed(water, jammed) with 1"]
   expect lab.dispensed() == (100, 0)
 }
 
 test "retries go in the order of their failures, and not of their requests" {
   var lab = Lab()
-  Kit { valve, stirrer, .. } = lab.ids
-  lab.jam(lab.parts.valve)
+  Kit { valve, stirrer, .. } = lab.kit()
+  lab.jam(:valve)
   stage = procedure.Stage.requests([(valve, :switch(1)), (stirrer, :stir(100))])
   _ = lab.runner.start(Procedure { stages: [stage], retries: 3 })
-  expect lab.run_to(2) == jams("valve", [2])
+  expect lab.run_to(2) == jams(:valve, [2])
 
   // The stir jams after it has started, so its turn on tick 3 was booked before the valve's.
-  lab.jam(lab.parts.stirrer)
-  expect lab.run_to(4) == [3, 4].flat_map(tick => jams("stirrer", [tick]) + jams("valve", [tick]))
+  lab.jam(:stirrer)
+  expect lab.run_to(4) == [3, 4].flat_map(tick => jams(:stirrer, [tick]) + jams(:valve, [tick]))
 }
 
 test "a retry that's due is dropped if another failure stops the procedure on that step" {
   var lab = Lab()
-  Kit { valve, water, .. } = lab.ids
+  Kit { valve, water, .. } = lab.kit()
   stage = procedure.Stage.requests([(valve, :switch(1)), (water, :dose(100))])
   _ = lab.runner.start(Procedure { stages: [stage], retries: 255 })
   lab.run_to(2)
-  for part in [lab.parts.valve, lab.parts.water] { lab.jam(part) }
+  lab.jam(:valve)
+  lab.jam(:water)
   expect lab.run_to(50)
-    == jams("valve", [4]) + jams("water", [4]) + ["4: procedure 0 failed(water, jammed) with 0"]
+    == jams(:valve, [4]) + jams(:water, [4]) + ["4: procedure 0 failed(water, jammed) with 0"]
 }
 
 test "a retry that's already queued runs to its end, and can finish its stage" {
   var lab = Lab()
-  lab.jam(lab.parts.valve)
-  id = lab.runner.start(mix(lab.ids, retries: 2))
+  lab.jam(:valve)
+  id = lab.runner.start(mix(lab.kit(), retries: 2))
   lab.run_to(2)
-  lab.free(lab.parts.valve)
+  lab.free(:valve)
   lab.runner.abort(id)
   expect lab.run_to(7) == ["7: valve completed"]
   expect lab.run_to(50).last() == "12: procedure 0 aborted with 1"
@@ -434,11 +363,10 @@ test "a retry that's already queued runs to its end, and can finish its stage" {
 
 test "a removal ends a closing request's retries" {
   var lab = Lab()
-  lab.jam(lab.parts.valve)
-  _ = lab.runner.start(mix(lab.ids, retries: 2))
+  lab.jam(:valve)
+  _ = lab.runner.start(mix(lab.kit(), retries: 2))
   lab.run_to(5)
-  lab.runner.bench().unplug(lab.parts.valve)
-  lab.runner.bench().plug(lab.parts.valve, root, 0)
+  lab.replug(:valve)
   expect lab.run_to(50) == [
     "6: valve cancelled(unsent)",
     "6: valve removed",
@@ -451,9 +379,9 @@ test "a removal ends a closing request's retries" {
 test "each request gets every one of its retries, and a plain request gets none" {
   retries: u8 = each(0, 1, 254, 255)
   var lab = Lab()
-  lab.jam(lab.parts.valve)
-  _ = lab.runner.submit(lab.ids.valve, :switch(1))
-  _ = lab.runner.start(mix(lab.ids, retries: retries))
+  lab.jam(:valve)
+  _ = lab.runner.submit(lab.id(:valve), :switch(1))
+  _ = lab.runner.start(mix(lab.kit(), retries: retries))
   failures = lab.run_to(600).count(line => line.contains("valve failed"))
   expect failures == 1 + 2 * (Int(retries) + 1) and lab.runner.procedure_count() == 0
 }

@@ -1,0 +1,117 @@
+// The one way for a test of procedures to build a bench, step it, jam it and see what happened.
+
+import benchbus { Bus, DeviceId }
+import ../bench { Bench, PartId, Reading, root }
+import ../catalog { Blueprint }
+import ../drivers { Driver }
+import ../runner { Event, Runner }
+import ./lossy_wire { Fate, Lossy }
+import ./mixing { Kit, kit_blueprints, kit_of }
+
+// What a test calls the part that started out on each port, from 0.
+pub type Role = valve | water | dye | stirrer
+
+pub type Lab {
+  pub runner: Runner<Lossy>,
+  parts: List<PartId>,       // By role.
+  ids: List<DeviceId> = [],  // By role, as they were when the bus took over.
+}
+
+// The arrivals have been read, and no tick has passed.
+pub fn Lab.new(
+  blueprints: List<Blueprint> = kit_blueprints(),
+  number: u16 = 0,
+  with_drivers: List<Driver> = drivers.standard(),
+  fates: List<Fate> = [],
+) -> Lab {
+  var made = Bench(u8(blueprints.size), number: number), parts = List<PartId>()
+  for port, blueprint in blueprints { parts.push(made.plug_new(blueprint, root, u8(port))) }
+  lab_on(Bus.new(Lossy(made, parts[Int(Role.water)], fates), with_drivers), parts)
+}
+
+// Has a new bus take the bench over.
+pub fn Lab.restarted(take self) -> Lab {
+  Lab { runner: earlier, parts, .. } = take self
+  lab_on(Bus.new(earlier.into_bench()), parts)
+}
+
+fn lab_on(take bus: Bus<Lossy>, take parts: List<PartId>) -> Lab {
+  var lab = Lab { runner: Runner.new(bus), parts }
+  while lab.runner.next_event() is some(:attached(id) | :refused(id, _)) { lab.ids.push(id) }
+  lab
+}
+
+pub fn Lab.id(self, role: Role) -> DeviceId { @ids[Int(role)] }
+pub fn Lab.kit(self) -> Kit<DeviceId> { kit_of(@ids) }
+
+// What can be done to the hardware, and seen of it.
+
+fn Lab.bench(self) -> edit Bench { @runner.bench().bench }
+fn Lab.part(self, role: Role) -> PartId { @parts[Int(role)] }
+
+pub fn Lab.jam(edit self, role: Role) { @bench().set_jammed(@part(role), true) }
+pub fn Lab.free(edit self, role: Role) { @bench().set_jammed(@part(role), false) }
+pub fn Lab.unplug(edit self, role: Role) { @bench().unplug(@part(role)) }
+pub fn Lab.plug(edit self, role: Role, port: u8) { @bench().plug(@part(role), root, port) }
+pub fn Lab.cut_power(edit self) { _ = @bench().reset() }
+
+pub fn Lab.replug(edit self, role: Role) {
+  @unplug(role)
+  @plug(role, u8(Int(role)))
+}
+
+pub fn Lab.reading(self, role: Role) -> Reading { @bench().reading(@part(role)) }
+pub fn Lab.given(self, pump: Role) -> Int { @reading(pump).dispensed_microliters }
+pub fn Lab.dispensed(self) -> (Int, Int) { (@given(:water), @given(:dye)) }
+
+pub fn Lab.is_safe(self) -> Bool {
+  @reading(:stirrer).rpm == 0 and @reading(:valve).position == 0
+}
+
+// Steps until a tick, and returns the log of those steps. Each line begins with its tick.
+pub fn Lab.run_to(edit self, tick: Int) -> ignorable List<Text> {
+  var log = List<Text>()
+  while @runner.now() < tick {
+    @runner.step()
+    for line in @read_events() { log.push("{@runner.now()}: {line}") }
+  }
+
+  log
+}
+
+// Returns a line for each unread event, apart from arrivals.
+pub fn Lab.read_events(edit self) -> List<Text> {
+  var lines = List<Text>()
+  while @runner.next_event() is some(event) {
+    if @line_for(event) is some(line) { lines.push(line) }
+  }
+
+  lines
+}
+
+fn Lab.line_for(self, event: Event) -> Text? {
+  match event {
+    :attached(_) | :refused(_, _) => none
+    :ended(id, _, outcome) => "{@name(id)} {outcome}"
+    :removed(id) => "{@name(id)} removed"
+    :procedure_ended(report) => {
+      outcome = match report.outcome {
+        :failed(id, fault) => "failed({@name(id)}, {fault.name})"
+        :removed(id) => "removed({@name(id)})"
+        :completed | :aborted => "{report.outcome}"
+      }
+
+      "{report.id} {outcome} with {report.finished_stages}"
+    }
+  }
+}
+
+fn Lab.name(self, id: DeviceId) -> Str {
+  at = @ids.find(id) else return "newcomer"
+  Role.all[at].name
+}
+
+// Returns the log of a device's transfers that fail on these ticks because it's jammed.
+pub fn jams(role: Role, ticks: [Int]) -> List<Text> {
+  ticks.map(tick => "{tick}: {role} failed(the device is jammed)")
+}
