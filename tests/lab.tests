@@ -1,10 +1,11 @@
 // The one way for a test of procedures to build a bench, step it, jam it and see what happened.
 
-import benchbus { Bus, DeviceId }
+import benchbus { Bus, DeviceId, Outcome }
 import ../bench { Bench, PartId, Reading, root }
 import ../catalog { Blueprint }
 import ../drivers { Driver }
-import ../runner { Event, Runner }
+import ../procedure { Procedure }
+import ../runner { Event, Report, Runner }
 import ./lossy_wire { Fate, Lossy }
 import ./mixing { Kit, kit_blueprints, kit_of }
 
@@ -13,8 +14,9 @@ pub type Role = valve | water | dye | stirrer
 
 pub type Lab {
   pub runner: Runner<Lossy>,
-  parts: List<PartId>,       // By role.
-  ids: List<DeviceId> = [],  // By role, as they were when the bus took over.
+  parts: List<PartId>,               // By role.
+  ids: List<DeviceId> = [],          // By role, as they were when the bus took over.
+  history: List<(Int, Event)> = [],  // Each event since the arrivals, and the tick it was read on.
 }
 
 // The arrivals have been read, and no tick has passed.
@@ -43,6 +45,19 @@ fn lab_on(take bus: Bus<Lossy>, take parts: List<PartId>) -> Lab {
 
 pub fn Lab.id(self, role: Role) -> DeviceId { @ids[Int(role)] }
 pub fn Lab.kit(self) -> Kit<DeviceId> { kit_of(@ids) }
+
+// A procedure that switches the valve to a vial, doses water into it, and closes the valve.
+pub fn Lab.fill(self, vial: u8, microliters: u32, retries: u8) -> Procedure {
+  (valve, water) = (@id(:valve), @id(:water))
+  Procedure {
+    stages: [:requests([(valve, :switch(vial))]), :requests([(water, :dose(microliters))])],
+    closing: [(valve, :switch(0))],
+    retries,
+  }
+}
+
+// The fates that lose just the reply to the start of the first fill's dose.
+pub const dose_reply_lost: List<Fate> = [:delivered, :delivered, :reply_lost]
 
 // What can be done to the hardware, and seen of it.
 
@@ -79,11 +94,35 @@ pub fn Lab.run_to(edit self, tick: Int) -> ignorable List<Text> {
   log
 }
 
+// Runs until idle and then for as long as a stray dose could last. Returns when and how each
+// procedure ended.
+pub fn Lab.finish(edit self) -> List<(Int, procedure.Outcome)> {
+  while @runner.procedure_count() > 0 { @run_to(@runner.now() + 1) }
+  @run_to(@runner.now() + 200)
+  @history.filter_map(((tick, event)) => {
+    if event is :procedure_ended(report) { (tick, report.outcome) } else { none }
+  })
+}
+
+pub fn Lab.reports(self) -> List<Report> {
+  @history.filter_map(((_, event)) => if event is :procedure_ended(report) { report } else { none })
+}
+
+pub fn Lab.unclosed(self) -> List<List<DeviceId>> { @reports().map(report => report.unclosed) }
+
+// Returns when and how each of a device's transfers ended.
+pub fn Lab.endings_of(self, role: Role) -> List<(Int, Outcome)> {
+  @history.filter_map(((tick, event)) => {
+    if event is :ended(id, _, outcome) and id == @id(role) { (tick, outcome) } else { none }
+  })
+}
+
 // Returns a line for each unread event, apart from arrivals.
 pub fn Lab.read_events(edit self) -> List<Text> {
   var lines = List<Text>()
   while @runner.next_event() is some(event) {
     if @line_for(event) is some(line) { lines.push(line) }
+    @history.push((@runner.now(), event))
   }
 
   lines

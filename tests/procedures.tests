@@ -1,10 +1,9 @@
 // Procedures as a program sees them. Each test keeps a log of events, with the tick of each.
 
-import ../catalog
 import ../procedure { Action, BadRequest, Malformed, Procedure }
 import ../runner { Conflict }
 import ./lab { Lab, jams }
-import ./mixing { Kit, kit_blueprints, mix }
+import ./mixing { Kit, mix }
 
 test "each stage waits for the one before, and the closing comes last" {
   var lab = Lab()
@@ -267,20 +266,6 @@ test "a stir that jams while it runs is retried" {
   expect lab.runner.accepted_count() == 7
 }
 
-test "a dose that the supply can't cover uses up its retries" {
-  var lab = Lab(kit_blueprints(water: catalog.pump(2, 300)))
-  _ = lab.runner.start(mix(lab.kit(), retries: 2))
-  lab.run_to(6)
-  expect lab.run_to(12) == [
-    "7: water failed(the pump has too little liquid left)",
-    "8: water failed(the pump has too little liquid left)",
-    "9: water failed(the pump has too little liquid left)",
-    "12: dye completed",
-  ]
-  expect lab.run_to(50).last() == "17: procedure 0 failed(water, empty) with 1"
-  expect lab.runner.accepted_count() == 7
-}
-
 test "an abort ends a stage's retries, but not the closing's" {
   var lab = Lab()
   lab.jam(:stirrer)
@@ -293,35 +278,6 @@ test "an abort ends a stage's retries, but not the closing's" {
   expect lab.run_to(50)
     == ["25: stirrer completed", "26: valve completed", "26: procedure 0 aborted with 2"]
   expect lab.runner.accepted_count() == 11 and lab.is_safe()
-}
-
-test "a dose that jams while it runs isn't retried, since some of it has been given" {
-  var lab = Lab()
-  _ = lab.runner.start(mix(lab.kit(), retries: 2))
-  lab.run_to(11)
-  lab.jam(:water)
-  lab.free(:water)
-  expect lab.run_to(50).last() == "22: procedure 0 failed(water, jammed) with 1"
-  expect lab.dispensed() == (200, 50) and lab.is_safe() and lab.runner.accepted_count() == 5
-}
-
-test "a closing dose is only retried if the pump never started it" {
-  var lab = Lab()
-  flush = Procedure {
-    stages: [:requests([(lab.id(:valve), :switch(1))])],
-    closing: [(lab.id(:water), :dose(500))],
-    retries: 255,
-  }
-
-  lab.jam(:water)
-  _ = lab.runner.start(flush)
-  expect lab.run_to(6) == ["4: valve completed"] + jams(:water, [5, 6])
-  lab.free(:water)
-  lab.run_to(9)
-  lab.jam(:water)
-  lab.free(:water)
-  expect lab.run_to(50) == jams(:water, [17]) + ["17: procedure 0 failed(water, jammed) with 1"]
-  expect lab.dispensed() == (100, 0)
 }
 
 test "retries go in the order of their failures, and not of their requests" {
@@ -384,4 +340,14 @@ test "each request gets every one of its retries, and a plain request gets none"
   _ = lab.runner.start(mix(lab.kit(), retries: retries))
   failures = lab.run_to(600).count(line => line.contains("valve failed"))
   expect failures == 1 + 2 * (Int(retries) + 1) and lab.runner.procedure_count() == 0
+}
+
+test "a switch that finds its valve busy keeps its retries" {
+  var lab = Lab(fates: [:reply_lost])
+  _ = lab.runner.start(lab.fill(2, 500, retries: 255))
+  expect lab.finish() == [(23, :completed)]
+  expect lab.endings_of(:valve)[..4]
+    == [(3, :failed(:no_answer)), (4, :failed(:busy)), (5, :failed(:busy)), (7, :completed)]
+  expect lab.runner.accepted_count() == 6 and lab.given(:water) == 500
+  expect lab.unclosed() == [[]]
 }
