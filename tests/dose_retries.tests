@@ -3,9 +3,10 @@
 import ../catalog
 import ../description { Description }
 import ../drivers { Driver, Rejection, Request }
-import ../procedure { Procedure }
-import ../protocol { Command }
+import ../procedure { Procedure, Stage }
+import ../protocol { Command, Opcode }
 import ./lab { Lab, Role, dose_reply_lost, jams }
+import ./lossy_wire { Fate }
 import ./mixing { kit_blueprints, mix }
 
 test "a dose that the supply can't cover uses up its retries" {
@@ -113,4 +114,116 @@ test "a stir that a driver makes a push of isn't retried once the syringe has st
   lab.run_with_jam(:dye, :stir(1), jammed_after: 6, freed_after: 8)
   expect lab.finish() == [(52, :failed(lab.id(:dye), :jammed))]
   expect lab.runner.accepted_count() == 1 and lab.given(:dye) == 40
+}
+
+// A driver of the program's own, which makes a dose or a push of every request.
+data Disguise { asked_as: Verb, is_pushed: Bool }
+type Verb = dose | switch | stir
+
+fn as_dose(_device: Description, request: Request, opcode: Opcode) -> Command fails Rejection {
+  match request {
+    :dose(microliters) => Command { opcode, argument: microliters }
+    :switch(position) => Command { opcode, argument: position }
+    :stir(rpm) => Command { opcode, argument: rpm }
+  }
+}
+
+fn request_for(microliters: u32, disguise: Disguise?) -> Request {
+  match disguise?.asked_as else :dose {
+    :dose => :dose(microliters)
+    :switch => :switch(u8(microliters))
+    :stir => :stir(u16(microliters))
+  }
+}
+
+fn disguised_lab(fates: List<Fate>, disguise: Disguise?) -> Lab {
+  Disguise { is_pushed, .. } = disguise else return Lab(fates: fates)
+  opcode: Opcode = if is_pushed { :push } else { :dose }
+  driver = Driver { name: "own", matches: [:kind(:pump)], translate: as_dose(_, _, opcode) }
+  var water = catalog.pump(2, 1_000_000)
+  if is_pushed { water.firmware = :stepping(1) }
+  Lab(kit_blueprints(water), with_drivers: [driver], fates: fates)
+}
+
+// Runs a procedure with a stage for each dose and one more dose in its closing. The pump is jammed
+// on each tick that's true in `jammed_ticks`. Returns how it ended, and what the pump gave in all.
+fn give_doses(
+  fates: List<Fate>,
+  jammed_ticks: [Bool],
+  volumes: [u32],
+  closing: u32,
+  retries: u8,
+  disguise: Disguise? = none,
+) -> (procedure.Outcome, Int) {
+  var lab = disguised_lab(fates, disguise)
+  pump = lab.id(:water)
+  _ = lab.runner.start(Procedure {
+    stages: volumes.map(microliters => Stage.requests([
+      (pump, request_for(microliters, disguise)),
+    ])),
+    closing: [(pump, request_for(closing, disguise))],
+    retries,
+  })
+
+  for is_jammed in jammed_ticks + [false] {
+    lab.set_jammed(:water, is_jammed)
+    lab.step()
+  }
+
+  endings = lab.finish()
+  expect endings.size == 1
+  (endings[0].1, lab.given(:water))
+}
+
+test "a dose that goes unanswered isn't retried, and nor is the next if the pump is busy" {
+  (outcome, given) = give_doses([:reply_lost], [], [500], 7, retries: each(2, 255))
+  expect outcome is :failed(_, :no_answer) and given == 500
+}
+
+test "whatever is lost or jams, retries never give more than a procedure asks for" (
+  fates: List<Fate>,
+  jammed_ticks: List<Bool>,
+  retries: u8,
+) {
+  (outcome, given) = give_doses(fates, jammed_ticks, [150, 1, 200], 120, retries)
+  expect given <= 471 and (outcome is not :completed or given == 471)
+
+  (outcome_of_one, given_by_one) = give_doses(fates, jammed_ticks, [150], 0, retries)
+  expect given_by_one <= 150 and (outcome_of_one is not :completed or given_by_one == 150)
+}
+
+test "nor do they if the pump's own driver makes the doses, of whatever request" (
+  fates: List<Fate>,
+  jammed_ticks: List<Bool>,
+  retries: u8,
+  disguise: Disguise,
+) {
+  (outcome, given) = give_doses(fates, jammed_ticks, [150], 120, retries, disguise)
+  expect given <= 270 and (outcome is not :completed or given == 270)
+}
+
+test "once a procedure that completes has reached its pump, that gives its dose and no other's" (
+  fates: List<Fate>,
+  jammed_ticks: List<Bool>,
+  retries: u8,
+  disguise: Disguise?,
+) {
+  volumes: List<u32> = [250, 240, 230, 220]
+  var lab = disguised_lab(fates, disguise)
+  for microliters in volumes {
+    dose = Stage.requests([(lab.id(:water), request_for(microliters, disguise))])
+    _ = lab.runner.start(Procedure { stages: [dose], retries })
+  }
+
+  while lab.runner.procedure_count() > 0 {
+    earlier_reports = lab.reports().size
+    lab.set_jammed(:water, jammed_ticks.get(lab.runner.now()) == true)
+    lab.step()
+    for report in lab.reports()[earlier_reports..] {
+      if report.outcome is :completed {
+        microliters = volumes[report.id.number]
+        expect lab.given(:water) - lab.runner.bench().given_before[microliters] == microliters
+      }
+    }
+  }
 }

@@ -64,8 +64,12 @@ pub const dose_reply_lost: List<Fate> = [:delivered, :delivered, :reply_lost]
 fn Lab.bench(self) -> edit Bench { @runner.bench().bench }
 fn Lab.part(self, role: Role) -> PartId { @parts[Int(role)] }
 
-pub fn Lab.jam(edit self, role: Role) { @bench().set_jammed(@part(role), true) }
-pub fn Lab.free(edit self, role: Role) { @bench().set_jammed(@part(role), false) }
+pub fn Lab.set_jammed(edit self, role: Role, is_jammed: Bool) {
+  @bench().set_jammed(@part(role), is_jammed)
+}
+
+pub fn Lab.jam(edit self, role: Role) { @set_jammed(role, true) }
+pub fn Lab.free(edit self, role: Role) { @set_jammed(role, false) }
 pub fn Lab.unplug(edit self, role: Role) { @bench().unplug(@part(role)) }
 pub fn Lab.plug(edit self, role: Role, port: u8) { @bench().plug(@part(role), root, port) }
 pub fn Lab.cut_power(edit self) { _ = @bench().reset() }
@@ -94,10 +98,12 @@ pub fn Lab.run_to(edit self, tick: Int) -> ignorable List<Text> {
   log
 }
 
-// Runs until idle and then for as long as a stray dose could last. Returns when and how each
-// procedure ended.
+pub fn Lab.step(edit self) { @run_to(@runner.now() + 1) }
+
+// Runs until every procedure has ended, and then for as long as a stray dose could last. Returns
+// when and how each ended.
 pub fn Lab.finish(edit self) -> List<(Int, procedure.Outcome)> {
-  while @runner.procedure_count() > 0 { @run_to(@runner.now() + 1) }
+  while @runner.procedure_count() > 0 { @step() }
   @run_to(@runner.now() + 200)
   @history.filter_map(((tick, event)) => {
     if event is :procedure_ended(report) { (tick, report.outcome) } else { none }
