@@ -1,9 +1,11 @@
-import benchbus { Bus }
+import benchbus { Bus, Unavailable }
 import ../bench { Bench, root }
 import ../catalog { Blueprint }
 import ../drivers { Driver }
+import ../procedure { BadRequest, Procedure }
 import ../protocol { Socket }
 import ./helpers { by_serial, drain }
+import ./lab { Lab, valve_and_pump }
 
 test "the walk finds every device, depth first, and binds its driver" {
   var bench = Bench(3)
@@ -101,4 +103,39 @@ test "find doesn't guess" {
   bus = Bus.new(bench)
   expect bus.find(device => device.serial == 7) fails :ambiguous
   expect bus.find(device => device.serial == 8) fails :missing
+}
+
+test "of two parts that swap ports, one is attached before its old stay has ended" {
+  var lab = Lab(valve_and_pump())
+  _ = lab.runner.submit(lab.id(:water), :dose(500))
+  lab.run_to(3)
+  lab.unplug(:valve)
+  lab.unplug(:water)
+  lab.plug(:valve, 1)
+  lab.plug(:water, 0)
+  lab.step()
+  expect lab.events_on(4) == [
+    "removed(device 1 at address 1)",
+    "attached(device 3 at address 1)",
+    "ended(device 2 at address 2, 0, cancelled(in_flight))",
+    "removed(device 2 at address 2)",
+    "attached(device 4 at address 2)",
+  ]
+  expect "{lab.runner.find(device => device.serial == 2)}" == "device 3 at address 1"
+  expect lab.given(:water) == 100
+}
+
+test "a pump that doesn't describe itself is refused, gets no work, and is reported as removed" {
+  var lab = Lab(valve_and_pump(), undescribed: 2)
+  pump = lab.id(:water)
+  expect lab.events_on(0)[1] == "refused(device 2 at address 2, the device didn't describe itself)"
+  expect lab.runner.submit(pump, :dose(500)) fails Unavailable(why)
+    and "{why}" == "the device has no driver"
+  expect lab.runner.start(Procedure {
+    ..lab.visit(),
+    closing: [(pump, :dose(500))],
+  }) fails BadRequest(bad) and "{bad}" == "closing request 1: the device has no driver"
+
+  lab.unplug(:water)
+  expect lab.run_to(1) == ["1: water removed"]
 }

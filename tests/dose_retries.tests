@@ -5,7 +5,7 @@ import ../description { Description }
 import ../drivers { Driver, Rejection, Request }
 import ../procedure { Procedure, Stage }
 import ../protocol { Command, Opcode }
-import ./lab { Lab, Role, dose_reply_lost, jams }
+import ./lab { Lab, Role, jams, second_reply_lost, valve_and_pump }
 import ./lossy_wire { Fate }
 import ./mixing { kit_blueprints, mix }
 
@@ -52,8 +52,23 @@ test "a closing dose is only retried if the pump never started it" {
   expect lab.dispensed() == (100, 0)
 }
 
+test "a dose isn't retried if the Wire itself replies that there was no answer" {
+  var lab = Lab(valve_and_pump(), fates: [:reply_lost, :reply_lost, :reply_lost])
+  lab.runner.bench().reports_loss = true
+  _ = lab.runner.start(Procedure {
+    stages: [:requests([(lab.id(:water), :dose(500))])],
+    retries: 2,
+  })
+
+  expect lab.run_to(20) == [
+    "2: water failed(the device didn't answer)",
+    "2: procedure 0 failed(water, no_answer) with 0",
+  ]
+  expect lab.runner.accepted_count() == 1 and lab.given(:water) == 500
+}
+
 test "a procedure whose pump is still giving the last vial's dose fails, and doesn't wait it out" {
-  var lab = Lab(fates: dose_reply_lost)
+  var lab = Lab(fates: second_reply_lost)
   _ = lab.runner.start(lab.fill(2, 5000, retries: 0))
   _ = lab.runner.start(lab.fill(3, 500, retries: 255))
   expect lab.finish()
@@ -64,7 +79,7 @@ test "a procedure whose pump is still giving the last vial's dose fails, and doe
 }
 
 test "a closing dose that finds its pump busy isn't retried either" {
-  var lab = Lab(fates: dose_reply_lost)
+  var lab = Lab(fates: second_reply_lost)
   var plan = lab.fill(2, 5000, retries: 255)
   plan.closing.push((lab.id(:water), :dose(100)))
   _ = lab.runner.start(plan)

@@ -5,6 +5,7 @@ import ../bench { Bench, PartId, Reading, root }
 import ../catalog { Blueprint }
 import ../drivers { Driver }
 import ../procedure { Procedure }
+import ../protocol { Address }
 import ../runner { Event, Report, Runner }
 import ./lossy_wire { Fate, Lossy }
 import ./mixing { Kit, kit_blueprints, kit_of }
@@ -16,8 +17,11 @@ pub type Lab {
   pub runner: Runner<Lossy>,
   parts: List<PartId>,               // By role.
   ids: List<DeviceId> = [],          // By role, as they were when the bus took over.
-  history: List<(Int, Event)> = [],  // Each event since the arrivals, and the tick it was read on.
+  history: List<(Int, Event)> = [],  // Each event, and the tick on which it was read.
 }
+
+// A smaller bench than the kit's.
+pub fn valve_and_pump() -> List<Blueprint> { [catalog.valve(1, 6), catalog.pump(2, 50_000)] }
 
 // The arrivals have been read, and no tick has passed.
 pub fn Lab.new(
@@ -25,10 +29,13 @@ pub fn Lab.new(
   number: u16 = 0,
   with_drivers: List<Driver> = drivers.standard(),
   fates: List<Fate> = [],
+  undescribed: Address? = none,
 ) -> Lab {
   var made = Bench(u8(blueprints.size), number: number), parts = List<PartId>()
   for port, blueprint in blueprints { parts.push(made.plug_new(blueprint, root, u8(port))) }
-  lab_on(Bus.new(Lossy(made, parts[Int(Role.water)], fates), with_drivers), parts)
+  var wire = Lossy(made, parts[Int(Role.water)], fates)
+  wire.undescribed = undescribed
+  lab_on(Bus.new(wire, with_drivers), parts)
 }
 
 // Has a new bus take the bench over.
@@ -39,12 +46,24 @@ pub fn Lab.restarted(take self) -> Lab {
 
 fn lab_on(take bus: Bus<Lossy>, take parts: List<PartId>) -> Lab {
   var lab = Lab { runner: Runner.new(bus), parts }
-  while lab.runner.next_event() is some(:attached(id) | :refused(id, _)) { lab.ids.push(id) }
+  _ = lab.read_events()
+  for (_, event) in lab.history {
+    if event is :attached(id) | :refused(id, _) { lab.ids.push(id) }
+  }
+
   lab
 }
 
 pub fn Lab.id(self, role: Role) -> DeviceId { @ids[Int(role)] }
 pub fn Lab.kit(self) -> Kit<DeviceId> { kit_of(@ids) }
+
+// A procedure that only switches the valve to 2, and closes it.
+pub fn Lab.visit(self) -> Procedure {
+  Procedure {
+    stages: [:requests([(@id(:valve), :switch(2))])],
+    closing: [(@id(:valve), :switch(0))],
+  }
+}
 
 // A procedure that switches the valve to a vial, doses water into it, and closes the valve.
 pub fn Lab.fill(self, vial: u8, microliters: u32, retries: u8) -> Procedure {
@@ -56,8 +75,8 @@ pub fn Lab.fill(self, vial: u8, microliters: u32, retries: u8) -> Procedure {
   }
 }
 
-// The fates that lose just the reply to the start of the first fill's dose.
-pub const dose_reply_lost: List<Fate> = [:delivered, :delivered, :reply_lost]
+// The fates that lose just the reply to the second transfer's start, such as a fill's dose.
+pub const second_reply_lost: List<Fate> = [:delivered, :delivered, :reply_lost]
 
 // What can be done to the hardware, and seen of it.
 
@@ -108,6 +127,11 @@ pub fn Lab.finish(edit self) -> List<(Int, procedure.Outcome)> {
   @history.filter_map(((tick, event)) => {
     if event is :procedure_ended(report) { (tick, report.outcome) } else { none }
   })
+}
+
+// Returns the events of one tick, as they print.
+pub fn Lab.events_on(self, wanted: Int) -> List<Text> {
+  @history.filter_map(((tick, event)) => if tick == wanted { "{event}" } else { none })
 }
 
 pub fn Lab.reports(self) -> List<Report> {

@@ -2,7 +2,7 @@
 
 import ../procedure { Action, BadRequest, Malformed, Procedure }
 import ../runner { Conflict }
-import ./lab { Lab }
+import ./lab { Lab, valve_and_pump }
 import ./mixing { Kit, mix }
 
 test "each stage waits for the one before, and the closing comes last" {
@@ -27,6 +27,15 @@ test "running until idle waits for a procedure, even through its pause" {
   _ = lab.runner.start(mix(lab.kit()))
   lab.runner.run_until_idle()
   expect lab.runner.now() == 36 and lab.runner.accepted_count() == 6
+}
+
+test "a procedure can begin with pauses, one after another" {
+  var lab = Lab(valve_and_pump())
+  _ = lab.runner.start(Procedure {
+    stages: [:pause(3), :pause(2), :requests([(lab.id(:valve), :switch(1))])],
+  })
+
+  expect lab.run_to(50) == ["9: valve completed", "9: procedure 0 completed with 3"]
 }
 
 test "events keep their order if they're left unread" {
@@ -66,6 +75,17 @@ test "replugging an idle valve stops the procedure, and the newcomer gets nothin
     "19: procedure 0 removed(valve) with 2",
   ]
   expect lab.dispensed() == (500, 50) and lab.is_safe() and lab.runner.accepted_count() == 4
+}
+
+test "a procedure for a valve that was just pulled is accepted, and ends on the next step" {
+  var lab = Lab(valve_and_pump())
+  lab.unplug(:valve)
+  id = lab.runner.start(lab.visit())
+  is_aborted = each(false, true)
+  if is_aborted { lab.runner.abort(id) }
+  cause = if is_aborted { "aborted" } else { "removed(valve)" }
+  expect lab.run_to(50) == ["1: valve removed", "1: procedure 0 {cause} with 0"]
+  expect lab.unclosed() == [[]] and lab.runner.accepted_count() == 0
 }
 
 test "a jam or a removal counts even on the last tick of the closing" {
@@ -151,6 +171,24 @@ test "a device that's only named in the closing is reserved too" {
 
   expect lab.runner.submit(stirrer, :stir(100)) fails :reserved
   _ = lab.runner.submit(dye, :dose(5))
+}
+
+test "a reserved device's request fails as the bus would fail it, ahead of being reserved" {
+  var lab = Lab(valve_and_pump())
+  pump = lab.id(:water)
+  _ = lab.runner.start(Procedure { ..lab.visit(), closing: [(pump, :dose(50))] })
+  lab.run_to(2)
+  expect lab.runner.submit(pump, :dose(50)) fails :reserved
+  expect lab.runner.submit(pump, :stir(100)) fails :wrong_kind
+  foreign = Lab(valve_and_pump(), number: 2).id(:water)
+  expect lab.runner.submit(foreign, :dose(50)) fails :other_bench
+
+  lab.unplug(:water)
+  lab.run_to(3)
+  expect lab.runner.submit(pump, :dose(50)) fails :departed
+  expect lab.runner.procedure_count() == 1
+  expect lab.run_to(50) == ["6: valve completed", "6: procedure 0 removed(water) with 1"]
+  expect lab.unclosed() == [[pump]]
 }
 
 test "a plain transfer that fails doesn't stop the procedure behind it" {

@@ -2,7 +2,7 @@
 
 import ../procedure { Procedure }
 import ../runner { ProcedureId }
-import ./lab { Lab }
+import ./lab { Lab, second_reply_lost, valve_and_pump }
 import ./mixing { Kit }
 
 // Fills vial 2, and runs until its dose is under way.
@@ -30,6 +30,17 @@ test "a valve that was pulled out is listed, but not by a procedure that was sti
   lab.unplug(:valve)
   expect lab.finish() == [(11, :removed(lab.id(:valve))), (17, :removed(lab.id(:valve)))]
   expect lab.reports()[0].id.number == 1 and lab.unclosed() == [[], [lab.id(:valve)]]
+}
+
+test "a valve whose closing went unanswered is listed, though it closes all the same" {
+  var lab = Lab(valve_and_pump(), fates: second_reply_lost)
+  _ = lab.runner.start(lab.visit())
+  expect lab.run_to(11) == [
+    "6: valve completed",
+    "8: valve failed(the device didn't answer)",
+    "8: procedure 0 failed(valve, no_answer) with 1",
+  ]
+  expect lab.unclosed() == [[lab.id(:valve)]] and lab.reading(:valve).position == 0
 }
 
 test "devices are listed in the closing's order, and not in that of their failures" {
