@@ -11,12 +11,12 @@ import ./reservations { Reservations }
 
 type Phase = waiting | in_stage | closing | ended
 
-// One try at a request, which is known by its index in the current stage or in the closing.
-type Attempt {
-  index: Size,
-  retries_used: u8 = 0,
-  is_dose: Bool = true,  // Until it's queued, and its command shows otherwise.
-}
+// A try at a request that's still to be queued. The request is known by its index in the current
+// stage or in the closing.
+type DueTry { index: Size, retries_used: u8 = 0 }
+
+// A try that has been queued, so that its command is known.
+type QueuedTry { index: Size, retries_used: u8, is_dose: Bool }
 
 pub type Run {
   pub readonly number: Int,
@@ -30,10 +30,10 @@ pub type Run {
   phase: Phase = :waiting,
   pub readonly finished_stages: Size = 0,
   stage_began: Int = 0,
-  awaited: Map<TransferId, Attempt> = Map(),
-  due_retries: Deque<Attempt> = Deque(),  // For this step's failures, in the order they came.
-  has_lost_request: Bool = false,         // Whether one didn't complete, and won't be tried again.
-  is_closed: List<Bool> = [],             // By closing request, once the closing has begun.
+  awaited: Map<TransferId, QueuedTry> = Map(),
+  due_retries: Deque<DueTry> = Deque(),  // For this step's failures, in the order they came.
+  has_lost_request: Bool = false,        // Whether one didn't complete, and won't be tried again.
+  is_closed: List<Bool> = [],            // By closing request, once the closing has begun.
   begun: ProofOnly<List<Begun>> = proof_only([]),
 
   // How it will end, unless something stops it.
@@ -122,13 +122,13 @@ pub fn Run.note_ending<W: Wire + Owned>(
     @has_lost_request == (old @has_lost_request or fell_short)
   }
 
-  attempt = @awaited.swap_remove(transfer) else return
+  queued = @awaited.swap_remove(transfer) else return
 
   // The steps here keep the search short enough for a user's release.
-  prove @keeps_count(bus.transfers()) and not @is_due(attempt.index)
+  prove @keeps_count(bus.transfers()) and not @is_due(queued.index)
   match how {
-    :completed => if @phase is :closing { @is_closed[attempt.index] = true }
-    :failed(fault) if @can_retry(attempt, transfer, fault, bus) => @add_retry(attempt)
+    :completed => if @phase is :closing { @is_closed[queued.index] = true }
+    :failed(fault) if @can_retry(queued, transfer, fault, bus) => @add_retry(queued)
     :failed(fault) => @lose_request(:failed(device, fault))
     :cancelled(_) => @lose_request(:removed(device))
   }
@@ -143,11 +143,11 @@ pub fn Run.note_ending<W: Wire + Owned>(
   }
 }
 
-fn Run.add_retry(edit self, failed: Attempt) {
+fn Run.add_retry(edit self, failed: QueuedTry) {
   proved require @is_working()
   claim every n: Int { @is_due(n) == (n == failed.index or (old self).is_due(n)) }
 
-  @due_retries.push_back(Attempt { ..failed, retries_used: failed.retries_used + 1 })
+  @due_retries.push_back(DueTry { index: failed.index, retries_used: failed.retries_used + 1 })
 }
 
 // A turn or a spin goes to a setting, so repeating it does no harm. But a dose adds to whatever
@@ -155,14 +155,14 @@ fn Run.add_retry(edit self, failed: Attempt) {
 // pump that's busy is giving some other dose, which would go into this one's vial.
 fn Run.can_retry<W: Wire + Owned>(
   self,
-  attempt: Attempt,
+  queued: QueuedTry,
   failed: TransferId,
   fault: Fault,
   bus: Bus<W>,
 ) -> Bool {
-  device = @actions()[attempt.index].0
-  attempt.retries_used < @procedure.retries
-    and (not attempt.is_dose or (fault is not :busy and bus.was_turned_away(device, failed)))
+  device = @actions()[queued.index].0
+  queued.retries_used < @procedure.retries
+    and (not queued.is_dose or (fault is not :busy and bus.was_turned_away(device, failed)))
 }
 
 // A driver may make any command of any request, so both have a say.
@@ -282,26 +282,26 @@ fn Run.retry_first<W: Wire + Owned>(edit self, edit bus: Bus<W>) {
   proved require @is_on_course(bus.transfers(), bus.now()) and @has_what_it_needs(bus)
   claim @has_queued(old self, old bus, bus) and @is_on_course(bus.transfers(), bus.now())
 
-  attempt = @take_retry(proof_only(bus.transfers()))
+  due = @take_retry(proof_only(bus.transfers()))
   if @has_stopped() and @phase is not :closing {
     @has_lost_request = true
   } else {
-    @queue(attempt, edit bus)
+    @queue(due, edit bus)
     prove @has_stopped() or @is_watching(@requests(), bus.transfers())
     prove @counts_truly(bus.transfers(), bus.now())
   }
 }
 
 // This is kept apart from the bus, whose claims would make its proof too long for a user's release.
-fn Run.take_retry(edit self, transfers: ProofOnly<List<Entry>>) -> Attempt {
+fn Run.take_retry(edit self, transfers: ProofOnly<List<Entry>>) -> DueTry {
   proved require @keeps_count(transfers)
   claim @keeps_count(transfers) and @allows(result, transfers)
   claim every at in 0..@due_retries.size { @due_retries[at].index != result.index }
   claim every n: Int { (old self).is_due(n) == (n == result.index or @is_due(n)) }
 
-  attempt = @due_retries.pop_front() else panic("a retry is due")
+  due = @due_retries.pop_front() else panic("a retry is due")
   prove every at in 1..(old @due_retries).size { @due_retries[at - 1] == (old @due_retries)[at] }
-  attempt
+  due
 }
 
 fn Run.queue_all<W: Wire + Owned>(edit self, edit bus: Bus<W>) {
@@ -322,39 +322,44 @@ fn Run.queue_all<W: Wire + Owned>(edit self, edit bus: Bus<W>) {
     invariant if are_present(actions, old bus) { @has_queued_in_order(index, old bus, bus) }
     invariant if are_present(actions, old bus) { @awaits_first(index) }
 
-    @queue(Attempt { index }, edit bus)
+    @queue(DueTry { index }, edit bus)
   }
 }
 
 // Every transfer of a procedure is queued here. A device can only be missing in the closing, since
 // its removal stops the procedure.
-fn Run.queue<W: Wire + Owned>(edit self, attempt: Attempt, edit bus: Bus<W>) {
+fn Run.queue<W: Wire + Owned>(edit self, due: DueTry, edit bus: Bus<W>) {
   // A stage gets no transfers once its procedure has stopped. No request gets more retries than are
   // allowed, and a dose only gets one if the pump turned its last try away, and not as busy.
-  proved require @may_queue(bus) and @allows(attempt, bus.transfers())
+  proved require @may_queue(bus) and @allows(due, bus.transfers())
   proved require @keeps_count(bus.transfers()) and @knows_what_closed(bus.transfers())
-  proved require every at in 0..@due_retries.size { @due_retries[at].index != attempt.index }
+  proved require every at in 0..@due_retries.size { @due_retries[at].index != due.index }
   claim @has_queued(old self, old bus, bus) and @keeps_count(bus.transfers())
   claim @knows_what_closed(bus.transfers())
 
   // It becomes its driver's command, and is counted.
-  spec action = (old self).requests()[attempt.index]
+  spec action = (old self).requests()[due.index]
   spec next = (old bus).transfers().size
   claim if (old bus).is_present(action.0) {
     bus.transfers().size == next + 1
       and bus.transfers()[next].device == action.0
       and (old bus).command_for(action.0, action.1) == bus.transfers()[next].command
-      and @begun == with_try(old @begun, attempt.index, TransferId((old bus).accepted_count))
+      and @begun == with_try(old @begun, due.index, TransferId((old bus).accepted_count))
   } else {
     identical(self, old self) and identical(bus, old bus)
   }
 
-  (device, request) = @actions()[attempt.index]
+  (device, request) = @actions()[due.index]
   if not bus.is_present(device) { return }
   (command, transfer) = (bus.check(device, request), bus.submit(device, request)) catch _ {
     panic("its driver accepted this before")
   }
 
-  @awaited[transfer] = Attempt { ..attempt, is_dose: is_dose(request, command.opcode) }
-  @begun = proof_only(with_try(@begun, attempt.index, transfer))
+  @awaited[transfer] = QueuedTry {
+    index: due.index,
+    retries_used: due.retries_used,
+    is_dose: is_dose(request, command.opcode),
+  }
+
+  @begun = proof_only(with_try(@begun, due.index, transfer))
 }

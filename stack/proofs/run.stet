@@ -35,8 +35,8 @@ spec fn Run.has_queued<W: Wire + Owned>(self, earlier: Run, before: Bus<W>, afte
 }
 
 spec fn awaits_the_new(
-  earlier: Map<TransferId, Attempt>,
-  awaited: Map<TransferId, Attempt>,
+  earlier: Map<TransferId, QueuedTry>,
+  awaited: Map<TransferId, QueuedTry>,
   before: [Entry],
   after: [Entry],
 ) -> Bool {
@@ -117,11 +117,11 @@ spec fn is_repeatable(action: Action, id: TransferId, transfers: [Entry]) -> Boo
     and (not counts_as_dose(action, entry) or (entry.was_turned_away and fault is not :busy))
 }
 
-// Whether an attempt is the one that its request would have next, and the procedure allows it.
-spec fn Run.allows(self, attempt: Attempt, transfers: [Entry]) -> Bool {
-  @tries().get(attempt.index) is some(tried)
-    and @requests().get(attempt.index) is some(action)
-    and tried.count == attempt.retries_used
+// Whether a try is the one that its request would have next, and the procedure allows it.
+spec fn Run.allows(self, due: DueTry, transfers: [Entry]) -> Bool {
+  @tries().get(due.index) is some(tried)
+    and @requests().get(due.index) is some(action)
+    and tried.count == due.retries_used
     and tried.count <= @procedure.retries
     and if tried.latest is some(id) {
       not @awaited.has(id) and is_repeatable(action, id, transfers)
@@ -135,13 +135,13 @@ spec fn Run.allows(self, attempt: Attempt, transfers: [Entry]) -> Bool {
 spec fn Run.keeps_count(self, transfers: [Entry]) -> Bool {
   @begun.size > @finished_stages
     and @begun[@begun.size - 1].is_for(@requests(), transfers)
-    and (every id, attempt in @awaited {
-      @tries().get(attempt.index) is some(tried)
+    and (every id, queued in @awaited {
+      @tries().get(queued.index) is some(tried)
         and tried.latest == id
-        and tried.count == attempt.retries_used + 1
-        and @requests().get(attempt.index) is some(action)
+        and tried.count == queued.retries_used + 1
+        and @requests().get(queued.index) is some(action)
         and transfers.get(Int(id)) is some(entry)
-        and attempt.is_dose == counts_as_dose(action, entry)
+        and queued.is_dose == counts_as_dose(action, entry)
     })
     and (every at in 0..@due_retries.size { @allows(@due_retries[at], transfers) })
     and every at in 0..@due_retries.size {
