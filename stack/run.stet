@@ -11,6 +11,9 @@ import ./reservations { Reservations }
 
 type Phase = waiting | in_stage | closing | ended
 
+// How far one closing request has got. It's closed once one of its tries has completed.
+type ClosingState = unclosed | closed
+
 // A try at a request that's still to be queued. The request is known by its index in the current
 // stage or in the closing.
 type DueTry { index: Size, retries_used: u8 = 0 }
@@ -32,8 +35,8 @@ pub type Run {
   stage_began: Int = 0,
   awaited: Map<TransferId, QueuedTry> = Map(),
   due_retries: Deque<DueTry> = Deque(),  // For this step's failures, in the order they came.
-  has_lost_request: Bool = false,        // Whether one didn't complete, and won't be tried again.
-  is_closed: List<Bool> = [],            // By closing request, once the closing has begun.
+  has_lost_request: Bool = false,  // Whether one didn't complete, and won't be tried again.
+  closing_states: List<ClosingState> = [],  // By closing request, once the closing has begun.
   begun: ProofOnly<List<Begun>> = proof_only([]),
 
   // How it will end, unless something stops it.
@@ -82,10 +85,10 @@ pub fn Run.unclosed(self, transfers: ProofOnly<List<Entry>>) -> List<DeviceId> {
   claim @has_left_unclosed(result, transfers)
 
   var devices = List<DeviceId>()
-  for at, is_closed in @is_closed {
+  for at, state in @closing_states {
     invariant devices == incomplete(@procedure.closing, @tries(), at, transfers)
 
-    if not is_closed { devices.push(@procedure.closing[at].0) }
+    if state is :unclosed { devices.push(@procedure.closing[at].0) }
   }
 
   devices
@@ -127,7 +130,7 @@ pub fn Run.note_ending<W: Wire + Owned>(
   // The steps here keep the search short enough for a user's release.
   prove @keeps_count(bus.transfers()) and not @is_due(queued.index)
   match how {
-    :completed => if @phase is :closing { @is_closed[queued.index] = true }
+    :completed => if @phase is :closing { @closing_states[queued.index] = :closed }
     :failed(fault) if @can_retry(queued, transfer, fault, bus) => @add_retry(queued)
     :failed(fault) => @lose_request(:failed(device, fault))
     :cancelled(_) => @lose_request(:removed(device))
@@ -227,7 +230,7 @@ fn Run.begin_stage<W: Wire + Owned>(edit self, edit bus: Bus<W>) {
 
   // Every stage before this one has finished, this one hasn't begun, and nothing has stopped it.
   proved require @counts_truly(bus.transfers(), bus.now()) and @begun.size == @finished_stages
-  proved require not @has_stopped() and @has_what_it_needs(bus) and @is_closed.is_empty()
+  proved require not @has_stopped() and @has_what_it_needs(bus) and @closing_states.is_empty()
   claim @has_queued(old self, old bus, bus) and @is_on_course(bus.transfers(), bus.now())
 
   @begun =
@@ -253,14 +256,28 @@ fn Run.leave_stage<W: Wire + Owned>(edit self, edit bus: Bus<W>) {
 
   if is_finished { @finished_stages += 1 }
   if @has_stopped() or @finished_stages == @procedure.stages.size {
-    @begun = proof_only(@begun + [beginning(@procedure.closing, bus)])
-    @phase = :closing
-    @is_closed = List.filled(@procedure.closing.size, false)
-    @queue_all(edit bus)
-    if not @has_pending() { @phase = :ended }
+    @begin_closing(edit bus)
   } else if is_finished {
     @begin_stage(edit bus)
   }
+}
+
+// It ends at once if the closing has no request for a device that's still there.
+fn Run.begin_closing<W: Wire + Owned>(edit self, edit bus: Bus<W>) {
+  proved require @held_count >= @devices.size and @is_at_rest()
+  proved require @counts_truly(bus.transfers(), bus.now()) and @begun.size >= @finished_stages
+
+  // Either something has stopped it, or every stage has finished and the closing hasn't begun.
+  proved require @has_stopped()
+    or (@finished_stages == @procedure.stages.size and @begun.size == @finished_stages)
+  proved require @has_what_it_needs(bus)
+  claim @has_queued(old self, old bus, bus) and @is_on_course(bus.transfers(), bus.now())
+
+  @begun = proof_only(@begun + [beginning(@procedure.closing, bus)])
+  @phase = :closing
+  @closing_states = List.filled(@procedure.closing.size, ClosingState.unclosed)
+  @queue_all(edit bus)
+  if not @has_pending() { @phase = :ended }
 }
 
 fn Run.retry<W: Wire + Owned>(edit self, edit bus: Bus<W>) {

@@ -8,7 +8,7 @@ pub spec fn Run.is_new(self, plan: Procedure) -> Bool {
     and @held_count == 0
     and @finished_stages == 0
     and @begun.is_empty()
-    and @is_closed.is_empty()
+    and @closing_states.is_empty()
 }
 
 pub spec fn Run.holds(self, device: DeviceId) -> Bool {
@@ -218,11 +218,11 @@ spec fn Run.is_watching(self, actions: [Action], transfers: [Entry]) -> Bool {
 
 // Whether it has marked just the closing requests that it has heard complete.
 spec fn Run.knows_what_closed(self, transfers: [Entry]) -> Bool {
-  if @phase is :in_stage or @begun.is_empty() { return @is_closed.is_empty() }
+  if @phase is :in_stage or @begun.is_empty() { return @closing_states.is_empty() }
   @begun[@begun.size - 1].is_for(@procedure.closing, transfers)
-    and @is_closed.size == @tries().size
+    and @closing_states.size == @tries().size
     and every n, tried in @tries() {
-      if @is_closed[n] {
+      if @closing_states[n] is :closed {
         tried.has_completed(transfers)
       } else if tried.latest is some(id) {
         @awaited.has(id) or transfers.get(Int(id))?.outcome is some(:failed(_) | :cancelled(_))
