@@ -6,6 +6,7 @@ import ./benchbus { Bus, DeviceId, Unavailable }
 import ./drivers { Rejection, Request }
 import ./protocol { Fault, Wire }
 
+// One of a procedure's requests, with the device that it's for.
 pub type Action = (DeviceId, Request)
 
 // A stage's requests go to different devices, and run side by side. A pause is in ticks.
@@ -65,13 +66,14 @@ BadRequest is Shown {
   fn text(self) -> Text { "{@place}: {@reason}" }
 }
 
-internal spec fn has_device(actions: [Action], device: DeviceId) -> Bool {
-  any action in actions { action.0 == device }
+internal spec fn has_device(requests: [Action], device: DeviceId) -> Bool {
+  any request in requests { request.0 == device }
 }
 
 internal spec fn Procedure.names(self, device: DeviceId) -> Bool {
-  has_device(@closing, device)
-    or any stage in @stages { stage is :requests(actions) and has_device(actions, device) }
+  has_device(@closing, device) or any stage in @stages {
+    stage is :requests(requests) and has_device(requests, device)
+  }
 }
 
 // Returns each device that the procedure names, once.
@@ -80,8 +82,8 @@ internal fn Procedure.devices(self) -> List<DeviceId> {
 
   var named = Set<DeviceId>()
   for stage in @stages {
-    :requests(actions) = stage else continue
-    for (device, _) in actions { named.add(device) }
+    :requests(requests) = stage else continue
+    for (device, _) in requests { named.add(device) }
   }
 
   for (device, _) in @closing { named.add(device) }
@@ -97,21 +99,21 @@ internal fn Procedure.check<W: Wire + Owned>(self, bus: Bus<W>) fails Malformed 
 
   @check_form()
   for index, stage in @stages {
-    if stage is :requests(actions) and first_refused(actions, bus) is some((at, reason)) {
+    if stage is :requests(requests) and first_bad_request(requests, bus) is some((at, reason)) {
       fail BadRequest { place: :stage(index, at), reason }
     }
   }
 
-  if first_refused(@closing, bus) is some((at, reason)) {
+  if first_bad_request(@closing, bus) is some((at, reason)) {
     fail BadRequest { place: :closing(at), reason }
   }
 }
 
-fn first_refused<W: Wire + Owned>(actions: [Action], bus: Bus<W>) -> (Size, Reason)? {
-  spec first = actions.find_where(action => bus.command_for(action.0, action.1) is none)
+fn first_bad_request<W: Wire + Owned>(requests: [Action], bus: Bus<W>) -> (Size, Reason)? {
+  spec first = requests.find_where(request => bus.command_for(request.0, request.1) is none)
   claim if result is some((at, _)) { first == at } else { first is none }
 
-  for at, (device, request) in actions {
+  for at, (device, request) in requests {
     bus.check(device, request) catch refusal {
       reason: Reason = match refusal {
         Unavailable(why) => :unavailable(why)
@@ -129,9 +131,9 @@ fn Procedure.check_form(self) fails Malformed {
   if not @stages.any(stage => stage is :requests(_)) { fail :no_requests }
   for stage in @stages {
     match stage {
-      :requests(actions) => {
-        if actions.is_empty() { fail :empty_stage }
-        if repeats_a_device(actions) { fail :repeated_device }
+      :requests(requests) => {
+        if requests.is_empty() { fail :empty_stage }
+        if repeats_a_device(requests) { fail :repeated_device }
       }
       :pause(ticks) => if ticks < 1 { fail :short_pause }
     }
@@ -140,9 +142,9 @@ fn Procedure.check_form(self) fails Malformed {
   if repeats_a_device(@closing) { fail :repeated_device }
 }
 
-fn repeats_a_device(actions: [Action]) -> Bool {
+fn repeats_a_device(requests: [Action]) -> Bool {
   var seen = Set<DeviceId>()
-  for (device, _) in actions {
+  for (device, _) in requests {
     if not seen.add(device) { return true }
   }
 

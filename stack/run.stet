@@ -66,9 +66,9 @@ pub fn Run.has_retries_due(self) -> Bool { not @due_retries.is_empty() }
 fn Run.has_stopped(self) -> Bool { @outcome is not :completed }
 
 // Returns the requests that it's working on.
-fn Run.actions(self) -> [Action] {
+fn Run.requests(self) -> [Action] {
   if @phase is :closing { return @procedure.closing }
-  if @procedure.stages[@finished_stages] is :requests(actions) { actions } else { [] }
+  if @procedure.stages[@finished_stages] is :requests(requests) { requests } else { [] }
 }
 
 // Returns the tick on which its pause is over. It's none if it isn't pausing, or if the clock can't
@@ -140,8 +140,8 @@ pub fn Run.note_ending<W: Wire + Owned>(
   proof {
     prove @keeps_count(bus.transfers()) and @knows_what_closed(bus.transfers())
     prove @counts_truly(bus.transfers(), bus.now())
-    prove if (old self).is_watching(@requests(), bus.transfers()) {
-      @is_watching(@requests(), bus.transfers())
+    prove if (old self).is_watching(@planned_requests(), bus.transfers()) {
+      @is_watching(@planned_requests(), bus.transfers())
     }
   }
 }
@@ -163,7 +163,7 @@ fn Run.can_retry<W: Wire + Owned>(
   fault: Fault,
   bus: Bus<W>,
 ) -> Bool {
-  device = @actions()[queued.index].0
+  device = @requests()[queued.index].0
   queued.retries_used < @procedure.retries
     and (not queued.is_dose or (fault is not :busy and bus.was_turned_away(device, failed)))
 }
@@ -234,12 +234,12 @@ fn Run.begin_stage<W: Wire + Owned>(edit self, edit bus: Bus<W>) {
   claim @has_queued(old self, old bus, bus) and @is_on_course(bus.transfers(), bus.now())
 
   @begun =
-    proof_only(@begun + [beginning(actions_of(@procedure.stages.get(@finished_stages)), bus)])
+    proof_only(@begun + [beginning(requests_of(@procedure.stages.get(@finished_stages)), bus)])
   @phase = :in_stage
   @stage_began = bus.now()
 
   // This keeps the search short enough for a user's release.
-  prove are_present(@requests(), bus)
+  prove are_present(@planned_requests(), bus)
   @queue_all(edit bus)
 }
 
@@ -304,7 +304,7 @@ fn Run.retry_first<W: Wire + Owned>(edit self, edit bus: Bus<W>) {
     @has_lost_request = true
   } else {
     @queue(due, edit bus)
-    prove @has_stopped() or @is_watching(@requests(), bus.transfers())
+    prove @has_stopped() or @is_watching(@planned_requests(), bus.transfers())
     prove @counts_truly(bus.transfers(), bus.now())
   }
 }
@@ -322,22 +322,22 @@ fn Run.take_retry(edit self, transfers: ProofOnly<List<Entry>>) -> DueTry {
 }
 
 fn Run.queue_all<W: Wire + Owned>(edit self, edit bus: Bus<W>) {
-  spec actions = (old self).requests()
+  spec requests = (old self).planned_requests()
   proved require @may_queue(bus) and @is_at_rest()
   proved require @begun.size > @finished_stages
-    and @begun[@begun.size - 1] == beginning(actions, bus)
+    and @begun[@begun.size - 1] == beginning(requests, bus)
   proved require @knows_what_closed(bus.transfers())
   claim @has_queued(old self, old bus, bus) and @keeps_count(bus.transfers())
   claim @has_same_stages(old self) and @knows_what_closed(bus.transfers())
-  claim if are_present(actions, old bus) { @has_queued_in_order(actions.size, old bus, bus) }
-  claim if are_present(actions, old bus) { @awaits_first(actions.size) }
+  claim if are_present(requests, old bus) { @has_queued_in_order(requests.size, old bus, bus) }
+  claim if are_present(requests, old bus) { @awaits_first(requests.size) }
 
-  for index in 0..@actions().size {
+  for index in 0..@requests().size {
     invariant @has_queued(old self, old bus, bus) and @keeps_count(bus.transfers())
     invariant @has_same_stages(old self) and @knows_what_closed(bus.transfers())
-    invariant every n in index..actions.size { @tries()[n] == Tries {} }
-    invariant if are_present(actions, old bus) { @has_queued_in_order(index, old bus, bus) }
-    invariant if are_present(actions, old bus) { @awaits_first(index) }
+    invariant every n in index..requests.size { @tries()[n] == Tries {} }
+    invariant if are_present(requests, old bus) { @has_queued_in_order(index, old bus, bus) }
+    invariant if are_present(requests, old bus) { @awaits_first(index) }
 
     @queue(DueTry { index }, edit bus)
   }
@@ -355,18 +355,18 @@ fn Run.queue<W: Wire + Owned>(edit self, due: DueTry, edit bus: Bus<W>) {
   claim @knows_what_closed(bus.transfers())
 
   // It becomes its driver's command, and is counted.
-  spec action = (old self).requests()[due.index]
+  spec planned = (old self).planned_requests()[due.index]
   spec next = (old bus).transfers().size
-  claim if (old bus).is_present(action.0) {
+  claim if (old bus).is_present(planned.0) {
     bus.transfers().size == next + 1
-      and bus.transfers()[next].device == action.0
-      and (old bus).command_for(action.0, action.1) == bus.transfers()[next].command
+      and bus.transfers()[next].device == planned.0
+      and (old bus).command_for(planned.0, planned.1) == bus.transfers()[next].command
       and @begun == with_try(old @begun, due.index, TransferId((old bus).accepted_count))
   } else {
     identical(self, old self) and identical(bus, old bus)
   }
 
-  (device, request) = @actions()[due.index]
+  (device, request) = @requests()[due.index]
   if not bus.is_present(device) { return }
   (command, transfer) = (bus.check(device, request), bus.submit(device, request)) catch _ {
     panic("its driver accepted this before")

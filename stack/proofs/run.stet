@@ -55,23 +55,27 @@ spec fn Tries.has_completed(self, transfers: [Entry]) -> Bool {
 // A stage or the closing that has begun, with the tries of each of its requests.
 spec data Begun { tick: Int, first_transfer: Int, tries: [Tries] }
 
-spec fn beginning<W: Wire + Owned>(actions: [Action], bus: Bus<W>) -> Begun {
-  Begun { tick: bus.now(), first_transfer: bus.transfers().size, tries: actions.map(_ => Tries {}) }
+spec fn beginning<W: Wire + Owned>(requests: [Action], bus: Bus<W>) -> Begun {
+  Begun {
+    tick: bus.now(),
+    first_transfer: bus.transfers().size,
+    tries: requests.map(_ => Tries {}),
+  }
 }
 
-spec fn actions_of(stage: Stage?) -> [Action] {
-  if stage is some(:requests(actions)) { actions } else { [] }
+spec fn requests_of(stage: Stage?) -> [Action] {
+  if stage is some(:requests(requests)) { requests } else { [] }
 }
 
 // Whether each request's latest transfer is for its device, is no other's and came after it began.
-spec fn Begun.is_for(self, actions: [Action], transfers: [Entry]) -> Bool {
-  @tries.size == actions.size
+spec fn Begun.is_for(self, requests: [Action], transfers: [Entry]) -> Bool {
+  @tries.size == requests.size
     and @first_transfer <= transfers.size
     and (every n, tried in @tries {
       if tried.latest is some(id) {
         Int(id) >= @first_transfer
           and transfers.get(Int(id)) is some(entry)
-          and entry.device == actions[n].0
+          and entry.device == requests[n].0
       }
     })
     and every n, tried in @tries {
@@ -79,8 +83,8 @@ spec fn Begun.is_for(self, actions: [Action], transfers: [Entry]) -> Bool {
     }
 }
 
-spec fn Begun.is_complete(self, actions: [Action], transfers: [Entry]) -> Bool {
-  @is_for(actions, transfers) and every tried in @tries { tried.has_completed(transfers) }
+spec fn Begun.is_complete(self, requests: [Action], transfers: [Entry]) -> Bool {
+  @is_for(requests, transfers) and every tried in @tries { tried.has_completed(transfers) }
 }
 
 // The tries of the requests that it's working on.
@@ -88,11 +92,12 @@ spec fn Run.tries(self) -> [Tries] {
   if @begun.is_empty() { [] } else { @begun[@begun.size - 1].tries }
 }
 
-spec fn Run.requests(self) -> [Action] {
+// The requests that it's working on. The code finds them for itself, in `Run.requests`.
+spec fn Run.planned_requests(self) -> [Action] {
   if @phase is :closing {
     @procedure.closing
   } else {
-    actions_of(@procedure.stages.get(@finished_stages))
+    requests_of(@procedure.stages.get(@finished_stages))
   }
 }
 
@@ -105,26 +110,26 @@ spec fn with_try(begun: [Begun], index: Int, transfer: TransferId) -> [Begun] {
 }
 
 // Whether a request was asked as a dose, or went out as any command but one that goes to a setting.
-spec fn counts_as_dose(action: Action, entry: Entry) -> Bool {
-  action.1 is :dose(_) or entry.command.opcode is not :turn | :spin
+spec fn counts_as_dose(request: Request, entry: Entry) -> Bool {
+  request is :dose(_) or entry.command.opcode is not :turn | :spin
 }
 
 // Whether a request's transfer failed, and another wouldn't add to what its device has given or is
 // giving.
-spec fn is_repeatable(action: Action, id: TransferId, transfers: [Entry]) -> Bool {
+spec fn is_repeatable(request: Request, id: TransferId, transfers: [Entry]) -> Bool {
   transfers.get(Int(id)) is some(entry)
     and entry.outcome is some(:failed(fault))
-    and (not counts_as_dose(action, entry) or (entry.was_turned_away and fault is not :busy))
+    and (not counts_as_dose(request, entry) or (entry.was_turned_away and fault is not :busy))
 }
 
 // Whether a try is the one that its request would have next, and the procedure allows it.
 spec fn Run.allows(self, due: DueTry, transfers: [Entry]) -> Bool {
   @tries().get(due.index) is some(tried)
-    and @requests().get(due.index) is some(action)
+    and @planned_requests().get(due.index) is some((_, request))
     and tried.count == due.retries_used
     and tried.count <= @procedure.retries
     and if tried.latest is some(id) {
-      not @awaited.has(id) and is_repeatable(action, id, transfers)
+      not @awaited.has(id) and is_repeatable(request, id, transfers)
     } else {
       true
     }
@@ -134,14 +139,14 @@ spec fn Run.allows(self, due: DueTry, transfers: [Entry]) -> Bool {
 // is one, and it has one retry due at most for each of the other requests.
 spec fn Run.keeps_count(self, transfers: [Entry]) -> Bool {
   @begun.size > @finished_stages
-    and @begun[@begun.size - 1].is_for(@requests(), transfers)
+    and @begun[@begun.size - 1].is_for(@planned_requests(), transfers)
     and (every id, queued in @awaited {
       @tries().get(queued.index) is some(tried)
         and tried.latest == id
         and tried.count == queued.retries_used + 1
-        and @requests().get(queued.index) is some(action)
+        and @planned_requests().get(queued.index) is some((_, request))
         and transfers.get(Int(id)) is some(entry)
-        and queued.is_dose == counts_as_dose(action, entry)
+        and queued.is_dose == counts_as_dose(request, entry)
     })
     and (every at in 0..@due_retries.size { @allows(@due_retries[at], transfers) })
     and every at in 0..@due_retries.size {
@@ -161,8 +166,8 @@ spec fn Run.has_same_stages(self, earlier: Run) -> Bool {
   }
 }
 
-spec fn are_present<W: Wire + Owned>(actions: [Action], bus: Bus<W>) -> Bool {
-  every action in actions { bus.is_present(action.0) }
+spec fn are_present<W: Wire + Owned>(requests: [Action], bus: Bus<W>) -> Bool {
+  every request in requests { bus.is_present(request.0) }
 }
 
 // Whether the new transfers are its first few requests, in order and as their drivers' commands.
@@ -173,13 +178,13 @@ spec fn Run.has_queued_in_order<W: Wire + Owned>(
   after: Bus<W>,
 ) -> Bool {
   after.transfers().size == before.transfers().size + count and every n in 0..count {
-    @requests().get(n) is some(action)
+    @planned_requests().get(n) is some((device, request))
       and @tries().get(n) is some(tried)
       and tried.latest is some(id)
       and Int(id) == before.transfers().size + n
       and after.transfers().get(Int(id)) is some(entry)
-      and entry.device == action.0
-      and before.command_for(action.0, action.1) == entry.command
+      and entry.device == device
+      and before.command_for(device, request) == entry.command
   }
 }
 
@@ -194,7 +199,7 @@ spec fn Run.awaits_first(self, count: Int) -> Bool {
 spec fn Run.counts_truly(self, transfers: [Entry], now: Int) -> Bool {
   every n in 0..@finished_stages {
     @procedure.stages.get(n) is some(stage) and @begun.get(n) is some(begun) and match stage {
-      :requests(actions) => begun.is_complete(actions, transfers)
+      :requests(requests) => begun.is_complete(requests, transfers)
       :pause(ticks) => now >= begun.tick + ticks
     }
   }
@@ -206,9 +211,9 @@ spec fn Run.is_due(self, index: Int) -> Bool {
 
 // Whether these requests are the latest to have begun, and each that hasn't completed is waited for
 // or has a retry due.
-spec fn Run.is_watching(self, actions: [Action], transfers: [Entry]) -> Bool {
+spec fn Run.is_watching(self, requests: [Action], transfers: [Entry]) -> Bool {
   @begun.size == @finished_stages + 1
-    and @begun[@finished_stages].is_for(actions, transfers)
+    and @begun[@finished_stages].is_for(requests, transfers)
     and (@has_lost_request or every n, tried in @begun[@finished_stages].tries {
       tried.has_completed(transfers)
         or (tried.latest is some(id) and @awaited.has(id))
@@ -239,7 +244,7 @@ pub spec fn Run.is_on_course(self, transfers: [Entry], now: Int) -> Bool {
     and (not @is_working() or @keeps_count(transfers))
     and match @phase {
       :waiting => @begun.is_empty()
-      :in_stage => @is_watching(actions_of(@procedure.stages.get(@finished_stages)), transfers)
+      :in_stage => @is_watching(requests_of(@procedure.stages.get(@finished_stages)), transfers)
         and @begun[@finished_stages].tick == @stage_began
       :closing | :ended => @has_stopped()
         or (@finished_stages == @procedure.stages.size
@@ -279,16 +284,20 @@ pub spec fn Run.has_left_unclosed(self, devices: [DeviceId], transfers: [Entry])
 
 // The devices of those among the first few requests that haven't completed, in order.
 spec fn incomplete(
-  actions: [Action],
+  requests: [Action],
   tries: [Tries],
   count: Int,
   transfers: [Entry],
 ) -> [DeviceId] {
-  require count <= actions.size, count <= tries.size
+  require count <= requests.size, count <= tries.size
 
   if count <= 0 { return [] }
-  earlier = incomplete(actions, tries, count - 1, transfers)
-  if tries[count - 1].has_completed(transfers) { earlier } else { earlier + [actions[count - 1].0] }
+  earlier = incomplete(requests, tries, count - 1, transfers)
+  if tries[count - 1].has_completed(transfers) {
+    earlier
+  } else {
+    earlier + [requests[count - 1].0]
+  }
 }
 
 // The dispatcher's proofs use these two lemmas, so that they never have to look inside
