@@ -128,7 +128,7 @@ pub fn Run.note_ending<W: Wire + Owned>(
   queued = @awaited.swap_remove(transfer) else return
 
   // The steps here keep the search short enough for a user's release.
-  prove @keeps_count(bus.transfers()) and not @is_due(queued.index)
+  prove @tracks_each_try(bus.transfers()) and not @is_due(queued.index)
   match how {
     :completed => if @phase is :closing { @closing_states[queued.index] = :closed }
     :failed(fault) if @can_retry(queued, transfer, fault, bus) => @add_retry(queued)
@@ -138,10 +138,10 @@ pub fn Run.note_ending<W: Wire + Owned>(
 
   // Each part of `is_on_course` is proved by itself.
   proof {
-    prove @keeps_count(bus.transfers()) and @knows_what_closed(bus.transfers())
-    prove @counts_truly(bus.transfers(), bus.now())
-    prove if (old self).is_watching(@planned_requests(), bus.transfers()) {
-      @is_watching(@planned_requests(), bus.transfers())
+    prove @tracks_each_try(bus.transfers()) and @knows_what_closed(bus.transfers())
+    prove @counts_only_finished_stages(bus.transfers(), bus.now())
+    prove if (old self).forgets_no_request(@planned_requests(), bus.transfers()) {
+      @forgets_no_request(@planned_requests(), bus.transfers())
     }
   }
 }
@@ -229,7 +229,8 @@ fn Run.begin_stage<W: Wire + Owned>(edit self, edit bus: Bus<W>) {
   proved require @held_count >= @devices.size and @is_at_rest()
 
   // Every stage before this one has finished, this one hasn't begun, and nothing has stopped it.
-  proved require @counts_truly(bus.transfers(), bus.now()) and @begun.size == @finished_stages
+  proved require @counts_only_finished_stages(bus.transfers(), bus.now())
+    and @begun.size == @finished_stages
   proved require not @has_stopped() and @has_what_it_needs(bus) and @closing_states.is_empty()
   claim @has_queued(old self, old bus, bus) and @is_on_course(bus.transfers(), bus.now())
 
@@ -265,7 +266,8 @@ fn Run.leave_stage<W: Wire + Owned>(edit self, edit bus: Bus<W>) {
 // It ends at once if the closing has no request for a device that's still there.
 fn Run.begin_closing<W: Wire + Owned>(edit self, edit bus: Bus<W>) {
   proved require @held_count >= @devices.size and @is_at_rest()
-  proved require @counts_truly(bus.transfers(), bus.now()) and @begun.size >= @finished_stages
+  proved require @counts_only_finished_stages(bus.transfers(), bus.now())
+    and @begun.size >= @finished_stages
 
   // Either something has stopped it, or every stage has finished and the closing hasn't begun.
   proved require @has_stopped()
@@ -304,15 +306,15 @@ fn Run.retry_first<W: Wire + Owned>(edit self, edit bus: Bus<W>) {
     @has_lost_request = true
   } else {
     @queue(due, edit bus)
-    prove @has_stopped() or @is_watching(@planned_requests(), bus.transfers())
-    prove @counts_truly(bus.transfers(), bus.now())
+    prove @has_stopped() or @forgets_no_request(@planned_requests(), bus.transfers())
+    prove @counts_only_finished_stages(bus.transfers(), bus.now())
   }
 }
 
 // This is kept apart from the bus, whose claims would make its proof too long for a user's release.
 fn Run.take_retry(edit self, transfers: ProofOnly<List<Entry>>) -> DueTry {
-  proved require @keeps_count(transfers)
-  claim @keeps_count(transfers) and @allows(result, transfers)
+  proved require @tracks_each_try(transfers)
+  claim @tracks_each_try(transfers) and @allows(result, transfers)
   claim every at in 0..@due_retries.size { @due_retries[at].index != result.index }
   claim every n: Int { (old self).is_due(n) == (n == result.index or @is_due(n)) }
 
@@ -327,13 +329,13 @@ fn Run.queue_all<W: Wire + Owned>(edit self, edit bus: Bus<W>) {
   proved require @begun.size > @finished_stages
     and @begun[@begun.size - 1] == beginning(requests, bus)
   proved require @knows_what_closed(bus.transfers())
-  claim @has_queued(old self, old bus, bus) and @keeps_count(bus.transfers())
+  claim @has_queued(old self, old bus, bus) and @tracks_each_try(bus.transfers())
   claim @has_same_stages(old self) and @knows_what_closed(bus.transfers())
   claim if are_present(requests, old bus) { @has_queued_in_order(requests.size, old bus, bus) }
   claim if are_present(requests, old bus) { @awaits_first(requests.size) }
 
   for index in 0..@requests().size {
-    invariant @has_queued(old self, old bus, bus) and @keeps_count(bus.transfers())
+    invariant @has_queued(old self, old bus, bus) and @tracks_each_try(bus.transfers())
     invariant @has_same_stages(old self) and @knows_what_closed(bus.transfers())
     invariant every n in index..requests.size { @tries()[n] == Tries {} }
     invariant if are_present(requests, old bus) { @has_queued_in_order(index, old bus, bus) }
@@ -349,9 +351,9 @@ fn Run.queue<W: Wire + Owned>(edit self, due: DueTry, edit bus: Bus<W>) {
   // A stage gets no transfers once its procedure has stopped. No request gets more retries than are
   // allowed, and a dose only gets one if the pump turned its last try away, and not as busy.
   proved require @may_queue(bus) and @allows(due, bus.transfers())
-  proved require @keeps_count(bus.transfers()) and @knows_what_closed(bus.transfers())
+  proved require @tracks_each_try(bus.transfers()) and @knows_what_closed(bus.transfers())
   proved require every at in 0..@due_retries.size { @due_retries[at].index != due.index }
-  claim @has_queued(old self, old bus, bus) and @keeps_count(bus.transfers())
+  claim @has_queued(old self, old bus, bus) and @tracks_each_try(bus.transfers())
   claim @knows_what_closed(bus.transfers())
 
   // It becomes its driver's command, and is counted.

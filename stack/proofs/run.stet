@@ -2,6 +2,86 @@
 
 part of run
 
+// Whether a procedure's own records agree with the bus's ledger and clock. It has four parts, which
+// follow:
+// - `counts_only_finished_stages` is about the stages that are behind it.
+// - `tracks_each_try` says that each try it has on record, queued or due, is a right one.
+// - `forgets_no_request` says that no try is missing, so a stage with none left has finished.
+// - `knows_what_closed` is about the closing, and is what a report's `unclosed` rests on.
+pub spec fn Run.is_on_course(self, transfers: [Entry], now: Int) -> Bool {
+  opaque
+  @counts_only_finished_stages(transfers, now)
+    and @knows_what_closed(transfers)
+    and (not @is_working() or @tracks_each_try(transfers))
+    and match @phase {
+      :waiting => @begun.is_empty()
+      :in_stage => @forgets_no_request(
+        requests_of(@procedure.stages.get(@finished_stages)),
+        transfers,
+      ) and @begun[@finished_stages].tick == @stage_began
+      :closing | :ended => @has_stopped()
+        or (@finished_stages == @procedure.stages.size
+          and @forgets_no_request(@procedure.closing, transfers))
+    }
+}
+
+// Whether the stages that it counts as finished really are, by the bus's ledger and clock.
+spec fn Run.counts_only_finished_stages(self, transfers: [Entry], now: Int) -> Bool {
+  every n in 0..@finished_stages {
+    @procedure.stages.get(n) is some(stage) and @begun.get(n) is some(begun) and match stage {
+      :requests(requests) => begun.is_complete(requests, transfers)
+      :pause(ticks) => now >= begun.tick + ticks
+    }
+  }
+}
+
+// Whether each transfer that it waits for is its request's latest try and is known for a dose if it
+// is one, and it has one retry due at most for each of the other requests.
+spec fn Run.tracks_each_try(self, transfers: [Entry]) -> Bool {
+  @begun.size > @finished_stages
+    and @begun[@begun.size - 1].is_for(@planned_requests(), transfers)
+    and (every id, queued in @awaited {
+      @tries().get(queued.index) is some(tried)
+        and tried.latest == id
+        and tried.count == queued.retries_used + 1
+        and @planned_requests().get(queued.index) is some((_, request))
+        and transfers.get(Int(id)) is some(entry)
+        and queued.is_dose == counts_as_dose(request, entry)
+    })
+    and (every at in 0..@due_retries.size { @allows(@due_retries[at], transfers) })
+    and every at in 0..@due_retries.size {
+      every other in 0..at { @due_retries[other].index != @due_retries[at].index }
+    }
+}
+
+// Whether these requests are the latest to have begun, and each that hasn't completed is waited for
+// or has a retry due.
+spec fn Run.forgets_no_request(self, requests: [Action], transfers: [Entry]) -> Bool {
+  @begun.size == @finished_stages + 1
+    and @begun[@finished_stages].is_for(requests, transfers)
+    and (@has_lost_request or every n, tried in @begun[@finished_stages].tries {
+      tried.has_completed(transfers)
+        or (tried.latest is some(id) and @awaited.has(id))
+        or @is_due(n)
+    })
+}
+
+// Whether it has marked just the closing requests that it has heard complete.
+spec fn Run.knows_what_closed(self, transfers: [Entry]) -> Bool {
+  if @phase is :in_stage or @begun.is_empty() { return @closing_states.is_empty() }
+  @begun[@begun.size - 1].is_for(@procedure.closing, transfers)
+    and @closing_states.size == @tries().size
+    and every n, tried in @tries() {
+      if @closing_states[n] is :closed {
+        tried.has_completed(transfers)
+      } else if tried.latest is some(id) {
+        @awaited.has(id) or transfers.get(Int(id))?.outcome is some(:failed(_) | :cancelled(_))
+      } else {
+        true
+      }
+    }
+}
+
 pub spec fn Run.is_new(self, plan: Procedure) -> Bool {
   identical(@procedure, plan)
     and @phase is :waiting
@@ -135,25 +215,6 @@ spec fn Run.allows(self, due: DueTry, transfers: [Entry]) -> Bool {
     }
 }
 
-// Whether each transfer that it waits for is its request's latest try and is known for a dose if it
-// is one, and it has one retry due at most for each of the other requests.
-spec fn Run.keeps_count(self, transfers: [Entry]) -> Bool {
-  @begun.size > @finished_stages
-    and @begun[@begun.size - 1].is_for(@planned_requests(), transfers)
-    and (every id, queued in @awaited {
-      @tries().get(queued.index) is some(tried)
-        and tried.latest == id
-        and tried.count == queued.retries_used + 1
-        and @planned_requests().get(queued.index) is some((_, request))
-        and transfers.get(Int(id)) is some(entry)
-        and queued.is_dose == counts_as_dose(request, entry)
-    })
-    and (every at in 0..@due_retries.size { @allows(@due_retries[at], transfers) })
-    and every at in 0..@due_retries.size {
-      every other in 0..at { @due_retries[other].index != @due_retries[at].index }
-    }
-}
-
 // Whether it's closing, or is in a stage and nothing has stopped it.
 spec fn Run.may_queue<W: Wire + Owned>(self, bus: Bus<W>) -> Bool {
   @phase is :closing or (@phase is :in_stage and not @has_stopped() and @has_what_it_needs(bus))
@@ -195,61 +256,8 @@ spec fn Run.awaits_first(self, count: Int) -> Bool {
   }
 }
 
-// Whether the stages that it counts as finished really are, by the bus's ledger and clock.
-spec fn Run.counts_truly(self, transfers: [Entry], now: Int) -> Bool {
-  every n in 0..@finished_stages {
-    @procedure.stages.get(n) is some(stage) and @begun.get(n) is some(begun) and match stage {
-      :requests(requests) => begun.is_complete(requests, transfers)
-      :pause(ticks) => now >= begun.tick + ticks
-    }
-  }
-}
-
 spec fn Run.is_due(self, index: Int) -> Bool {
   any at in 0..@due_retries.size { @due_retries[at].index == index }
-}
-
-// Whether these requests are the latest to have begun, and each that hasn't completed is waited for
-// or has a retry due.
-spec fn Run.is_watching(self, requests: [Action], transfers: [Entry]) -> Bool {
-  @begun.size == @finished_stages + 1
-    and @begun[@finished_stages].is_for(requests, transfers)
-    and (@has_lost_request or every n, tried in @begun[@finished_stages].tries {
-      tried.has_completed(transfers)
-        or (tried.latest is some(id) and @awaited.has(id))
-        or @is_due(n)
-    })
-}
-
-// Whether it has marked just the closing requests that it has heard complete.
-spec fn Run.knows_what_closed(self, transfers: [Entry]) -> Bool {
-  if @phase is :in_stage or @begun.is_empty() { return @closing_states.is_empty() }
-  @begun[@begun.size - 1].is_for(@procedure.closing, transfers)
-    and @closing_states.size == @tries().size
-    and every n, tried in @tries() {
-      if @closing_states[n] is :closed {
-        tried.has_completed(transfers)
-      } else if tried.latest is some(id) {
-        @awaited.has(id) or transfers.get(Int(id))?.outcome is some(:failed(_) | :cancelled(_))
-      } else {
-        true
-      }
-    }
-}
-
-pub spec fn Run.is_on_course(self, transfers: [Entry], now: Int) -> Bool {
-  opaque
-  @counts_truly(transfers, now)
-    and @knows_what_closed(transfers)
-    and (not @is_working() or @keeps_count(transfers))
-    and match @phase {
-      :waiting => @begun.is_empty()
-      :in_stage => @is_watching(requests_of(@procedure.stages.get(@finished_stages)), transfers)
-        and @begun[@finished_stages].tick == @stage_began
-      :closing | :ended => @has_stopped()
-        or (@finished_stages == @procedure.stages.size
-          and @is_watching(@procedure.closing, transfers))
-    }
 }
 
 spec fn Run.is_working(self) -> Bool { @phase is :in_stage | :closing }
@@ -269,7 +277,7 @@ pub spec fn Run.has_what_it_needs<W: Wire + Owned>(self, bus: Bus<W>) -> Bool {
 // Whether every stage really finished, and every closing request's transfer completed.
 pub spec fn Run.was_carried_out(self, transfers: [Entry], now: Int) -> Bool {
   @finished_stages == @procedure.stages.size
-    and @counts_truly(transfers, now)
+    and @counts_only_finished_stages(transfers, now)
     and @begun.get(@finished_stages) is some(closing)
     and closing.is_complete(@procedure.closing, transfers)
 }
