@@ -151,8 +151,7 @@ pub inline fn Bus.submit(edit self, id: DeviceId, request: Request) -> TransferI
 
   claim (fails Unavailable.other_bench) == (id.bench_number != @bench_number())
 
-  if id.bench_number != @devices.bench_number { fail Unavailable.other_bench }
-  device = @devices.get(id) else fail Unavailable.departed
+  device = @look_up(id)
 
   // This is inlined in the program, so it leaves all that's rare to the call below.
   if device.shortcut.translate(request) is some(command)

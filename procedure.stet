@@ -114,7 +114,7 @@ fn first_bad_request<W: Wire + Owned>(requests: [Action], bus: Bus<W>) -> (Size,
   claim if result is some((at, _)) { first == at } else { first is none }
 
   for at, (device, request) in requests {
-    bus.check(device, request) catch refusal {
+    _ = bus.preview_command(device, request) catch refusal {
       reason: Reason = match refusal {
         Unavailable(why) => :unavailable(why)
         Rejection(why) => :rejected(why)

@@ -131,7 +131,7 @@ pub inline fn Runner.submit(edit self, id: DeviceId, request: Request) -> Transf
   claim if fails { identical(self, old self) }
 
   if @procedures.is_reserved(id) {
-    @bus.check(id, request)
+    _ = @bus.preview_command(id, request)  // The bus's own reasons come first.
     fail Conflict.reserved
   }
 

@@ -3,7 +3,7 @@
 part of benchbus
 
 // Fails as `submit` would, or returns the command that it would queue. It never queues anything.
-internal fn Bus.check(self, id: DeviceId, request: Request) -> ignorable Command
+internal fn Bus.preview_command(self, id: DeviceId, request: Request) -> Command
     fails Unavailable | Rejection {
   claim if @command_for(id, request) is some(command) {
     succeeds and result == command
@@ -11,8 +11,7 @@ internal fn Bus.check(self, id: DeviceId, request: Request) -> ignorable Command
     fails
   }
 
-  if id.bench_number != @devices.bench_number { fail Unavailable.other_bench }
-  if @devices.get(id) is none { fail Unavailable.departed }
+  _ = @look_up(id)
   @ask_driver(id, request)
 }
 

@@ -2,6 +2,12 @@
 
 part of benchbus
 
+// Returns the device that a request is for. These two failures come ahead of any other.
+inline fn Bus.look_up(self, id: DeviceId) -> read Device fails Unavailable {
+  if id.bench_number != @devices.bench_number { fail :other_bench }
+  @devices.get(id) else fail :departed
+}
+
 fn Bus.submit_by_driver(edit self, id: DeviceId, request: Request) -> TransferId
     fails Unavailable | Rejection {
   proved require @devices.get(id) is not none

@@ -370,7 +370,9 @@ fn Run.queue<W: Wire + Owned>(edit self, due: DueTry, edit bus: Bus<W>) {
 
   (device, request) = @requests()[due.index]
   if not bus.is_present(device) { return }
-  (command, transfer) = (bus.check(device, request), bus.submit(device, request)) catch _ {
+  (command, transfer) = {
+    (bus.preview_command(device, request), bus.submit(device, request))
+  } catch _ {
     panic("its driver accepted this before")
   }
 
