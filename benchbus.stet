@@ -64,7 +64,9 @@ FindError is Shown {
   fn text(self) -> Text { @meaning }
 }
 
-// What's needed for each transfer.
+// The bus's record of whichever device has an address: its pending transfers, and its driver's
+// quick way to make commands. That's all that a transfer needs, so the rest is in the tree and the
+// directory.
 type Device { queue: Queue = Queue(), shortcut: Shortcut = Shortcut.empty() }
 
 pub type Bus<W: Wire + Owned> {
@@ -205,7 +207,7 @@ pub fn Bus.step(edit self) {
     invariant has_progressed(settled.devices, settled.schedule, @devices, @schedule)
     invariant only_endings_added(settled.events, settled.ledger, @events, @ledger)
 
-    wait = give_turn(edit @devices, edit @bench, edit @ledger, address, edit @events)
+    wait = take_turn(edit @devices, edit @bench, edit @ledger, address, edit @events)
     if wait is some(ticks) { @schedule.book(address, ticks) }
   }
 

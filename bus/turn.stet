@@ -2,8 +2,10 @@
 
 part of benchbus
 
-// Returns how long the device should then be left alone, or none if it has no more work.
-inline fn give_turn<W: Wire>(
+// Tries the quick way first, in which one call on the wire completes a transfer and starts the
+// next, and otherwise takes the general way. Returns how long the device should then be left alone,
+// or none if it has no more work.
+inline fn take_turn<W: Wire>(
   edit devices: Addresses<Device>,
   edit wire: W,
   edit ledger: Ledger,
@@ -33,11 +35,11 @@ inline fn give_turn<W: Wire>(
   }
 
   proof nothing_to_report(events.history(), old ledger, ledger, address)
-  take_turn(edit work, edit wire, edit ledger, id, edit events)
+  take_general_turn(edit work, edit wire, edit ledger, id, edit events)
 }
 
-// Collects a device's result and starts its next transfer, whatever state they're in.
-fn take_turn<W: Wire>(
+// Takes the same turn with separate calls to collect and start, whatever state the queue is in.
+fn take_general_turn<W: Wire>(
   edit work: Queue,
   edit wire: W,
   edit ledger: Ledger,

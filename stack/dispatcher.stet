@@ -110,14 +110,14 @@ pub fn Dispatcher.next_ending<W: Wire + Owned>(edit self, edit bus: Bus<W>) -> R
     invariant @agrees_with(bus.transfers(), bus.now()) and bus.has_only_accepted(old bus)
     invariant @has_what_it_needs(bus) and @has_only_lost(old self, none)
 
-    @give_turn(number, edit bus)
+    @advance_run(number, edit bus)
     if @runs[number].has_ended() { return @release(number, bus.now()) }
   }
 
   none
 }
 
-fn Dispatcher.give_turn<W: Wire + Owned>(edit self, number: Int, edit bus: Bus<W>) {
+fn Dispatcher.advance_run<W: Wire + Owned>(edit self, number: Int, edit bus: Bus<W>) {
   proved require @agrees_with(bus.transfers(), bus.now()) and @has_what_it_needs(bus)
   claim @agrees_with(bus.transfers(), bus.now()) and @has_what_it_needs(bus)
   claim bus.has_only_accepted(old bus) and @has_only_lost(old self, none)
