@@ -64,7 +64,7 @@ fn take_general_turn<W: Wire>(
 
   spec collected = ledger
   started = work.start(edit wire, edit ledger, id.address)
-  if started is :refused(ending) {
+  if started is :failed(ending) {
     proof one_to_report(events.history(), collected, ledger, id, ending)
     events.push(:ended(id, ending.transfer, ending.outcome))
   } else {

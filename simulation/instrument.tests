@@ -12,7 +12,7 @@ test "a pump delivers steadily, and no more than the dose" {
   expect pump.reading(11).dispensed_microliters == 25
 }
 
-test "a pump refuses a dose that it can't give in full" {
+test "a pump turns away a dose that it can't give in full" {
   var pump = Instrument(:pump(limits), :standard, 130)
   expect pump.start(dose(101), 0) == :fault(:out_of_range)
   expect pump.start(dose(100), 0) == :working(10) and pump.collect(10) == :done
@@ -43,7 +43,7 @@ test "a jam stops a dose halfway, even if it's cleared at once" {
   expect pump.collect(10) == :fault(:jammed) and pump.reading(10).dispensed_microliters == 30
 }
 
-test "a jam spares a dose that's finished, and refuses the next" {
+test "a jam spares a dose that's finished, and turns the next away" {
   var pump = Instrument(:pump(limits), :standard, 1000)
   _ = pump.start(dose(10), 0)
   pump.set_jammed(true, 1)

@@ -19,8 +19,9 @@ pub data Transfer { id: TransferId, command: Command }
 // an unanswered transfer waits a tick for the removal to cancel it, and only then fails.
 type Progress = unsent | working | unanswered
 
-// A device that's working has said how long it should be left alone.
-pub type Started = working(Positive32) | refused(Ending) | nothing
+// A device that's working has said how long it should be left alone. A start has failed if its
+// reply was any fault, which doesn't always mean that the device turned it away.
+pub type Started = working(Positive32) | failed(Ending) | nothing
 
 const smallest_ring = 4
 const largest_spare_ring = 64  // A larger one is freed when its transfers are cancelled.
@@ -36,7 +37,8 @@ pub type Queue {
   pushed: Size = 0,
   first: Progress = :unsent,
 
-  // The latest transfer that the device wouldn't start, and so did none of.
+  // The latest transfer that the device itself wouldn't start, and so did none of. That's any whose
+  // start failed, apart from one that failed as `no_answer`.
   pub readonly turned_away: TransferId? = none,
 }
   claim @ended <= @pushed <= @ended + @ring.size
@@ -141,11 +143,11 @@ pub inline fn Queue.start<W: Wire>(
   proved require @matches(ledger.line(address))
   claim @matches(ledger.line(address)) and ledger.follows(old ledger, address, result.ending())
   claim only_ended((old self).pending(), @pending(), result.ending())
-  claim if result is :refused(ending) { ending.outcome is :failed(_) }
+  claim if result is :failed(ending) { ending.outcome is :failed(_) }
   claim if result is :working(_) { not @is_empty() }
 
   // It doesn't leave the first transfer unsent.
-  claim result is :refused(_) or @is_empty() or ledger.line(address).is_sent
+  claim result is :failed(_) or @is_empty() or ledger.line(address).is_sent
   claim identical(self, old self) or @turns_left() < (old self).turns_left()
 
   if @first is not :unsent or @is_empty() { return :nothing }
@@ -157,7 +159,7 @@ pub inline fn Queue.start<W: Wire>(
     some(:fault(fault)) => {
       // A Wire that replies `no_answer` can't know whether the device started.
       if fault is not :no_answer { @turned_away = @slot(@ended).id }
-      :refused(@end_first(edit ledger, address, :failed(fault)))
+      :failed(@end_first(edit ledger, address, :failed(fault)))
     }
     none => {
       @first = :unanswered
@@ -245,7 +247,7 @@ pub spec fn Queue.turns_left(self) -> Int {
 }
 
 pub spec fn Started.ending(self) -> Ending? {
-  if self is :refused(ending) { ending } else { none }
+  if self is :failed(ending) { ending } else { none }
 }
 
 // Either nothing ended and the queue is as it was, or its first transfer ended and the rest remain.

@@ -47,10 +47,10 @@ test "transfers go one at a time, in order" {
   expect wire.sent == [0, 1] and queue.is_empty()
 }
 
-test "a refused transfer fails, and the next is left waiting" {
+test "a transfer whose start gets a fault fails, and the next is left waiting" {
   var queue = two_doses(), ledger = Ledger()
   var wire = Scripted { start_reply: :fault(:empty), final_reply: none }
-  expect queue.start(edit wire, edit ledger, 1) == :refused(ending(0, :failed(:empty)))
+  expect queue.start(edit wire, edit ledger, 1) == :failed(ending(0, :failed(:empty)))
   expect wire.sent == [0] and not queue.is_empty()
 }
 

@@ -153,7 +153,7 @@ test "a syringe pump that's left to the generic driver fails its doses" {
   expect drain(edit bus) == [Event.ended(pump, dose, :failed(:unsupported))]
 }
 
-test "after a refused transfer, the next has its turn a tick later" {
+test "after a start that fails, the next has its turn a tick later" {
   var bus = Bus.new(Bench(1))
   (_, pump) = attach(edit bus, catalog.pump(1, 0), root, 0)
   for dose in List.filled_by(2, _ => bus.submit(pump, :dose(50))) {

@@ -124,11 +124,11 @@ fn Bus.hub_of(self, socket: Socket) -> DeviceId {
 fn Bus.take_turn(edit self, id: DeviceId) {
   edit work = (@devices.get(id) else panic("only a device that's present gets a turn")).queue
   collected = work.collect(edit @bench, id.address)
-  refused = work.start(edit @bench, id.address)
+  failed = work.start(edit @bench, id.address)
   if work.ticks_to_next_turn() is some(ticks) { @schedule.book(id, ticks) }
 
   if collected is some(ending) { @report(id, ending) }
-  if refused is some(ending) { @report(id, ending) }
+  if failed is some(ending) { @report(id, ending) }
 }
 
 fn Bus.report(edit self, id: DeviceId, ending: Ending) {

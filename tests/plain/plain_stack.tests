@@ -108,7 +108,7 @@ pub fn Queue.collect<W: Wire>(edit self, edit wire: W, address: Address) -> Endi
   }
 }
 
-// Sends the next transfer, unless one is in flight. Returns its ending if the device refuses it.
+// Sends the next transfer, unless one is in flight. Returns its ending if its start gets a fault.
 pub fn Queue.start<W: Wire>(edit self, edit wire: W, address: Address) -> Ending? {
   if @first is not :unsent { return none }
   command = try @transfers.first()?.command
