@@ -33,8 +33,8 @@ spec fn Driver.wants(self, device: Description, row: Match) -> Bool {
   row.covers(device) and @probe(device)
 }
 
-// Rule 6, in terms of the match tables alone. The chosen driver has a row that no willing driver
-// beats, and that no earlier one equals.
+// A device gets the driver that fits it best, in terms of the match tables alone. The chosen driver
+// has a row that no willing driver beats, and that no earlier one equals.
 internal proof fn best_has_the_most_specific_row(drivers: [Driver], device: Description) {
   claim (best(drivers, device) is none) == every driver in drivers {
     every row in driver.matches { not driver.wants(device, row) }

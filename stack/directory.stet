@@ -5,10 +5,10 @@ import ../description { Description }
 import ../protocol { Address, BenchNumber, root_address }
 import ./addresses { DeviceId, no_arrival }
 
-// An entry outlives its device, until the next one at that address replaces it.
-type Entry { arrival: Int, description: Description }
+// A listing outlives its device, until the next one at that address replaces it.
+type Listing { arrival: Int, description: Description }
 
-const blank = Entry {
+const blank = Listing {
   arrival: no_arrival,
   description: Description {
     vendor: 0,
@@ -25,16 +25,19 @@ const unlisted: Address = root_address
 
 pub type Directory {
   pub readonly bench_number: BenchNumber,
-  entries: List<Entry> = [],
-  listed: List<Address> = [],  // Each entry's own address, or `unlisted`.
-  serials: List<u32> = [],     // A copy of each entry's serial number.
-} where listed.size == entries.size, serials.size == entries.size, entries.size <= u32.max_value()
+  listings: List<Listing> = [],
+  listed: List<Address> = [],  // Each listing's own address, or `unlisted`.
+  serials: List<u32> = [],     // A copy of each listing's serial number.
+}
+  where listed.size == listings.size,
+    serials.size == listings.size,
+    listings.size <= u32.max_value()
   // The copies that a search reads are never stale.
-  claim every at, entry in @entries {
-    if entry.arrival < 0 {
+  claim every at, listing in @listings {
+    if listing.arrival < 0 {
       @listed[at] == unlisted
     } else {
-      @listed[at] == at and at != unlisted and @serials[at] == entry.description.serial
+      @listed[at] == at and at != unlisted and @serials[at] == listing.description.serial
     }
   }
 
@@ -51,15 +54,15 @@ pub fn Directory.put(edit self, id: DeviceId, take description: Description) {
   }
 
   size = Int(id.address) + 1
-  if size > @entries.size {
-    @entries.grow_to(size, blank)
+  if size > @listings.size {
+    @listings.grow_to(size, blank)
     @listed.grow_to(size, unlisted)
     @serials.grow_to(size, 0)
   }
 
   @listed[id.address] = id.address
   @serials[id.address] = description.serial
-  @entries[id.address] = Entry { arrival: id.arrival, description }
+  @listings[id.address] = Listing { arrival: id.arrival, description }
 }
 
 pub fn Directory.clear(edit self, address: Address) {
@@ -67,21 +70,21 @@ pub fn Directory.clear(edit self, address: Address) {
     @get(id) == if id.address == address { none } else { (old self).get(id) }
   }
 
-  if address >= @entries.size { return }
+  if address >= @listings.size { return }
   @listed[address] = unlisted
-  @entries[address].arrival = no_arrival
+  @listings[address].arrival = no_arrival
 }
 
 pub inline fn Directory.get(self, id: DeviceId) -> read Description? {
-  entry = try @entries.get(id.address)
-  if entry.arrival == id.arrival and id.bench_number == @bench_number {
-    entry.description
+  listing = try @listings.get(id.address)
+  if listing.arrival == id.arrival and id.bench_number == @bench_number {
+    listing.description
   } else {
     none
   }
 }
 
-pub inline fn Directory.prefetch(self, address: Address) { @entries.prefetch(address) }
+pub inline fn Directory.prefetch(self, address: Address) { @listings.prefetch(address) }
 
 // Returns the addresses that have a description, in order.
 pub fn Directory.addresses(self) -> List<Address> { @listed.filter(address => address != unlisted) }
@@ -90,7 +93,7 @@ pub fn Directory.addresses(self) -> List<Address> { @listed.filter(address => ad
 //
 // The description is put together again around the copy of its serial number. The compiler builds
 // only the fields that the test reads, so a search by serial number becomes vector code that never
-// touches `entries`.
+// touches `listings`.
 pub simd fn Directory.search(self, matches: fn(Description) -> Bool) -> Found {
   claim match result {
     :nothing => every id: DeviceId { not @passes(id, matches) }
@@ -118,7 +121,7 @@ pub simd fn Directory.search(self, matches: fn(Description) -> Bool) -> Found {
     }
 
     serial = @serials[at]
-    is_match = address != unlisted and matches(Description { ..@entries[at].description, serial })
+    is_match = address != unlisted and matches(Description { ..@listings[at].description, serial })
     hit = if is_match { address } else { unlisted }
     spec first = if count == 0 { hit } else { first }
     spec last = if is_match { hit } else { last }
@@ -143,10 +146,10 @@ pub spec fn Directory.passes(self, id: DeviceId, matches: fn(Description) -> Boo
 }
 
 spec fn Directory.is_hit(self, at: Int, matches: fn(Description) -> Bool) -> Bool {
-  @entries.get(at) is some(entry) and entry.arrival >= 0 and matches(entry.description)
+  @listings.get(at) is some(listing) and listing.arrival >= 0 and matches(listing.description)
 }
 
 // The device that's listed at an address.
 pub spec fn Directory.id_at(self, address: Address) -> DeviceId? {
-  addresses.id_of(address, @bench_number, try @entries.get(address)?.arrival)
+  addresses.id_of(address, @bench_number, try @listings.get(address)?.arrival)
 }

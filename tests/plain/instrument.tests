@@ -1,4 +1,5 @@
-// The instrument as it was before it was tuned. The tests compare the tuned one with it.
+// A plain model of an instrument, for the plain bench. Change it whenever an instrument's behavior
+// changes, but share no code with the tuned one.
 
 import ../../bench { Reading }
 import ../../catalog { Firmware }

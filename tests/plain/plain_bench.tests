@@ -1,4 +1,5 @@
-// The bench as it was before it was tuned. The tests compare the tuned one with it.
+// A plain model of the bench, which same_bench.tests compares the tuned one with. Change it
+// whenever the bench's behavior changes, but share no code with the tuned one.
 
 import ../../bench { PartId, PlugError, Reading, root }
 import ../../catalog { Blueprint }

@@ -1,4 +1,5 @@
-// The bus as it was before it was tuned. The tests compare the tuned one with it.
+// A plain model of the bus, which same_bus.tests compares the tuned one with. Change it whenever
+// the bus's behavior changes, but share no code with the tuned one.
 
 import benchbus { FindError, Outcome, Refusal, TransferId, Unavailable }
 import ../../description { Description }

@@ -1,4 +1,4 @@
-// The address table, the queue and the schedule as they were before they were tuned.
+// Plain models of the address table, the queue and the schedule, for the plain bus.
 
 import benchbus { Outcome, TransferId }
 import ../../description { Positive32 }
