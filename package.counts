@@ -24,9 +24,9 @@
 =Bus_remove_branch#d894856d f9f87a50 8192 585b801b7488f0808800018010dd88909d881b74881b748800010100018800010110dd88585b88000001000080
 =Bus_run_until_idle#1b4a8f04 0efee0bd 1 585b801b7493585b93000080
 =Bus_step#e2c38e2d 0423f2c5 131072 10dd80585b8056cf70d15a01cb1001756901000101000101000001000001000170585b80abc380585b77dcf780cb1080588301a20301c93b01e81e801b748b0001803af38b10dd8b909d8b1b748b1b748b00010100018b00010110dd8b514c8b00018b585b7f10dd8bc07e8bb6bf01a0cd8b00018b000001a3ac80
-=Bus_submit_by_driver#a8953604 5176b240 131072 6e5780909d801b748010dd8010dd8000018000010100010110dd808d2680909d801b748010dd8010dd8010dd80c07e80693e010a0b80fbcf80000001000001000001000001
+=Bus_submit_by_driver#a8953604 4afbaa51 131072 6e5780909d801b748010dd8010dd8000018000010100010110dd808d268000018000010100000100010110dd80909d801b748010dd8010dd8010dd80c07e80693e010a0b80fbcf80000001000001
 =list_branch#4e45227b 2c2deb77 8192 0001801b74884039881b748a10dd88000188bb3488bb3488000080
-=take_turn#e2097a67 bcd6a882 131072 000480abc36fe6606f10dd0100026f00016f00010100016f00000100010110dd6f585b6f585b0110dd6f10dd6fd4186fcdcb6f00000110dd0110dd01d41801cdcb0100000110dd01000101000001000180d41801cdcb0110dd8000016f10dd8010dd8087c5806e57801b74010001015f7b8000010164d980af208000010137bb80f08001000180874a8010dd80000180585b01000180000101abc38010dd80585b0110dd80585b0110dd8010dd8000018010dd0110dd01d41801cdcb0100000110dd0100010100000100016f10dd8000010110dd8000008010dd6f00006f000001000001000001
+=take_general_turn#d51de8de b6906f30 131072 000480abc36fe6606f10dd0100026f00016f00010100016f00000100010110dd6f585b6f585b0110dd6f10dd6fd4186fcdcb6f00000110dd0110dd01d41801cdcb0100000110dd01000101000001000180d41801cdcb0110dd8000016f10dd8010dd8087c5806e57801b74010001015f7b8000010164d980af208000010137bb80f08001000180874a8010dd80000180585b01000180000101abc38010dd80abc301585b0100010110dd80585b0110dd8010dd8000018010dd0110dd0110dd01cb1d01d41801cdcb0100000110dd0100010100000100016f10dd8000010110dd8000008010dd6f00006f000001000001000001
 @./catalog
 =benchworks#d4fd8113 00000000 32768 000080
 =corrupted#59f86f2d facd33d0 1024 9b7980
