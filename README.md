@@ -160,8 +160,8 @@ report's `unclosed` lists the devices whose closing request didn't complete on a
 closing's order, whether it failed, was cancelled or was left out because its device had been removed.
 It's empty for a procedure that stopped while it was waiting.
 
-**Keeping a log.** `Console.print("{event}")` prints any event on one line, as examples/run_log.stet
-does. A report prints too, and so does a list of either. The bus's four events read the same from a
+**Keeping a log.** `Console.print("{event}")` prints any event on one line.
+A report prints too, and so does a list of either. The bus's four events read the same from a
 runner, and a procedure's reads like this:
 
 ```text

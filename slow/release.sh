@@ -80,7 +80,7 @@ check traced_dilution '^vial' "$vials" copy examples/dilution.stet main.stet \
   -e '/^import .*runner/a import ./wires { Traced }' \
   -e 's/<Bench>/<Traced>/' -e 's/(parts)/(Traced { bench: parts })/' -e 's/\.bench()/&.bench/'
 
-check run_log '' "$(cat "$package/examples/run_log.txt")" \
-  copy examples/run_log.stet main.stet
+check printing '' "$(cat "$package/outside/printing.txt")" \
+  copy outside/printing.stet main.stet
 
 [ -z "$failed" ]

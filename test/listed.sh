@@ -3,6 +3,7 @@
 # unless it makes every public call that can change a bus, or a runner, which holds one. The
 # compiler says what's public.
 set -eu
+. test/helpers.sh
 
 proof=nothing_goes_round_the_ledger
 
@@ -39,11 +40,7 @@ pub fn Runner.planted(ports: u8) -> Runner<Bench>
 pub Runner is Planted
 END
 
-interface=$(
-  find . -name '*.stet' -not -path './tmp/*' -not -path './out/*' | while read -r module; do
-    if grep -q '^pub module' "$module"; then stet doc "$module" --quiet || exit; fi
-  done
-)
+interface=$(for module in $(public_modules); do interface_of "$module" || exit; done)
 
 if ! echo "$interface" | grep -qxF 'pub fn Bus.step(edit self)'; then
   echo "This script can't find the bus's methods in what stet doc prints."

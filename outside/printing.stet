@@ -1,5 +1,5 @@
-// Keeps a log of some runs, by printing their events and reports. run_log.txt has what it prints,
-// which test/printing.sh checks.
+// Five cases of printing a runner's events and reports. test/printing.sh runs it inside the package
+// and outside, and slow/release.sh releases it. Each time, it has to print what's in printing.txt.
 
 import benchbus { Bus, DeviceId }
 import benchbus/bench { Bench, PartId, root }
