@@ -88,7 +88,7 @@ that's listed first. `drivers.standard()` shows how to write one.
 
 **Parts and formats.** catalog.stet has the parts, and a `Blueprint` describes one of your own.
 description.stet gives the description's bytes, and protocol.stet the bus protocol. A bus runs on any
-`protocol.Wire`, so you can wrap the bench to trace it, as slow/wires.stet does. Leave the Wire's calls
+`protocol.Wire`, so you can wrap the bench to trace it, as outside/wires.stet does. Leave the Wire's calls
 to the bus, apart from `reset`. A Wire needn't have its own `start_next`, which only saves time, and
 mustn't if it can lose a reply. A Wire must run out of changes within each tick: a step has to know of
 every removal before it sends a command, so it calls `next_change` until that returns none, with no

@@ -19,9 +19,7 @@ interface_of() {
 enter_new_project() {
   scratch=$(mktemp -d)
   trap 'rm -rf "$scratch"' EXIT
-  stet new "$scratch/lab" tool empty >/dev/null
-  cd "$scratch/lab"
-  stet add "$package" lab/benchbus >/dev/null
+  stet new "$scratch/lab" tool empty && cd "$scratch/lab" && stet add "$package" lab/benchbus
 }
 
 # Copies one of the package's files into that project's src/, with the files beside it that it

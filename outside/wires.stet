@@ -1,4 +1,4 @@
-// Wires that wrap a bench, for release.sh.
+// Wires that wrap a bench, for the programs that slow/release.sh releases.
 
 import tasks
 import benchbus/bench { Bench }

@@ -1,6 +1,5 @@
-// A program for release.sh. A release only proves the claims of the code that it reaches, so this
-// makes every public call of a bus and a runner, and brings a driver of its own. Its Wire has
-// effects, so `stet prove` in this folder covers one that does.
+// A release only proves the claims of the code that it reaches, so this makes every public call of
+// a bus and a runner, and brings a driver of its own.
 
 import benchbus { Bus }
 import benchbus/bench { Bench, root }
@@ -8,20 +7,23 @@ import benchbus/catalog
 import benchbus/description { Description }
 import benchbus/drivers { Driver, Rejection, Request }
 import benchbus/procedure { Procedure }
-import benchbus/protocol { Command }
+import benchbus/protocol { Command, Wire }
 import benchbus/runner { Runner }
-import ./wires { Logged }
 
 fn prime(device: Description, request: Request) -> Command fails Rejection {
   if request is :switch(_) { return Command { opcode: :dose, argument: 500 } }
   drivers.translate_standard(device, request)
 }
 
-fn main() {
+pub fn one_pump() -> Bench {
   var parts = Bench(1)
   _ = parts.plug_new(catalog.pump(1, 50_000), root, 0)
+  parts
+}
+
+pub fn make_every_call<W: Wire + Owned>(take wire: W) {
   own = Driver { name: "priming", matches: [:kind(:pump)], translate: prime }
-  var bus = Bus.new(Logged { bench: parts }, [own])
+  var bus = Bus.new(wire, [own])
 
   pump = bus.find(device => device.serial == 1)
   _ = bus.submit(pump, :dose(100))
