@@ -193,24 +193,8 @@ Procedures have some limits:
 
 ## Speed
 
-test/long_run.stet runs 100 million transfers on 400 instruments and 30 hubs, with 100,000 replugs
-that make 825,000 new parts, in about 3.3 s and 7.5 MB on one 2.4 GHz core. A transfer allocates
-nothing once its queue has room, `find` tests serial numbers with vector instructions, and a part
-that's been left unplugged shrinks to about 8 bytes if others share its design.
-
-test/load.stet checks the cost of removal. Replugging a branch of 16 takes about 2 microseconds,
-whether 320 other devices are attached or 160,000.
-
-test/procedure_load.stet runs 100,000 procedures on 400 instruments in about 0.2 s. It also checks that
-a step with a removal takes about as long beside 100,000 waiting or pausing procedures as beside 100,
-and that a retry costs about as much in a stage of 10,000 requests as in one of 100.
-A procedure's memory is freed or reused when it ends. A `Bus` pays nothing for procedures, and plain
-transfers take about 10% longer through a `Runner` that has none.
-
-package.counts tells the compiler which paths are rare, and saves about 4%. After changing the busy
-code, take it again:
-
-    stet build test/long_run.stet -o tmp/counted --profile --for-package -- tmp/counted 10000000
+On one 2.4 GHz core, a bench of 400 instruments runs 100 million transfers with 100,000 replugs in about
+3.3 seconds, or 100,000 procedures in about 0.2 seconds.
 
 ## What's proved
 
@@ -283,13 +267,6 @@ tested.
   number, or a program that calls `bus.bench.assign` itself or replaces `bus.bench`.
 - Outside the parser they're about calls that return. So they don't rule out a panic, or a `step` or
   `run_until_idle` that never ends.
-
-**Where the claims are.** They're at the top of `Bus`, `Runner` and their methods, and in
-stack/run.stet, description.stet and drivers.stet. proofs/ and stack/proofs/ define their terms. Those
-about the wire are in stack/ledger.stet, an account of every transfer that only proofs can see.
-proved.stet shows that this account misses no command that a bus sends to a `Bench`, and that the bus
-only cuts the power as it takes over. That covers the calls that proved.stet lists, so add any new one
-there.
 
 ## What's only tested
 
