@@ -29,16 +29,20 @@
 ## Other rules that a user would notice
 
 ### Devices
-- A pump that's pulled out and plugged back in is a newcomer. Its old work stays cancelled.
+- A pump that's pulled out and plugged back in is a newcomer. Its old work stays cancelled, and its
+  address is reused at once.
 - A refused device keeps its address and gets no commands, and is reported as removed when it's
   pulled. Nothing beneath a refused hub is seen.
 - A hub that describes fewer ports than it has is used only on those.
+- A match on a model's revisions beats one on the model, which beats one on the vendor and kind, which
+  beats one on the kind alone. A driver's probe can turn a device down.
 - The drivers are fixed when the bus is made. A device that none will have stays attached without one.
+- After a power cut, the next step removes every device and finds it again.
 - A new bus on a used bench cuts the power and finds every device as a newcomer. The old bus's pending
   transfers, procedures and unread events go with it, so run it until it's idle and read them first.
 
 ### Transfers
-- A failed transfer doesn't hold back those queued behind it.
+- A device says how long a command will take, and is left alone until then.
 - A transfer that's submitted after its device is pulled, but before the next step, is accepted and
   then cancelled as unsent.
 - A dose that had just finished when its pump was pulled is cancelled in flight, since the bus never
@@ -50,10 +54,21 @@
   and fails the transfer at once.
 
 ### Procedures
-- A procedure that's malformed in several ways is refused for having no stage of requests, or else for
-  its first bad stage, or else for its closing.
-- A removal stops a procedure on the step that notices it. So a procedure that names a device which was
-  just pulled is accepted, and an abort before that step is the first cause.
+- A procedure is malformed if it has no stage of requests, or else if a stage is empty, pauses for
+  under one tick or names a device twice, or else if its closing does. The first of those is the one
+  reported. One that's well formed is refused for the `place` and `reason` of its first bad request.
+- A procedure begins once every earlier one that shares a device has ended, and none of its devices
+  has a transfer pending. Procedures begin, move on and end only at the end of a step, oldest first,
+  and a report comes after that step's other events.
+- A retry is a new transfer, with its own id and event. It's queued at the end of the step on which
+  the last try failed, without waiting for the stage's other transfers, and several go in the order in
+  which they failed. The closing's requests are retried even after a stop. Plain requests and
+  cancelled transfers never are.
+- Stopping cuts a pause short. The first cause is the outcome even if it arises during the closing.
+- The closing is queued once no transfer of the procedure's is pending. It leaves out the devices that
+  have been removed, and those are listed as unclosed.
+- A removal stops a procedure on the step that notices it. So a procedure that names a device which
+  was just pulled is accepted, and an abort before that step is the first cause.
 - A procedure that has stopped can still be aborted until it ends, which changes nothing.
 - A stage whose requests all complete counts as finished, even if its procedure had stopped by then.
   So does a pause whose ticks have all passed.
@@ -62,7 +77,16 @@
 - A failure that has a retry left is never a procedure's cause, even if something else stops the
   procedure later in that step, so that the retry isn't queued.
 
+### Printing
+- A bus's four events read the same from a runner.
+- An id's text ends in " on bench 2" if that's its bench's number, and has no such ending for 0.
+- A program outside the package can't print a `Bus`, `Runner`, `Bench`, `Blueprint`, `Description`,
+  `Driver`, `Procedure` or a procedure's `Stage`.
+
 ### The bench
+- A bench's number, from 0 to 65,535, stays with it through a power cut, under a new bus and behind a
+  Wire that passes its calls on. An id has it as `bench_number`, and ids with different numbers are
+  never equal. `submit` fails as `:other_bench` ahead of any other reason.
 - The Wire's calls need no token. If a program gives a newcomer a departed pump's address with
   `assign`, that pump's doses reach the newcomer.
 - A part that loses power stops: a pump where it is, a valve closed and a stirrer at rest.
